@@ -1,0 +1,30 @@
+// The contract on an old server. It's paid up to a renewal date, and then renews for one term after
+// another for as long as the server is needed.
+import time
+import ./calendar { Month, month_of }
+
+pub type Term = Int where 1 <= it <= 120, "Enter from 1 to 120 months."
+pub type RenewalDate = time.Date where 2000 <= it.year < 2100, "Enter a date from 2000 to 2099."
+
+pub data Contract { renews_on: RenewalDate, term: Term }
+
+// Whether the contract comes up for renewal in this month.
+pub fn Contract.renews_in(self, month: Int) -> Bool {
+  first = month_of(@renews_on)
+  month >= first and (month - first) % @term == 0
+}
+
+// The first chance to end the contract for someone who's ready to on the first day of `month`.
+pub fn Contract.first_exit(self, month: Month) -> Int {
+  claim result >= month and @renews_in(result)
+  claim every earlier in month..result { not @renews_in(earlier) }
+
+  first = month_of(@renews_on)
+  if month <= first { return first }
+  first + (month - first).ceil_div(@term) * @term
+}
+
+// The day that a renewal in this month falls on. In a short month, that may be its last day.
+pub fn Contract.date_in(self, month: Int) -> time.Date {
+  @renews_on.plus_months(month - month_of(@renews_on)) else panic("a plan ends long before 9999")
+}
