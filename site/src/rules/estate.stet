@@ -1,0 +1,59 @@
+// The things that a budget officer enters. Each type refuses a value that makes no sense, whether
+// it comes from a form or from a saved file.
+import ./calendar { Quarter }
+import ./contract { Contract }
+
+pub type AppId = distinct Int
+pub type ServerId = distinct Int
+pub type LinkId = distinct Int
+
+pub type Name = Text
+  where not it.is_blank() and it.char_count() <= 60, "Enter a name of up to 60 characters."
+
+// Money is counted in whole units, so the figures on the page add up exactly as they're shown.
+pub type Amount = Int where 0 <= it <= 100_000_000, "Enter a whole amount from 0 to 100,000,000."
+pub type Gigabytes = Int where 1 <= it <= 100_000_000, "Enter a whole number from 1 to 100,000,000."
+pub type Price = Decimal(4) where 0 <= it <= 100, "Enter a price from 0 to 100."
+
+// `hosting` is the monthly price in the new home, and `ready` is the first quarter it could move
+// in.
+pub data App { name: Name, hosting: Amount, ready: Quarter? = none }
+
+// `cost` is the monthly bill. An application may be spread over several servers.
+pub data Server { name: Name, cost: Amount, contract: Contract, apps: List<AppId> = [] }
+
+// The traffic between two applications in a month, in both directions together.
+pub data Link { from: AppId, to: AppId, volume: Gigabytes }
+
+pub const max_waves = 12
+
+// Waves are numbered from 0, and each moves on the first day of its quarter.
+pub type Wave = Int where 0 <= it < max_waves
+pub type WaveCount = Int where 1 <= it <= max_waves, "Enter from 1 to 12 waves."
+pub type WaveSize = Int where 1 <= it <= 999, "Enter from 1 to 999 applications."
+
+// Three years is long enough to cover every wave.
+pub type Years = Int where 3 <= it <= 10, "Enter from 3 to 10 years."
+
+pub table Currency | code: Str | label: Str {
+  usd              | "USD"     | "US dollars"
+  gbp              | "GBP"     | "Pounds sterling"
+  eur              | "EUR"     | "Euros"
+  cad              | "CAD"     | "Canadian dollars"
+  aud              | "AUD"     | "Australian dollars"
+}
+
+pub data Settings {
+  title: Name = "Migration plan",
+  currency: Currency = :usd,
+  start: Quarter,
+  wave_count: WaveCount = 6,
+  wave_size: WaveSize = 5,       // How many applications the team can move in one wave.
+  years: Years = 4,              // How long the budget runs from `start`.
+  gigabyte_price: Price = 0.09,  // The charge for traffic between the old home and the new.
+}
+
+// The first month after the budget.
+pub fn Settings.end(self) -> Int { @start + @years * 12 }
+
+pub fn Settings.month_of_wave(self, wave: Wave) -> Int { @start + wave * 3 }

@@ -1,0 +1,185 @@
+// A plan is an estate and the wave that each application moves in. Other files can read it, but can
+// change it only through these methods, which all have to keep the claims below true.
+import json { Json }
+import ./estate { App, AppId, Link, LinkId, Server, ServerId, Settings, Wave }
+
+pub type Plan {
+  pub readonly settings: Settings,
+  pub readonly apps: Map<AppId, App> = Map(),
+  pub readonly servers: Map<ServerId, Server> = Map(),
+  pub readonly links: Map<LinkId, Link> = Map(),
+  // An application that isn't here is staying where it is.
+  waves: Map<AppId, Wave> = Map(),
+  // Applications that have the same number here are inseparable.
+  groups: Map<AppId, Int> = Map(),
+  next_id: Int = 0,
+}
+  // Applications marked inseparable always share a wave.
+  // allow(slow-guard): only inseparable applications are in `groups`, and there are few of them.
+  claim every a, a_group in @groups {
+    every b, b_group in @groups { a_group != b_group or @waves.get(a) == @waves.get(b) }
+  }
+  // Every wave that's in use is on the board.
+  claim every id, wave in @waves { @apps.has(id) and wave < @settings.wave_count }
+  // Nothing refers to an application that has been deleted, and no id is given out twice.
+  claim every id, group in @groups { @apps.has(id) and group < @next_id }
+  claim every id, _ in @apps { Int(id) < @next_id }
+  claim every id, server in @servers {
+    Int(id) < @next_id and server.apps.all(app => @apps.has(app))
+  }
+  claim every id, link in @links {
+    Int(id) < @next_id and @apps.has(link.from) and @apps.has(link.to)
+  }
+
+pub Plan is Json
+
+// Something is `missing` if it was deleted, as in another tab, while it was being edited.
+pub type Refusal = missing | wave_in_use(Wave)
+
+pub fn Plan.new(settings: Settings) -> Plan { Plan { settings } }
+
+pub fn Plan.wave_of(self, id: AppId) -> Wave? { @waves.get(id) }
+
+pub fn Plan.are_inseparable(self, a: AppId, b: AppId) -> Bool {
+  claim if result { @wave_of(a) == @wave_of(b) }
+
+  a == b or (@groups.has(a) and @groups.get(a) == @groups.get(b))
+}
+
+fn Plan.take_id(edit self) -> Int {
+  @next_id += 1
+  @next_id - 1
+}
+
+pub fn Plan.add_app(edit self, app: App) -> AppId {
+  claim not (old @apps).has(result) and @apps.get(result) == app
+
+  id = AppId(@take_id())
+  @apps[id] = app
+  id
+}
+
+pub fn Plan.update_app(edit self, id: AppId, app: App) {
+  if not @apps.has(id) { fail Refusal.missing }
+  @apps[id] = app
+}
+
+// Removes the application from its servers too, along with its traffic.
+pub fn Plan.remove_app(edit self, id: AppId) {
+  claim not @apps.has(id)
+
+  vacate(edit @servers, id)
+  @links.retain((_, link) => link.from != id and link.to != id)
+  @waves.swap_remove(id)
+  @groups.swap_remove(id)
+  @apps.retain((other, _) => other != id)
+}
+
+// Adds a server if `id` is none, and otherwise replaces that one.
+pub fn Plan.save_server(edit self, id: ServerId?, server: Server) -> ServerId {
+  claim if succeeds { @servers.get(result) == server }
+
+  if id is some(known) and not @servers.has(known) { fail Refusal.missing }
+  if not server.apps.all(app => @apps.has(app)) { fail Refusal.missing }
+  saved = id else ServerId(@take_id())
+  @servers[saved] = server
+  saved
+}
+
+pub fn Plan.remove_server(edit self, id: ServerId) { @servers.retain((other, _) => other != id) }
+
+// Adds traffic if `id` is none, and otherwise replaces that entry.
+pub fn Plan.save_link(edit self, id: LinkId?, link: Link) -> LinkId {
+  claim if succeeds { @links.get(result) == link }
+
+  if id is some(known) and not @links.has(known) { fail Refusal.missing }
+  if not (@apps.has(link.from) and @apps.has(link.to)) { fail Refusal.missing }
+  saved = id else LinkId(@take_id())
+  @links[saved] = link
+  saved
+}
+
+pub fn Plan.remove_link(edit self, id: LinkId) { @links.retain((other, _) => other != id) }
+
+// Refuses to take a wave off the board while anything is in it.
+pub fn Plan.change_settings(edit self, settings: Settings) {
+  claim fails == (old @waves).any((_, wave) => wave >= settings.wave_count)
+  claim identical(self, if fails { old self } else { Plan { ..old self, settings } })
+
+  for _, wave in @waves {
+    if wave >= settings.wave_count { fail Refusal.wave_in_use(wave) }
+  }
+
+  @settings = settings
+}
+
+// Moves an application, and all that are inseparable from it. A wave of none takes them off the
+// schedule.
+pub fn Plan.move(edit self, id: AppId, wave: Wave?) {
+  claim succeeds == (old self).can_place(id, wave)
+  claim every other: AppId {
+    @wave_of(other)
+      == if succeeds and (old self).are_inseparable(id, other) {
+        wave
+      } else {
+        (old self).wave_of(other)
+      }
+  }
+
+  claim identical(self, Plan { ..old self, waves: @waves })
+
+  if not @can_place(id, wave) { fail Refusal.missing }
+  movers = @apps.keys().filter(other => @are_inseparable(id, other))
+  assign(edit @waves, movers, wave)
+}
+
+// Makes an application inseparable from just these partners, and from whatever they were already
+// inseparable from, and puts them all in this wave. Its former partners stay with each other.
+pub fn Plan.bind(edit self, id: AppId, partners: [AppId], wave: Wave?) {
+  claim succeeds == (old self).can_place(id, wave)
+  claim if fails { identical(self, old self) } else { @wave_of(id) == wave }
+  claim every other, _ in @apps {
+    fails or @are_inseparable(id, other) == (old self).would_bind(id, partners, other)
+  }
+
+  claim every other, _ in @apps {
+    @are_inseparable(id, other) or @wave_of(other) == (old self).wave_of(other)
+  }
+
+  if not @can_place(id, wave) { fail Refusal.missing }
+  members = @apps.keys().filter(other => @would_bind(id, partners, other))
+  group = @take_id()
+  assign(edit @groups, members, group)
+  assign(edit @waves, members, wave)
+}
+
+// Whether `bind` would leave `other` inseparable from `id`.
+pub fn Plan.would_bind(self, id: AppId, partners: [AppId], other: AppId) -> Bool {
+  if other == id or partners.has(other) { return true }
+  not @are_inseparable(id, other) and partners.any(partner => @are_inseparable(partner, other))
+}
+
+fn Plan.can_place(self, id: AppId, wave: Wave?) -> Bool {
+  @apps.has(id) and (wave else 0) < @settings.wave_count
+}
+
+// Gives each of these ids the value, or removes them if it's none.
+fn assign<T: Copy + Equal + Owned>(edit map: Map<AppId, T>, ids: [AppId], value: T?) {
+  claim every id: AppId {
+    map.get(id) == if ids.has(id) { value } else { (old map).get(id) }
+  }
+
+  for id in ids {
+    if value is some(given) { map[id] = given } else { map.swap_remove(id) }
+  }
+}
+
+// Takes an application off every server.
+fn vacate(edit servers: Map<ServerId, Server>, app: AppId) {
+  claim every id, server in servers {
+    (old servers).get(id) is some(before)
+      and server.apps == before.apps.filter(other => other != app)
+  }
+
+  for _, edit server in servers { server.apps.retain(other => other != app) }
+}

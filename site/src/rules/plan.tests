@@ -1,0 +1,52 @@
+import json
+import ./fixtures { add_app, add_link, add_server, blank }
+
+test "moving an application takes its partners along, and nothing else" {
+  var plan = blank()
+  (a, b, c) = (add_app(edit plan, "A"), add_app(edit plan, "B"), add_app(edit plan, "C", wave: 4))
+  plan.bind(a, [b], 1)
+  plan.move(b, 2)
+  expect [a, b, c].map(id => plan.wave_of(id)) == [some(2), some(2), some(4)]
+  plan.move(a, none)
+  expect [a, b, c].map(id => plan.wave_of(id)) == [none, none, some(4)]
+}
+
+test "binding to one of a group joins the whole group, and leaving it keeps the rest together" {
+  var plan = blank()
+  (a, b, c) = (add_app(edit plan, "A"), add_app(edit plan, "B"), add_app(edit plan, "C"))
+  plan.bind(a, [b], 1)
+  plan.bind(c, [a], 3)
+  expect plan.are_inseparable(c, b) and plan.wave_of(b) == 3
+
+  plan.bind(a, [], 0)
+  expect plan.are_inseparable(c, b) and not plan.are_inseparable(a, b)
+  expect [a, b, c].map(id => plan.wave_of(id)) == [some(0), some(3), some(3)]
+}
+
+test "a deleted application leaves its servers and takes its traffic with it" {
+  var plan = blank()
+  (a, b) = (add_app(edit plan, "A", wave: 1), add_app(edit plan, "B"))
+  server = add_server(edit plan, "S", 10, [a, b])
+  add_link(edit plan, b, a, 5)
+  plan.remove_app(a)
+  expect plan.servers[server].apps == [b] and plan.links.is_empty()
+  expect plan.move(a, 0) fails :missing
+}
+
+test "a wave that's in use can't be taken off the board" {
+  var plan = blank()
+  _ = add_app(edit plan, "A", wave: 3)
+  expect plan.change_settings(Settings { ..plan.settings, wave_count: 3 }) fails :wave_in_use(3)
+  plan.change_settings(Settings { ..plan.settings, wave_count: 4 })
+}
+
+test "a saved plan reads back, unless it has been edited to part two inseparable applications" {
+  var plan = blank()
+  (a, b) = (add_app(edit plan, "A"), add_app(edit plan, "B"))
+  plan.bind(a, [b], 1)
+  saved = json.encode(plan)
+  expect json.try_decode<Plan>(saved) == plan
+
+  parted = saved.replace(`"waves":[[0,1],[1,1]]`, `"waves":[[0,1],[1,2]]`)
+  expect parted != saved and json.try_decode<Plan>(parted) is none
+}
