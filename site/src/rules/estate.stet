@@ -1,6 +1,6 @@
 // The things that a budget officer enters. Each type refuses a value that makes no sense, whether
 // it comes from a form or from a saved file.
-import ./calendar { Quarter }
+import ./calendar { Month, Quarter }
 import ./contract { Contract }
 
 pub type AppId = distinct Int
@@ -56,4 +56,4 @@ pub data Settings {
 // The first month after the budget.
 pub fn Settings.end(self) -> Int { @start + @years * 12 }
 
-pub fn Settings.month_of_wave(self, wave: Wave) -> Int { @start + wave * 3 }
+pub fn Settings.month_of_wave(self, wave: Wave) -> Month { @start + wave * 3 }

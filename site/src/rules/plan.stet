@@ -1,6 +1,7 @@
 // A plan is an estate and the wave that each application moves in. Other files can read it, but can
 // change it only through these methods, which all have to keep the claims below true.
 import json { Json }
+import ./calendar { Month }
 import ./estate { App, AppId, Link, LinkId, Server, ServerId, Settings, Wave }
 
 pub type Plan {
@@ -39,6 +40,17 @@ pub type Refusal = missing | wave_in_use(Wave)
 pub fn Plan.new(settings: Settings) -> Plan { Plan { settings } }
 
 pub fn Plan.wave_of(self, id: AppId) -> Wave? { @waves.get(id) }
+
+// The month in which an application starts to run in its new home.
+pub fn Plan.move_month(self, id: AppId) -> Month? {
+  claim result == if @wave_of(id) is some(wave) { some(@settings.start + 3 * wave) } else { none }
+
+  @settings.month_of_wave(try @wave_of(id))
+}
+
+pub fn Plan.has_moved(self, id: AppId, month: Int) -> Bool {
+  @move_month(id) is some(moves) and moves <= month
+}
 
 pub fn Plan.are_inseparable(self, a: AppId, b: AppId) -> Bool {
   claim if result { @wave_of(a) == @wave_of(b) }
@@ -132,6 +144,9 @@ pub fn Plan.move(edit self, id: AppId, wave: Wave?) {
   movers = @apps.keys().filter(other => @are_inseparable(id, other))
   assign(edit @waves, movers, wave)
 }
+
+// Takes every application off the schedule.
+pub fn Plan.clear_waves(edit self) { @waves.clear() }
 
 // Makes an application inseparable from just these partners, and from whatever they were already
 // inseparable from, and puts them all in this wave. Its former partners stay with each other.

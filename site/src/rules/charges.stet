@@ -1,0 +1,98 @@
+// What each server, application and link is charged in one month.
+import ./calendar { Month, month_of }
+import ./estate { AppId, Link, Server, Settings }
+import ./plan { Plan }
+
+// The month in which a server's last application leaves, or none if one of them never does.
+pub fn emptied_in(plan: Plan, server: Server) -> Month? {
+  claim if result is some(month) { month >= plan.settings.start }
+  claim every month: Int {
+    is_needed(plan, server, month) == not (result is some(emptied) and emptied <= month)
+  }
+
+  var last: Month = plan.settings.start
+  for id in server.apps { last = max(last, try plan.move_month(id)) }
+  last
+}
+
+// The month in which a server is switched off, which is the first that it isn't billed for.
+pub fn switch_off(plan: Plan, server: Server) -> Int? {
+  claim (result is none) == server.apps.any(id => plan.wave_of(id) is none)
+
+  // It's off at the first renewal that it isn't needed for, and at no other time.
+  claim if result is some(off) {
+    server.contract.renews_in(off) and not is_needed(plan, server, off)
+  }
+
+  claim every month: Int {
+    if server.contract.renews_in(month) and not is_needed(plan, server, month) {
+      result is some(off) and off <= month
+    }
+  }
+
+  server.contract.first_exit(try emptied_in(plan, server))
+}
+
+// A server keeps costing money until its last application leaves and its paid term ends.
+pub fn server_charge(plan: Plan, server: Server, month: Month) -> Int {
+  spec could_have_ended = any renewal in 0..=month {
+    server.contract.renews_in(renewal) and not is_needed(plan, server, renewal)
+  }
+
+  claim result == if could_have_ended { 0 } else { server.cost }
+
+  // The budget never counts on a saving from a server that's in use, or that's already paid for.
+  claim if server.apps.any(id => not plan.has_moved(id, month)) { result == server.cost }
+  claim if month < month_of(server.contract.renews_on) { result == server.cost }
+
+  if switch_off(plan, server) is some(off) and off <= month { 0 } else { server.cost }
+}
+
+// A plan can't give up a server before it starts, even one that has nothing on it.
+spec fn is_needed(plan: Plan, server: Server, month: Int) -> Bool {
+  month < plan.settings.start or server.apps.any(id => not plan.has_moved(id, month))
+}
+
+// The part of a server's charge that's for applications which have left it, in equal shares.
+pub fn vacated_charge(plan: Plan, server: Server, month: Month) -> Int {
+  claim 0 <= result <= server_charge(plan, server, month)
+
+  if server.apps.is_empty() { return 0 }
+  gone = server.apps.count(id => plan.has_moved(id, month))
+  server_charge(plan, server, month) * gone / server.apps.size
+}
+
+pub fn hosting_charge(plan: Plan, id: AppId, month: Month) -> Int {
+  if plan.has_moved(id, month) and plan.apps.get(id) is some(app) { app.hosting } else { 0 }
+}
+
+// What a month of this traffic costs while it crosses, to the nearest whole unit.
+pub fn link_price(settings: Settings, link: Link) -> Int {
+  claim (result * 10_000 - link.volume * settings.gigabyte_price.units).abs() <= 5000
+
+  (link.volume * settings.gigabyte_price.units + 5000) / 10_000
+}
+
+// Traffic is charged only while its two ends are in different places.
+pub fn link_charge(plan: Plan, link: Link, month: Month) -> Int {
+  spec is_split = plan.has_moved(link.from, month) != plan.has_moved(link.to, month)
+  claim result == if is_split { link_price(plan.settings, link) } else { 0 }
+
+  // Two applications that move together never pay to talk to each other.
+  claim if plan.wave_of(link.from) == plan.wave_of(link.to) { result == 0 }
+  claim if plan.are_inseparable(link.from, link.to) { result == 0 }
+
+  (from, until) = crossing(plan, link)
+  if from <= month < until { link_price(plan.settings, link) } else { 0 }
+}
+
+// Stands for the month of a move that isn't scheduled.
+pub const never_month = 9999 * 12
+
+// The month in which a link starts to cross, and the one in which it stops. They're the same if it
+// never does.
+pub fn crossing(plan: Plan, link: Link) -> (Int, Int) {
+  from = plan.move_month(link.from) else never_month
+  to = plan.move_month(link.to) else never_month
+  (min(from, to), max(from, to))
+}

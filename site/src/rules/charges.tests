@@ -1,0 +1,33 @@
+import ./fixtures { add_app, add_link, add_server, blank, start }
+
+test "a shared server is billed in full until the renewal after its last application leaves" {
+  var plan = blank()
+  apps = [add_app(edit plan, "A", wave: 0), add_app(edit plan, "B", wave: 2)]
+  server = plan.servers[add_server(edit plan, "S", 900, apps, renews_after: 4, term: 12)]
+  expect switch_off(plan, server) == start + 16
+  expect [0, 6, 15, 16].map(it => server_charge(plan, server, start + it)) == [900, 900, 900, 0]
+  expect [0, 6, 15, 16].map(it => vacated_charge(plan, server, start + it)) == [450, 900, 900, 0]
+}
+
+test "one application that stays keeps its server for good" {
+  var plan = blank()
+  apps = [add_app(edit plan, "A", wave: 0), add_app(edit plan, "B")]
+  server = plan.servers[add_server(edit plan, "S", 900, apps)]
+  expect switch_off(plan, server) is none
+  expect server_charge(plan, server, start + 500) == 900
+}
+
+test "a server with nothing on it runs out the term that it's in" {
+  var plan = blank()
+  server = plan.servers[add_server(edit plan, "S", 900, [], renews_after: -5, term: 12)]
+  expect switch_off(plan, server) == start + 7
+  expect vacated_charge(plan, server, start) == 0
+}
+
+test "traffic is charged from the first move until the second, whichever end goes first" {
+  var plan = blank()
+  (a, b) = (add_app(edit plan, "A", wave: 3), add_app(edit plan, "B", wave: 1))
+  add_link(edit plan, a, b, 1005)
+  link = plan.links.values()[0]
+  expect [2, 3, 8, 9].map(it => link_charge(plan, link, start + it)) == [0, 101, 101, 0]
+}
