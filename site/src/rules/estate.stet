@@ -56,4 +56,10 @@ pub data Settings {
 // The first month after the budget.
 pub fn Settings.end(self) -> Int { @start + @years * 12 }
 
+pub fn Settings.months(self) -> List<Month> {
+  claim result.size == @years * 12 and every i, month in result { month == @start + i }
+
+  List.filled_by(@years * 12, i => @start + i)
+}
+
 pub fn Settings.month_of_wave(self, wave: Wave) -> Month { @start + wave * 3 }

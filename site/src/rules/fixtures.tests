@@ -32,3 +32,38 @@ pub fn add_server(
 pub fn add_link(edit plan: Plan, from: AppId, to: AppId, volume: Gigabytes) {
   _ = plan.save_link(none, Link { from, to, volume })
 }
+
+// The makings of a generated plan. It has six applications, so servers and traffic often overlap.
+pub type Which = Int where 0 <= it < 6
+pub type Cost = Int where 0 <= it <= 5000
+
+pub type Step =
+  | host(Which, Cost)
+  | wait_until(Which, Which)
+  | server(Cost, List<Which>, renews_after: i8, Term)
+  | link(Which, Which, Gigabytes)
+  | move(Which, Which?)
+  | bind(Which, Which)
+  | limit_waves(Which)
+
+pub fn build(steps: [Step]) -> Plan {
+  var plan = blank()
+  ids = List.filled_by(6, i => add_app(edit plan, "App {i}", hosting: 100 * i))
+  for step in steps {
+    match step {
+      :host(app, hosting) => plan.update_app(ids[app], App { ..plan.apps[ids[app]], hosting })
+      :wait_until(app, wave) =>
+        plan.update_app(ids[app], App { ..plan.apps[ids[app]], ready: start + 3 * wave })
+      :server(cost, apps, renews_after, term) => {
+        residents = Set.of(apps.map(app => ids[app])).keys()
+        add_server(edit plan, "Server", cost, residents, renews_after: renews_after / 4, term: term)
+      }
+      :link(from, to, volume) => add_link(edit plan, ids[from], ids[to], volume)
+      :move(app, wave) => plan.move(ids[app], wave)
+      :bind(app, partner) => plan.bind(ids[app], [ids[partner]], plan.wave_of(ids[partner]))
+      :limit_waves(size) => plan.change_settings(Settings { ..plan.settings, wave_size: size + 1 })
+    }
+  }
+
+  plan
+}

@@ -1,0 +1,48 @@
+// Adds the charges up into a bill for each month.
+import ./calendar { Month }
+import ./charges { hosting_charge, link_charge, server_charge, vacated_charge }
+import ./plan { Plan }
+
+pub data Bill {
+  old_hosting: Int = 0,
+  new_hosting: Int = 0,
+  traffic: Int = 0,
+  vacated: Int = 0,  // The part of `old_hosting` that's for applications which have already left.
+}
+
+pub fn Bill.total(self) -> Int { @old_hosting + @new_hosting + @traffic }
+
+// What's paid only because the estate is in two places.
+pub fn Bill.overlap(self) -> Int { @vacated + @traffic }
+
+// All that's charged in a month, as a proof sees it.
+pub spec fn charged(plan: Plan, month: Month) -> Int {
+  plan.servers.values().sum(server => server_charge(plan, server, month))
+    + plan.apps.keys().sum(id => hosting_charge(plan, id, month))
+    + plan.links.values().sum(link => link_charge(plan, link, month))
+}
+
+pub fn bill(plan: Plan, month: Month) -> Bill {
+  claim result.old_hosting + result.new_hosting + result.traffic == charged(plan, month)
+
+  Bill {
+    old_hosting: plan.servers.values().sum(server => server_charge(plan, server, month)),
+    new_hosting: plan.apps.keys().sum(id => hosting_charge(plan, id, month)),
+    traffic: plan.links.values().sum(link => link_charge(plan, link, month)),
+    vacated: plan.servers.values().sum(server => vacated_charge(plan, server, month)),
+  }
+}
+
+// A bill for each month of the budget.
+pub fn monthly_bills(plan: Plan) -> List<Bill> {
+  plan.settings.months().map(month => bill(plan, month))
+}
+
+pub fn add_up(bills: [Bill]) -> Bill {
+  Bill {
+    old_hosting: bills.sum(each => each.old_hosting),
+    new_hosting: bills.sum(each => each.new_hosting),
+    traffic: bills.sum(each => each.traffic),
+    vacated: bills.sum(each => each.vacated),
+  }
+}

@@ -1,0 +1,111 @@
+// What a plan costs over its whole budget. These multiply where the monthly bills would add, which
+// makes them quick enough to try on thousands of moves, and they're proved to come to the same.
+import ./bills { charged }
+import ./calendar { Month }
+import ./charges {
+  crossing, hosting_charge, link_charge, link_price, never_month, server_charge, switch_off,
+}
+import ./estate { AppId, Link, Server, Settings }
+import ./plan { Plan }
+
+// What a monthly price comes to over the months of the budget that are in `from..until`.
+pub fn price_between(settings: Settings, price: Int, from: Int, until: Int) -> Int {
+  claim result == settings.months().sum(month => if from <= month < until { price } else { 0 })
+
+  proof steady_sum(settings.months(), settings.start, price, from, until)
+  price * max(0, min(until, settings.end()) - max(from, settings.start))
+}
+
+proof fn steady_sum(months: [Month], first: Int, price: Int, from: Int, until: Int) {
+  require every i, month in months { month == first + i }
+  claim months.sum(month => if from <= month < until { price } else { 0 })
+    == price * max(0, min(until, first + months.size) - max(from, first))
+
+  if months.size > 0 {
+    steady_sum(months[..months.size - 1], first, price, from, until)
+  }
+}
+
+pub fn server_total(plan: Plan, server: Server) -> Int {
+  claim result == plan.settings.months().sum(month => server_charge(plan, server, month))
+
+  price_between(plan.settings, server.cost, 0, switch_off(plan, server) else never_month)
+}
+
+pub fn hosting_total(plan: Plan, id: AppId) -> Int {
+  claim result == plan.settings.months().sum(month => hosting_charge(plan, id, month))
+
+  price = plan.apps.get(id)?.hosting else 0
+  price_between(plan.settings, price, plan.move_month(id) else never_month, never_month)
+}
+
+pub fn link_total(plan: Plan, link: Link) -> Int {
+  claim result == plan.settings.months().sum(month => link_charge(plan, link, month))
+
+  (from, until) = crossing(plan, link)
+  price_between(plan.settings, link_price(plan.settings, link), from, until)
+}
+
+pub fn total_cost(plan: Plan) -> Int {
+  claim result == plan.settings.months().sum(month => charged(plan, month))
+
+  old_hosting = plan.servers.values().sum(server => server_total(plan, server))
+  new_hosting = plan.apps.keys().sum(id => hosting_total(plan, id))
+  traffic = plan.links.values().sum(link => link_total(plan, link))
+
+  spec months = plan.settings.months()
+  prove old_hosting
+    == plan.servers.values().sum(server => months.sum(month => server_charge(plan, server, month)))
+  prove new_hosting
+    == plan.apps.keys().sum(id => months.sum(month => hosting_charge(plan, id, month)))
+  prove traffic
+    == plan.links.values().sum(link => months.sum(month => link_charge(plan, link, month)))
+  proof by_item_or_by_month(plan)
+
+  old_hosting + new_hosting + traffic
+}
+
+// Adding up each item's months comes to the same as adding up each month's items.
+proof fn by_item_or_by_month(plan: Plan) {
+  spec months = plan.settings.months()
+  spec servers = plan.servers.values()
+  spec apps = plan.apps.keys()
+  spec links = plan.links.values()
+  claim months.sum(month => charged(plan, month))
+    == servers.sum(server => months.sum(month => server_charge(plan, server, month)))
+      + apps.sum(id => months.sum(month => hosting_charge(plan, id, month)))
+      + links.sum(link => months.sum(month => link_charge(plan, link, month)))
+
+  swap_sums(servers, months, (server, month) => server_charge(plan, server, month))
+  swap_sums(apps, months, (id, month) => hosting_charge(plan, id, month))
+  swap_sums(links, months, (link, month) => link_charge(plan, link, month))
+  sum_of_three(
+    months,
+    month => servers.sum(server => server_charge(plan, server, month)),
+    month => apps.sum(id => hosting_charge(plan, id, month)),
+    month => links.sum(link => link_charge(plan, link, month)),
+  )
+}
+
+proof fn swap_sums<T: Exact>(items: [T], months: [Month], charge: fn(T, Month) -> Int) {
+  claim items.sum(item => months.sum(month => charge(item, month)))
+    == months.sum(month => items.sum(item => charge(item, month)))
+
+  sum_by_rows_or_columns(
+    items,
+    months,
+    charge,
+    item => months.sum(month => charge(item, month)),
+    month => items.sum(item => charge(item, month)),
+  )
+}
+
+proof fn sum_of_three(
+  months: [Month],
+  a: fn(Month) -> Int,
+  b: fn(Month) -> Int,
+  c: fn(Month) -> Int,
+) {
+  claim months.sum(month => a(month) + b(month) + c(month))
+    == months.sum(a) + months.sum(b) + months.sum(c)
+}
