@@ -1,3 +1,5 @@
+import ./views/board { Board }
+
 view Page() {
-  <main class="flow"><h1>"Server Move Waves"</h1></main>
+  <main class="page"><h1>"Server Move Waves"</h1><Board/></main>
 }

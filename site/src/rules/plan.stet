@@ -9,6 +9,8 @@ pub type Plan {
   pub readonly apps: Map<AppId, App> = Map(),
   pub readonly servers: Map<ServerId, Server> = Map(),
   pub readonly links: Map<LinkId, Link> = Map(),
+  // The order of the cards on the board, which makes no difference to any cost.
+  pub readonly order: List<AppId> = [],
   // An application that isn't here is staying where it is.
   waves: Map<AppId, Wave> = Map(),
   // Applications that have the same number here are inseparable.
@@ -58,6 +60,16 @@ pub fn Plan.are_inseparable(self, a: AppId, b: AppId) -> Bool {
   a == b or (@groups.has(a) and @groups.get(a) == @groups.get(b))
 }
 
+// The applications that have to move with this one, and itself.
+pub fn Plan.group_of(self, id: AppId) -> List<AppId> {
+  claim every other: AppId { result.has(other) == @are_inseparable(id, other) }
+
+  group = @groups.get(id) else return [id]
+  @groups.keys().filter(other => @groups[other] == group)
+}
+
+pub fn Plan.name_of(self, id: AppId) -> Text { @apps[id].name }
+
 fn Plan.take_id(edit self) -> Int {
   @next_id += 1
   @next_id - 1
@@ -68,6 +80,7 @@ pub fn Plan.add_app(edit self, app: App) -> AppId {
 
   id = AppId(@take_id())
   @apps[id] = app
+  @order.push(id)
   id
 }
 
@@ -82,6 +95,7 @@ pub fn Plan.remove_app(edit self, id: AppId) {
 
   vacate(edit @servers, id)
   @links.retain((_, link) => link.from != id and link.to != id)
+  @order.retain(other => other != id)
   @waves.swap_remove(id)
   @groups.swap_remove(id)
   @apps.retain((other, _) => other != id)
@@ -141,8 +155,14 @@ pub fn Plan.move(edit self, id: AppId, wave: Wave?) {
   claim identical(self, Plan { ..old self, waves: @waves })
 
   if not @can_place(id, wave) { fail Refusal.missing }
-  movers = @apps.keys().filter(other => @are_inseparable(id, other))
+  movers = @group_of(id)
   assign(edit @waves, movers, wave)
+}
+
+// Puts an application just before another in the order of the cards, or else last.
+pub fn Plan.put_before(edit self, id: AppId, next: AppId?) {
+  @order.retain(other => other != id)
+  @order.insert(@order.find_where(other => other == next) else @order.size, id)
 }
 
 // Takes every application off the schedule.

@@ -1,0 +1,59 @@
+// A plan that's small enough to cost by hand, and the steps that the page tests share.
+import json
+import test_tabs { BrowserTab, css, open_blank_tab }
+import ./rules/estate { App }
+import ./rules/fixtures { add_app, add_link, add_server, blank, start }
+import ./rules/plan { Plan }
+
+// The budget is the 36 months from January 2027.
+// - Granite is emptied in month 12, misses its renewal in month 7, and so runs for 19 months.
+// - Slate runs for all 36, since Maps never leaves.
+// - Payroll's traffic costs $200 for 3 months, and that of Maps costs $50 for 33.
+pub fn small_plan() -> Plan {
+  var plan = blank()
+  payroll = add_app(edit plan, "Payroll", hosting: 400)
+  pensions = add_app(edit plan, "Pensions", hosting: 300)
+  ledger = add_app(edit plan, "Ledger", hosting: 200, wave: 1)
+  archive = add_app(edit plan, "Archive", hosting: 50, wave: 4)
+  maps = plan.add_app(App { name: "Maps", hosting: 100, ready: start + 6 })
+  plan.bind(payroll, [pensions], 0)
+  add_server(
+    edit plan,
+    "Granite",
+    5000,
+    [payroll, pensions, ledger, archive],
+    renews_after: 7,
+    term: 12,
+  )
+  add_server(edit plan, "Slate", 1000, [maps], renews_after: 4, term: 6)
+  add_link(edit plan, payroll, ledger, 2000)
+  add_link(edit plan, maps, ledger, 500)
+  plan
+}
+
+pub fn open_plan(plan: Plan) -> BrowserTab {
+  tab = open_blank_tab()
+  tab.visit("/")
+  tab.store(:local, "plan", json.encode(plan))
+  tab.reload()
+  tab
+}
+
+// The applications in each column, from "Not scheduled" on.
+pub fn board_of(tab: BrowserTab) -> List<Text> {
+  List.filled_by(tab.count(css(".column")), i => tab.texts(css("#column-{i} .name")).join(", "))
+}
+
+// Lifts a card with the keyboard, and carries it this many columns to the right without dropping
+// it.
+pub fn carry(tab: BrowserTab, card: Str, columns: Int) {
+  tab.press_in("Move {card}", "space")
+  for _ in 0..columns.abs() {
+    tab.press(if columns > 0 { "right" } else { "left" })
+  }
+}
+
+pub fn move_card(tab: BrowserTab, card: Str, columns: Int) {
+  carry(tab, card, columns)
+  tab.press("space")
+}

@@ -1,0 +1,88 @@
+// The made-up department that a first visit shows. Its plan is a fair first draft, with a few
+// expensive mistakes left to find.
+import time
+import ./calendar { Quarter }
+import ./contract { Contract, RenewalDate, Term }
+import ./estate { Amount, App, AppId, Gigabytes, Link, Name, Server, Settings, Wave }
+import ./plan { Plan }
+
+pub fn example(start: Quarter) -> Plan {
+  build(start) catch _ { panic("the example only names its own applications") }
+}
+
+fn build(start: Quarter) -> Plan {
+  var plan = Plan(Settings { title: "Example: Department of Land and Water", start })
+
+  website = app(edit plan, "Public website", 1400, 0)
+  email = app(edit plan, "Email", 2000, 0)
+  intranet = app(edit plan, "Intranet", 700, 0)
+  permits = app(edit plan, "Permits", 2900, 1, ready: 1)
+  payments = app(edit plan, "Payments", 1100, 1)
+  grants = app(edit plan, "Grants", 2400, 1)
+  floods = app(edit plan, "Flood alerts", 1700, 1)
+  inspections = app(edit plan, "Inspections", 1900, 2)
+  ledger = app(edit plan, "Ledger", 3800, 2, ready: 2)
+  maps = app(edit plan, "Map tiles", 2200, 2)
+  payroll = app(edit plan, "Payroll", 4200, 3, ready: 3)
+  pensions = app(edit plan, "Pensions", 5100, 3)
+  registry = app(edit plan, "Land registry", 4600, 4, ready: 4)
+  cases = app(edit plan, "Case files", 3100, 4)
+  microfiche = app(edit plan, "Microfiche index", 250, 5)
+  archive = app(edit plan, "Records archive", 1800, 5, ready: 5)
+  fleet = app(edit plan, "Fleet bookings", 300, none)
+  rooms = app(edit plan, "Room bookings", 150, none)
+  plan.bind(permits, [payments], 1)
+  plan.bind(payroll, [pensions], 3)
+
+  server(
+    edit plan,
+    "Granite",
+    34_000,
+    [payroll, pensions, ledger, microfiche],
+    renews_after: 10,
+    term: 24,
+  )
+  server(
+    edit plan,
+    "Basalt",
+    18_500,
+    [permits, payments, grants, inspections, fleet],
+    renews_after: 7,
+    term: 12,
+  )
+  server(edit plan, "Flint", 12_400, [registry, maps, floods], renews_after: 13, term: 12)
+  server(edit plan, "Marble", 9600, [cases, archive], renews_after: 16, term: 36)
+  server(edit plan, "Slate", 7200, [website, permits, floods], renews_after: 1, term: 6)
+  server(edit plan, "Quartz", 4300, [email, intranet, rooms], renews_after: 0, term: 3)
+
+  link(edit plan, maps, registry, 64_000)
+  link(edit plan, maps, floods, 22_000)
+  link(edit plan, cases, archive, 41_000)
+  link(edit plan, cases, inspections, 9000)
+  link(edit plan, payroll, ledger, 12_000)
+  link(edit plan, payroll, pensions, 30_000)
+  link(edit plan, payments, ledger, 6000)
+  link(edit plan, grants, ledger, 4000)
+  link(edit plan, website, permits, 15_000)
+  link(edit plan, rooms, email, 1000)
+  plan
+}
+
+// `ready` is the first wave that the application could be in.
+fn app(edit plan: Plan, name: Name, hosting: Amount, wave: Wave?, ready: Wave? = none) -> AppId {
+  quarter = if ready is some(first) { Quarter.of(plan.settings.month_of_wave(first)) } else { none }
+  id = plan.add_app(App { name, hosting, ready: quarter })
+  plan.move(id, wave)
+  id
+}
+
+// The contract renews in the middle of the month that's `renews_after` months into the plan.
+fn server(edit plan: Plan, name: Name, cost: Amount, apps: [AppId], renews_after: Int, term: Term) {
+  month = plan.settings.start + renews_after
+  renews_on = time.Date.of(month / 12, month % 12 + 1, 15) else panic("every month has a 15th")
+  _ = plan.save_server(none, Server { name, cost, contract: Contract { renews_on, term }, apps })
+}
+
+fn link(edit plan: Plan, from: AppId, to: AppId, volume: Gigabytes) {
+  _ = plan.save_link(none, Link { from, to, volume })
+}

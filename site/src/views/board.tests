@@ -1,0 +1,56 @@
+import test_tabs { css, open_tab }
+import ../helpers { board_of, carry, move_card, open_plan, small_plan }
+import ../rules/estate { Settings }
+
+with test_tabs
+
+const at_first: List<Text> = ["Maps", "Payroll, Pensions", "Ledger", "", "", "Archive", ""]
+
+test "a first visit shows the example, from the next quarter on" {
+  tab = open_tab("/")
+  expect tab.texts(css(".column h3"))
+    == ["Not scheduled", "Q2 2027", "Q3 2027", "Q4 2027", "Q1 2028", "Q2 2028", "Q3 2028"]
+  expect tab.count(css(".column .name")) == 18
+}
+
+test "a card names its servers and adds up the new hosting of its applications" {
+  tab = open_plan(small_plan())
+  expect board_of(tab) == at_first
+  expect tab.texts(css("#column-1 .server-tag")) == ["Granite"]
+  expect tab.texts(css("#column-1 .price")) == ["$700/mo"]
+  expect tab.texts(css("#column-1 .load")) == ["Wave 1 · 2 of 5"]
+}
+
+test "inseparable applications are dragged as one card, and stay there after a reload" {
+  tab = open_plan(small_plan())
+  tab.drag(css("#column-1 .price"), css("#column-3 ul"))
+  tab.reload()
+  expect board_of(tab) == ["Maps", "", "Ledger", "Payroll, Pensions", "", "Archive", ""]
+}
+
+test "a card lands where it's dropped among the others, and can be taken off the schedule" {
+  tab = open_plan(small_plan())
+  move_card(tab, "Archive", -3)
+  expect board_of(tab)[2] == "Archive, Ledger"
+  move_card(tab, "Ledger", -2)
+  expect board_of(tab) == ["Maps, Ledger", "Payroll, Pensions", "Archive", "", "", "", ""]
+}
+
+test "Escape puts a lifted card back" {
+  tab = open_plan(small_plan())
+  carry(tab, "Ledger", 2)
+  tab.press("escape")
+  expect board_of(tab) == at_first
+}
+
+test "a card that's too early and a wave that's too full are allowed, but marked" {
+  var plan = small_plan()
+  plan.change_settings(Settings { ..plan.settings, wave_size: 2 })
+  tab = open_plan(plan)
+  expect tab.count(css(".early, .overfull")) == 0
+  move_card(tab, "Maps", 1)
+  expect tab.texts(css(".early")) == ["Not ready until Q3 2027"]
+  expect tab.texts(css(".overfull")) == ["Wave 1 · 3 of 2, too many"]
+  move_card(tab, "Maps", 2)
+  expect tab.count(css(".early, .overfull")) == 0
+}

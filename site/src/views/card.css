@@ -1,0 +1,39 @@
+.face {
+  display: grid;
+  flex: 1;
+  gap: 0.2rem;
+  min-width: 0;
+}
+
+.name {
+  font-weight: 600;
+  line-height: 1.25;
+  overflow-wrap: anywhere;
+}
+
+.tags {
+  display: flex;
+  flex-wrap: wrap;
+  align-items: center;
+  gap: 0.2rem 0.3rem;
+}
+
+.price,
+.flag {
+  color: var(--muted-foreground);
+  font-size: 0.82rem;
+}
+
+.flag {
+  display: flex;
+  gap: 0.3rem;
+  margin: 0;
+  line-height: 1.25;
+}
+
+.flag :global(svg) {
+  flex: none;
+  margin-top: 0.1em;
+}
+
+.early { color: var(--destructive) }

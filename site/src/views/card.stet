@@ -1,0 +1,28 @@
+// What a card on the board shows.
+import icons { Icon }
+import ../rules/calendar { quarter_name }
+import ../rules/cards { Card, is_ready, servers_of }
+import ../workspace
+import ./server_tag { ServerTag }
+import ./words { money }
+
+pub view CardFace(card: Card) {
+  live plan = workspace.plan
+  live apps = card.apps.filter_map(id => @plan.apps.get(id))
+  live ready = @apps.map(app => app.ready else 0).max() else 0
+  live is_early = card.wave is some(wave) and not is_ready(@plan, card.apps, wave)
+
+  <div class="face">
+    for i, app in @apps key i { <strong class="name">{app.name}</strong> }
+    <div class="tags">
+      for id in servers_of(@plan, card.apps) key id { <ServerTag id={id}/> }
+      <span class="price">"{money(@apps.sum(app => app.hosting))}/mo"</span>
+    </div>
+    if card.apps.size > 1 { <p class="flag"><Icon name={icons.link}/>"Inseparable"</p> }
+    if @is_early {
+      <p class="flag early">
+        <Icon name={icons.triangle_alert}/>"Not ready until {quarter_name(@ready)}"
+      </p>
+    }
+  </div>
+}

@@ -1,0 +1,9 @@
+.server-tag {
+  display: inline-block;
+  max-width: 100%;
+  padding: 0 0.4rem;
+  overflow: hidden;
+  font-size: 0.8rem;
+  text-overflow: ellipsis;
+  white-space: nowrap;
+}

@@ -1,0 +1,13 @@
+// How amounts and waves are written, in the open plan's currency and calendar.
+import locale
+import ../rules/calendar { quarter_name }
+import ../rules/estate { Wave }
+import ../workspace
+
+pub fn money(amount: Int) -> Text {
+  locale.money(amount, workspace.plan.settings.currency.code, decimals: 0)
+}
+
+pub fn wave_name(wave: Wave?) -> Text {
+  quarter_name(workspace.plan.settings.month_of_wave(wave else return "Not scheduled"))
+}

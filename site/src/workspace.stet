@@ -1,0 +1,33 @@
+// The plan that's open. It's saved in the browser at each change, and each change can be undone.
+import locale
+import storage
+import extra/undo
+import ./rules/calendar { Quarter, quarter_after }
+import ./rules/example { example }
+import ./rules/plan { Plan, Refusal }
+
+// A new plan starts with the next quarter.
+pub var next_quarter = find_next_quarter()
+
+var history = undo.History<Plan>.new(max_steps: 200)
+
+// Undoing past another tab's change would erase it.
+live saved = storage.slot("plan", example(@next_quarter), on.outside_change: @history.clear())
+
+pub live plan = @saved.value
+
+fn find_next_quarter() -> Quarter {
+  fallback: Quarter = 2027 * 12  // This is for a device whose clock is in the wrong century.
+  quarter_after(locale.local_date(Clock.now()) else return fallback) else fallback
+}
+
+// Makes a change as one step. If it's refused partway, none of it is made.
+pub fn change(make: pure fn(edit Plan) fails Refusal) {
+  before = @saved.change(current => {
+    var changed = copy current
+    make(edit changed)
+    replace(edit current, changed)
+  })
+
+  if before != @plan { @history.record(before) }
+}
