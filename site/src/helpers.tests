@@ -57,3 +57,5 @@ pub fn move_card(tab: BrowserTab, card: Str, columns: Int) {
   carry(tab, card, columns)
   tab.press("space")
 }
+
+pub fn total_of(tab: BrowserTab) -> Text { tab.texts(css("#total dd"))[0] }

@@ -17,18 +17,35 @@
 
 .backlog { border-top-color: var(--old) }
 
-header { padding: 0.55rem 0.65rem 0.15rem }
+/* The header and footer keep their heights, so that nothing shifts under a card that's carried. */
+header {
+  display: grid;
+  grid-template: 1.5rem 1.5rem / 1fr auto;
+  align-items: center;
+  padding: 0.4rem 0.6rem 0;
+  white-space: nowrap;
+}
+
+footer {
+  height: 1.6rem;
+  padding-inline: 0.6rem;
+}
 
 h3 {
   margin: 0;
   font-size: 1.07rem;
 }
 
-.load {
+p {
   margin: 0;
   color: var(--muted-foreground);
-  font-size: 0.85rem;
+  font-size: 0.86rem;
 }
+
+.caption,
+.drop-price { grid-column: 1 / -1 }
+
+.caption b { color: var(--foreground) }
 
 .overfull {
   color: var(--destructive);
@@ -56,4 +73,30 @@ h3 {
   border-radius: 6px;
   background: var(--card);
   box-shadow: 0 1px 2px rgb(0 0 0 / 0.06);
+}
+
+.drop-price {
+  border-radius: 1rem;
+  background: var(--card);
+  font-size: 0.95rem;
+  font-weight: 700;
+  text-align: center;
+}
+
+.cheaper {
+  background: var(--success);
+  color: var(--card);
+}
+
+.dearer {
+  background: var(--destructive-soft);
+  color: var(--destructive);
+}
+
+.ending {
+  overflow: hidden;
+  color: var(--success);
+  font-weight: 600;
+  text-overflow: ellipsis;
+  white-space: nowrap;
 }

@@ -1,49 +1,75 @@
 // The board, with a column for each wave.
+import icons { Icon }
 import extra/sortable
-import ../rules/cards { Card, all_cards, columns, wave_load }
-import ../rules/estate { AppId, Wave }
-import ../workspace
+import ../moving
+import ../rules/calendar { date_name, month_of }
+import ../rules/cards { wave_load }
+import ../rules/estate { Wave }
+import ../rules/forecast { switch_offs }
 import ./card { CardFace }
-import ./words { wave_name }
-
-live waves = columns(workspace.plan)
-live cards = all_cards(workspace.plan)
-live lists = @waves.map(wave => @cards.filter(card => card.wave == wave))
-live board = sortable.board(@lists, card => card.id, card => card.title, on.move: drop(value))
-
-fn drop(move: sortable.Move<AppId>) {
-  wave = @waves[move.to.list]
-  workspace.change(plan => {
-    plan.move(move.id, wave)
-    plan.put_before(move.id, move.before)
-  })
-}
+import ./words { money, money_change, wave_name }
 
 pub view Board() {
   <div class="board">
-    for index, wave in @waves key index { <Column index={index} wave={wave}/> }
+    for index, wave in moving.waves key index { <Column index={index} wave={wave}/> }
   </div>
 }
 
 view Column(index: Size, wave: Wave?) {
-  live load = wave_load(workspace.plan, wave)
-  live limit = workspace.plan.settings.wave_size
-  live is_overfull = wave is not none and @load > @limit
-
   <section class="column" class.backlog={wave is none} id="column-{index}">
     <header>
       <h3>{wave_name(wave)}</h3>
-      <p class="load" class.overfull={@is_overfull}>
-        if wave is none {
-          {@load.with_noun("application", "applications")}
-        } else {
-          "Wave {index} · {@load} of {@limit}"
-          if @is_overfull { ", too many" }
-        }
-      </p>
+      <Load wave={wave}/>
+      if moving.prices.get(index) is some(price) {
+        <p class="drop-price" class.cheaper={price < 0} class.dearer={price > 0}>
+          if price == 0 { "No change" } else { {money_change(price)} }
+        </p>
+      } else if wave is some(number) {
+        <p class="caption">
+          <b>{money(moving.forecast.quarter(number).total())}</b>" this quarter"
+        </p>
+      } else {
+        <p class="caption">"Staying on old servers"</p>
+      }
     </header>
-    <sortable.Column board={@board} index={index} label={wave_name(wave)} class="cards">
+    <sortable.Column board={moving.board} index={index} label={wave_name(wave)} class="cards">
       view row(card) { <CardFace card={card}/> }
     </sortable.Column>
+    <footer>
+      if wave is some(number) { <Endings wave={number}/> }
+    </footer>
   </section>
+}
+
+view Load(wave: Wave?) {
+  live load = wave_load(moving.shown, wave)
+  live limit = moving.shown.settings.wave_size
+
+  if wave is none {
+    <p class="load">"{@load}"</p>
+  } else if @load > @limit {
+    <p
+      class="load overfull"
+      data-tip="That's more than the {@limit} that the team can move in a wave."
+    >
+      <Icon name={icons.triangle_alert}/>
+      "{@load} of {@limit}"
+    </p>
+  } else {
+    <p class="load" data-tip="The team can move {@limit} in a wave.">"{@load} of {@limit}"</p>
+  }
+}
+
+// The servers that are switched off during a wave's quarter.
+view Endings(wave: Wave) {
+  live first = moving.shown.settings.month_of_wave(wave)
+  live offs = switch_offs(moving.shown).filter(off => @first <= month_of(off.date) < @first + 3)
+  live dates = @offs.map(off => "{off.name} is switched off on {date_name(off.date)}.")
+
+  if not @offs.is_empty() {
+    <p class="ending" data-tip={@dates.join(" ")}>
+      <Icon name={icons.power}/>
+      if @offs is [only] { " {only.name} goes off" } else { " {@offs.size} servers go off" }
+    </p>
+  }
 }

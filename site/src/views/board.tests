@@ -1,5 +1,5 @@
 import test_tabs { css, open_tab }
-import ../helpers { board_of, carry, move_card, open_plan, small_plan }
+import ../helpers { board_of, carry, move_card, open_plan, small_plan, total_of }
 import ../rules/estate { Settings }
 
 with test_tabs
@@ -18,7 +18,7 @@ test "a card names its servers and adds up the new hosting of its applications" 
   expect board_of(tab) == at_first
   expect tab.texts(css("#column-1 .server-tag")) == ["Granite"]
   expect tab.texts(css("#column-1 .price")) == ["$700/mo"]
-  expect tab.texts(css("#column-1 .load")) == ["Wave 1 · 2 of 5"]
+  expect tab.texts(css("#column-1 .load")) == ["2 of 5"]
 }
 
 test "inseparable applications are dragged as one card, and stay there after a reload" {
@@ -50,7 +50,30 @@ test "a card that's too early and a wave that's too full are allowed, but marked
   expect tab.count(css(".early, .overfull")) == 0
   move_card(tab, "Maps", 1)
   expect tab.texts(css(".early")) == ["Not ready until Q3 2027"]
-  expect tab.texts(css(".overfull")) == ["Wave 1 · 3 of 2, too many"]
+  expect tab.texts(css(".overfull")) == ["3 of 2"]
   move_card(tab, "Maps", 2)
   expect tab.count(css(".early, .overfull")) == 0
+}
+
+test "a lifted card puts a price on every column, and the total follows it until it's put back" {
+  tab = open_plan(small_plan())
+  carry(tab, "Archive", -2)
+
+  // Leaving by Q3 saves a year of Granite, and each quarter sooner adds $150 of new hosting.
+  expect tab.texts(css(".drop-price"))
+    == ["+$83,800", "−$59,400", "−$59,550", "−$59,700", "+$150", "No change", "−$150"]
+  expect total_of(tab) == "$106,550"
+
+  tab.press("escape")
+  expect total_of(tab) == "$166,250" and tab.count(css(".drop-price")) == 0
+}
+
+test "each wave has its quarter's bill, and the servers that go off in it" {
+  tab = open_plan(small_plan())
+  move_card(tab, "Archive", -2)
+  expect tab.texts(css(".caption b"))
+    == ["$20,700", "$20,850", "$11,000", "$6,000", "$6,000", "$6,000"]
+  expect tab.texts(css(".ending")) == ["Granite goes off"]
+  expect tab.attribute(css("#column-3 .ending"), "data-tip")
+    == "Granite is switched off on 15 Aug 2027."
 }

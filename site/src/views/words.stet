@@ -11,3 +11,8 @@ pub fn money(amount: Int) -> Text {
 pub fn wave_name(wave: Wave?) -> Text {
   quarter_name(workspace.plan.settings.month_of_wave(wave else return "Not scheduled"))
 }
+
+// A change in cost, which always has its sign.
+pub fn money_change(amount: Int) -> Text {
+  if amount < 0 { "−{money(-amount)}" } else { "+{money(amount)}" }
+}

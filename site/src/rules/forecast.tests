@@ -1,0 +1,11 @@
+fn with_bills(totals: [Int]) -> Forecast {
+  bills = totals.map(old_hosting => Bill { old_hosting })
+  Forecast { start: 100, staying: totals.map(_ => 10), sum: add_up(bills), bills }
+}
+
+test "a plan pays back once it has made up for the dear months, and stays ahead" {
+  expect with_bills([14, 14, 6, 6, 6, 6]).payback() == 104
+  expect with_bills([9, 14, 6, 6]).payback() == 102
+  expect with_bills([6, 6, 20]).payback() is none
+  expect with_bills([10, 10]).payback() is none
+}

@@ -1,0 +1,36 @@
+import test_tabs { BrowserTab, css }
+import ../helpers { move_card, open_plan, small_plan }
+import ../rules/fixtures { blank }
+
+with test_tabs
+
+fn figures(tab: BrowserTab) -> List<Text> { tab.texts(css(".summary dt + dd")) }
+
+test "the figures are those worked out by hand" {
+  tab = open_plan(small_plan())
+
+  // Granite's vacated room is 3 months at a half, 9 at three quarters and 7 of the whole.
+  expect figures(tab) == ["$166,250", "$131,000", "$33,000", "$2,250", "$78,500", "1 of 2"]
+
+  // It's $18,750 behind when Granite goes in August 2028, and then gains $4,000 a month.
+  expect tab.texts(css("#total dd + dd")) == ["$49,750 less than staying put, ahead from Dec 2028"]
+  expect tab.texts(css("#servers-off dd + dd")) == ["1 never emptied"]
+}
+
+test "once every server is emptied, it says when the last one goes" {
+  tab = open_plan(small_plan())
+  move_card(tab, "Maps", 3)
+  expect tab.texts(css("#servers-off dd")) == ["2 of 2", "The last on 15 Aug 2028"]
+}
+
+test "a plan that switches nothing off costs more than staying put" {
+  tab = open_plan(small_plan())
+  move_card(tab, "Archive", -5)
+  expect tab.texts(css("#total dd")) == ["$250,050", "$34,050 more than staying put"]
+}
+
+test "an empty plan costs nothing" {
+  tab = open_plan(blank())
+  expect figures(tab) == ["$0", "$0", "$0", "$0", "$0", "0 of 0"]
+  expect tab.is_visible("The same as staying put")
+}
