@@ -1,12 +1,14 @@
 import widgets/tooltips
 import ./views/board { Board }
 import ./views/summary { Summary }
+import ./views/timeline { Timeline }
 
 view Page() {
   <main class="page">
     <h1>"Server Move Waves"</h1>
     <Summary/>
     <Board/>
+    <Timeline/>
     <tooltips.Tooltips/>
   </main>
 }

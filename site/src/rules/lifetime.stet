@@ -1,0 +1,31 @@
+// The rest of an old server's life, as far as the budget goes.
+import ./charges { switch_off }
+import ./estate { Server }
+import ./plan { Plan }
+
+// Some months in which the server is paid for, and has the same number of applications on it.
+pub data Stretch { key from: Int, months: Int, remaining: Int }
+
+pub data Lifetime {
+  stretches: List<Stretch>,
+  renewals: List<Int>,  // The months in which the contract has to be signed again.
+  off: Int?,
+}
+
+pub fn lifetime_of(plan: Plan, server: Server) -> Lifetime {
+  off = switch_off(plan, server)
+  var life = Lifetime { stretches: [], renewals: [], off }
+  for month in plan.settings.months() {
+    if month == off { break }
+    if server.contract.renews_in(month) { life.renewals.push(month) }
+
+    remaining = server.apps.count(id => not plan.has_moved(id, month))
+    if life.stretches.last()?.remaining != remaining {
+      life.stretches.push(Stretch { from: month, months: 0, remaining })
+    }
+
+    life.stretches[life.stretches.size - 1].months += 1
+  }
+
+  life
+}

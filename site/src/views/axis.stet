@@ -1,0 +1,22 @@
+// The months of the budget, which the timeline and the chart both run along.
+import ../moving
+
+// How much of the axis's width this many months take up.
+pub fn percent(months: Int) -> F64 { F64(months) * 100.0 / F64(moving.shown.settings.years * 12) }
+
+pub fn percent_to(month: Int) -> F64 { percent(month - moving.shown.settings.start) }
+
+live new_years = moving.shown.settings.months().filter(month => month % 12 == 0)
+
+// A line at the start of each year.
+pub view YearLines() {
+  for month in @new_years key month { <i class="year-line" style.left="{percent_to(month)}%"></i> }
+}
+
+pub view YearLabels() {
+  <div class="years" aria-hidden="true">
+    for month in @new_years key month {
+      <span style.left="{percent_to(month)}%">"{month / 12}"</span>
+    }
+  </div>
+}

@@ -1,0 +1,68 @@
+// A bar for each old server, which drains as its applications leave and ends when it's switched
+// off.
+import icons { Icon }
+import ../moving
+import ../rules/calendar { date_name, month_name }
+import ../rules/estate { Server, ServerId }
+import ../rules/lifetime { Lifetime, Stretch, lifetime_of }
+import ./axis { YearLabels, YearLines, percent, percent_to }
+import ./server_tag { ServerTag }
+import ./words { money }
+
+pub view Timeline() {
+  <section class="panel">
+    <header>
+      <h2>"When each server can be switched off"</h2>
+      <ul class="legend">
+        <li><i class="in-use"></i>"In use"</li>
+        <li><i class="vacated"></i>"Vacated, but paid for"</li>
+        <li><i class="renewal-key"></i>"Contract renews"</li>
+      </ul>
+    </header>
+    if moving.shown.servers.is_empty() {
+      <p class="muted">"Add a server to see when it can be switched off."</p>
+    } else {
+      <div>
+        <div class="lane axis"><YearLabels/></div>
+        for id, server in moving.shown.servers key id { <Lane id={id} server={server}/> }
+      </div>
+    }
+  </section>
+}
+
+view Lane(id: ServerId, server: Server) {
+  live life = lifetime_of(moving.shown, server)
+
+  <div class="lane server">
+    <div class="label"><ServerTag id={id}/><small>"{money(server.cost)}/mo"</small></div>
+    <div class="track" aria-hidden="true">
+      <YearLines/>
+      for stretch in @life.stretches { <Bar stretch={stretch} apps={server.apps.size}/> }
+      for month in @life.renewals key month {
+        <i
+          class="renewal"
+          style.left="{percent_to(month)}%"
+          data-tip="Renews on {date_name(server.contract.date_in(month))}"
+        ></i>
+      }
+    </div>
+    if @life.off is some(month) {
+      <p class="fate off">
+        <Icon name={icons.power}/>" {date_name(server.contract.date_in(month))}"
+      </p>
+    } else {
+      <p class="fate on">"Never emptied"</p>
+    }
+  </div>
+}
+
+view Bar(stretch: Stretch, apps: Int) {
+  <div
+    class="stretch vacated"
+    style.left="{percent_to(stretch.from)}%"
+    style.width="{percent(stretch.months)}%"
+    data-tip="{stretch.remaining} of {apps} still on it from {month_name(stretch.from)}"
+  >
+    <div class="in-use" style.height="{stretch.remaining * 100 / max(apps, 1)}%"></div>
+  </div>
+}

@@ -1,0 +1,43 @@
+import test_tabs { BrowserTab, css }
+import ../helpers { carry, open_plan, small_plan }
+import ../rules/fixtures { blank }
+
+with test_tabs
+
+// Where each of these parts is drawn, as the month that it starts in and the months that it covers.
+fn months_drawn(tab: BrowserTab, selector: Str) -> List<(F64, F64)> {
+  track = tab.bounding_boxes(css(".track"))[0]
+  month = track.width / 36.0
+  tab.bounding_boxes(css(selector))
+    .map(box => (((box.x - track.x) / month).round(), (box.width / month).round()))
+}
+
+test "each server has the day that it's switched off, which follows a card that's carried" {
+  tab = open_plan(small_plan())
+  expect tab.texts(css(".lane .label small")) == ["$5,000/mo", "$1,000/mo"]
+  expect tab.texts(css(".fate")) == ["15 Aug 2028", "Never emptied"]
+  carry(tab, "Archive", -2)
+  expect tab.texts(css(".fate")) == ["15 Aug 2027", "Never emptied"]
+}
+
+test "a bar drains as applications leave, and runs to the end of the paid term" {
+  tab = open_plan(small_plan())
+  expect months_drawn(tab, ".stretch") == [(0.0, 3.0), (3.0, 9.0), (12.0, 7.0), (0.0, 36.0)]
+
+  full = tab.bounding_boxes(css(".stretch"))[0].height
+  quarters =
+    tab.bounding_boxes(css(".stretch .in-use")).map(box => (box.height * 4.0 / full).round())
+  expect quarters.filter(height => height > 0.0) == [2.0, 1.0, 4.0]
+}
+
+test "only the renewals that have to be signed are marked" {
+  tab = open_plan(small_plan())
+  expect months_drawn(tab, ".renewal").map(mark => mark.0)
+    == [7.0, 4.0, 10.0, 16.0, 22.0, 28.0, 34.0]
+  expect months_drawn(tab, ".lane .years span").map(label => label.0) == [0.0, 12.0, 24.0]
+  expect tab.texts(css(".lane .years span")) == ["2027", "2028", "2029"]
+}
+
+test "with no servers, the timeline says what to do" {
+  expect open_plan(blank()).is_visible("Add a server to see when it can be switched off.")
+}
