@@ -1,5 +1,6 @@
 import widgets/tooltips
 import ./views/board { Board }
+import ./views/chart { Chart }
 import ./views/summary { Summary }
 import ./views/timeline { Timeline }
 
@@ -9,6 +10,7 @@ view Page() {
     <Summary/>
     <Board/>
     <Timeline/>
+    <Chart/>
     <tooltips.Tooltips/>
   </main>
 }

@@ -16,3 +16,8 @@ pub fn wave_name(wave: Wave?) -> Text {
 pub fn money_change(amount: Int) -> Text {
   if amount < 0 { "−{money(-amount)}" } else { "+{money(amount)}" }
 }
+
+// An amount that's rounded for a chart's axis, such as $30K.
+pub fn short_money(amount: Int) -> Text {
+  locale.money(amount, workspace.plan.settings.currency.code, compact: true)
+}

@@ -1,0 +1,66 @@
+// The bill for each month, stacked by kind, against what it would be if nothing moved.
+import ../moving
+import ../rules/bills { Bill }
+import ../rules/calendar { month_name }
+import ../rules/scale { grid_step }
+import ./axis { YearLabels }
+import ./words { money, short_money }
+
+live totals = moving.forecast.bills.map(bill => bill.total())
+live step = grid_step((@totals + moving.forecast.staying).max() else 0)
+
+fn height(amount: Int) -> F64 { F64(amount) * 100.0 / F64(@step * 4) }
+
+pub view Chart() {
+  live forecast = moving.forecast
+
+  <section class="panel">
+    <header>
+      <h2>"The monthly bill"</h2>
+      <ul class="legend">
+        <li><i class="old"></i>"Old hosting"</li>
+        <li><i class="new"></i>"New hosting"</li>
+        <li><i class="traffic"></i>"Crossing traffic"</li>
+        <li><i class="staying-key"></i>"Staying put"</li>
+      </ul>
+    </header>
+    <div class="chart">
+      <div
+        class="plot"
+        role="img"
+        aria-label="A chart of the monthly bill. The Budget tab has its figures."
+      >
+        for line in 0..=4 {
+          <div class="grid-line" style.bottom="{line * 25}%">
+            <span>{short_money(line * @step)}</span>
+          </div>
+        }
+        for i, bill in @forecast.bills key i {
+          <Month month={@forecast.start + i} bill={bill} staying={@forecast.staying[i]}/>
+        }
+      </div>
+      <dl class="notes">
+        <dt>"Highest month"</dt>
+        <dd>{money(@totals.max() else 0)}</dd>
+        <dt>"Final month"</dt>
+        <dd>{money(@totals.last() else 0)}</dd>
+      </dl>
+      <YearLabels/>
+    </div>
+  </section>
+}
+
+view Month(month: Int, bill: Bill, staying: Int) {
+  <div class="month" data-tip={describe(month, bill)}>
+    <i class="new" style.height="{height(bill.new_hosting)}%"></i>
+    <i class="old" style.height="{height(bill.old_hosting)}%"></i>
+    <i class="traffic" style.height="{height(bill.traffic)}%"></i>
+    <i class="staying" style.bottom="{height(staying)}%"></i>
+  </div>
+}
+
+fn describe(month: Int, bill: Bill) -> Text {
+  parts =
+    "{money(bill.old_hosting)} old, {money(bill.new_hosting)} new, {money(bill.traffic)} traffic"
+  "{month_name(month)}: {money(bill.total())} ({parts})"
+}
