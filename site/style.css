@@ -82,3 +82,33 @@ body {
   height: 0.75rem;
   border-radius: 2px;
 }
+
+/* A list of stragglers or suggestions, each with its amount at the end of its first line. */
+.findings {
+  margin: 0;
+  padding: 0;
+  list-style: none;
+}
+
+.findings > li {
+  display: grid;
+  grid-template-columns: minmax(0, 1fr) auto;
+  align-items: baseline;
+  gap: 0.15rem 0.8rem;
+  margin: 0;
+  padding-block: 0.6rem;
+  border-top: 1px solid var(--border);
+}
+
+.findings > li:last-child { padding-bottom: 0 }
+
+.findings p {
+  margin: 0;
+  overflow-wrap: anywhere;
+}
+
+.findings small { color: var(--muted-foreground) }
+
+.findings small:last-child { grid-column: 1 / -1 }
+
+.findings .amount { text-align: right }

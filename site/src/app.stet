@@ -1,16 +1,12 @@
 import widgets/tooltips
-import ./views/board { Board }
-import ./views/chart { Chart }
+import ./views/overview { Overview }
 import ./views/summary { Summary }
-import ./views/timeline { Timeline }
 
 view Page() {
   <main class="page">
     <h1>"Server Move Waves"</h1>
     <Summary/>
-    <Board/>
-    <Timeline/>
-    <Chart/>
+    <Overview/>
     <tooltips.Tooltips/>
   </main>
 }

@@ -5,6 +5,7 @@ import extra/undo
 import ./rules/calendar { Quarter, quarter_after }
 import ./rules/example { example }
 import ./rules/plan { Plan, Refusal }
+import ./rules/stragglers { find_stragglers }
 
 // A new plan starts with the next quarter.
 pub var next_quarter = find_next_quarter()
@@ -15,6 +16,7 @@ var history = undo.History<Plan>.new(max_steps: 200)
 live saved = storage.slot("plan", example(@next_quarter), on.outside_change: @history.clear())
 
 pub live plan = @saved.value
+pub live stragglers = find_stragglers(@plan)
 
 fn find_next_quarter() -> Quarter {
   fallback: Quarter = 2027 * 12  // This is for a device whose clock is in the wrong century.

@@ -75,6 +75,10 @@ p {
   box-shadow: 0 1px 2px rgb(0 0 0 / 0.06);
 }
 
+.cards :global(.sortable-row:has(.straggler)) {
+  border-color: color-mix(in srgb, var(--destructive) 55%, var(--card));
+}
+
 .drop-price {
   border-radius: 1rem;
   background: var(--card);

@@ -36,4 +36,9 @@
   margin-top: 0.1em;
 }
 
-.early { color: var(--destructive) }
+.early,
+.keeps-on {
+  color: var(--destructive);
+  font-weight: 600;
+  overflow-wrap: anywhere;
+}

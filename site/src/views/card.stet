@@ -12,13 +12,21 @@ pub view CardFace(card: Card) {
   live ready = @apps.map(app => app.ready else 0).max() else 0
   live is_early = card.wave is some(wave) and not is_ready(@plan, card.apps, wave)
 
-  <div class="face">
+  // These go by the saved plan, so that no card changes its height while one is being carried.
+  live held_up = workspace.stragglers.filter(found => found.apps.any(id => card.apps.has(id)))
+
+  <div class="face" class.straggler={not @held_up.is_empty()}>
     for i, app in @apps key i { <strong class="name">{app.name}</strong> }
     <div class="tags">
       for id in servers_of(@plan, card.apps) key id { <ServerTag id={id}/> }
       <span class="price">"{money(@apps.sum(app => app.hosting))}/mo"</span>
     </div>
     if card.apps.size > 1 { <p class="flag"><Icon name={icons.link}/>"Inseparable"</p> }
+    for found in @held_up {
+      <p class="flag keeps-on">
+        <Icon name={icons.anchor}/>"Keeps {@plan.servers[found.server].name} on"
+      </p>
+    }
     if @is_early {
       <p class="flag early">
         <Icon name={icons.triangle_alert}/>"Not ready until {quarter_name(@ready)}"

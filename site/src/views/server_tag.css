@@ -5,5 +5,6 @@
   overflow: hidden;
   font-size: 0.8rem;
   text-overflow: ellipsis;
+  vertical-align: middle;
   white-space: nowrap;
 }

@@ -1,0 +1,15 @@
+// The board, with what follows from it underneath.
+import ./board { Board }
+import ./chart { Chart }
+import ./straggler_list { StragglerList }
+import ./timeline { Timeline }
+
+pub view Overview() {
+  <div class="overview">
+    <Board/>
+    <div class="below">
+      <div class="advice"><StragglerList/></div>
+      <div class="pictures"><Timeline/><Chart/></div>
+    </div>
+  </div>
+}

@@ -1,0 +1,31 @@
+import test_tabs { css, open_tab }
+import ../helpers { move_card, open_plan, small_plan }
+
+with test_tabs
+
+test "a straggler is named with its cost, and marked on the board, until it's brought forward" {
+  tab = open_plan(small_plan())
+  expect tab.texts(css("#stragglers li > *")) == [
+    "Archive keeps Granite on longer",
+    "$60,000",
+    "The rest leave by Q2 2027. That's 12 more months in this budget.",
+  ]
+  expect tab.texts(css(".straggler .name")) == ["Archive"]
+  expect tab.texts(css(".keeps-on")) == ["Keeps Granite on"]
+
+  move_card(tab, "Archive", -2)
+  expect tab.count(css("#stragglers li, .straggler")) == 0
+  expect tab.is_visible("In this budget, no server is kept on for its last few applications.")
+}
+
+test "the most expensive stragglers come first" {
+  tab = open_tab("/")
+  expect tab.texts(css("#stragglers li p")) == [
+    "Microfiche index keeps Granite on longer",
+    "Fleet bookings keeps Basalt on for good",
+    "Room bookings keeps Quartz on for good",
+  ]
+
+  // Those are 24 months at $34,000, 41 at $18,500 and 48 at $4,300.
+  expect tab.texts(css("#stragglers .amount")) == ["$816,000", "$758,500", "$206,400"]
+}
