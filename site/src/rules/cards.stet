@@ -1,5 +1,5 @@
 // The board has a card for each application, or for each group of them that's inseparable.
-import ./estate { AppId, ServerId, Wave }
+import ./estate { AppId, Link, ServerId, Wave }
 import ./plan { Plan }
 
 // A card is known by its first application.
@@ -29,12 +29,35 @@ pub fn wave_load(plan: Plan, wave: Wave?) -> Int {
   plan.apps.count((id, _) => plan.wave_of(id) == wave)
 }
 
-// Whether all of these applications would be ready to move in this wave.
+// The first month in which all of these applications could move.
+pub fn ready_month(plan: Plan, apps: [AppId]) -> Int {
+  apps.map(id => plan.apps.get(id)?.ready else 0).max() else 0
+}
+
 pub fn is_ready(plan: Plan, apps: [AppId], wave: Wave) -> Bool {
-  apps.all(id => (plan.apps.get(id)?.ready else 0) <= plan.settings.month_of_wave(wave))
+  ready_month(plan, apps) <= plan.settings.month_of_wave(wave)
 }
 
 // The servers that any of these applications runs on.
 pub fn servers_of(plan: Plan, apps: [AppId]) -> List<ServerId> {
   plan.servers.keys().filter(id => apps.any(app => plan.servers[id].apps.has(app)))
+}
+
+// Both ends of all the traffic that these applications have.
+pub fn contacts(plan: Plan, apps: [AppId]) -> List<AppId> {
+  links_of(plan, apps).flat_map(link => [link.from, link.to])
+}
+
+pub fn links_of(plan: Plan, apps: [AppId]) -> List<Link> {
+  plan.links.filter_map((_, link) => if apps.has(link.from) or apps.has(link.to) {
+    some(link)
+  } else {
+    none
+  })
+}
+
+// These applications' neighbors on their servers, and those that they exchange traffic with.
+pub fn related_to(plan: Plan, apps: [AppId]) -> List<AppId> {
+  neighbors = servers_of(plan, apps).flat_map(id => plan.servers[id].apps)
+  (neighbors + contacts(plan, apps)).filter(id => not apps.has(id))
 }

@@ -1,7 +1,7 @@
 // What a card on the board shows.
 import icons { Icon }
 import ../rules/calendar { quarter_name }
-import ../rules/cards { Card, is_ready, servers_of }
+import ../rules/cards { Card, is_ready, ready_month, servers_of }
 import ../workspace
 import ./server_tag { ServerTag }
 import ./words { money }
@@ -9,7 +9,7 @@ import ./words { money }
 pub view CardFace(card: Card) {
   live plan = workspace.plan
   live apps = card.apps.filter_map(id => @plan.apps.get(id))
-  live ready = @apps.map(app => app.ready else 0).max() else 0
+  live ready = ready_month(@plan, card.apps)
   live is_early = card.wave is some(wave) and not is_ready(@plan, card.apps, wave)
 
   // These go by the saved plan, so that no card changes its height while one is being carried.

@@ -1,0 +1,110 @@
+// Looks for cards that would cost less if they moved together. Nothing here is proved, since it
+// only proposes. suggestions.stet checks each proposal before anyone sees it.
+import ./cards {
+  Card, all_cards, cards_of, contacts, is_ready, links_of, ready_month, servers_of, wave_load,
+}
+import ./charges { never_month, switch_off }
+import ./estate { AppId, Link, Server, Wave }
+import ./plan { Plan }
+import ./totals { hosting_total, link_total, server_total }
+
+pub data Move { card: Card, to: Wave }
+
+pub data Proposal { moves: List<Move>, saving: Int }
+
+// The best proposal for each group that has one, starting with the one that saves most.
+pub fn propose(plan: Plan) -> List<Proposal> {
+  room = List.filled_by(
+    plan.settings.wave_count,
+    wave => plan.settings.wave_size - wave_load(plan, wave),
+  )
+  var trial = copy plan
+  proposals = groups_to_try(plan).filter_map(group => best_for(edit trial, group, room))
+  proposals.sorted_by(proposal => (-proposal.saving, proposal.moves.size))
+}
+
+// Cards have a reason to move together if they share a server or exchange traffic.
+fn groups_to_try(plan: Plan) -> List<List<Card>> {
+  var groups = List<List<AppId>>()
+  for _, server in plan.servers { groups.push(server.apps) }
+  for _, link in plan.links { groups.push([link.from, link.to]) }
+  for _, server in plan.servers { groups.push(server.apps + contacts(plan, server.apps)) }
+  for card in all_cards(plan) { groups.push(card.apps) }
+
+  var seen = Set<List<AppId>>()
+  groups
+    .map(apps => cards_of(plan, apps))
+    .filter(cards => seen.add(cards.map(card => card.id).sorted()))
+}
+
+// Tries each wave as the group's deadline, both by hurrying the cards that are late for it, and by
+// gathering them all there. `trial` is left as it was found.
+fn best_for(edit trial: Plan, group: [Card], room: [Int]) -> Proposal? {
+  scope = scope_of(trial, group)
+  var best: Proposal? = none
+  for deadline in 0..trial.settings.wave_count {
+    late = group.filter(card => not (card.wave is some(wave) and wave <= deadline))
+    for movers in [late[..], group] {
+      moves = fit(trial, movers, deadline, copy room) else continue
+      saving = try_out(edit trial, moves, scope)
+      if saving > (best?.saving else 0) { best = Proposal { moves, saving } }
+    }
+  }
+
+  best
+}
+
+// Puts each card in the last wave up to the deadline that has room for it, or returns none if one
+// doesn't fit. Those that take longest to get ready choose first.
+fn fit(plan: Plan, cards: [Card], deadline: Wave, take room: List<Int>) -> List<Move>? {
+  for card in cards {
+    if card.wave is some(wave) { room[wave] += card.apps.size }
+  }
+
+  var moves = List<Move>()
+  for card in cards.sorted_by(card => -ready_month(plan, card.apps)) {
+    wave = try room[..=deadline].find_last_where(places => places >= card.apps.size)
+    if not is_ready(plan, card.apps, wave) { return none }
+    room[wave] -= card.apps.size
+    if card.wave != wave { moves.push(Move { card, to: wave }) }
+  }
+
+  moves
+}
+
+// The parts of a plan whose cost can change when a group moves, as they stand before it does.
+data Scope { apps: List<AppId>, servers: List<Server>, links: List<Link> }
+
+fn scope_of(plan: Plan, group: [Card]) -> Scope {
+  apps = group.flat_map(card => card.apps)
+  servers = servers_of(plan, apps).map(id => plan.servers[id])
+  Scope { servers, links: links_of(plan, apps), apps }
+}
+
+fn Scope.cost(self, plan: Plan) -> Int {
+  @servers.sum(server => server_total(plan, server))
+    + @apps.sum(id => hosting_total(plan, id))
+    + @links.sum(link => link_total(plan, link))
+}
+
+fn Scope.switch_offs(self, plan: Plan) -> List<Int> {
+  @servers.map(server => switch_off(plan, server) else never_month)
+}
+
+// What these moves would save, which counts as nothing if they'd keep any server on longer.
+fn try_out(edit trial: Plan, moves: [Move], scope: Scope) -> Int {
+  (cost, offs) = (scope.cost(trial), scope.switch_offs(trial))
+  make_moves(edit trial, moves)
+  (new_cost, new_offs) = (scope.cost(trial), scope.switch_offs(trial))
+  for move in moves { trial.move(move.card.id, move.card.wave) }
+
+  for i, off in new_offs {
+    if off > offs[i] { return 0 }
+  }
+
+  cost - new_cost
+}
+
+pub fn make_moves(edit plan: Plan, moves: [Move]) {
+  for move in moves { plan.move(move.card.id, move.to) }
+}

@@ -1,0 +1,88 @@
+// The moves that the page suggests. Each is costed in full, and checked, on a copy of the plan.
+import ./bills { Bill, add_up, monthly_bills }
+import ./cards { Card, cards_of, is_ready, related_to, servers_of, wave_load }
+import ./charges { never_month, switch_off }
+import ./estate { AppId, Server, ServerId }
+import ./forecast { SwitchOff, switch_offs }
+import ./plan { Plan }
+import ./search { Move, make_moves, propose }
+import ./totals { total_cost }
+
+pub data Suggestion {
+  moves: List<Move>,
+  joins: List<Card>,  // The related cards that are already where the moves go.
+  saving: Int,
+  sooner: List<SwitchOff>,  // The servers that it switches off sooner, with their new dates.
+  traffic_saved: Int,
+  hosting_saved: Int,
+}
+
+// Up to `limit` suggestions, from the one that saves most. No two touch the same card or server.
+pub fn suggest(plan: Plan, limit: Size) -> List<Suggestion> {
+  var found = List<Suggestion>(), moved = Set<AppId>(), touched = Set<ServerId>()
+  for proposal in propose(plan) {
+    if found.size == limit { break }
+    apps = proposal.moves.flat_map(move => move.card.apps)
+    servers = servers_of(plan, apps)
+    if apps.any(id => moved.has(id)) or servers.any(id => touched.has(id)) { continue }
+
+    after = improved(plan, proposal.moves) else continue
+    found.push(describe(plan, after, proposal.moves))
+    moved.extend(apps)
+    touched.extend(servers)
+  }
+
+  found
+}
+
+// The plan after its best suggestion, or none if it has none.
+pub fn follow_best(plan: Plan) -> Plan? {
+  for proposal in propose(plan) {
+    if improved(plan, proposal.moves) is some(after) { return after }
+  }
+
+  none
+}
+
+// The plan after these moves, or none if they'd save nothing or do harm.
+pub fn improved(plan: Plan, moves: [Move]) -> Plan? {
+  claim if result is some(after) { total_cost(after) < total_cost(plan) }
+  claim if result is some(after) {
+    every _, server in plan.servers {
+      if switch_off(plan, server) is some(was) {
+        switch_off(after, server) is some(now) and now <= was
+      }
+    }
+  }
+
+  var after = copy plan
+  make_moves(edit after, moves) catch _ { return none }
+  if total_cost(after) >= total_cost(plan) { return none }
+  if plan.servers.any((_, server) => runs_longer(plan, after, server)) { return none }
+  if not moves.all(move => is_feasible(after, move)) { return none }
+  after
+}
+
+// A saving that comes from a later switch-off may only have pushed a bill past the budget's end.
+fn runs_longer(before: Plan, after: Plan, server: Server) -> Bool {
+  was = switch_off(before, server) else return false
+  (switch_off(after, server) else return true) > was
+}
+
+fn is_feasible(after: Plan, move: Move) -> Bool {
+  is_ready(after, move.card.apps, move.to) and wave_load(after, move.to) <= after.settings.wave_size
+}
+
+fn describe(before: Plan, after: Plan, moves: [Move]) -> Suggestion {
+  (was, now) = (add_up(monthly_bills(before)), add_up(monthly_bills(after)))
+  earlier_offs = switch_offs(before)
+  related = cards_of(before, related_to(before, moves.flat_map(move => move.card.apps)))
+  Suggestion {
+    moves: moves.sorted_by(move => move.to),
+    joins: related.filter(card => moves.any(move => card.wave == move.to)),
+    saving: was.total() - now.total(),
+    sooner: switch_offs(after).filter(off => not earlier_offs.has(off)),
+    traffic_saved: was.traffic - now.traffic,
+    hosting_saved: was.new_hosting - now.new_hosting,
+  }
+}

@@ -1,0 +1,77 @@
+import ./cards { all_cards }
+import ./estate { Settings }
+import ./fixtures { Step, add_app, add_link, add_server, blank, build, start }
+
+fn moves_of(suggestion: Suggestion) -> List<Text> {
+  suggestion.moves.map(move => "{move.card.title} to {move.to}")
+}
+
+test "applications that share a server are moved together, as late as its renewal allows" {
+  var plan = blank()
+  apps = [add_app(edit plan, "A", hosting: 10), add_app(edit plan, "B", hosting: 20)]
+  add_server(edit plan, "S", 100, apps, renews_after: 7, term: 12)
+  [only] = suggest(plan, 4) else panic("there should be one suggestion")
+  expect moves_of(only) == ["A to 2", "B to 2"]
+  expect only.saving == 29 * 100 - 30 * 30 and only.hosting_saved == -900
+  expect only.sooner.map(off => "{off.name} {off.date}") == ["S 2027-08-15"]
+}
+
+test "a server that's too big for one wave is emptied over several" {
+  var plan = blank(), apps = List<AppId>()
+  for name in ["A", "B", "C"] { apps.push(add_app(edit plan, name, hosting: 10)) }
+  add_server(edit plan, "S", 100, apps, renews_after: 7, term: 12)
+  plan.change_settings(Settings { ..plan.settings, wave_size: 2 })
+  expect moves_of(suggest(plan, 4)[0]) == ["C to 1", "A to 2", "B to 2"]
+}
+
+test "two that exchange a lot of traffic are brought into one wave" {
+  var plan = blank()
+  (a, b) =
+    (add_app(edit plan, "A", hosting: 10, wave: 1), add_app(edit plan, "B", hosting: 10, wave: 3))
+  add_server(edit plan, "S", 100, [a], renews_after: 3)
+  add_server(edit plan, "T", 100, [b], renews_after: 9)
+  add_link(edit plan, a, b, 5000)
+  [only] = suggest(plan, 4) else panic("there should be one suggestion")
+  expect moves_of(only) == ["B to 1"] and only.joins.map(card => card.title) == ["A"]
+  expect only.traffic_saved == 6 * 500 and only.saving == 6 * 490
+}
+
+test "nothing is suggested if moving would cost more than staying" {
+  var plan = blank()
+  add_server(edit plan, "S", 100, [add_app(edit plan, "A", hosting: 500)])
+  expect suggest(plan, 4).is_empty() and suggest(blank(), 4).is_empty()
+}
+
+test "a suggestion saves what it says, and can be carried out" (steps: List<Step>) {
+  plan = build(steps)
+  for suggestion in suggest(plan, 4) {
+    var after = copy plan
+    make_moves(edit after, suggestion.moves)
+    expect suggestion.saving == total_cost(plan) - total_cost(after) and suggestion.saving > 0
+    for id, app in plan.apps {
+      if after.wave_of(id) == plan.wave_of(id) { continue }
+      wave = after.wave_of(id) else panic("a suggestion never unschedules")
+      expect (app.ready else 0) <= start + 3 * wave
+      expect plan.apps.count((other, _) => after.wave_of(other) == wave) <= plan.settings.wave_size
+    }
+  }
+}
+
+test "the search's quick estimates are exact" (steps: List<Step>) {
+  plan = build(steps)
+  for proposal in propose(plan) {
+    var after = copy plan
+    make_moves(edit after, proposal.moves)
+    expect proposal.saving == total_cost(plan) - total_cost(after)
+  }
+}
+
+test "no move of a single card beats the best suggestion" (steps: List<Step>) {
+  plan = build(steps)
+  best = total_cost(follow_best(plan) else plan)
+  for card in all_cards(plan) {
+    for to in 0..plan.settings.wave_count {
+      if improved(plan, [Move { card, to }]) is some(after) { expect total_cost(after) >= best }
+    }
+  }
+}
