@@ -112,3 +112,8 @@ body {
 .findings small:last-child { grid-column: 1 / -1 }
 
 .findings .amount { text-align: right }
+
+.findings button {
+  align-self: start;
+  justify-self: end;
+}

@@ -1,3 +1,4 @@
+import widgets/toasts
 import widgets/tooltips
 import ./views/overview { Overview }
 import ./views/summary { Summary }
@@ -7,6 +8,7 @@ view Page() {
     <h1>"Server Move Waves"</h1>
     <Summary/>
     <Overview/>
+    <toasts.ToastList/>
     <tooltips.Tooltips/>
   </main>
 }

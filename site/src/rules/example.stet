@@ -26,9 +26,9 @@ fn build(start: Quarter) -> Plan {
   payroll = app(edit plan, "Payroll", 4200, 3, ready: 3)
   pensions = app(edit plan, "Pensions", 5100, 3)
   registry = app(edit plan, "Land registry", 4600, 4, ready: 4)
-  cases = app(edit plan, "Case files", 3100, 4)
+  cases = app(edit plan, "Case files", 3100, none)
   microfiche = app(edit plan, "Microfiche index", 250, 5)
-  archive = app(edit plan, "Records archive", 1800, 5, ready: 5)
+  archive = app(edit plan, "Records archive", 1800, none, ready: 4)
   fleet = app(edit plan, "Fleet bookings", 300, none)
   rooms = app(edit plan, "Room bookings", 150, none)
   plan.bind(permits, [payments], 1)

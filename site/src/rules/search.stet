@@ -12,15 +12,22 @@ pub data Move { card: Card, to: Wave }
 
 pub data Proposal { moves: List<Move>, saving: Int }
 
-// The best proposal for each group that has one, starting with the one that saves most.
+// Each further card has to add about 5% to the saving, so that a plain move isn't passed over for a
+// reshuffle that does only a little better.
+fn Proposal.merit(self) -> F64 { F64(@saving) / F64(19 + @moves.size) }
+
+// The best proposal for each group that has one, from the best of them down.
 pub fn propose(plan: Plan) -> List<Proposal> {
   room = List.filled_by(
     plan.settings.wave_count,
     wave => plan.settings.wave_size - wave_load(plan, wave),
   )
   var trial = copy plan
-  proposals = groups_to_try(plan).filter_map(group => best_for(edit trial, group, room))
-  proposals.sorted_by(proposal => (-proposal.saving, proposal.moves.size))
+  proposals = groups_to_try(plan).filter_map(group => best_for(edit trial, group, room)) catch _ {
+    panic("the search only moves the plan's own cards, to its own waves")
+  }
+
+  proposals.sorted_by(proposal => -proposal.merit())
 }
 
 // Cards have a reason to move together if they share a server or exchange traffic.
@@ -41,17 +48,17 @@ fn groups_to_try(plan: Plan) -> List<List<Card>> {
 // gathering them all there. `trial` is left as it was found.
 fn best_for(edit trial: Plan, group: [Card], room: [Int]) -> Proposal? {
   scope = scope_of(trial, group)
-  var best: Proposal? = none
+  var tried = List<Proposal>()
   for deadline in 0..trial.settings.wave_count {
     late = group.filter(card => not (card.wave is some(wave) and wave <= deadline))
     for movers in [late[..], group] {
       moves = fit(trial, movers, deadline, copy room) else continue
       saving = try_out(edit trial, moves, scope)
-      if saving > (best?.saving else 0) { best = Proposal { moves, saving } }
+      if saving > 0 { tried.push(Proposal { moves, saving }) }
     }
   }
 
-  best
+  tried.max_by(proposal => proposal.merit())
 }
 
 // Puts each card in the last wave up to the deadline that has room for it, or returns none if one

@@ -10,7 +10,7 @@ import ./totals { total_cost }
 
 pub data Suggestion {
   moves: List<Move>,
-  joins: List<Card>,  // The related cards that are already where the moves go.
+  joins: List<Card>,  // The related cards that are already in the wave that all the moves go to.
   saving: Int,
   sooner: List<SwitchOff>,  // The servers that it switches off sooner, with their new dates.
   traffic_saved: Int,
@@ -32,7 +32,7 @@ pub fn suggest(plan: Plan, limit: Size) -> List<Suggestion> {
     touched.extend(servers)
   }
 
-  found
+  found.sorted_by(suggestion => -suggestion.saving)
 }
 
 // The plan after its best suggestion, or none if it has none.
@@ -78,8 +78,8 @@ fn describe(before: Plan, after: Plan, moves: [Move]) -> Suggestion {
   earlier_offs = switch_offs(before)
   related = cards_of(before, related_to(before, moves.flat_map(move => move.card.apps)))
   Suggestion {
-    moves: moves.sorted_by(move => move.to),
-    joins: related.filter(card => moves.any(move => card.wave == move.to)),
+    moves: moves.sorted_by(move => (move.to, move.card.title[..])),
+    joins: related.filter(card => moves.all(move => card.wave == move.to)),
     saving: was.total() - now.total(),
     sooner: switch_offs(after).filter(off => not earlier_offs.has(off)),
     traffic_saved: was.traffic - now.traffic,
