@@ -5,6 +5,7 @@
 :root {
   --radius: 8px;
   --font-size: 14px;
+  --page-margin: max(clamp(0.75rem, 2vw, 1.5rem), 50vw - 55rem);
   --desk: light-dark(#f1f4f6, #0f1417);
   --well: light-dark(#e3e9ed, #171e22);
 
@@ -23,10 +24,8 @@ body {
 .page {
   display: grid;
   grid-template-columns: minmax(0, 1fr);
-  gap: 1rem;
-  max-width: 110rem;
-  margin-inline: auto;
-  padding: 1rem clamp(0.75rem, 2vw, 1.5rem) 3rem;
+  gap: 0.7rem;
+  padding: 0.9rem var(--page-margin) 3rem;
 }
 
 .panel {

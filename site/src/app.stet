@@ -1,14 +1,40 @@
+// Plans the move of applications from old servers to new hosting, a quarter at a time.
+import widgets/shortcuts { Command }
 import widgets/toasts
 import widgets/tooltips
+import ./moving
 import ./views/overview { Overview }
 import ./views/summary { Summary }
+import ./views/top_bar { TopBar }
+import ./workspace
+
+type Shortcut = undo | redo
+
+const commands = [
+  Command { id: Shortcut.undo, label: "Undo", keys: "mod+z" },
+  Command { id: Shortcut.redo, label: "Redo", keys: "mod+shift+z" },
+  Command { id: Shortcut.redo, label: "Redo", keys: "mod+y" },
+]
+
+var listener = shortcuts.Listener()
+
+fn hear(key: KeyEvent) {
+  if moving.carried is not none { return }
+  shortcut = @listener.press(key, commands) else return
+  match shortcut {
+    :undo => workspace.undo()
+    :redo => workspace.redo()
+  }
+}
 
 view Page() {
-  <main class="page">
-    <h1>"Server Move Waves"</h1>
-    <Summary/>
-    <Overview/>
+  <div on.keydown={hear(event)}>
+    <TopBar/>
+    <main class="page">
+      <Summary/>
+      <Overview/>
+    </main>
     <toasts.ToastList/>
     <tooltips.Tooltips/>
-  </main>
+  </div>
 }

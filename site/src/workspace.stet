@@ -1,7 +1,7 @@
 // The plan that's open. It's saved in the browser at each change, and each change can be undone.
 import locale
 import storage
-import extra/undo
+import extra/undo { History }
 import ./rules/calendar { Quarter, quarter_after }
 import ./rules/example { example }
 import ./rules/plan { Plan, Refusal }
@@ -10,12 +10,14 @@ import ./rules/stragglers { find_stragglers }
 // A new plan starts with the next quarter.
 pub var next_quarter = find_next_quarter()
 
-var history = undo.History<Plan>.new(max_steps: 200)
+var history = History<Plan>.new(max_steps: 200)
 
 // Undoing past another tab's change would erase it.
 live saved = storage.slot("plan", example(@next_quarter), on.outside_change: @history.clear())
 
 pub live plan = @saved.value
+pub live can_undo = @history.can_undo()
+pub live can_redo = @history.can_redo()
 pub live stragglers = find_stragglers(@plan)
 
 fn find_next_quarter() -> Quarter {
@@ -32,4 +34,16 @@ pub fn change(make: pure fn(edit Plan) fails Refusal) {
   })
 
   if before != @plan { @history.record(before) }
+}
+
+pub fn undo() {
+  @saved.read_again()
+  var restored = copy @plan
+  if @history.undo(edit restored) { @saved.set(restored) }
+}
+
+pub fn redo() {
+  @saved.read_again()
+  var restored = copy @plan
+  if @history.redo(edit restored) { @saved.set(restored) }
 }

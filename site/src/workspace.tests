@@ -1,0 +1,45 @@
+import test_tabs { becomes_true, css, open_tab, wait }
+import ./helpers { board_of, carry, move_card, open_plan, small_plan, total_of }
+
+with test_tabs
+
+test "each move can be undone and redone, by button or by key" {
+  tab = open_plan(small_plan())
+  expect tab.is_disabled("Undo") and tab.is_disabled("Redo")
+  move_card(tab, "Archive", -2)
+  move_card(tab, "Maps", 3)
+  tab.click("Undo")
+  expect total_of(tab) == "$106,550"
+  tab.press("ctrl+z")
+  expect total_of(tab) == "$166,250" and tab.is_disabled("Undo")
+  tab.press("ctrl+shift+z")
+  tab.click("Redo")
+  tab.reload()
+  expect total_of(tab) == "$82,050"
+}
+
+test "Apply all is one step to undo" {
+  tab = open_plan(small_plan())
+  tab.click("Apply all")
+  expect becomes_true(5s, () => total_of(tab) == "$76,350")
+  tab.click("Undo")
+  expect total_of(tab) == "$166,250" and tab.is_disabled("Undo")
+}
+
+test "two tabs share the plan, and neither can undo the other's work" {
+  first = open_plan(small_plan())
+  second = open_tab("/")
+  move_card(first, "Archive", -2)
+  move_card(second, "Maps", 3)
+  wait(1s)
+  expect total_of(first) == "$82,050" and total_of(second) == "$82,050"
+  expect first.is_disabled("Undo") and second.is_enabled("Undo")
+}
+
+test "a browser that can't save says so" {
+  tab = open_plan(small_plan())
+  tab.set_storage_full(true)
+  tab.click(css("#suggestions li button"))
+  expect tab.has_text(css("#notices"), "Your changes couldn't be saved on this device.")
+  expect total_of(tab) == "$82,050"
+}
