@@ -116,3 +116,25 @@ body {
   align-self: start;
   justify-self: end;
 }
+
+dialog.editor { width: min(34rem, 100vw - 1.5rem) }
+
+.editor form { max-width: none }
+
+.editor h2 { margin: 0 }
+
+.editor .pair {
+  display: grid;
+  grid-template-columns: repeat(auto-fit, minmax(11rem, 1fr));
+  align-items: start;
+  gap: 0.9rem;
+}
+
+.editor .picker {
+  display: grid;
+  gap: 0.35rem;
+}
+
+.editor .picker small { color: var(--muted-foreground) }
+
+.editor .delete { margin-inline-end: auto }

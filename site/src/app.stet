@@ -2,7 +2,10 @@
 import widgets/shortcuts { Command }
 import widgets/toasts
 import widgets/tooltips
+import ./editor
+import ./forms/open_form { OpenForm }
 import ./moving
+import ./views/add_buttons { AddButtons }
 import ./views/overview { Overview }
 import ./views/summary { Summary }
 import ./views/top_bar { TopBar }
@@ -19,7 +22,7 @@ const commands = [
 var listener = shortcuts.Listener()
 
 fn hear(key: KeyEvent) {
-  if moving.carried is not none { return }
+  if moving.carried is not none or editor.subject is not none { return }
   shortcut = @listener.press(key, commands) else return
   match shortcut {
     :undo => workspace.undo()
@@ -32,8 +35,10 @@ view Page() {
     <TopBar/>
     <main class="page">
       <Summary/>
+      <AddButtons/>
       <Overview/>
     </main>
+    <OpenForm/>
     <toasts.ToastList/>
     <tooltips.Tooltips/>
   </div>

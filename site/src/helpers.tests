@@ -1,6 +1,6 @@
 // A plan that's small enough to cost by hand, and the steps that the page tests share.
 import json
-import test_tabs { BrowserTab, css, open_blank_tab }
+import test_tabs { BrowserTab, css, open_blank_tab, role }
 import ./rules/estate { App }
 import ./rules/fixtures { add_app, add_link, add_server, blank, start }
 import ./rules/plan { Plan }
@@ -59,3 +59,13 @@ pub fn move_card(tab: BrowserTab, card: Str, columns: Int) {
 }
 
 pub fn total_of(tab: BrowserTab) -> Text { tab.texts(css("#total dd"))[0] }
+
+// Chooses something in a field that takes several.
+pub fn pick(tab: BrowserTab, field: Str, name: Str) {
+  tab.type(field, name)
+  tab.click(role(:option, name))
+  tab.press("tab")
+}
+
+// A form's field, for one whose label has a hint in it too.
+pub fn field(name: Str) -> Text { css("[name={name}]") }

@@ -2,6 +2,8 @@
 import locale
 import storage
 import extra/undo { History }
+import widgets/toasts
+import ./editor
 import ./rules/calendar { Quarter, quarter_after }
 import ./rules/example { example }
 import ./rules/plan { Plan, Refusal }
@@ -12,8 +14,7 @@ pub var next_quarter = find_next_quarter()
 
 var history = History<Plan>.new(max_steps: 200)
 
-// Undoing past another tab's change would erase it.
-live saved = storage.slot("plan", example(@next_quarter), on.outside_change: @history.clear())
+live saved = storage.slot("plan", example(@next_quarter), on.outside_change: catch_up())
 
 pub live plan = @saved.value
 pub live can_undo = @history.can_undo()
@@ -23,6 +24,15 @@ pub live stragglers = find_stragglers(@plan)
 fn find_next_quarter() -> Quarter {
   fallback: Quarter = 2027 * 12  // This is for a device whose clock is in the wrong century.
   quarter_after(locale.local_date(Clock.now()) else return fallback) else fallback
+}
+
+// Another tab has changed the plan. Undo would erase its change, and so might a form that's open.
+fn catch_up() {
+  @history.clear()
+  if editor.subject is not none {
+    editor.close()
+    toasts.show("The plan was changed in another tab, so the form was closed.", kind: :warning)
+  }
 }
 
 // Makes a change as one step. If it's refused partway, none of it is made.

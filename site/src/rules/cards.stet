@@ -61,3 +61,11 @@ pub fn related_to(plan: Plan, apps: [AppId]) -> List<AppId> {
   neighbors = servers_of(plan, apps).flat_map(id => plan.servers[id].apps)
   (neighbors + contacts(plan, apps)).filter(id => not apps.has(id))
 }
+
+pub fn app_names(plan: Plan) -> Map<AppId, Text> {
+  Map.of_pairs(plan.apps.map((id, app) => (id, Text(app.name))))
+}
+
+pub fn server_names(plan: Plan) -> Map<ServerId, Text> {
+  Map.of_pairs(plan.servers.map((id, server) => (id, Text(server.name))))
+}

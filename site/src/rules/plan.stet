@@ -112,6 +112,16 @@ pub fn Plan.save_server(edit self, id: ServerId?, server: Server) -> ServerId {
   saved
 }
 
+// Puts an application on just these servers.
+pub fn Plan.host_on(edit self, app: AppId, hosts: [ServerId]) {
+  for id in @servers.keys() {
+    var server = copy @servers[id]
+    server.apps.retain(other => other != app)
+    if hosts.has(id) { server.apps.push(app) }
+    _ = @save_server(id, server)
+  }
+}
+
 pub fn Plan.remove_server(edit self, id: ServerId) { @servers.retain((other, _) => other != id) }
 
 // Adds traffic if `id` is none, and otherwise replaces that entry.

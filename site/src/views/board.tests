@@ -23,7 +23,7 @@ test "a card names its servers and adds up the new hosting of its applications" 
 
 test "inseparable applications are dragged as one card, and stay there after a reload" {
   tab = open_plan(small_plan())
-  tab.drag(css("#column-1 .price"), css("#column-3 ul"))
+  tab.drag("Edit Pensions", css("#column-3 ul"))
   tab.reload()
   expect board_of(tab) == ["Maps", "", "Ledger", "Payroll, Pensions", "", "Archive", ""]
 }

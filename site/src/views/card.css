@@ -6,10 +6,18 @@
 }
 
 .name {
+  justify-self: start;
+  width: auto;
+  min-height: 0;
+  padding: 0;
+  text-align: start;
+  white-space: normal;
   font-weight: 600;
   line-height: 1.25;
   overflow-wrap: anywhere;
 }
+
+.name:hover { text-decoration: underline }
 
 .tags {
   display: flex;

@@ -1,5 +1,6 @@
 // What a card on the board shows.
 import icons { Icon }
+import ../editor
 import ../rules/calendar { quarter_name }
 import ../rules/cards { Card, is_ready, ready_month, servers_of }
 import ../workspace
@@ -16,7 +17,12 @@ pub view CardFace(card: Card) {
   live held_up = workspace.stragglers.filter(found => found.apps.any(id => card.apps.has(id)))
 
   <div class="face" class.straggler={not @held_up.is_empty()}>
-    for i, app in @apps key i { <strong class="name">{app.name}</strong> }
+    for id in card.apps key id {
+      name = @plan.apps.get(id)?.name else continue
+      <button class="plain name" aria-label="Edit {name}" on.click={editor.open(:app(id))}>
+        {name}
+      </button>
+    }
     <div class="tags">
       for id in servers_of(@plan, card.apps) key id { <ServerTag id={id}/> }
       <span class="price">"{money(@apps.sum(app => app.hosting))}/mo"</span>

@@ -14,6 +14,12 @@
   padding-right: 0.6rem;
 }
 
+.label button {
+  width: auto;
+  min-width: 0;
+  padding: 0;
+}
+
 .label small {
   flex: none;
   color: var(--muted-foreground);

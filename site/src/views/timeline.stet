@@ -1,6 +1,7 @@
 // A bar for each old server, which drains as its applications leave and ends when it's switched
 // off.
 import icons { Icon }
+import ../editor
 import ../moving
 import ../rules/calendar { date_name, month_name }
 import ../rules/estate { Server, ServerId }
@@ -34,7 +35,12 @@ view Lane(id: ServerId, server: Server) {
   live life = lifetime_of(moving.shown, server)
 
   <div class="lane server">
-    <div class="label"><ServerTag id={id}/><small>"{money(server.cost)}/mo"</small></div>
+    <div class="label">
+      <button class="plain" aria-label="Edit {server.name}" on.click={editor.open(:server(id))}>
+        <ServerTag id={id}/>
+      </button>
+      <small>"{money(server.cost)}/mo"</small>
+    </div>
     <div class="track" aria-hidden="true">
       <YearLines/>
       for stretch in @life.stretches { <Bar stretch={stretch} apps={server.apps.size}/> }

@@ -21,3 +21,9 @@ pub fn money_change(amount: Int) -> Text {
 pub fn short_money(amount: Int) -> Text {
   locale.money(amount, workspace.plan.settings.currency.code, compact: true)
 }
+
+pub fn gigabyte_price() -> Text {
+  settings = workspace.plan.settings
+  decimals = if settings.gigabyte_price.units % 100 == 0 { 2 } else { 4 }
+  locale.money(settings.gigabyte_price, settings.currency.code, decimals: decimals)
+}

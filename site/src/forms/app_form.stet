@@ -1,0 +1,125 @@
+// Adds or changes an application.
+import locale
+import ../rules/calendar { Quarter, quarter_name }
+import ../rules/cards { app_names, columns, server_names, servers_of }
+import ../rules/estate { Amount, App, AppId, Name, Wave, max_waves }
+import ../rules/plan { Plan }
+import ../views/words { wave_name }
+import ../workspace
+import ./parts { Buttons, Next, Picker, check_name, finish, finish_deleting }
+
+pub view AppForm(id: AppId?) {
+  live plan = workspace.plan
+  live saved: App? = if id is some(known) { @plan.apps.get(known) } else { none }
+  var hosts = if id is some(known) { servers_of(@plan, [known]) } else { [] }
+  var partners = if id is some(known) {
+    @plan.group_of(known).filter(other => other != known)
+  } else {
+    []
+  }
+
+  var wave: Wave? = if id is some(known) { @plan.wave_of(known) } else { none }
+  live pulled_along = would_move(@plan, id, @partners, @wave)
+
+  // An application that has no wave yet takes its partners' wave, rather than taking theirs away.
+  fn choose_partners(chosen: List<AppId>) {
+    @partners = chosen
+    if @wave is none {
+      @wave = chosen.filter_map(partner => @plan.wave_of(partner)).max()
+    }
+  }
+
+  fn save(name: Name, hosting: Amount, ready: Quarter?, next: Next) {
+    app = App { name: name.trim(), hosting, ready }
+    check_name(app.name, id, app_names(@plan))
+    (its_id, its_hosts, its_partners, its_wave) = (id, copy @hosts, copy @partners, @wave)
+    workspace.change(changed => {
+      stored = its_id else changed.add_app(app)
+      changed.update_app(stored, app)
+      changed.host_on(stored, its_hosts)
+      changed.bind(stored, its_partners, its_wave)
+    })
+
+    finish(next, app.name)
+  }
+
+  fn delete() {
+    known = id else return
+    name = @plan.name_of(known)
+    workspace.change(changed => changed.remove_app(known))
+    finish_deleting(name)
+  }
+
+  <form on.submit={save(form)}>
+    <h2 id="form-title">
+      if id is none { "Add an application" } else { "Edit application" }
+    </h2>
+    <div class="pair">
+      <label>"Name" <input name="name" value={@saved?.name} autocomplete="off" autofocus/></label>
+      <label>
+        "New hosting a month"
+        <input name="hosting" inputmode="numeric" value={@saved?.hosting} autocomplete="off"/>
+      </label>
+    </div>
+    <Picker
+      id="hosts"
+      label="Runs on"
+      hint="The old servers that it needs until it moves."
+      names={server_names(@plan)}
+      chosen={@hosts}
+      on.change={@hosts = value}
+    />
+    <Picker
+      id="partners"
+      label="Inseparable from"
+      hint="These share one card, and always move in the same wave."
+      names={app_names(@plan).filter((other, _) => other != id)}
+      chosen={@partners}
+      on.change={choose_partners(value)}
+    />
+    <div class="pair">
+      <label>
+        "Wave"
+        <select value={edit @wave}>
+          for i, choice in columns(@plan) key i {
+            <option value={if choice is some(number) { "{number}" } else { "" }}>
+              {wave_name(choice)}
+            </option>
+          }
+        </select>
+      </label>
+      <label>
+        "Ready to move"
+        <select name="ready" value={@saved?.ready}>
+          <option value="">"At any time"</option>
+          for quarter in ready_choices(@plan, @saved?.ready) key quarter {
+            <option value="{quarter}">"From {quarter_name(quarter)}"</option>
+          }
+        </select>
+      </label>
+    </div>
+    if not @pulled_along.is_empty() {
+      <p class="alert warning" role="status">
+        "Saving also moves {locale.list(@pulled_along)} to “{wave_name(@wave)}”."
+      </p>
+    }
+    <Buttons is_new={id is none} on.delete={delete()}/>
+  </form>
+}
+
+// The names of the other applications whose wave a save would change.
+fn would_move(plan: Plan, id: AppId?, partners: [AppId], wave: Wave?) -> List<Text> {
+  var after = copy plan
+  edited = id else after.add_app(App { name: "New", hosting: 0 })
+  after.bind(edited, partners, wave) catch _ { return [] }
+  plan.apps.keys()
+    .filter(other => other != edited and after.wave_of(other) != plan.wave_of(other))
+    .map(other => plan.name_of(other))
+}
+
+// The saved quarter stays on offer even if the plan's start has since moved away from it.
+fn ready_choices(plan: Plan, saved: Quarter?) -> List<Quarter> {
+  var quarters = List.filled_by(max_waves, i => Quarter.of(plan.settings.start + 3 * (i + 1)))
+  if not quarters.has(saved) { quarters.push(saved) }
+  quarters.filter_map(quarter => quarter).sorted()
+}

@@ -1,0 +1,121 @@
+import test_tabs { css, open_tab, role, wait }
+import ../helpers { board_of, open_plan, pick, small_plan, total_of }
+
+with test_tabs
+
+test "a new application goes on the board, and keeps its server on" {
+  tab = open_plan(small_plan())
+  tab.click("Add application")
+  tab.type("Name", " Fax ")
+  tab.type("New hosting a month", "1,200")
+  pick(tab, "Runs on", "Granite")
+  tab.click("Save")
+  expect board_of(tab)[0] == "Maps, Fax" and not tab.is_visible(css("dialog"))
+  expect tab.texts(css("#column-0 .price")) == ["$100/mo", "$1,200/mo"]
+  expect total_of(tab) == "$251,250"
+}
+
+test "a form opens with what's saved, and saving it untouched changes nothing" {
+  tab = open_plan(small_plan())
+  tab.click("Edit Maps")
+  expect tab.value("Name") == "Maps" and tab.value("New hosting a month") == "100"
+  tab.type("Wave", "Q1 2027")
+  tab.click("Save")
+  expect tab.texts(css(".early")) == ["Not ready until Q3 2027"]
+
+  (board, total) = (board_of(tab), total_of(tab))
+  tab.click("Edit Pensions")
+  expect tab.texts(css(".chip")) == ["Granite ×", "Payroll ×"]
+  tab.click("Save")
+  expect board_of(tab) == board and total_of(tab) == total
+  expect tab.is_visible("Inseparable")
+}
+
+test "marking two as inseparable warns that one will move, and puts them on one card" {
+  tab = open_plan(small_plan())
+  tab.click("Edit Ledger")
+  pick(tab, "Inseparable from", "Pensions")
+  expect tab.is_visible("Saving also moves Payroll and Pensions to “Q2 2027”.")
+  tab.click("Save")
+  expect board_of(tab) == ["Maps", "", "Payroll, Pensions, Ledger", "", "", "Archive", ""]
+  expect tab.count(css("#column-2 .face")) == 1
+}
+
+test "an application with no wave joins its new partner's" {
+  tab = open_plan(small_plan())
+  tab.click("Edit Maps")
+  pick(tab, "Inseparable from", "Archive")
+  tab.click("Save")
+  expect board_of(tab) == ["", "Payroll, Pensions", "Ledger", "", "", "Archive, Maps", ""]
+}
+
+test "a partner that's removed gets a card of its own, and stays where it was" {
+  tab = open_plan(small_plan())
+  tab.click("Edit Payroll")
+  tab.click(css(".picker:has(#partners) .chip-remove"))
+  tab.type("Wave", "Q3 2027")
+  tab.click("Save")
+  expect board_of(tab) == ["Maps", "Pensions", "Ledger", "Payroll", "", "Archive", ""]
+}
+
+test "mistakes are explained, and nothing is saved until they're mended" {
+  tab = open_plan(small_plan())
+  tab.click("Add application")
+  tab.type("Name", " ")
+  tab.type("New hosting a month", "-5")
+  tab.click("Save")
+  expect tab.texts(css(".field-error"))
+    == ["Enter a name of up to 60 characters.", "Enter a whole amount from 0 to 100,000,000."]
+
+  tab.type("Name", "ledger ")
+  tab.type("New hosting a month", "5")
+  tab.click("Save")
+  expect tab.texts(css(".field-error")) == ["That name is already in use."]
+
+  tab.click("Cancel")
+  expect tab.is_disabled("Undo")
+  tab.click("Add application")
+  expect tab.value("Name") == ""
+}
+
+test "several can be added in a row, and Enter saves" {
+  tab = open_plan(small_plan())
+  tab.click("Add application")
+  tab.type("Name", "Fax")
+  tab.type("New hosting a month", "1")
+  pick(tab, "Runs on", "Slate")
+  tab.click("Save and add another")
+  expect tab.value("Name") == "" and tab.is_focused("Name") and tab.count(css(".chip")) == 0
+  tab.type("Name", "Telex")
+  tab.type("New hosting a month", "2")
+  tab.press("enter")
+  expect board_of(tab)[0] == "Maps, Fax, Telex" and not tab.is_visible(css("dialog"))
+}
+
+test "deleting an application takes its traffic too, and can be undone" {
+  tab = open_plan(small_plan())
+  tab.click("Edit Ledger")
+  tab.click("Delete")
+  expect total_of(tab) == "$157,400"
+  tab.click("Undo")
+  expect total_of(tab) == "$166,250"
+}
+
+test "a form is closed if another tab changes the plan under it" {
+  first = open_plan(small_plan())
+  first.click("Edit Ledger")
+  second = open_tab("/")
+  second.click("Edit Ledger")
+  second.click("Delete")
+  wait(1s)
+  expect not first.is_visible(css("dialog"))
+  expect first.is_visible("The plan was changed in another tab, so the form was closed.")
+}
+
+test "a server's name counts if it's typed in full, even if it isn't picked from the list" {
+  tab = open_plan(small_plan())
+  tab.click("Edit Ledger")
+  tab.type("Runs on", "slate")
+  tab.click("Save")
+  expect tab.texts(css("#column-2 .server-tag")) == ["Granite", "Slate"]
+}

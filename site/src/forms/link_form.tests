@@ -1,0 +1,41 @@
+import test_tabs { BrowserTab, css }
+import ../helpers { field, open_plan, small_plan }
+import ../rules/fixtures { blank }
+
+with test_tabs
+
+fn add_traffic(tab: BrowserTab, from: Str, to: Str) {
+  tab.type("Between", from)
+  tab.type("And", to)
+  tab.type(field("volume"), "3000")
+  tab.click("Save")
+}
+
+test "new traffic is charged for the months between its two moves" {
+  tab = open_plan(small_plan())
+  tab.click("Add traffic")
+  add_traffic(tab, "Archive", "Ledger")
+  expect tab.texts(css("#traffic dd"))[0] == "$4,950"
+}
+
+test "traffic between inseparable applications costs nothing" {
+  tab = open_plan(small_plan())
+  tab.click("Add traffic")
+  add_traffic(tab, "Payroll", "Pensions")
+  expect tab.texts(css("#traffic dd"))[0] == "$2,250" and tab.is_enabled("Undo")
+}
+
+test "traffic needs two different ends, and isn't entered twice for one pair" {
+  tab = open_plan(small_plan())
+  tab.click("Add traffic")
+  tab.click("Save")
+  expect tab.count(css(".field-error")) == 3
+  add_traffic(tab, "Ledger", "Ledger")
+  expect tab.texts(css(".field-error")) == ["Choose two different applications."]
+  add_traffic(tab, "Ledger", "Payroll")
+  expect tab.texts(css(".field-error")) == ["These two already have an entry. Edit that one."]
+}
+
+test "there's no traffic to add without two applications" {
+  expect open_plan(blank()).is_disabled("Add traffic")
+}

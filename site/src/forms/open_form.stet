@@ -1,0 +1,24 @@
+// Draws whichever form is open.
+import widgets/dialog
+import ../editor
+import ./app_form { AppForm }
+import ./link_form { LinkForm }
+import ./server_form { ServerForm }
+
+pub view OpenForm() {
+  subject = editor.subject else return
+
+  // A stray click outside this kind of dialog doesn't throw away what has been typed.
+  <dialog.AlertDialog
+    class="editor"
+    aria-labelledby="form-title"
+    key={editor.times_opened}
+    on.close={editor.close()}
+  >
+    match subject {
+      :app(id) => <AppForm id={id}/>
+      :server(id) => <ServerForm id={id}/>
+      :link(id) => <LinkForm id={id}/>
+    }
+  </dialog.AlertDialog>
+}

@@ -1,0 +1,66 @@
+// Adds or changes an old server.
+import ../rules/cards { app_names, server_names }
+import ../rules/contract { Contract, RenewalDate, Term }
+import ../rules/estate { Amount, Name, Server, ServerId }
+import ../workspace
+import ./parts { Buttons, Next, Picker, check_name, finish, finish_deleting }
+
+pub view ServerForm(id: ServerId?) {
+  live plan = workspace.plan
+  live saved: Server? = if id is some(known) { @plan.servers.get(known) } else { none }
+  var apps = @saved?.apps else []
+
+  fn save(name: Name, cost: Amount, renews_on: RenewalDate, term: Term, next: Next) {
+    server = Server { name: name.trim(), cost, contract: Contract { renews_on, term }, apps: @apps }
+    check_name(server.name, id, server_names(@plan))
+    its_id = id
+    workspace.change(changed => _ = changed.save_server(its_id, server))
+    finish(next, server.name)
+  }
+
+  fn delete() {
+    known = id else return
+    name = copy @plan.servers[known].name
+    workspace.change(changed => changed.remove_server(known))
+    finish_deleting(name)
+  }
+
+  <form on.submit={save(form)}>
+    <h2 id="form-title">
+      if id is none { "Add a server" } else { "Edit server" }
+    </h2>
+    <div class="pair">
+      <label>"Name" <input name="name" value={@saved?.name} autocomplete="off" autofocus/></label>
+      <label>
+        "Cost a month"
+        <input name="cost" inputmode="numeric" value={@saved?.cost} autocomplete="off"/>
+      </label>
+    </div>
+    <div class="pair">
+      <label>
+        "Next renewal"
+        <input name="renews_on" type="date" value={@saved?.contract.renews_on}/>
+        <small>"It's paid for until this day."</small>
+      </label>
+      <label>
+        "Months in each term"
+        <input
+          name="term"
+          inputmode="numeric"
+          value={@saved?.contract.term else 12}
+          autocomplete="off"
+        />
+        <small>"Enter 1 if it rolls monthly."</small>
+      </label>
+    </div>
+    <Picker
+      id="residents"
+      label="Applications on it"
+      hint="The contract renews for as long as any of these is still there."
+      names={app_names(@plan)}
+      chosen={@apps}
+      on.change={@apps = value}
+    />
+    <Buttons is_new={id is none} on.delete={delete()}/>
+  </form>
+}

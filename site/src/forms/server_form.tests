@@ -1,0 +1,52 @@
+import test_tabs { css }
+import ../helpers { field, open_plan, pick, small_plan, total_of }
+
+with test_tabs
+
+test "a new server is billed until the renewal after its application leaves" {
+  tab = open_plan(small_plan())
+  tab.click("Add server")
+  tab.type("Name", "Chalk")
+  tab.type("Cost a month", "700")
+  tab.type(field("renews_on"), "2027-03-31")
+  tab.type(field("term"), "6")
+  pick(tab, "Applications on it", "Ledger")
+  tab.click("Save")
+
+  // Ledger leaves on 1 April, a day too late, so there are bills from January to August.
+  expect tab.texts(css(".fate")) == ["15 Aug 2028", "Never emptied", "30 Sep 2027"]
+  expect total_of(tab) == "$171,850"
+  expect tab.texts(css("#column-2 .server-tag")) == ["Granite", "Chalk"]
+}
+
+test "a later renewal date lets a straggler leave in time" {
+  tab = open_plan(small_plan())
+  tab.click("Edit Granite")
+  expect tab.value(field("renews_on")) == "2027-08-15" and tab.value(field("term")) == "12"
+  tab.type(field("renews_on"), "2028-01-01")
+  tab.click("Save")
+  expect tab.texts(css(".fate"))[0] == "1 Jan 2028" and total_of(tab) == "$131,250"
+}
+
+test "a server needs a believable date and term, and a name of its own" {
+  tab = open_plan(small_plan())
+  tab.click("Edit Granite")
+  tab.type(field("renews_on"), "2127-08-15")
+  tab.type(field("term"), "0")
+  tab.click("Save")
+  expect tab.texts(css(".field-error"))
+    == ["Enter a date from 2000 to 2099.", "Enter from 1 to 120 months."]
+
+  tab.press("escape")
+  tab.click("Edit Granite")
+  tab.type("Name", "SLATE")
+  tab.click("Save")
+  expect tab.texts(css(".field-error")) == ["That name is already in use."]
+}
+
+test "deleting a server keeps its applications" {
+  tab = open_plan(small_plan())
+  tab.click("Edit Granite")
+  tab.click("Delete")
+  expect total_of(tab) == "$71,250" and tab.count(css(".column .name")) == 5
+}
