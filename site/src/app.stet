@@ -5,8 +5,7 @@ import widgets/tooltips
 import ./editor
 import ./forms/open_form { OpenForm }
 import ./moving
-import ./views/add_buttons { AddButtons }
-import ./views/overview { Overview }
+import ./views/sections { Sections }
 import ./views/summary { Summary }
 import ./views/top_bar { TopBar }
 import ./workspace
@@ -35,8 +34,7 @@ view Page() {
     <TopBar/>
     <main class="page">
       <Summary/>
-      <AddButtons/>
-      <Overview/>
+      <Sections/>
     </main>
     <OpenForm/>
     <toasts.ToastList/>

@@ -69,3 +69,11 @@ pub fn pick(tab: BrowserTab, field: Str, name: Str) {
 
 // A form's field, for one whose label has a hint in it too.
 pub fn field(name: Str) -> Text { css("[name={name}]") }
+
+// A table's rows, each with a bar between its cells.
+pub fn rows_of(tab: BrowserTab) -> List<Text> {
+  List.filled_by(
+    tab.count(css("tbody tr")),
+    i => tab.texts(css("tbody tr:nth-of-type({i + 1}) > *")).join(" | "),
+  )
+}

@@ -1,0 +1,78 @@
+// The rows of the tables of servers, applications and traffic.
+import fields { Fields }
+import time
+import ./cards { servers_of }
+import ./charges { crossing, link_price, switch_off }
+import ./estate { AppId, LinkId, ServerId, Wave }
+import ./plan { Plan }
+import ./totals { hosting_total, link_total, price_between, server_total }
+
+pub data ServerRow {
+  id: ServerId,
+  name: Text,
+  apps: Text,
+  monthly: Int,
+  renews_on: time.Date,
+  term: Int,
+  off: time.Date?,
+  total: Int,
+}
+
+pub data AppRow {
+  id: AppId,
+  name: Text,
+  servers: Text,
+  partners: Text,
+  ready: Int?,
+  wave: Wave?,
+  monthly: Int,
+  total: Int,
+}
+
+pub data LinkRow { id: LinkId, name: Text, volume: Int, monthly: Int, months: Int, total: Int }
+
+pub ServerRow is Fields
+pub AppRow is Fields
+pub LinkRow is Fields
+
+pub fn server_rows(plan: Plan) -> List<ServerRow> {
+  plan.servers.map((id, server) => ServerRow {
+    id,
+    name: server.name,
+    apps: names(plan, server.apps),
+    monthly: server.cost,
+    renews_on: server.contract.date_in(server.contract.first_exit(plan.settings.start)),
+    term: server.contract.term,
+    off: switch_off(plan, server).map(month => server.contract.date_in(month)),
+    total: server_total(plan, server),
+  })
+}
+
+pub fn app_rows(plan: Plan) -> List<AppRow> {
+  plan.apps.map((id, app) => AppRow {
+    id,
+    name: app.name,
+    servers: servers_of(plan, [id]).map(server => Text(plan.servers[server].name)).join(", "),
+    partners: names(plan, plan.group_of(id).filter(other => other != id)),
+    ready: app.ready,
+    wave: plan.wave_of(id),
+    monthly: app.hosting,
+    total: hosting_total(plan, id),
+  })
+}
+
+pub fn link_rows(plan: Plan) -> List<LinkRow> {
+  plan.links.map((id, link) => {
+    (from, until) = crossing(plan, link)
+    LinkRow {
+      id,
+      name: "{plan.name_of(link.from)} ↔ {plan.name_of(link.to)}",
+      volume: link.volume,
+      monthly: link_price(plan.settings, link),
+      months: plan.settings.months().count(month => from <= month < until),
+      total: link_total(plan, link),
+    }
+  })
+}
+
+fn names(plan: Plan, apps: [AppId]) -> Text { apps.map(id => plan.name_of(id)).sorted().join(", ") }

@@ -1,0 +1,47 @@
+import test_tabs { css, role }
+import ../helpers { field, open_plan, rows_of, small_plan, total_of }
+import ../rules/fixtures { blank }
+
+with test_tabs
+
+test "the servers are listed with their contracts, and add up to the old hosting" {
+  tab = open_plan(small_plan())
+  tab.click(role(:tab, "Servers"))
+  expect rows_of(tab) == [
+    "Granite | Archive, Ledger, Payroll, Pensions | $5,000 | 15 Aug 2027 | 12 months | 15 Aug 2028 | $95,000",
+    "Slate | Maps | $1,000 | 15 May 2027 | 6 months | Never emptied | $36,000",
+  ]
+}
+
+test "the applications are listed with their waves, and add up to the new hosting" {
+  tab = open_plan(small_plan())
+  tab.click(role(:tab, "Applications"))
+  expect rows_of(tab) == [
+    "Archive | Granite |  | Any time | Q1 2028 | $50 | $1,200",
+    "Ledger | Granite |  | Any time | Q2 2027 | $200 | $6,600",
+    "Maps | Slate |  | Q3 2027 | Not scheduled | $100 | $0",
+    "Payroll | Granite | Pensions | Any time | Q1 2027 | $400 | $14,400",
+    "Pensions | Granite | Payroll | Any time | Q1 2027 | $300 | $10,800",
+  ]
+}
+
+test "traffic is listed with the months that it crosses for, and can be changed or deleted" {
+  tab = open_plan(small_plan())
+  tab.click(role(:tab, "Traffic"))
+  expect rows_of(tab)
+    == ["Maps ↔ Ledger | 500 | $50 | 33 | $1,650", "Payroll ↔ Ledger | 2,000 | $200 | 3 | $600"]
+
+  tab.click("Edit Payroll ↔ Ledger")
+  tab.type(field("volume"), "10,000")
+  tab.click("Save")
+  tab.click("Edit Maps ↔ Ledger")
+  tab.click("Delete")
+  expect rows_of(tab) == ["Payroll ↔ Ledger | 10,000 | $1,000 | 3 | $3,000"]
+  expect total_of(tab) == "$167,000"
+}
+
+test "an empty table says so" {
+  tab = open_plan(blank())
+  tab.click(role(:tab, "Servers"))
+  expect tab.is_visible("There are no servers yet.")
+}

@@ -1,0 +1,21 @@
+.tab-row {
+  display: flex;
+  flex-wrap: wrap;
+  align-items: center;
+  justify-content: space-between;
+  gap: 0.6rem 1rem;
+}
+
+.tab-row :global([role="tablist"]) { max-width: 100% }
+
+.tab-row :global(.add-buttons) { --gap: 0.4rem }
+
+.tab-row :global(.add-buttons button) {
+  border: 1px solid var(--border);
+  background: var(--card);
+}
+
+.tab-panel {
+  margin: 0;
+  padding: 0;
+}

@@ -1,0 +1,37 @@
+// The tabs that the page is divided into.
+import widgets/tabs
+import ./add_buttons { AddButtons }
+import ./inventory { AppTable, LinkTable, ServerTable }
+import ./overview { Overview }
+
+table Section | label: Str {
+  board       | "Board"
+  servers     | "Servers"
+  apps        | "Applications"
+  traffic     | "Traffic"
+}
+
+pub view Sections() {
+  var shown = Section.board
+
+  <div class="tab-row">
+    <tabs.Tabs
+      id="sections"
+      aria-label="Sections"
+      items={Section.all}
+      selected={@shown}
+      on.select={@shown = value}
+    >
+      view label(section) { {section.label} }
+    </tabs.Tabs>
+    <AddButtons/>
+  </div>
+  <tabs.Panel id="sections" class="tab-panel">
+    match @shown {
+      :board => <Overview/>
+      :servers => <ServerTable/>
+      :apps => <AppTable/>
+      :traffic => <LinkTable/>
+    }
+  </tabs.Panel>
+}
