@@ -32,6 +32,7 @@ body {
   /* The room on each side of a time axis, so that the timeline and the chart line up. */
   --axis-before: 9.5rem;
   --axis-after: 7rem;
+  --background: var(--card);
 
   display: grid;
   grid-template-columns: minmax(0, 1fr);

@@ -1,6 +1,7 @@
 // What a plan comes to, beside the cost of moving nothing.
 import time
 import ./bills { Bill, add_up, monthly_bills }
+import ./calendar { month_of }
 import ./charges { switch_off }
 import ./estate { AppId, Wave }
 import ./plan { Plan }
@@ -39,6 +40,8 @@ pub fn Forecast.payback(self) -> Int? {
 }
 
 pub data SwitchOff { name: Text, date: time.Date }
+
+pub fn SwitchOff.is_in_quarter(self, first: Int) -> Bool { first <= month_of(@date) < first + 3 }
 
 // The servers that get switched off, each with its day, from the first to go to the last.
 pub fn switch_offs(plan: Plan) -> List<SwitchOff> {

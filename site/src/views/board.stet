@@ -2,7 +2,7 @@
 import icons { Icon }
 import extra/sortable
 import ../moving
-import ../rules/calendar { date_name, month_of }
+import ../rules/calendar { date_name }
 import ../rules/cards { wave_load }
 import ../rules/estate { Wave }
 import ../rules/forecast { switch_offs }
@@ -63,7 +63,7 @@ view Load(wave: Wave?) {
 // The servers that are switched off during a wave's quarter.
 view Endings(wave: Wave) {
   live first = moving.shown.settings.month_of_wave(wave)
-  live offs = switch_offs(moving.shown).filter(off => @first <= month_of(off.date) < @first + 3)
+  live offs = switch_offs(moving.shown).filter(off => off.is_in_quarter(@first))
   live dates = @offs.map(off => "{off.name} is switched off on {date_name(off.date)}.")
 
   if not @offs.is_empty() {

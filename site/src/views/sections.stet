@@ -1,6 +1,7 @@
 // The tabs that the page is divided into.
 import widgets/tabs
 import ./add_buttons { AddButtons }
+import ./budget_table { BudgetTable }
 import ./inventory { AppTable, LinkTable, ServerTable }
 import ./overview { Overview }
 
@@ -9,6 +10,7 @@ table Section | label: Str {
   servers     | "Servers"
   apps        | "Applications"
   traffic     | "Traffic"
+  budget      | "Budget"
 }
 
 pub view Sections() {
@@ -32,6 +34,7 @@ pub view Sections() {
       :servers => <ServerTable/>
       :apps => <AppTable/>
       :traffic => <LinkTable/>
+      :budget => <BudgetTable/>
     }
   </tabs.Panel>
 }

@@ -1,0 +1,4 @@
+.budget :global(tbody tr:last-child) {
+  --row-background: var(--secondary);
+  font-weight: 700;
+}
