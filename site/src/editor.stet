@@ -2,7 +2,7 @@
 import ./rules/estate { AppId, LinkId, ServerId }
 
 // A form whose id is none adds something new.
-pub type Subject = app(AppId?) | server(ServerId?) | link(LinkId?)
+pub type Subject = app(AppId?) | server(ServerId?) | link(LinkId?) | settings
 
 pub var subject: Subject? = none
 

@@ -4,6 +4,7 @@ import ../editor
 import ./app_form { AppForm }
 import ./link_form { LinkForm }
 import ./server_form { ServerForm }
+import ./settings_form { SettingsForm }
 
 pub view OpenForm() {
   subject = editor.subject else return
@@ -19,6 +20,7 @@ pub view OpenForm() {
       :app(id) => <AppForm id={id}/>
       :server(id) => <ServerForm id={id}/>
       :link(id) => <LinkForm id={id}/>
+      :settings => <SettingsForm/>
     }
   </dialog.AlertDialog>
 }

@@ -1,5 +1,6 @@
 // The bar along the top, with the plan's title and what can be done to the plan as a whole.
 import icons { Icon }
+import ../editor
 import ../workspace
 
 pub view TopBar() {
@@ -24,6 +25,10 @@ pub view TopBar() {
         on.click={workspace.redo()}
       >
         <Icon name={icons.redo_2}/>
+      </button>
+      <button class="ghost" aria-label="Settings" on.click={editor.open(:settings)}>
+        <Icon name={icons.settings}/>
+        <span class="wide-only">"Settings"</span>
       </button>
     </div>
   </header>

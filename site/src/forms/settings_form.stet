@@ -1,0 +1,71 @@
+// Changes the plan's title, its calendar and its prices.
+import calls
+import ../editor
+import ../rules/calendar { Quarter, quarter_name }
+import ../rules/estate { Currency, Settings }
+import ../views/words { wave_name }
+import ../workspace
+
+pub view SettingsForm() {
+  live saved = workspace.plan.settings
+
+  fn save(settings: Settings) {
+    workspace.change(plan => plan.change_settings(settings)) catch :wave_in_use(wave) {
+      fail calls.invalid("Move the cards out of {wave_name(wave)} first.", field: "wave_count")
+    }
+
+    editor.close()
+  }
+
+  <form on.submit={save(form)}>
+    <h2 id="form-title">"Settings"</h2>
+    <label>"Title" <input name="title" value={@saved.title} autocomplete="off"/></label>
+    <div class="pair">
+      <label>
+        "First wave"
+        <select name="start" value={@saved.start}>
+          for quarter in start_choices(@saved.start) key quarter {
+            <option value="{quarter}">{quarter_name(quarter)}</option>
+          }
+        </select>
+        <small>"The other waves shift with it."</small>
+      </label>
+      <label>
+        "Years in the budget"
+        <input name="years" inputmode="numeric" value={@saved.years}/>
+        <small>"From the first wave on."</small>
+      </label>
+      <label>
+        "Waves"
+        <input name="wave_count" inputmode="numeric" value={@saved.wave_count}/>
+        <small>"There's one each quarter."</small>
+      </label>
+      <label>
+        "Applications in a wave"
+        <input name="wave_size" inputmode="numeric" value={@saved.wave_size}/>
+        <small>"The most that the team can move."</small>
+      </label>
+      <label>
+        "Currency"
+        <select name="currency" value={@saved.currency.name}>
+          for currency in Currency.all { <option value={currency.name}>{currency.label}</option> }
+        </select>
+        <small>"Amounts aren't converted."</small>
+      </label>
+      <label>
+        "Price of a gigabyte"
+        <input name="gigabyte_price" inputmode="decimal" value={@saved.gigabyte_price}/>
+        <small>"For traffic between old and new."</small>
+      </label>
+    </div>
+    <footer>
+      <button type="button" on.click={editor.close()}>"Cancel"</button>
+      <button class="primary">"Save"</button>
+    </footer>
+  </form>
+}
+
+// The quarters from a year before the present start to four years after it.
+fn start_choices(start: Quarter) -> List<Quarter> {
+  List.filled_by(21, i => start + 3 * (i - 4)).filter_map(month => Quarter.of(month))
+}
