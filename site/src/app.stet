@@ -1,4 +1,5 @@
 // Plans the move of applications from old servers to new hosting, a quarter at a time.
+import widgets/dialog
 import widgets/shortcuts { Command }
 import widgets/toasts
 import widgets/tooltips
@@ -33,10 +34,16 @@ view Page() {
   <div on.keydown={hear(event)}>
     <TopBar/>
     <main class="page">
+      if workspace.is_damaged {
+        <p class="alert warning" role="alert">
+          "The plan that was saved in this browser couldn't be read, so this is the example."
+        </p>
+      }
       <Summary/>
       <Sections/>
     </main>
     <OpenForm/>
+    <dialog.ConfirmDialog/>
     <toasts.ToastList/>
     <tooltips.Tooltips/>
   </div>

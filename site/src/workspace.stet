@@ -17,6 +17,9 @@ var history = History<Plan>.new(max_steps: 200)
 live saved = storage.slot("plan", example(@next_quarter), on.outside_change: catch_up())
 
 pub live plan = @saved.value
+pub live is_empty = @plan.apps.is_empty() and @plan.servers.is_empty()
+pub live has_work = @saved.found is not none and not @is_empty
+pub live is_damaged = @saved.is_unreadable
 pub live can_undo = @history.can_undo()
 pub live can_redo = @history.can_redo()
 pub live stragglers = find_stragglers(@plan)

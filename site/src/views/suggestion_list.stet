@@ -63,7 +63,7 @@ pub view SuggestionList() {
       <p class="muted">"No cheaper move was found that fits in the waves."</p>
     } else {
       <ul class="findings">
-        for suggestion in @suggestions key headline(suggestion.moves) {
+        for suggestion in @suggestions key (suggestion.moves[0].card.id, suggestion.saving) {
           <Row suggestion={suggestion}/>
         }
       </ul>

@@ -1,5 +1,8 @@
 // The bar along the top, with the plan's title and what can be done to the plan as a whole.
 import icons { Icon }
+import uploads
+import widgets/menus { Menu, MenuItem }
+import ../documents
 import ../editor
 import ../workspace
 
@@ -26,10 +29,36 @@ pub view TopBar() {
       >
         <Icon name={icons.redo_2}/>
       </button>
-      <button class="ghost" aria-label="Settings" on.click={editor.open(:settings)}>
-        <Icon name={icons.settings}/>
-        <span class="wide-only">"Settings"</span>
+      <button class="ghost" aria-label="New plan" on.click={documents.start_blank()}>
+        <Icon name={icons.file_plus}/><span class="wide-only">"New plan"</span>
       </button>
+      <uploads.FileButton
+        class="ghost"
+        aria-label="Open"
+        accept=".json"
+        multiple={false}
+        on.files={for file in value { documents.open(file) }}
+      >
+        <Icon name={icons.folder_open}/><span class="wide-only">"Open"</span>
+      </uploads.FileButton>
+      <button class="ghost" aria-label="Download" on.click={documents.download()}>
+        <Icon name={icons.download}/><span class="wide-only">"Download"</span>
+      </button>
+      <button class="ghost" aria-label="Settings" on.click={editor.open(:settings)}>
+        <Icon name={icons.settings}/><span class="wide-only">"Settings"</span>
+      </button>
+      <MoreMenu/>
     </div>
   </header>
+}
+
+view MoreMenu() {
+  <Menu class="ghost icon" aria-label="More">
+    view label() { <Icon name={icons.ellipsis}/> }
+    <MenuItem on.click={workspace.change(plan => plan.clear_waves())}>
+      "Unschedule every card"
+    </MenuItem>
+    <MenuItem on.click={documents.load_example()}>"Load the example"</MenuItem>
+    <MenuItem on.click={Window.print()}>"Print"</MenuItem>
+  </Menu>
 }

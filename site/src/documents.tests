@@ -1,0 +1,69 @@
+import test_tabs { BrowserTab, css, open_tab, wait }
+import ./helpers { board_of, open_plan, small_plan, total_of }
+
+with test_tabs
+
+fn open_file(tab: BrowserTab, contents: [u8]) {
+  tab.add_file("plan.json", "application/json", contents)
+  tab.type(css("input[type=file]"), "plan.json")
+  wait(1s)
+}
+
+test "a downloaded plan opens in another browser just as it was" {
+  tab = open_plan(small_plan())
+  tab.click("Download")
+  elsewhere = open_tab("/", browser: "laptop")
+  open_file(elsewhere, tab.downloads()[0].body)
+  expect board_of(elsewhere) == board_of(tab) and total_of(elsewhere) == "$166,250"
+}
+
+test "a file that isn't a sound plan is refused, and changes nothing" {
+  tab = open_plan(small_plan())
+  for contents in [
+    "not a plan",
+    json.encode(small_plan()).replace(`"cost":5000`, `"cost":-1`)[..],
+  ] {
+    open_file(tab, contents.bytes)
+    expect tab.is_visible("That file isn't a plan from this page, or it's damaged.")
+    wait(10s)
+  }
+
+  expect total_of(tab) == "$166,250"
+}
+
+test "replacing someone's work asks first, and can still be undone" {
+  tab = open_plan(small_plan())
+  tab.click("New plan")
+  tab.click("Cancel")
+  expect total_of(tab) == "$166,250"
+  tab.click("New plan")
+  tab.click("Replace the plan")
+  expect total_of(tab) == "$0"
+  tab.click("Undo")
+  expect total_of(tab) == "$166,250"
+}
+
+test "the untouched example and an empty plan are replaced without a question" {
+  tab = open_tab("/")
+  tab.click("New plan")
+  expect total_of(tab) == "$0"
+  tab.click("More")
+  tab.click("Load the example")
+  expect tab.is_visible("Example: Department of Land and Water")
+}
+
+test "with every card unscheduled, the plan costs the same as staying put" {
+  tab = open_plan(small_plan())
+  tab.click("More")
+  tab.click("Unschedule every card")
+  expect tab.texts(css("#total dd")) == ["$216,000", "The same as staying put"]
+}
+
+test "a saved plan that can't be read is reported" {
+  tab = open_tab("/")
+  tab.store(:local, "plan", "\{")
+  tab.reload()
+  expect tab.is_visible(
+    "The plan that was saved in this browser couldn't be read, so this is the example."
+  )
+}
