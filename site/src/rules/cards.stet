@@ -1,4 +1,5 @@
 // The board has a card for each application, or for each group of them that's inseparable.
+import ./charges { link_price }
 import ./estate { AppId, Link, ServerId, Wave }
 import ./plan { Plan }
 
@@ -68,4 +69,11 @@ pub fn app_names(plan: Plan) -> Map<AppId, Text> {
 
 pub fn server_names(plan: Plan) -> Map<ServerId, Text> {
   Map.of_pairs(plan.servers.map((id, server) => (id, Text(server.name))))
+}
+
+// What the traffic between two cards costs for each month that they're apart.
+pub fn traffic_between(plan: Plan, apps: [AppId], others: [AppId]) -> Int {
+  links_of(plan, apps)
+    .filter(link => others.has(link.from) or others.has(link.to))
+    .sum(link => link_price(plan.settings, link))
 }

@@ -59,11 +59,12 @@ p {
   gap: 0.35rem;
   min-height: 9rem;
   max-height: 60vh;
-  padding: 0.35rem;
+  padding: 0.45rem 0.35rem 0.35rem;
   overflow-y: auto;
 }
 
 .cards :global(.sortable-row) {
+  position: relative;
   flex: none;
   align-items: start;
   gap: 0;
@@ -77,6 +78,11 @@ p {
 
 .cards :global(.sortable-row:has(.straggler)) {
   border-color: color-mix(in srgb, var(--destructive) 55%, var(--card));
+}
+
+.cards :global(.sortable-row:has(.related)) {
+  border-color: var(--new);
+  box-shadow: 0 0 0 1px var(--new);
 }
 
 .drop-price {

@@ -77,3 +77,15 @@ test "each wave has its quarter's bill, and the servers that go off in it" {
   expect tab.attribute(css("#column-3 .ending"), "data-tip")
     == "Granite is switched off on 15 Aug 2027."
 }
+
+test "pointing at a card lights up those that share its server or its traffic" {
+  tab = open_plan(small_plan())
+  tab.hover("Edit Pensions")
+  expect tab.texts(css(".related .name")) == ["Ledger", "Archive"]
+  expect tab.texts(css(".traffic-badge")) == ["$200/mo if apart"]
+  tab.hover("Edit Maps")
+  expect tab.texts(css(".related .name")) == ["Ledger"]
+  expect tab.texts(css(".traffic-badge")) == ["$50/mo if apart"]
+  tab.hover(css("h1"))
+  expect tab.count(css(".related")) == 0
+}

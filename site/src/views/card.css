@@ -50,3 +50,17 @@
   font-weight: 600;
   overflow-wrap: anywhere;
 }
+
+/* It sits on the card's edge, so that showing it doesn't change the card's height. */
+.traffic-badge {
+  position: absolute;
+  top: -0.45rem;
+  right: 0.3rem;
+  padding-inline: 0.35rem;
+  border-radius: 1rem;
+  background: var(--traffic);
+  color: var(--card);
+  font-size: 0.75rem;
+  font-weight: 600;
+  line-height: 1rem;
+}

@@ -1,22 +1,39 @@
 // What a card on the board shows.
 import icons { Icon }
 import ../editor
+import ../moving
 import ../rules/calendar { quarter_name }
-import ../rules/cards { Card, is_ready, ready_month, servers_of }
+import ../rules/cards { Card, is_ready, ready_month, related_to, servers_of, traffic_between }
+import ../rules/estate { AppId }
 import ../workspace
 import ./server_tag { ServerTag }
 import ./words { money }
+
+var pointed_at: AppId? = none
+
+// The card that's being carried or pointed at lights up the cards that its cost depends on.
+live spotlit_card = if moving.carried is none { @pointed_at } else { moving.carried }
+live spotlit = @spotlit_card.map(id => workspace.plan.group_of(id)) else []
+live related = Set.of(related_to(workspace.plan, @spotlit))
 
 pub view CardFace(card: Card) {
   live plan = workspace.plan
   live apps = card.apps.filter_map(id => @plan.apps.get(id))
   live ready = ready_month(@plan, card.apps)
   live is_early = card.wave is some(wave) and not is_ready(@plan, card.apps, wave)
+  live is_related = card.apps.any(id => @related.has(id))
 
   // These go by the saved plan, so that no card changes its height while one is being carried.
   live held_up = workspace.stragglers.filter(found => found.apps.any(id => card.apps.has(id)))
 
-  <div class="face" class.straggler={not @held_up.is_empty()}>
+  <div
+    class="face"
+    class.straggler={not @held_up.is_empty()}
+    class.related={@is_related}
+    on.pointerenter={@pointed_at = card.id}
+    on.pointerleave={@pointed_at = none}
+  >
+    if @is_related { <TrafficBadge card={card}/> }
     for id in card.apps key id {
       name = @plan.apps.get(id)?.name else continue
       <button class="plain name" aria-label="Edit {name}" on.click={editor.open(:app(id))}>
@@ -39,4 +56,12 @@ pub view CardFace(card: Card) {
       </p>
     }
   </div>
+}
+
+view TrafficBadge(card: Card) {
+  live price = traffic_between(workspace.plan, @spotlit, card.apps)
+
+  if @price > 0 {
+    <span class="traffic-badge">"{money(@price)}/mo if apart"</span>
+  }
 }
