@@ -139,3 +139,10 @@ dialog.editor { width: min(34rem, 100vw - 1.5rem) }
 .editor .picker small { color: var(--muted-foreground) }
 
 .editor .delete { margin-inline-end: auto }
+
+@media print {
+  html, body { background: none }
+  .page { print-color-adjust: exact }
+  .panel:not(.budget) { break-inside: avoid }
+  .panel button.small { display: none }
+}

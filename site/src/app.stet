@@ -6,6 +6,7 @@ import widgets/tooltips
 import ./editor
 import ./forms/open_form { OpenForm }
 import ./moving
+import ./views/guide { Method }
 import ./views/sections { Sections }
 import ./views/summary { Summary }
 import ./views/top_bar { TopBar }
@@ -41,6 +42,7 @@ view Page() {
       }
       <Summary/>
       <Sections/>
+      <Method/>
     </main>
     <OpenForm/>
     <dialog.ConfirmDialog/>

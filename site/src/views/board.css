@@ -110,3 +110,14 @@ p {
   text-overflow: ellipsis;
   white-space: nowrap;
 }
+
+@media print {
+  .board {
+    grid-auto-flow: row;
+    grid-template-columns: repeat(4, minmax(0, 1fr));
+    overflow: visible;
+  }
+
+  .cards { min-height: 0; max-height: none }
+  .column { break-inside: avoid }
+}

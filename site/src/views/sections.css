@@ -19,3 +19,16 @@
   margin: 0;
   padding: 0;
 }
+
+.hint {
+  margin: 0;
+  color: var(--muted-foreground);
+}
+
+@media (width < 72rem) {
+  .hint { flex-basis: 100%; order: 1 }
+}
+
+@media print {
+  .tab-row { display: none }
+}

@@ -1,5 +1,6 @@
 // The tabs that the page is divided into.
 import widgets/tabs
+import ../workspace
 import ./add_buttons { AddButtons }
 import ./budget_table { BudgetTable }
 import ./inventory { AppTable, LinkTable, ServerTable }
@@ -26,6 +27,11 @@ pub view Sections() {
     >
       view label(section) { {section.label} }
     </tabs.Tabs>
+    if @shown == :board and not workspace.plan.apps.is_empty() {
+      <p class="hint">
+        "Drag a card to see what each quarter would cost. Click its name to edit it."
+      </p>
+    }
     <AddButtons/>
   </div>
   <tabs.Panel id="sections" class="tab-panel">

@@ -1,6 +1,6 @@
 import test_tabs { BrowserTab, css }
 import ../helpers { carry, open_plan, small_plan }
-import ../rules/fixtures { blank }
+import ../rules/fixtures { add_app, blank }
 
 with test_tabs
 
@@ -39,5 +39,7 @@ test "only the renewals that have to be signed are marked" {
 }
 
 test "with no servers, the timeline says what to do" {
-  expect open_plan(blank()).is_visible("Add a server to see when it can be switched off.")
+  var plan = blank()
+  _ = add_app(edit plan, "Payroll")
+  expect open_plan(plan).is_visible("Add a server to see when it can be switched off.")
 }

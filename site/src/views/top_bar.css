@@ -34,7 +34,12 @@ h1 :global(svg) { color: #5fd0df }
   margin-inline-start: auto;
 }
 
-@media (width < 40rem) {
+@media (width < 56rem) {
   .top-bar { flex-wrap: wrap; column-gap: 0.3rem }
   .title { flex-basis: 100%; order: 1 }
+}
+
+@media print {
+  .top-bar, .title, h1 :global(svg) { background: none; color: black }
+  .tools { display: none }
 }

@@ -1,0 +1,42 @@
+import test_tabs { css, open_tab, role }
+import ./helpers { field, move_card, pick, total_of }
+
+with test_tabs
+
+test "someone can go from a blank plan to a server that's switched off" {
+  tab = open_tab("/")
+  tab.click("New plan")
+  tab.click("Add a server")
+  tab.type("Name", "Oak")
+  tab.type("Cost a month", "1000")
+  tab.type(field("renews_on"), "2027-10-01")
+  tab.click("Save")
+  tab.click("Add an application")
+  tab.type("Name", "Licenses")
+  tab.type("New hosting a month", "100")
+  pick(tab, "Runs on", "Oak")
+  tab.click("Save")
+  expect total_of(tab) == "$48,000"
+
+  // The budget is the 48 months from April 2027. That's 6 of Oak, and 42 of new hosting.
+  tab.click("Apply: Move Licenses to Q4 2027")
+  expect total_of(tab) == "$10,200" and tab.texts(css(".fate")) == ["1 Oct 2027"]
+
+  // A quarter later, it misses the renewal.
+  move_card(tab, "Licenses", 1)
+  expect total_of(tab) == "$21,900" and tab.texts(css(".fate")) == ["1 Oct 2028"]
+}
+
+test "every tab fits a phone" {
+  tab = open_tab("/")
+  tab.resize(360, 740)
+  for name in ["Board", "Servers", "Applications", "Traffic", "Budget"] {
+    tab.click(role(:tab, name))
+    expect not tab.overflows_horizontally(css("html"))
+  }
+}
+
+test "no run of clicks and keys breaks the page" {
+  set_time_limit(120s)
+  open_tab("/").run_random_steps(120)
+}

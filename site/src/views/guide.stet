@@ -1,0 +1,86 @@
+// The page's own instructions.
+import ../documents
+import ../editor
+import ../workspace
+import ./words { gigabyte_price }
+
+// Takes the board's place until there's an application to put on it.
+pub view FirstSteps() {
+  live has_server = not workspace.plan.servers.is_empty()
+
+  <section class="panel first-steps">
+    <h2>"Start with what you run today"</h2>
+    <ol>
+      <li>
+        <b>"The old servers"</b>
+        <p>"Enter what each costs a month, and when its contract renews."</p>
+        <button class.primary={not @has_server} on.click={editor.open(:server(none))}>
+          "Add a server"
+        </button>
+      </li>
+      <li>
+        <b>"The applications"</b>
+        <p>"Say which servers each runs on, and what its new hosting will cost."</p>
+        <button class.primary={@has_server} on.click={editor.open(:app(none))}>
+          "Add an application"
+        </button>
+      </li>
+      <li>
+        <b>"The waves"</b>
+        <p>"Add the traffic between them, and drag each card into a quarter."</p>
+        <button on.click={documents.load_example()}>"See an example"</button>
+      </li>
+    </ol>
+  </section>
+}
+
+pub view Method() {
+  <details class="method">
+    <summary>"How the costs are worked out"</summary>
+    <dl>
+      <div>
+        <dt>"Waves"</dt>
+        <dd>
+          "A wave moves on the first day of its quarter, and new hosting is paid from that day. "
+          "Inseparable applications share a card, so they always share a wave."
+        </dd>
+      </div>
+      <div>
+        <dt>"Old servers"</dt>
+        <dd>
+          "A server is billed in full each month, however little is left on it. It's switched off "
+          "at the first renewal on or after the day that its last application leaves. "
+          "Any earlier renewal commits it to another whole term."
+        </dd>
+      </div>
+      <div>
+        <dt>"Traffic"</dt>
+        <dd>
+          "A gigabyte costs {gigabyte_price()} while one end has moved and the other hasn't, "
+          "and nothing before or after."
+        </dd>
+      </div>
+      <div>
+        <dt>"Running in two places"</dt>
+        <dd>
+          "This is crossing traffic, plus the share of each server's bill that belongs to "
+          "applications which have already left. It's part of the total, and not on top of it."
+        </dd>
+      </div>
+      <div>
+        <dt>"Stragglers"</dt>
+        <dd>
+          "Once at least half of a server's cards have left, the rest are stragglers "
+          "if they make it miss a renewal."
+        </dd>
+      </div>
+      <div>
+        <dt>"Suggested moves"</dt>
+        <dd>
+          "Each lowers the total, fits in its wave, waits until its applications are ready, and "
+          "keeps no server on longer. They don't always lead to the cheapest plan there is."
+        </dd>
+      </div>
+    </dl>
+  </details>
+}
