@@ -6,6 +6,7 @@
   --radius: 8px;
   --font-size: 14px;
   --page-margin: max(clamp(0.75rem, 2vw, 1.5rem), 50vw - 55rem);
+  --background: var(--card);
   --desk: light-dark(#f1f4f6, #0f1417);
   --well: light-dark(#e3e9ed, #171e22);
 
@@ -32,7 +33,6 @@ body {
   /* The room on each side of a time axis, so that the timeline and the chart line up. */
   --axis-before: 9.5rem;
   --axis-after: 7rem;
-  --background: var(--card);
 
   display: grid;
   grid-template-columns: minmax(0, 1fr);
@@ -130,6 +130,8 @@ dialog.editor { width: min(34rem, 100vw - 1.5rem) }
   align-items: start;
   gap: 0.9rem;
 }
+
+.editor .pair .field-error { display: block }
 
 .editor .picker {
   display: grid;

@@ -6,7 +6,7 @@ import ../rules/estate { Amount, App, AppId, Name, Wave, max_waves }
 import ../rules/plan { Plan }
 import ../views/words { wave_name }
 import ../workspace
-import ./parts { Buttons, Next, Picker, check_name, finish, finish_deleting }
+import ./parts { Buttons, Field, Next, Picker, check_name, finish, finish_deleting }
 
 pub view AppForm(id: AppId?) {
   live plan = workspace.plan
@@ -55,11 +55,11 @@ pub view AppForm(id: AppId?) {
       if id is none { "Add an application" } else { "Edit application" }
     </h2>
     <div class="pair">
-      <label>"Name" <input name="name" value={@saved?.name} autocomplete="off" autofocus/></label>
-      <label>
+      <Field>"Name" <input name="name" value={@saved?.name} autocomplete="off" autofocus/></Field>
+      <Field>
         "New hosting a month"
         <input name="hosting" inputmode="numeric" value={@saved?.hosting} autocomplete="off"/>
-      </label>
+      </Field>
     </div>
     <Picker
       id="hosts"
@@ -78,7 +78,7 @@ pub view AppForm(id: AppId?) {
       on.change={choose_partners(value)}
     />
     <div class="pair">
-      <label>
+      <Field>
         "Wave"
         <select value={edit @wave}>
           for i, choice in columns(@plan) key i {
@@ -87,8 +87,8 @@ pub view AppForm(id: AppId?) {
             </option>
           }
         </select>
-      </label>
-      <label>
+      </Field>
+      <Field>
         "Ready to move"
         <select name="ready" value={@saved?.ready}>
           <option value="">"At any time"</option>
@@ -96,7 +96,7 @@ pub view AppForm(id: AppId?) {
             <option value="{quarter}">"From {quarter_name(quarter)}"</option>
           }
         </select>
-      </label>
+      </Field>
     </div>
     if not @pulled_along.is_empty() {
       <p class="alert warning" role="status">

@@ -5,7 +5,7 @@ import ../rules/estate { AppId, Gigabytes, Link, LinkId }
 import ../rules/plan { Plan }
 import ../views/words { gigabyte_price }
 import ../workspace
-import ./parts { Buttons, Next, finish, finish_deleting }
+import ./parts { Buttons, Field, Next, finish, finish_deleting }
 
 pub view LinkForm(id: LinkId?) {
   live plan = workspace.plan
@@ -31,8 +31,8 @@ pub view LinkForm(id: LinkId?) {
       if id is none { "Add traffic" } else { "Edit traffic" }
     </h2>
     <div class="pair">
-      <label>"Between" <AppSelect name="from" chosen={@saved?.from} autofocus/></label>
-      <label>"And" <AppSelect name="to" chosen={@saved?.to}/></label>
+      <Field>"Between" <AppSelect name="from" chosen={@saved?.from} autofocus/></Field>
+      <Field>"And" <AppSelect name="to" chosen={@saved?.to}/></Field>
     </div>
     <label>
       "Gigabytes a month"

@@ -8,6 +8,11 @@ import ../editor
 // What a form's submit buttons ask for.
 pub type Next = close | another
 
+// A label that sits beside another. The wrapper keeps its error message in the same column.
+pub view Field(children: view()) {
+  <div><label>children()</label></div>
+}
+
 pub view Buttons(is_new: Bool, on.delete) {
   <footer>
     if not is_new {

@@ -3,7 +3,7 @@ import ../rules/cards { app_names, server_names }
 import ../rules/contract { Contract, RenewalDate, Term }
 import ../rules/estate { Amount, Name, Server, ServerId }
 import ../workspace
-import ./parts { Buttons, Next, Picker, check_name, finish, finish_deleting }
+import ./parts { Buttons, Field, Next, Picker, check_name, finish, finish_deleting }
 
 pub view ServerForm(id: ServerId?) {
   live plan = workspace.plan
@@ -30,19 +30,19 @@ pub view ServerForm(id: ServerId?) {
       if id is none { "Add a server" } else { "Edit server" }
     </h2>
     <div class="pair">
-      <label>"Name" <input name="name" value={@saved?.name} autocomplete="off" autofocus/></label>
-      <label>
+      <Field>"Name" <input name="name" value={@saved?.name} autocomplete="off" autofocus/></Field>
+      <Field>
         "Cost a month"
         <input name="cost" inputmode="numeric" value={@saved?.cost} autocomplete="off"/>
-      </label>
+      </Field>
     </div>
     <div class="pair">
-      <label>
+      <Field>
         "Next renewal"
         <input name="renews_on" type="date" value={@saved?.contract.renews_on}/>
         <small>"It's paid for until this day."</small>
-      </label>
-      <label>
+      </Field>
+      <Field>
         "Months in each term"
         <input
           name="term"
@@ -51,7 +51,7 @@ pub view ServerForm(id: ServerId?) {
           autocomplete="off"
         />
         <small>"Enter 1 if it rolls monthly."</small>
-      </label>
+      </Field>
     </div>
     <Picker
       id="residents"

@@ -5,6 +5,7 @@ import ../rules/calendar { Quarter, quarter_name }
 import ../rules/estate { Currency, Settings }
 import ../views/words { wave_name }
 import ../workspace
+import ./parts { Field }
 
 pub view SettingsForm() {
   live saved = workspace.plan.settings
@@ -21,7 +22,7 @@ pub view SettingsForm() {
     <h2 id="form-title">"Settings"</h2>
     <label>"Title" <input name="title" value={@saved.title} autocomplete="off"/></label>
     <div class="pair">
-      <label>
+      <Field>
         "First wave"
         <select name="start" value={@saved.start}>
           for quarter in start_choices(@saved.start) key quarter {
@@ -29,34 +30,34 @@ pub view SettingsForm() {
           }
         </select>
         <small>"The other waves shift with it."</small>
-      </label>
-      <label>
+      </Field>
+      <Field>
         "Years in the budget"
         <input name="years" inputmode="numeric" value={@saved.years}/>
         <small>"From the first wave on."</small>
-      </label>
-      <label>
+      </Field>
+      <Field>
         "Waves"
         <input name="wave_count" inputmode="numeric" value={@saved.wave_count}/>
         <small>"There's one each quarter."</small>
-      </label>
-      <label>
+      </Field>
+      <Field>
         "Applications in a wave"
         <input name="wave_size" inputmode="numeric" value={@saved.wave_size}/>
         <small>"The most that the team can move."</small>
-      </label>
-      <label>
+      </Field>
+      <Field>
         "Currency"
         <select name="currency" value={@saved.currency.name}>
           for currency in Currency.all { <option value={currency.name}>{currency.label}</option> }
         </select>
         <small>"Amounts aren't converted."</small>
-      </label>
-      <label>
+      </Field>
+      <Field>
         "Price of a gigabyte"
         <input name="gigabyte_price" inputmode="decimal" value={@saved.gigabyte_price}/>
         <small>"For traffic between old and new."</small>
-      </label>
+      </Field>
     </div>
     <footer>
       <button type="button" on.click={editor.close()}>"Cancel"</button>

@@ -1,9 +1,9 @@
 .board {
   position: relative;
   display: grid;
-  grid-auto-columns: minmax(11rem, 1fr);
+  grid-auto-columns: minmax(10.2rem, 1fr);
   grid-auto-flow: column;
-  gap: 0.5rem;
+  gap: 0.45rem;
   overflow-x: auto;
 }
 
@@ -59,7 +59,7 @@ p {
   gap: 0.35rem;
   min-height: 9rem;
   max-height: 60vh;
-  padding: 0.45rem 0.35rem 0.35rem;
+  padding: 0.6rem 0.35rem 0.35rem;
   overflow-y: auto;
 }
 
@@ -69,10 +69,10 @@ p {
   align-items: start;
   gap: 0;
   margin: 0;
-  padding: 0.45rem 0.4rem 0.45rem 0;
+  padding: 0.45rem 0.25rem 0.45rem 0;
   border: 1px solid var(--border);
   border-radius: 6px;
-  background: var(--card);
+  background: light-dark(var(--card), #232c31);
   box-shadow: 0 1px 2px rgb(0 0 0 / 0.06);
 }
 

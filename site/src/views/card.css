@@ -35,7 +35,7 @@
 .flag {
   display: flex;
   gap: 0.3rem;
-  margin: 0;
+  margin: 0 0 0 calc(-1em - 0.3rem); /* The icon hangs under the card's handle. */
   line-height: 1.25;
 }
 
@@ -54,7 +54,7 @@
 /* It sits on the card's edge, so that showing it doesn't change the card's height. */
 .traffic-badge {
   position: absolute;
-  top: -0.45rem;
+  top: -0.6rem;
   right: 0.3rem;
   padding-inline: 0.35rem;
   border-radius: 1rem;

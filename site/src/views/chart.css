@@ -9,7 +9,7 @@
 .plot {
   position: relative;
   display: flex;
-  height: 12rem;
+  height: 15rem;
 }
 
 .grid-line {

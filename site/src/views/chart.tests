@@ -3,11 +3,15 @@ import ../helpers { open_plan, small_plan }
 
 with test_tabs
 
-// How far up the chart's scale of $8,000 one part of a month's bar reaches, to the nearest $50.
-fn drawn(tab: BrowserTab, month: Int, part: Str) -> F64 {
+// The amount at this height on the chart's scale of $8,000, to the nearest $50.
+fn value_at(tab: BrowserTab, y: F64) -> F64 {
   plot = tab.bounding_box(css(".plot"))
-  box = tab.bounding_boxes(css(".month {part}"))[month]
-  ((plot.y + plot.height - box.y) / plot.height * 160.0).round() * 50.0
+  ((plot.y + plot.height - y) / plot.height * 160.0).round() * 50.0
+}
+
+// The amount that the top of one part of a month's bar reaches.
+fn drawn(tab: BrowserTab, month: Int, part: Str) -> F64 {
+  value_at(tab, tab.bounding_boxes(css(".month {part}"))[month].y)
 }
 
 test "each month's bar stacks its three costs against the scale" {
@@ -17,8 +21,8 @@ test "each month's bar stacks its three costs against the scale" {
   expect [".new", ".old", ".traffic"].map(part => drawn(tab, 0, part)) == [700.0, 6700.0, 6900.0]
   expect [".new", ".old", ".traffic"].map(part => drawn(tab, 19, part)) == [950.0, 1950.0, 2000.0]
 
-  // The dashes are 2 pixels thick, which is $100 on this scale, and sit on their value.
-  expect drawn(tab, 19, ".staying") == 6100.0
+  dash = tab.bounding_boxes(css(".staying"))[19]
+  expect value_at(tab, dash.y + dash.height) == 6000.0
 }
 
 test "the chart gives its figures in words too" {

@@ -48,8 +48,8 @@ pub view Method() {
       <div>
         <dt>"Old servers"</dt>
         <dd>
-          "A server is billed in full each month, however little is left on it. It's switched off "
-          "at the first renewal on or after the day that its last application leaves. "
+          "A server is billed in full, a month in advance, however little is left on it. It's "
+          "switched off at the first renewal on or after the day that its last application leaves. "
           "Any earlier renewal commits it to another whole term."
         </dd>
       </div>

@@ -1,6 +1,6 @@
 .summary {
   display: grid;
-  grid-template-columns: minmax(0, 2.2fr) repeat(5, minmax(0, 1fr));
+  grid-template-columns: minmax(0, 2.35fr) repeat(5, minmax(0, 1fr));
   gap: 0.9rem 1rem;
   margin: 0;
   padding: 0.85rem 1.1rem;
@@ -34,6 +34,15 @@ dd + dd {
 
 .total dt + dd { font-size: 2.1rem }
 
+/* These lines change while a card is carried, and mustn't push the board down by wrapping. */
+@media (width >= 52rem) {
+  dd + dd {
+    overflow: hidden;
+    text-overflow: ellipsis;
+    white-space: nowrap;
+  }
+}
+
 .part dt::before {
   content: "";
   display: inline-block;
@@ -61,9 +70,10 @@ dd + dd {
 }
 
 @media (width < 52rem) {
-  .summary { grid-template-columns: repeat(auto-fill, minmax(6.8rem, 1fr)); column-gap: 0.6rem }
+  .summary { grid-template-columns: repeat(auto-fill, minmax(8.9rem, 1fr)); column-gap: 0.6rem }
   .apart { margin: 0; padding: 0; border: 0 }
   dd { font-size: 1.1rem; line-height: 1.6rem }
   .total dt + dd { line-height: 2.4rem }
+  .total dd + dd { min-height: 2lh }
   .part dd + dd, .apart dd + dd { display: none }
 }

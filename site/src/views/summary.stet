@@ -17,7 +17,7 @@ pub view Summary() {
       id="old-hosting"
       label="Old hosting"
       amount={@sum.old_hosting}
-      note="Until each contract ends"
+      note="Until contracts end"
     />
     <Part id="new-hosting" label="New hosting" amount={@sum.new_hosting} note="From each move on"/>
     <Part id="traffic" label="Crossing traffic" amount={@sum.traffic} note="Between old and new"/>
@@ -28,7 +28,7 @@ pub view Summary() {
     >
       <dt>"Running in two places"</dt>
       <dd>{money(@sum.overlap())}</dd>
-      <dd>"Vacated servers and traffic"</dd>
+      <dd>"Part of the total"</dd>
     </div>
     <ServersOff/>
   </dl>
