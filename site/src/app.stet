@@ -3,7 +3,6 @@ import widgets/dialog
 import widgets/shortcuts { Command }
 import widgets/toasts
 import widgets/tooltips
-import ./editor
 import ./forms/open_form { OpenForm }
 import ./moving
 import ./views/guide { Method }
@@ -23,7 +22,7 @@ const commands = [
 var listener = shortcuts.Listener()
 
 fn hear(key: KeyEvent) {
-  if moving.carried is not none or editor.subject is not none { return }
+  if moving.carried is not none { return }
   shortcut = @listener.press(key, commands) else return
   match shortcut {
     :undo => workspace.undo()

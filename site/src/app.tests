@@ -1,5 +1,5 @@
 import test_tabs { css, open_tab, role }
-import ./helpers { field, move_card, pick, total_of }
+import ./helpers { carry, field, large_plan, move_card, open_plan, pick, total_of }
 
 with test_tabs
 
@@ -39,4 +39,18 @@ test "every tab fits a phone" {
 test "no run of clicks and keys breaks the page" {
   set_time_limit(120s)
   open_tab("/").run_random_steps(120)
+}
+
+test "a large department's plan can be worked on" {
+  set_time_limit(120s)
+  tab = open_plan(large_plan())
+  before = total_of(tab)
+  tab.hover("Edit App 0")
+  expect tab.count(css(".column .name")) == 200
+  carry(tab, "App 0", 0)
+  expect tab.count(css(".drop-price")) == 13
+  tab.press("left")
+  expect total_of(tab) != before
+  tab.press("space")
+  expect tab.count(css("#suggestions li")) == 4
 }

@@ -1,7 +1,8 @@
 // A plan that's small enough to cost by hand, and the steps that the page tests share.
 import json
+import random
 import test_tabs { BrowserTab, css, open_blank_tab, role }
-import ./rules/estate { App }
+import ./rules/estate { App, AppId, Settings, Wave }
 import ./rules/fixtures { add_app, add_link, add_server, blank, start }
 import ./rules/plan { Plan }
 
@@ -76,4 +77,31 @@ pub fn rows_of(tab: BrowserTab) -> List<Text> {
     tab.count(css("tbody tr")),
     i => tab.texts(css("tbody tr:nth-of-type({i + 1}) > *")).join(" | "),
   )
+}
+
+// A large department: 200 applications on 60 servers, with 300 links and a ten-year budget.
+pub fn large_plan() -> Plan {
+  var plan = blank(), rng = random.new(1), apps = List<AppId>()
+  plan.change_settings(Settings { ..plan.settings, wave_count: 12, wave_size: 25, years: 10 })
+  for i in 0..200 {
+    apps.push(add_app(edit plan, "App {i}", hosting: rng.below(3000), wave: Wave.of(rng.below(14))))
+  }
+
+  for i in 0..60 {
+    residents = apps.filter(id => Int(id) % 60 == i)
+    add_server(
+      edit plan,
+      "Host {i}",
+      2000 + rng.below(20_000),
+      residents,
+      renews_after: rng.below(24),
+      term: 12,
+    )
+  }
+
+  for i in 0..300 {
+    add_link(edit plan, apps[i % 200], apps[(i + 1 + i / 200 * 6) % 200], 1 + rng.below(9000))
+  }
+
+  plan
 }
