@@ -62,6 +62,7 @@ pub fn vacated_charge(plan: Plan, server: Server, month: Month) -> Int {
   server_charge(plan, server, month) * gone / server.apps.size
 }
 
+// New hosting is paid from the month of the move.
 pub fn hosting_charge(plan: Plan, id: AppId, month: Month) -> Int {
   if plan.has_moved(id, month) and plan.apps.get(id) is some(app) { app.hosting } else { 0 }
 }

@@ -51,6 +51,8 @@ pub fn Plan.move_month(self, id: AppId) -> Month? {
 }
 
 pub fn Plan.has_moved(self, id: AppId, month: Int) -> Bool {
+  claim result == (@wave_of(id) is some(wave) and month >= @settings.start + 3 * wave)
+
   @move_month(id) is some(moves) and moves <= month
 }
 
@@ -183,6 +185,10 @@ pub fn Plan.clear_waves(edit self) { @waves.clear() }
 pub fn Plan.bind(edit self, id: AppId, partners: [AppId], wave: Wave?) {
   claim succeeds == (old self).can_place(id, wave)
   claim if fails { identical(self, old self) } else { @wave_of(id) == wave }
+  claim every partner in partners {
+    fails or not @apps.has(partner) or @are_inseparable(id, partner)
+  }
+
   claim every other, _ in @apps {
     fails or @are_inseparable(id, other) == (old self).would_bind(id, partners, other)
   }

@@ -55,6 +55,10 @@ pub fn improved(plan: Plan, moves: [Move]) -> Plan? {
     }
   }
 
+  claim if result is some(after) {
+    every move in moves { is_feasible(after, move) }
+  }
+
   var after = copy plan
   make_moves(edit after, moves) catch _ { return none }
   if total_cost(after) >= total_cost(plan) { return none }
