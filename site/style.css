@@ -31,7 +31,7 @@ body {
 
 .panel {
   /* The room on each side of a time axis, so that the timeline and the chart line up. */
-  --axis-before: 9.5rem;
+  --axis-before: 11rem;
   --axis-after: 7rem;
 
   display: grid;
@@ -88,6 +88,14 @@ body {
   margin: 0;
   padding: 0;
   list-style: none;
+}
+
+/* A long list of stragglers mustn't bury the suggestions under it. */
+@media screen {
+  #stragglers .findings {
+    max-height: 21rem;
+    overflow-y: auto;
+  }
 }
 
 .findings > li {

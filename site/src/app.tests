@@ -1,5 +1,6 @@
 import test_tabs { css, open_tab, role }
-import ./helpers { carry, field, large_plan, move_card, open_plan, pick, total_of }
+import ./helpers { carry, field, large_plan, move_card, open_plan, pick, small_plan, total_of }
+import ./rules/fixtures { add_app, add_server }
 
 with test_tabs
 
@@ -53,4 +54,14 @@ test "a large department's plan can be worked on" {
   expect total_of(tab) != before
   tab.press("space")
   expect tab.count(css("#suggestions li")) == 4
+}
+
+test "the longest names stay inside their cards and out of the timeline" {
+  var plan = small_plan()
+  id = add_app(edit plan, "W".repeat(60))
+  add_server(edit plan, "M".repeat(60), 100, [id])
+  tab = open_plan(plan)
+  expect not tab.overflows_horizontally(css("#column-0 ul"))
+  expect not tab.bounding_boxes(css(".lane .server-tag"))[2]
+    .overlaps(tab.bounding_boxes(css(".track"))[2])
 }

@@ -20,7 +20,7 @@
 /* The header and footer keep their heights, so that nothing shifts under a card that's carried. */
 header {
   display: grid;
-  grid-template: 1.5rem 1.5rem / 1fr auto;
+  grid-template: 1.5rem 1.5rem / minmax(0, 1fr) auto;
   align-items: center;
   padding: 0.4rem 0.6rem 0;
   white-space: nowrap;
@@ -44,6 +44,12 @@ p {
 
 .caption,
 .drop-price { grid-column: 1 / -1 }
+
+.caption {
+  overflow: hidden;
+  text-overflow: ellipsis;
+  white-space: nowrap;
+}
 
 .caption b { color: var(--foreground) }
 

@@ -1,6 +1,7 @@
 .face {
   display: grid;
   flex: 1;
+  grid-template-columns: minmax(0, 1fr);
   gap: 0.2rem;
   min-width: 0;
 }

@@ -42,7 +42,9 @@ pub view CardFace(card: Card) {
     }
     <div class="tags">
       for id in servers_of(@plan, card.apps) key id { <ServerTag id={id}/> }
-      <span class="price">"{money(@apps.sum(app => app.hosting))}/mo"</span>
+      <span class="price" data-tip="Its new hosting, once it has moved">
+        "{money(@apps.sum(app => app.hosting))}/mo"
+      </span>
     </div>
     if card.apps.size > 1 { <p class="flag"><Icon name={icons.link}/>"Inseparable"</p> }
     for found in @held_up {

@@ -33,7 +33,7 @@ view Finding(found: Stragglers) {
     <b class="amount danger">{money(found.cost)}</b>
     <small>
       "The rest leave by {wave_name(found.others_gone)}. "
-      "That's {found.months.with_noun("more month", "more months")} in this budget."
+      "This adds {found.months.with_noun("month", "months")} of its bills."
     </small>
   </li>
 }

@@ -8,7 +8,7 @@ test "a straggler is named with its cost, and marked on the board, until it's br
   expect tab.texts(css("#stragglers li > *")) == [
     "Archive keeps Granite on longer",
     "$60,000",
-    "The rest leave by Q2 2027. That's 12 more months in this budget.",
+    "The rest leave by Q2 2027. This adds 12 months of its bills.",
   ]
   expect tab.texts(css(".straggler .name")) == ["Archive"]
   expect tab.texts(css(".keeps-on")) == ["Keeps Granite on"]

@@ -1,6 +1,6 @@
 .summary {
   display: grid;
-  grid-template-columns: minmax(0, 2.35fr) repeat(5, minmax(0, 1fr));
+  grid-template-columns: minmax(0, 2.35fr) repeat(5, minmax(max-content, 1fr));
   gap: 0.9rem 1rem;
   margin: 0;
   padding: 0.85rem 1.1rem;

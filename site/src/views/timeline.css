@@ -11,10 +11,13 @@
   align-items: center;
   justify-content: space-between;
   gap: 0.4rem;
+  min-width: 0;
   padding-right: 0.6rem;
 }
 
 .label button {
+  display: flex;
+  flex: 0 1 auto;
   width: auto;
   min-width: 0;
   padding: 0;
