@@ -5,7 +5,7 @@ import ./cards { servers_of }
 import ./charges { crossing, link_price, switch_off }
 import ./estate { AppId, LinkId, ServerId, Wave }
 import ./plan { Plan }
-import ./totals { hosting_total, link_total, price_between, server_total }
+import ./totals { hosting_total, link_total, server_total }
 
 pub data ServerRow {
   id: ServerId,

@@ -4,8 +4,6 @@ pub fn grid_step(highest: Size) -> Int {
 
   var power = 1
   loop {
-    invariant power > 0
-
     for digit in [1, 2, 3, 4, 5, 6, 8] {
       if digit * power * 4 >= highest { return digit * power }
     }

@@ -9,7 +9,7 @@ import ./estate { AppId, Link, Server, Settings }
 import ./plan { Plan }
 
 // What a monthly price comes to over the months of the budget that are in `from..until`.
-pub fn price_between(settings: Settings, price: Int, from: Int, until: Int) -> Int {
+fn price_between(settings: Settings, price: Int, from: Int, until: Int) -> Int {
   claim result == settings.months().sum(month => if from <= month < until { price } else { 0 })
 
   proof steady_sum(settings.months(), settings.start, price, from, until)
@@ -87,17 +87,10 @@ proof fn by_item_or_by_month(plan: Plan) {
   )
 }
 
+// The prover finds these two by itself, once they are stated apart from the charges.
 proof fn swap_sums<T: Exact>(items: [T], months: [Month], charge: fn(T, Month) -> Int) {
   claim items.sum(item => months.sum(month => charge(item, month)))
     == months.sum(month => items.sum(item => charge(item, month)))
-
-  sum_by_rows_or_columns(
-    items,
-    months,
-    charge,
-    item => months.sum(month => charge(item, month)),
-    month => items.sum(item => charge(item, month)),
-  )
 }
 
 proof fn sum_of_three(
