@@ -119,3 +119,15 @@ test "a server's name counts if it's typed in full, even if it isn't picked from
   tab.click("Save")
   expect tab.texts(css("#column-2 .server-tag")) == ["Granite", "Slate"]
 }
+
+test "an application can be given a quarter that it's ready from, and lose it again" {
+  tab = open_plan(small_plan())
+  tab.click("Edit Ledger")
+  tab.type("Ready to move", "From Q1 2029")
+  tab.click("Save")
+  expect tab.texts(css(".early")) == ["Not ready until Q1 2029"]
+  tab.click("Edit Ledger")
+  tab.type("Ready to move", "At any time")
+  tab.click("Save")
+  expect tab.count(css(".early")) == 0
+}

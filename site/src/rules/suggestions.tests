@@ -75,3 +75,10 @@ test "no move of a single card beats the best suggestion" (steps: List<Step>) {
     }
   }
 }
+
+test "two suggestions are never offered for one server" (steps: List<Step>) {
+  plan = build(steps)
+  touched =
+    suggest(plan, 4).flat_map(each => servers_of(plan, each.moves.flat_map(move => move.card.apps)))
+  expect Set.of(touched).size == touched.size
+}

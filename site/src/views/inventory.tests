@@ -1,6 +1,6 @@
 import test_tabs { css, role }
 import ../helpers { field, open_plan, rows_of, small_plan, total_of }
-import ../rules/fixtures { blank }
+import ../rules/fixtures { add_server, blank }
 
 with test_tabs
 
@@ -44,4 +44,12 @@ test "an empty table says so" {
   tab = open_plan(blank())
   tab.click(role(:tab, "Servers"))
   expect tab.is_visible("There are no servers yet.")
+}
+
+test "a renewal date that has passed is shown as the next one in the plan" {
+  var plan = blank()
+  add_server(edit plan, "Oak", 10, [], renews_after: -14, term: 12)
+  tab = open_plan(plan)
+  tab.click(role(:tab, "Servers"))
+  expect rows_of(tab) == ["Oak |  | $10 | 15 Nov 2027 | 12 months | 15 Nov 2027 | $100"]
 }

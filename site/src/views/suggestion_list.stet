@@ -28,7 +28,7 @@ action apply_all() {
   var best = copy before
   while follow_best(best) is some(better) {
     best = better
-    await sleep(0s)
+    await sleep(5ms)
     if workspace.plan != before {
       return toasts.show("The plan changed, so the search stopped.")
     }

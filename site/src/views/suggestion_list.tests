@@ -68,3 +68,12 @@ test "Apply all empties every server in the example, and breaks no limit" {
   expect tab.texts(css("#servers-off dd"))[0] == "6 of 6"
   expect tab.count(css(".early, .overfull")) == 0
 }
+
+test "Apply all gives way to a change that's made while it's searching" {
+  tab = open_tab("/")
+  tab.click("Apply all")
+  expect tab.is_disabled("Searching…")
+  tab.click("Apply: Move Fleet bookings to Q4 2027")
+  expect becomes_true(1s, () => tab.is_visible("The plan changed, so the search stopped."))
+  expect board_of(tab)[0] == "Case files, Records archive, Room bookings"
+}
