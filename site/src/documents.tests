@@ -1,5 +1,5 @@
 import test_tabs { BrowserTab, css, open_tab, wait }
-import ./helpers { board_of, open_plan, small_plan, total_of }
+import ./helpers { board_of, move_card, open_plan, small_plan, total_of }
 
 with test_tabs
 
@@ -57,6 +57,15 @@ test "with every card unscheduled, the plan costs the same as staying put" {
   tab.click("More")
   tab.click("Unschedule every card")
   expect tab.texts(css("#total dd")) == ["$216,000", "The same as staying put"]
+}
+
+test "inseparable applications still move together after every card is unscheduled" {
+  tab = open_plan(small_plan())
+  tab.click("More")
+  tab.click("Unschedule every card")
+  tab.reload()
+  move_card(tab, "Payroll + Pensions", 2)
+  expect board_of(tab) == ["Ledger, Archive, Maps", "", "Payroll, Pensions", "", "", "", ""]
 }
 
 test "a saved plan that can't be read is reported" {

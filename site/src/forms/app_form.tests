@@ -97,6 +97,7 @@ test "deleting an application takes its traffic too, and can be undone" {
   tab.click("Edit Ledger")
   tab.click("Delete")
   expect total_of(tab) == "$157,400"
+  expect tab.texts(css(".face:has(.name + .name) .name")) == ["Payroll", "Pensions"]
   tab.click("Undo")
   expect total_of(tab) == "$166,250"
 }

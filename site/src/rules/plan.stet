@@ -33,6 +33,12 @@ pub type Plan {
   claim every id, link in @links {
     Int(id) < @next_id and @apps.has(link.from) and @apps.has(link.to)
   }
+  // Each part of a plan is changed only by the methods named for it here, which claim just what
+  // they do to it. So a method that's added later can't lose a mark or move a card unnoticed.
+  claim every pub method except [bind, remove_app] { identical(@groups, old @groups) }
+  claim every pub method except [move, bind, clear_waves, remove_app] {
+    identical(@waves, old @waves)
+  }
 
 pub Plan is Json
 
@@ -79,6 +85,8 @@ fn Plan.take_id(edit self) -> Int {
 
 pub fn Plan.add_app(edit self, app: App) -> AppId {
   claim not (old @apps).has(result) and @apps.get(result) == app
+  claim @wave_of(result) is none
+  claim every other, _ in old @apps { not @are_inseparable(result, other) }
 
   id = AppId(@take_id())
   @apps[id] = app
@@ -94,6 +102,12 @@ pub fn Plan.update_app(edit self, id: AppId, app: App) {
 // Removes the application from its servers too, along with its traffic.
 pub fn Plan.remove_app(edit self, id: AppId) {
   claim not @apps.has(id)
+
+  // The others keep their waves and their marks, and that includes its own partners.
+  claim every other, _ in @apps { @wave_of(other) == (old self).wave_of(other) }
+  claim every a, _ in @apps {
+    every b, _ in @apps { @are_inseparable(a, b) == (old self).are_inseparable(a, b) }
+  }
 
   vacate(edit @servers, id)
   @links.retain((_, link) => link.from != id and link.to != id)
@@ -178,7 +192,11 @@ pub fn Plan.put_before(edit self, id: AppId, next: AppId?) {
 }
 
 // Takes every application off the schedule.
-pub fn Plan.clear_waves(edit self) { @waves.clear() }
+pub fn Plan.clear_waves(edit self) {
+  claim every id: AppId { @wave_of(id) is none }
+
+  @waves.clear()
+}
 
 // Makes an application inseparable from just these partners, and from whatever they were already
 // inseparable from, and puts them all in this wave. Its former partners stay with each other.
@@ -195,6 +213,35 @@ pub fn Plan.bind(edit self, id: AppId, partners: [AppId], wave: Wave?) {
 
   claim every other, _ in @apps {
     @are_inseparable(id, other) or @wave_of(other) == (old self).wave_of(other)
+  }
+
+  // Those that it doesn't join keep the marks between them.
+  claim every a, _ in @apps {
+    every b, _ in @apps {
+      if not @are_inseparable(id, a) and not @are_inseparable(id, b) {
+        @are_inseparable(a, b) == (old self).are_inseparable(a, b)
+      }
+    }
+  }
+
+  // No group is broken up, apart from its own.
+  claim every a, _ in @apps {
+    every b, _ in @apps {
+      if (old self).are_inseparable(a, b) and not (old self).are_inseparable(id, a) {
+        @are_inseparable(a, b)
+      }
+    }
+  }
+
+  // It takes in nothing but the partners and their groups, and no former partner that isn't named.
+  claim every other, _ in @apps {
+    if succeeds and other != id and @are_inseparable(id, other) {
+      if (old self).are_inseparable(id, other) {
+        partners.has(other)
+      } else {
+        any partner in partners { (old self).are_inseparable(partner, other) }
+      }
+    }
   }
 
   if not @can_place(id, wave) { fail Refusal.missing }

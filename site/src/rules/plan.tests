@@ -33,6 +33,17 @@ test "a deleted application leaves its servers and takes its traffic with it" {
   expect plan.move(a, 0) fails :missing
 }
 
+test "deleting one of a group leaves the rest of it together, and other groups too" {
+  var plan = blank()
+  ids = List.filled_by(5, i => add_app(edit plan, "App {i}"))
+  plan.bind(ids[0], [ids[1], ids[2]], 1)
+  plan.bind(ids[3], [ids[4]], 1)
+  plan.remove_app(ids[0])
+  plan.move(ids[1], 2)
+  plan.move(ids[4], 3)
+  expect ids[1..].map(id => plan.wave_of(id)) == [some(2), some(2), some(3), some(3)]
+}
+
 test "a wave that's in use can't be taken off the board" {
   var plan = blank()
   _ = add_app(edit plan, "A", wave: 3)
