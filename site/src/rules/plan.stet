@@ -39,6 +39,15 @@ pub type Plan {
   claim every pub method except [move, bind, clear_waves, remove_app] {
     identical(@waves, old @waves)
   }
+  claim every pub method except [add_app, update_app, remove_app] { identical(@apps, old @apps) }
+  claim every pub method except [save_server, remove_server, host_on, remove_app] {
+    identical(@servers, old @servers)
+  }
+  claim every pub method except [save_link, remove_link, remove_app] {
+    identical(@links, old @links)
+  }
+  claim every pub method except [add_app, remove_app, put_before] { @order == old @order }
+  claim every pub method except [change_settings] { @settings == old @settings }
 
 pub Plan is Json
 
@@ -87,6 +96,8 @@ pub fn Plan.add_app(edit self, app: App) -> AppId {
   claim not (old @apps).has(result) and @apps.get(result) == app
   claim @wave_of(result) is none
   claim every other, _ in old @apps { not @are_inseparable(result, other) }
+  claim agree_except(@apps, old @apps, result)
+  claim @order == old @order + [result]
 
   id = AppId(@take_id())
   @apps[id] = app
@@ -95,13 +106,30 @@ pub fn Plan.add_app(edit self, app: App) -> AppId {
 }
 
 pub fn Plan.update_app(edit self, id: AppId, app: App) {
+  claim succeeds == (old @apps).has(id)
+  claim if fails { identical(self, old self) } else { @apps.get(id) == app }
+  claim agree_except(@apps, old @apps, id)
+
   if not @apps.has(id) { fail Refusal.missing }
   @apps[id] = app
 }
 
 // Removes the application from its servers too, along with its traffic.
 pub fn Plan.remove_app(edit self, id: AppId) {
-  claim not @apps.has(id)
+  claim not @apps.has(id) and agree_except(@apps, old @apps, id)
+  claim @order == (old @order).filter(other => other != id)
+
+  // Every server stays, with the rest of its applications, and so does all other traffic.
+  claim every host: ServerId { @servers.has(host) == (old @servers).has(host) }
+  claim every host, server in @servers { differs_only_by(server, (old @servers)[host], id) }
+  claim every entry: LinkId {
+    @links.get(entry)
+      == if (old @links).get(entry) is some(link) and link.from != id and link.to != id {
+        some(link)
+      } else {
+        none
+      }
+  }
 
   // The others keep their waves and their marks, and that includes its own partners.
   claim every other, _ in @apps { @wave_of(other) == (old self).wave_of(other) }
@@ -109,7 +137,7 @@ pub fn Plan.remove_app(edit self, id: AppId) {
     every b, _ in @apps { @are_inseparable(a, b) == (old self).are_inseparable(a, b) }
   }
 
-  vacate(edit @servers, id)
+  rehost(edit @servers, id, [])
   @links.retain((_, link) => link.from != id and link.to != id)
   @order.retain(other => other != id)
   @waves.swap_remove(id)
@@ -119,7 +147,14 @@ pub fn Plan.remove_app(edit self, id: AppId) {
 
 // Adds a server if `id` is none, and otherwise replaces that one.
 pub fn Plan.save_server(edit self, id: ServerId?, server: Server) -> ServerId {
-  claim if succeeds { @servers.get(result) == server }
+  spec is_there = if id is some(known) { (old @servers).has(known) } else { true }
+  claim succeeds == (is_there and server.apps.all(app => @apps.has(app)))
+  claim if fails { identical(self, old self) } else { @servers.get(result) == server }
+  claim if succeeds {
+    result == id or (id is none and not (old @servers).has(result))
+  }
+
+  claim if succeeds { agree_except(@servers, old @servers, result) }
 
   if id is some(known) and not @servers.has(known) { fail Refusal.missing }
   if not server.apps.all(app => @apps.has(app)) { fail Refusal.missing }
@@ -130,19 +165,34 @@ pub fn Plan.save_server(edit self, id: ServerId?, server: Server) -> ServerId {
 
 // Puts an application on just these servers.
 pub fn Plan.host_on(edit self, app: AppId, hosts: [ServerId]) {
-  for id in @servers.keys() {
-    var server = copy @servers[id]
-    server.apps.retain(other => other != app)
-    if hosts.has(id) { server.apps.push(app) }
-    _ = @save_server(id, server)
-  }
+  claim succeeds == @apps.has(app)
+  claim if fails { identical(self, old self) }
+  claim every id: ServerId { @servers.has(id) == (old @servers).has(id) }
+  claim every id, server in @servers { fails or server.apps.has(app) == hosts.has(id) }
+
+  // No contract changes, and no other application comes or goes.
+  claim every id, server in @servers { differs_only_by(server, (old @servers)[id], app) }
+
+  if not @apps.has(app) { fail Refusal.missing }
+  rehost(edit @servers, app, hosts)
 }
 
-pub fn Plan.remove_server(edit self, id: ServerId) { @servers.retain((other, _) => other != id) }
+pub fn Plan.remove_server(edit self, id: ServerId) {
+  claim not @servers.has(id) and agree_except(@servers, old @servers, id)
+
+  @servers.retain((other, _) => other != id)
+}
 
 // Adds traffic if `id` is none, and otherwise replaces that entry.
 pub fn Plan.save_link(edit self, id: LinkId?, link: Link) -> LinkId {
-  claim if succeeds { @links.get(result) == link }
+  spec is_there = if id is some(known) { (old @links).has(known) } else { true }
+  claim succeeds == (is_there and @apps.has(link.from) and @apps.has(link.to))
+  claim if fails { identical(self, old self) } else { @links.get(result) == link }
+  claim if succeeds {
+    result == id or (id is none and not (old @links).has(result))
+  }
+
+  claim if succeeds { agree_except(@links, old @links, result) }
 
   if id is some(known) and not @links.has(known) { fail Refusal.missing }
   if not (@apps.has(link.from) and @apps.has(link.to)) { fail Refusal.missing }
@@ -151,7 +201,11 @@ pub fn Plan.save_link(edit self, id: LinkId?, link: Link) -> LinkId {
   saved
 }
 
-pub fn Plan.remove_link(edit self, id: LinkId) { @links.retain((other, _) => other != id) }
+pub fn Plan.remove_link(edit self, id: LinkId) {
+  claim not @links.has(id) and agree_except(@links, old @links, id)
+
+  @links.retain((other, _) => other != id)
+}
 
 // Refuses to take a wave off the board while anything is in it.
 pub fn Plan.change_settings(edit self, settings: Settings) {
@@ -187,6 +241,8 @@ pub fn Plan.move(edit self, id: AppId, wave: Wave?) {
 
 // Puts an application just before another in the order of the cards, or else last.
 pub fn Plan.put_before(edit self, id: AppId, next: AppId?) {
+  claim @order.filter(other => other != id) == (old @order).filter(other => other != id)
+
   @order.retain(other => other != id)
   @order.insert(@order.find_where(other => other == next) else @order.size, id)
 }
@@ -272,12 +328,30 @@ fn assign<T: Copy + Equal + Owned>(edit map: Map<AppId, T>, ids: [AppId], value:
   }
 }
 
-// Takes an application off every server.
-fn vacate(edit servers: Map<ServerId, Server>, app: AppId) {
+// Puts an application on each of the hosts, and takes it off every other server.
+fn rehost(edit servers: Map<ServerId, Server>, app: AppId, hosts: [ServerId]) {
+  claim every id: ServerId { servers.has(id) == (old servers).has(id) }
   claim every id, server in servers {
-    (old servers).get(id) is some(before)
-      and server.apps == before.apps.filter(other => other != app)
+    server.apps.has(app) == hosts.has(id) and differs_only_by(server, (old servers)[id], app)
   }
 
-  for _, edit server in servers { server.apps.retain(other => other != app) }
+  for id, edit server in servers {
+    server.apps.retain(other => other != app)
+    if hosts.has(id) { server.apps.push(app) }
+  }
+}
+
+// Whether two maps have the same entries, apart from any that they have for this id.
+spec fn agree_except<K: Key, V: Equal>(now: Map<K, V>, before: Map<K, V>, id: K) -> Bool {
+  every other: K { other == id or now.get(other) == before.get(other) }
+}
+
+// Whether a server is as it was, apart from whether this application is on it.
+spec fn differs_only_by(now: Server, before: Server, app: AppId) -> Bool {
+  now.name == before.name
+    and now.cost == before.cost
+    and now.contract == before.contract
+    and every other: AppId {
+      other == app or now.apps.has(other) == before.apps.has(other)
+    }
 }

@@ -44,6 +44,20 @@ test "deleting one of a group leaves the rest of it together, and other groups t
   expect ids[1..].map(id => plan.wave_of(id)) == [some(2), some(2), some(3), some(3)]
 }
 
+test "deleting a server or some traffic leaves those before it and after it" {
+  var plan = blank()
+  hub = add_app(edit plan, "Hub")
+  for n in 1..=3 {
+    add_link(edit plan, hub, add_app(edit plan, "App {n}"), n)
+    add_server(edit plan, "Server {n}", n, [hub])
+  }
+
+  plan.remove_link(plan.links.keys()[1])
+  plan.remove_server(plan.servers.keys()[1])
+  expect plan.links.values().map(link => link.volume) == [1, 3]
+  expect plan.servers.values().map(server => server.cost) == [1, 3]
+}
+
 test "a wave that's in use can't be taken off the board" {
   var plan = blank()
   _ = add_app(edit plan, "A", wave: 3)
