@@ -39,6 +39,12 @@ view Page() {
           "The plan that was saved in this browser couldn't be read, so this is the example."
         </p>
       }
+      if workspace.had_repeats {
+        <p class="alert warning" role="alert">
+          "The plan that was saved in this browser listed some applications or traffic twice. "
+          "Only the first of each was kept, so check the Traffic tab."
+        </p>
+      }
       <Summary/>
       <Sections/>
       <Method/>

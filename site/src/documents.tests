@@ -31,6 +31,47 @@ test "a file that isn't a sound plan is refused, and changes nothing" {
   expect total_of(tab) == "$166,250"
 }
 
+// Payroll is on Granite twice, or Payroll's traffic with Ledger has a second entry, either way
+// round, or Ledger has traffic with itself. The last three take the place of the traffic of Maps.
+fn plans_with_repeats() -> List<Text> {
+  sound = json.encode(small_plan())
+  maps_traffic = `"from":4,"to":2`
+  [
+    sound.replace(`"apps":[0,1,2,3]`, `"apps":[0,1,2,3,0]`),
+    sound.replace(maps_traffic, `"from":0,"to":2`),
+    sound.replace(maps_traffic, `"from":2,"to":0`),
+    sound.replace(maps_traffic, `"from":2,"to":2`),
+  ]
+}
+
+test "a file that counts an application or some traffic twice is refused" {
+  tab = open_tab("/")
+  open_file(tab, plans_with_repeats()[each(0..4)].bytes)
+  expect tab.is_visible("That file isn't a plan from this page, or it's damaged.")
+  expect tab.is_visible("Example: Department of Land and Water")
+}
+
+test "a plan that an earlier version saved with repeats is kept without them, and says so" {
+  notice = "The plan that was saved in this browser listed some applications or traffic twice. "
+    + "Only the first of each was kept, so check the Traffic tab."
+  tab = open_plan(small_plan())
+  expect not tab.is_visible(notice)
+
+  which = each(0..4)
+  tab.store(:local, "plan", plans_with_repeats()[which])
+  tab.reload()
+  expect tab.is_visible(notice)
+
+  // Without the traffic of Maps, these are $1,650 less than in the sound plan.
+  expect (total_of(tab), tab.texts(css("#overlap dd"))[0])
+    == if which == 0 { ("$166,250", "$78,500") } else { ("$164,600", "$76,850") }
+
+  move_card(tab, "Archive", -2)
+  tab.reload()
+  expect board_of(tab) == ["Maps", "Payroll, Pensions", "Ledger", "Archive", "", "", ""]
+  expect not tab.is_visible(notice)
+}
+
 test "replacing someone's work asks first, and can still be undone" {
   tab = open_plan(small_plan())
   tab.click("New plan")

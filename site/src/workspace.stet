@@ -7,14 +7,19 @@ import ./editor
 import ./rules/calendar { Quarter, quarter_after }
 import ./rules/example { example }
 import ./rules/plan { Plan, Refusal }
+import ./rules/repeats { has_repeats, read_saved }
 import ./rules/stragglers { find_stragglers }
 
 // A new plan starts with the next quarter.
 pub var next_quarter = find_next_quarter()
 
+// Whether the saved plan counted something twice when the page was opened.
+pub var had_repeats = has_repeats(Storage.get(:local, "plan") else "")
+
 var history = History<Plan>.new(max_steps: 200)
 
-live saved = storage.slot("plan", example(@next_quarter), on.outside_change: catch_up())
+live saved =
+  storage.slot("plan", example(@next_quarter), from_text: read_saved, on.outside_change: catch_up())
 
 pub live plan = @saved.value
 pub live is_empty = @plan.apps.is_empty() and @plan.servers.is_empty()

@@ -13,9 +13,16 @@ pub view LinkForm(id: LinkId?) {
 
   fn save(from: Int, to: Int, volume: Gigabytes, next: Next) {
     link = Link { from: AppId(from), to: AppId(to), volume }
-    check_ends(@plan, id, link)
     its_id = id
-    workspace.change(changed => _ = changed.save_link(its_id, link))
+    workspace.change(changed => _ = changed.save_link(its_id, link)) catch refusal {
+      match refusal {
+        :same_ends => fail calls.invalid("Choose two different applications.", field: "to")
+        :pair_taken =>
+          fail calls.invalid("These two already have an entry. Edit that one.", field: "to")
+        else => fail refusal
+      }
+    }
+
     finish(next, describe(@plan, link))
   }
 
@@ -58,18 +65,6 @@ fn by_name(plan: Plan) -> List<AppId> {
   var ids = plan.apps.keys()
   locale.sort_by(edit ids, id => plan.name_of(id))
   ids
-}
-
-// A second entry for one pair is most likely the same traffic, which would be charged twice.
-fn check_ends(plan: Plan, id: LinkId?, link: Link) {
-  if link.from == link.to {
-    fail calls.invalid("Choose two different applications.", field: "to")
-  }
-
-  ends = [link.from, link.to]
-  if plan.links.any((other, each) => other != id and ends.has(each.from) and ends.has(each.to)) {
-    fail calls.invalid("These two already have an entry. Edit that one.", field: "to")
-  }
 }
 
 fn describe(plan: Plan, link: Link) -> Text {

@@ -22,8 +22,17 @@ pub data App { name: Name, hosting: Amount, ready: Quarter? = none }
 // `cost` is the monthly bill. An application may be spread over several servers.
 pub data Server { name: Name, cost: Amount, contract: Contract, apps: List<AppId> = [] }
 
+pub fn Server.lists_each_once(self) -> Bool {
+  @apps.all(app => @apps.count(other => other == app) == 1)
+}
+
 // The traffic between two applications in a month, in both directions together.
 pub data Link { from: AppId, to: AppId, volume: Gigabytes }
+
+// Whether two entries are for the same two applications, whichever way round they're named.
+pub fn Link.has_same_ends(self, other: Link) -> Bool {
+  (@from == other.from and @to == other.to) or (@from == other.to and @to == other.from)
+}
 
 pub const max_waves = 12
 

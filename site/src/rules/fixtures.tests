@@ -58,7 +58,8 @@ pub fn build(steps: [Step]) -> Plan {
         residents = Set.of(apps.map(app => ids[app])).keys()
         add_server(edit plan, "Server", cost, residents, renews_after: renews_after / 4, term: term)
       }
-      :link(from, to, volume) => add_link(edit plan, ids[from], ids[to], volume)
+      :link(from, to, volume) => add_link(edit plan, ids[from], ids[to], volume) catch :same_ends
+        | :pair_taken {}
       :move(app, wave) => plan.move(ids[app], wave)
       :bind(app, partner) => plan.bind(ids[app], [ids[partner]], plan.wave_of(ids[partner]))
       :limit_waves(size) => plan.change_settings(Settings { ..plan.settings, wave_size: size + 1 })

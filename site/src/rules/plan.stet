@@ -33,6 +33,15 @@ pub type Plan {
   claim every id, link in @links {
     Int(id) < @next_id and @apps.has(link.from) and @apps.has(link.to)
   }
+  // Nothing is counted twice. An application has one share of a server, and a pair's traffic has
+  // one entry.
+  // allow(slow-guard): a server has few applications.
+  claim every _, server in @servers { server.lists_each_once() }
+  claim every _, link in @links { link.from != link.to }
+  // allow(slow-guard): traffic is typed in by hand, so there are hundreds of entries at most.
+  claim every a, a_link in @links {
+    every b, b_link in @links { a == b or not a_link.has_same_ends(b_link) }
+  }
   // Each part of a plan is changed only by the methods named for it here, which claim just what
   // they do to it. So a method that's added later can't lose a mark or move a card unnoticed.
   claim every pub method except [bind, remove_app] { identical(@groups, old @groups) }
@@ -52,7 +61,7 @@ pub type Plan {
 pub Plan is Json
 
 // Something is `missing` if it was deleted, as in another tab, while it was being edited.
-pub type Refusal = missing | wave_in_use(Wave)
+pub type Refusal = missing | listed_twice | same_ends | pair_taken | wave_in_use(Wave)
 
 pub fn Plan.new(settings: Settings) -> Plan { Plan { settings } }
 
@@ -148,7 +157,8 @@ pub fn Plan.remove_app(edit self, id: AppId) {
 // Adds a server if `id` is none, and otherwise replaces that one.
 pub fn Plan.save_server(edit self, id: ServerId?, server: Server) -> ServerId {
   spec is_there = if id is some(known) { (old @servers).has(known) } else { true }
-  claim succeeds == (is_there and server.apps.all(app => @apps.has(app)))
+  claim succeeds
+    == (is_there and server.apps.all(app => @apps.has(app)) and server.lists_each_once())
   claim if fails { identical(self, old self) } else { @servers.get(result) == server }
   claim if succeeds {
     result == id or (id is none and not (old @servers).has(result))
@@ -158,6 +168,7 @@ pub fn Plan.save_server(edit self, id: ServerId?, server: Server) -> ServerId {
 
   if id is some(known) and not @servers.has(known) { fail Refusal.missing }
   if not server.apps.all(app => @apps.has(app)) { fail Refusal.missing }
+  if not server.lists_each_once() { fail Refusal.listed_twice }
   saved = id else ServerId(@take_id())
   @servers[saved] = server
   saved
@@ -186,7 +197,12 @@ pub fn Plan.remove_server(edit self, id: ServerId) {
 // Adds traffic if `id` is none, and otherwise replaces that entry.
 pub fn Plan.save_link(edit self, id: LinkId?, link: Link) -> LinkId {
   spec is_there = if id is some(known) { (old @links).has(known) } else { true }
-  claim succeeds == (is_there and @apps.has(link.from) and @apps.has(link.to))
+  spec has_ends = (old @apps).has(link.from) and (old @apps).has(link.to) and link.from != link.to
+  spec is_only_entry = every other, each in old @links {
+    other == id or not each.has_same_ends(link)
+  }
+
+  claim succeeds == (is_there and has_ends and is_only_entry)
   claim if fails { identical(self, old self) } else { @links.get(result) == link }
   claim if succeeds {
     result == id or (id is none and not (old @links).has(result))
@@ -196,6 +212,13 @@ pub fn Plan.save_link(edit self, id: LinkId?, link: Link) -> LinkId {
 
   if id is some(known) and not @links.has(known) { fail Refusal.missing }
   if not (@apps.has(link.from) and @apps.has(link.to)) { fail Refusal.missing }
+  if link.from == link.to { fail Refusal.same_ends }
+
+  // A second entry for one pair is most likely the same traffic, which would be charged twice.
+  if @links.any((other, each) => other != id and each.has_same_ends(link)) {
+    fail Refusal.pair_taken
+  }
+
   saved = id else LinkId(@take_id())
   @links[saved] = link
   saved
@@ -330,6 +353,8 @@ fn assign<T: Copy + Equal + Owned>(edit map: Map<AppId, T>, ids: [AppId], value:
 
 // Puts an application on each of the hosts, and takes it off every other server.
 fn rehost(edit servers: Map<ServerId, Server>, app: AppId, hosts: [ServerId]) {
+  proved require every _, server in servers { server.lists_each_once() }
+  claim every _, server in servers { server.lists_each_once() }
   claim every id: ServerId { servers.has(id) == (old servers).has(id) }
   claim every id, server in servers {
     server.apps.has(app) == hosts.has(id) and differs_only_by(server, (old servers)[id], app)

@@ -58,6 +58,29 @@ test "deleting a server or some traffic leaves those before it and after it" {
   expect plan.servers.values().map(server => server.cost) == [1, 3]
 }
 
+test "an application is on a server once, however often it's put there" {
+  var plan = blank()
+  (a, b) = (add_app(edit plan, "A"), add_app(edit plan, "B"))
+  server = add_server(edit plan, "S", 10, [a, b])
+  plan.host_on(b, [server, server])
+  plan.host_on(b, [server])
+  expect plan.servers[server].apps == [a, b]
+  expect add_server(edit plan, "T", 10, [a, b, a]) fails :listed_twice
+}
+
+test "a pair has one entry for its traffic, whichever way round it's named" {
+  var plan = blank()
+  (a, b, c) = (add_app(edit plan, "A"), add_app(edit plan, "B"), add_app(edit plan, "C"))
+  first = plan.save_link(none, Link { from: a, to: b, volume: 1 })
+  second = plan.save_link(none, Link { from: a, to: c, volume: 2 })
+  expect add_link(edit plan, a, b, 3) fails :pair_taken
+  expect add_link(edit plan, b, a, 3) fails :pair_taken
+  expect add_link(edit plan, b, b, 3) fails :same_ends
+  expect plan.save_link(second, Link { from: b, to: a, volume: 3 }) fails :pair_taken
+  expect plan.save_link(first, Link { from: b, to: a, volume: 3 }) == first
+  expect plan.links.values().map(link => link.volume) == [3, 2]
+}
+
 test "a wave that's in use can't be taken off the board" {
   var plan = blank()
   _ = add_app(edit plan, "A", wave: 3)
