@@ -144,9 +144,13 @@ dialog.editor { width: min(34rem, 100vw - 1.5rem) }
 .editor .picker {
   display: grid;
   gap: 0.35rem;
+  min-width: 0;
+  margin: 0;
+  padding: 0;
+  border: 0;
 }
 
-.editor .picker small { color: var(--muted-foreground) }
+.editor .picker small:not(.field-error) { color: var(--muted-foreground) }
 
 .editor .delete { margin-inline-end: auto }
 

@@ -1,7 +1,7 @@
 // A plan that's small enough to cost by hand, and the steps that the page tests share.
 import json
 import random
-import test_tabs { BrowserTab, css, open_blank_tab, role }
+import test_tabs { BrowserTab, css, open_blank_tab, role, wait }
 import ./rules/estate { App, AppId, Settings, Wave }
 import ./rules/fixtures { add_app, add_link, add_server, blank, start }
 import ./rules/plan { Plan }
@@ -66,6 +66,15 @@ pub fn pick(tab: BrowserTab, field: Str, name: Str) {
   tab.type(field, name)
   tab.click(role(:option, name))
   tab.press("tab")
+}
+
+// Presses and lets go in one place, as a hand does, so it misses a button that moves meanwhile.
+pub fn click_slowly(tab: BrowserTab, target: Str) {
+  box = tab.bounding_box(target)
+  tab.point_at(target, box.width / 2.0, box.height / 2.0)
+  tab.pointer_down()
+  wait(200ms)
+  tab.pointer_up()
 }
 
 // A form's field, for one whose label has a hint in it too.

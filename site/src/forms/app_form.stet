@@ -2,37 +2,50 @@
 import locale
 import ../rules/calendar { Quarter, quarter_name }
 import ../rules/cards { app_names, columns, server_names, servers_of }
+import ../rules/choice { Choice }
 import ../rules/estate { Amount, App, AppId, Name, Wave, max_waves }
 import ../rules/plan { Plan }
 import ../views/words { wave_name }
 import ../workspace
-import ./parts { Buttons, Field, Next, Picker, check_name, finish, finish_deleting }
+import ./parts { Buttons, Field, Next, Picker, check_name, finish, finish_deleting, read_picker }
 
 pub view AppForm(id: AppId?) {
   live plan = workspace.plan
   live saved: App? = if id is some(known) { @plan.apps.get(known) } else { none }
-  var hosts = if id is some(known) { servers_of(@plan, [known]) } else { [] }
-  var partners = if id is some(known) {
-    @plan.group_of(known).filter(other => other != known)
-  } else {
-    []
+  var hosts = Choice { picked: if id is some(known) { servers_of(@plan, [known]) } else { [] } }
+  var partners = Choice {
+    picked: if id is some(known) {
+      @plan.group_of(known).filter(other => other != known)
+    } else {
+      []
+    },
   }
 
-  var wave: Wave? = if id is some(known) { @plan.wave_of(known) } else { none }
-  live pulled_along = would_move(@plan, id, @partners, @wave)
+  // A name counts as soon as it's typed in full, so the warning is seen before Save is pressed.
+  live others = app_names(@plan).filter((other, _) => other != id)
+  live partners_so_far = @partners.resolve(@others) else @partners.picked
+  live pulled_along = would_move(@plan, id, @partners_so_far, @wave)
 
   // An application that has no wave yet takes its partners' wave, rather than taking theirs away.
-  fn choose_partners(chosen: List<AppId>) {
-    @partners = chosen
-    if @wave is none {
-      @wave = chosen.filter_map(partner => @plan.wave_of(partner)).max()
-    }
+  var own_wave: Wave? = if id is some(known) { @plan.wave_of(known) } else { none }
+  var follows_partners = false
+  live wave: Wave? = if @follows_partners {
+    @partners_so_far.filter_map(partner => @plan.wave_of(partner)).first()
+  } else {
+    @own_wave
+  }
+
+  fn choose_wave(chosen: Wave?) {
+    @own_wave = chosen
+    @follows_partners = false
   }
 
   fn save(name: Name, hosting: Amount, ready: Quarter?, next: Next) {
     app = App { name: name.trim(), hosting, ready }
     check_name(app.name, id, app_names(@plan))
-    (its_id, its_hosts, its_partners, its_wave) = (id, copy @hosts, copy @partners, @wave)
+    its_hosts = read_picker("hosts", @hosts, server_names(@plan))
+    its_partners = read_picker("partners", @partners, @others)
+    (its_id, its_wave) = (id, @wave)
     workspace.change(changed => {
       stored = its_id else changed.add_app(app)
       changed.update_app(stored, app)
@@ -66,21 +79,20 @@ pub view AppForm(id: AppId?) {
       label="Runs on"
       hint="The old servers that it needs until it moves."
       names={server_names(@plan)}
-      chosen={@hosts}
-      on.change={@hosts = value}
+      choice={edit @hosts}
     />
     <Picker
       id="partners"
       label="Inseparable from"
       hint="These share one card, and always move in the same wave."
-      names={app_names(@plan).filter((other, _) => other != id)}
-      chosen={@partners}
-      on.change={choose_partners(value)}
+      names={@others}
+      choice={edit @partners}
+      on.change={@follows_partners = @own_wave is none}
     />
     <div class="pair">
       <Field>
         "Wave"
-        <select value={edit @wave}>
+        <select value={@wave} on.change={choose_wave(value)}>
           for i, choice in columns(@plan) key i {
             <option value={if choice is some(number) { "{number}" } else { "" }}>
               {wave_name(choice)}

@@ -1,5 +1,5 @@
 import test_tabs { css, open_tab, role, wait }
-import ../helpers { board_of, open_plan, pick, small_plan, total_of }
+import ../helpers { board_of, click_slowly, open_plan, pick, small_plan, total_of }
 
 with test_tabs
 
@@ -119,6 +119,57 @@ test "a server's name counts if it's typed in full, even if it isn't picked from
   tab.type("Runs on", "slate")
   tab.click("Save")
   expect tab.texts(css("#column-2 .server-tag")) == ["Granite", "Slate"]
+}
+
+test "part of a name that's left in either picker stops the form, until it's mended" {
+  tab = open_plan(small_plan())
+  (label, part, name) = each(("Runs on", "Slat", "Slate"), ("Inseparable from", "Arch", "Archive"))
+  tab.click("Edit Ledger")
+  tab.type(label, part)
+  tab.click("Save")
+  expect tab.texts(css(".field-error"))
+    == ["“{part}” hasn't been added. Pick from the list, or clear it."]
+  expect tab.is_focused(label) and tab.value(label) == part and tab.is_disabled("Undo")
+
+  tab.type(label, name)
+  click_slowly(tab, "Save")
+  expect not tab.is_visible(css("dialog"))
+  tab.click("Edit Ledger")
+  expect tab.texts(css(".chip")) == ["Granite ×", "{name} ×"]
+}
+
+test "a partner that's typed in full is warned of at once, and one click on Save marks it" {
+  tab = open_plan(small_plan())
+  tab.click("Edit Ledger")
+  tab.type("Inseparable from", "Archive")
+  expect tab.is_visible("Saving also moves Archive to “Q2 2027”.")
+  click_slowly(tab, "Save")
+  expect board_of(tab) == ["Maps", "Payroll, Pensions", "Ledger, Archive", "", "", "", ""]
+  expect tab.count(css("#column-2 .face")) == 1
+}
+
+test "an application with no wave follows the partner that's typed, until it's given a wave" {
+  tab = open_plan(small_plan())
+  tab.click("Edit Maps")
+  tab.type("Inseparable from", "Ledger")
+  expect tab.value("Wave") == "1"
+  tab.type("Inseparable from", "Archive")
+  expect tab.value("Wave") == "4" and not tab.is_visible(css("dialog .alert"))
+  tab.type("Wave", "Not scheduled")
+  expect tab.is_visible("Saving also moves Archive to “Not scheduled”.")
+  tab.click("Save")
+  expect board_of(tab) == ["Archive, Maps", "Payroll, Pensions", "Ledger", "", "", "", ""]
+}
+
+test "text that was used to pick a name is gone, and doesn't bring that name back" {
+  tab = open_plan(small_plan())
+  tab.click("Edit Ledger")
+  tab.type("Inseparable from", each("Arch", "Archive"))
+  tab.press("enter")
+  tab.click("Remove: Archive")
+  tab.click("Save")
+  expect not tab.is_visible(css("dialog"))
+  expect board_of(tab) == ["Maps", "Payroll, Pensions", "Ledger", "", "", "Archive", ""]
 }
 
 test "an application can be given a quarter that it's ready from, and lose it again" {

@@ -4,6 +4,7 @@ import text_search
 import widgets/combobox { MultiSelect, Option }
 import widgets/toasts
 import ../editor
+import ../rules/choice { Choice }
 
 // What a form's submit buttons ask for.
 pub type Next = close | another
@@ -48,37 +49,52 @@ pub fn check_name<K: Key + Copy>(name: Str, id: K?, names: Map<K, Text>) {
   }
 }
 
-// A field for choosing several things by name.
+// All that a picker holds. Text in it that names nothing stops the form, since it would be lost.
+pub fn read_picker<K: Key + Copy + Owned>(
+  id: Str,
+  choice: Choice<K>,
+  names: Map<K, Text>,
+) -> List<K> {
+  choice.resolve(names) else fail calls.invalid(
+    "“{choice.typed.trim()}” hasn't been added. Pick from the list, or clear it.",
+    field: id,
+  )
+}
+
+// A field for choosing several things by name. Its form reads it with `read_picker`.
+// Nothing may change as it's left, or Save could move from under the click that left it.
 pub view Picker<K: Key + Copy + Owned>(
   id: HtmlName,
   label: Str,
   hint: Str,
   names: Map<K, Text>,
-  chosen: [K],
-  on.change: List<K>,
+  edit choice: Choice<K>,
+  on.change,
 ) {
-  var typed = ""
   live options = List.filled_by(names.size, i => Option { value: "{i}", label: names.value_at(i) })
-  live matches = @options.filter(option => text_search.contains(option.label, @typed))
+  live matches = @options.filter(option => text_search.contains(option.label, @choice.typed))
 
-  // A name that's typed in full but never picked from the list would otherwise be lost unnoticed.
-  fn accept_typed() {
-    meant = names.keys().first_where(each => text_search.equals_no_case(names[each], @typed.trim()))
-    if meant is some(each) and not chosen.has(each) { on.change(chosen + [each]) }
-    @typed = ""
+  fn pick(chosen: [Option]) {
+    @choice.picked = chosen.filter_map(option => names.keys().get(try option.value.to_int()))
+    on.change()
   }
 
-  <div class="picker">
+  fn search(typed: Str) {
+    @choice.typed = typed
+    on.change()
+  }
+
+  // The form puts a message for this name in the fieldset.
+  <fieldset class="picker" name={id}>
     <label for={id}>{label}</label>
     <MultiSelect
       id={id}
-      chosen={chosen.filter_map(each => @options.get(try names.position(each)))}
+      chosen={@choice.picked.filter_map(each => @options.get(try names.position(each)))}
       options={@matches}
-      no_options="Nothing matches."
-      on.blur={accept_typed()}
-      on.search={@typed = value}
-      on.change={on.change(value.filter_map(option => names.keys().get(try option.value.to_int())))}
+      no_options={if @choice.resolve(names) is none { "Nothing matches." } else { "" }}
+      on.search={search(value)}
+      on.change={pick(value)}
     />
     <small>{hint}</small>
-  </div>
+  </fieldset>
 }

@@ -1,17 +1,19 @@
 // Adds or changes an old server.
 import ../rules/cards { app_names, server_names }
+import ../rules/choice { Choice }
 import ../rules/contract { Contract, RenewalDate, Term }
 import ../rules/estate { Amount, Name, Server, ServerId }
 import ../workspace
-import ./parts { Buttons, Field, Next, Picker, check_name, finish, finish_deleting }
+import ./parts { Buttons, Field, Next, Picker, check_name, finish, finish_deleting, read_picker }
 
 pub view ServerForm(id: ServerId?) {
   live plan = workspace.plan
   live saved: Server? = if id is some(known) { @plan.servers.get(known) } else { none }
-  var apps = @saved?.apps else []
+  var residents = Choice { picked: @saved?.apps else [] }
 
   fn save(name: Name, cost: Amount, renews_on: RenewalDate, term: Term, next: Next) {
-    server = Server { name: name.trim(), cost, contract: Contract { renews_on, term }, apps: @apps }
+    apps = read_picker("residents", @residents, app_names(@plan))
+    server = Server { name: name.trim(), cost, contract: Contract { renews_on, term }, apps }
     check_name(server.name, id, server_names(@plan))
     its_id = id
     workspace.change(changed => _ = changed.save_server(its_id, server))
@@ -58,8 +60,7 @@ pub view ServerForm(id: ServerId?) {
       label="Applications on it"
       hint="The contract renews for as long as any of these is still there."
       names={app_names(@plan)}
-      chosen={@apps}
-      on.change={@apps = value}
+      choice={edit @residents}
     />
     <Buttons is_new={id is none} on.delete={delete()}/>
   </form>

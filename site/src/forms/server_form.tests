@@ -1,15 +1,20 @@
-import test_tabs { css }
-import ../helpers { field, open_plan, pick, small_plan, total_of }
+import test_tabs { BrowserTab, css }
+import ../helpers { click_slowly, field, open_plan, pick, small_plan, total_of }
 
 with test_tabs
 
-test "a new server is billed until the renewal after its application leaves" {
+fn start_adding_chalk() -> BrowserTab {
   tab = open_plan(small_plan())
   tab.click("Add server")
   tab.type("Name", "Chalk")
   tab.type("Cost a month", "700")
   tab.type(field("renews_on"), "2027-03-31")
   tab.type(field("term"), "6")
+  tab
+}
+
+test "a new server is billed until the renewal after its application leaves" {
+  tab = start_adding_chalk()
   pick(tab, "Applications on it", "Ledger")
   tab.click("Save")
 
@@ -17,6 +22,23 @@ test "a new server is billed until the renewal after its application leaves" {
   expect tab.texts(css(".fate")) == ["15 Aug 2028", "Never emptied", "30 Sep 2027"]
   expect total_of(tab) == "$171,850"
   expect tab.texts(css("#column-2 .server-tag")) == ["Granite", "Chalk"]
+}
+
+test "names that are typed with commas between them all go on the server" {
+  tab = start_adding_chalk()
+  tab.type("Applications on it", "Ledger, archive")
+  click_slowly(tab, "Save")
+  expect tab.texts(css(".fate")) == ["15 Aug 2028", "Never emptied", "31 Mar 2028"]
+  expect tab.texts(css("#column-2 .server-tag")) == ["Granite", "Chalk"]
+}
+
+test "a server isn't saved while its applications have a name that's unknown" {
+  tab = start_adding_chalk()
+  tab.type("Applications on it", "Ledger, Fax")
+  if each(true, false) { tab.press("enter") } else { click_slowly(tab, "Save and add another") }
+  expect tab.texts(css(".field-error"))
+    == ["“Ledger, Fax” hasn't been added. Pick from the list, or clear it."]
+  expect tab.value("Name") == "Chalk" and total_of(tab) == "$166,250"
 }
 
 test "a later renewal date lets a straggler leave in time" {

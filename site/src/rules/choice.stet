@@ -1,0 +1,28 @@
+// What a field for choosing several things holds. Text that's typed there but never picked from the
+// list counts as well, so it either names something or has to stop the form.
+import text_search
+
+pub data Choice<K> { picked: List<K>, typed: Text = "" }
+
+// All that's chosen, each of them once, or none if some of the text names nothing.
+pub fn Choice.resolve<K: Key + Copy + Owned>(self, names: Map<K, Text>) -> List<K>? {
+  Set.of(@picked + try read_names(@typed, names)).keys()
+}
+
+// Commas separate names, unless the whole text is a name that has them.
+pub fn read_names<K: Key + Copy + Owned>(typed: Str, names: Map<K, Text>) -> List<K>? {
+  if find_named(typed, names) is some(only) { return [only] }
+
+  var found = List<K>()
+  for part in typed.split(',') {
+    if not part.is_blank() { found.push(try find_named(part, names)) }
+  }
+
+  found
+}
+
+// A plan from a file may have two things of one name, and then there's no telling which is meant.
+fn find_named<K: Key + Copy + Owned>(typed: Str, names: Map<K, Text>) -> K? {
+  matches = names.keys().filter(id => text_search.equals_no_case(names[id], typed.trim()))
+  if matches is [only] { only } else { none }
+}
