@@ -25,6 +25,12 @@ pub spec fn charged(plan: Plan, month: Month) -> Int {
 pub fn bill(plan: Plan, month: Month) -> Bill {
   claim result.old_hosting + result.new_hosting + result.traffic == charged(plan, month)
 
+  // No cost is put under another's heading.
+  claim result.old_hosting
+    == plan.servers.values().sum(server => server_charge(plan, server, month))
+  claim result.traffic == plan.links.values().sum(link => link_charge(plan, link, month))
+  claim result.vacated == plan.servers.values().sum(server => vacated_charge(plan, server, month))
+
   Bill {
     old_hosting: plan.servers.values().sum(server => server_charge(plan, server, month)),
     new_hosting: plan.apps.keys().sum(id => hosting_charge(plan, id, month)),
@@ -35,6 +41,9 @@ pub fn bill(plan: Plan, month: Month) -> Bill {
 
 // A bill for each month of the budget.
 pub fn monthly_bills(plan: Plan) -> List<Bill> {
+  claim result.size == plan.settings.years * 12
+  claim every i, each in result { each == bill(plan, plan.settings.start + i) }
+
   plan.settings.months().map(month => bill(plan, month))
 }
 

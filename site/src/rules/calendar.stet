@@ -11,7 +11,11 @@ const month_names = [
   "Jan", "Feb", "Mar", "Apr", "May", "Jun", "Jul", "Aug", "Sep", "Oct", "Nov", "Dec",
 ]
 
-pub fn month_of(date: time.Date) -> Int { Int(date.year) * 12 + date.month - 1 }
+pub fn month_of(date: time.Date) -> Int {
+  claim result / 12 == date.year and result % 12 + 1 == date.month
+
+  Int(date.year) * 12 + date.month - 1
+}
 
 // The first quarter that begins after this day.
 pub fn quarter_after(date: time.Date) -> Quarter? { Quarter.of(month_of(date) / 3 * 3 + 3) }

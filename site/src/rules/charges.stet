@@ -57,6 +57,14 @@ spec fn is_needed(plan: Plan, server: Server, month: Int) -> Bool {
 pub fn vacated_charge(plan: Plan, server: Server, month: Month) -> Int {
   claim 0 <= result <= server_charge(plan, server, month)
 
+  // It's the leavers' share, less any fraction of a unit. So it's nothing until one of them leaves.
+  spec leavers = server.apps.count(id => plan.has_moved(id, month))
+  claim if leavers == 0 {
+    result == 0
+  } else {
+    0 <= server_charge(plan, server, month) * leavers - result * server.apps.size < server.apps.size
+  }
+
   if server.apps.is_empty() { return 0 }
   gone = server.apps.count(id => plan.has_moved(id, month))
   server_charge(plan, server, month) * gone / server.apps.size
@@ -64,6 +72,8 @@ pub fn vacated_charge(plan: Plan, server: Server, month: Month) -> Int {
 
 // New hosting is paid from the month of the move.
 pub fn hosting_charge(plan: Plan, id: AppId, month: Month) -> Int {
+  claim result == if plan.has_moved(id, month) { plan.apps[id].hosting } else { 0 }
+
   if plan.has_moved(id, month) and plan.apps.get(id) is some(app) { app.hosting } else { 0 }
 }
 

@@ -10,6 +10,8 @@ pub data Contract { renews_on: RenewalDate, term: Term }
 
 // Whether the contract comes up for renewal in this month.
 pub fn Contract.renews_in(self, month: Int) -> Bool {
+  claim result == any terms: Int { terms >= 0 and month == month_of(@renews_on) + terms * @term }
+
   first = month_of(@renews_on)
   month >= first and (month - first) % @term == 0
 }
@@ -26,5 +28,11 @@ pub fn Contract.first_exit(self, month: Month) -> Int {
 
 // The day that a renewal in this month falls on. In a short month, that may be its last day.
 pub fn Contract.date_in(self, month: Int) -> time.Date {
+  claim month_of(result) == month
+  claim result.day == min(@renews_on.day, time.days_in_month(result.year, result.month))
+
+  // No day that's shown for a renewal is in the term that's already paid for.
+  claim if @renews_in(month) { not result.is_before(@renews_on) }
+
   @renews_on.plus_months(month - month_of(@renews_on)) else panic("a plan ends long before 9999")
 }

@@ -23,6 +23,8 @@ pub data App { name: Name, hosting: Amount, ready: Quarter? = none }
 pub data Server { name: Name, cost: Amount, contract: Contract, apps: List<AppId> = [] }
 
 pub fn Server.lists_each_once(self) -> Bool {
+  claim result == @apps.all_distinct(app => app)
+
   @apps.all(app => @apps.count(other => other == app) == 1)
 }
 

@@ -1,9 +1,9 @@
 // What a plan comes to, beside the cost of moving nothing.
 import time
-import ./bills { Bill, add_up, monthly_bills }
-import ./calendar { month_of }
-import ./charges { switch_off }
-import ./estate { AppId, Wave }
+import ./bills { Bill, add_up, charged, monthly_bills }
+import ./calendar { Month, month_of }
+import ./charges { hosting_charge, link_charge, server_charge, switch_off }
+import ./estate { AppId, Server, Wave }
 import ./plan { Plan }
 import ./totals { total_cost }
 
@@ -15,11 +15,53 @@ pub data Forecast {
 }
 
 pub fn forecast_of(plan: Plan) -> Forecast {
+  // The total at the top of the page is the one that prices a drag and checks a suggestion.
+  claim result.sum.total() == total_cost(plan)
+  claim result.start == plan.settings.start and result.bills == monthly_bills(plan)
+  claim result.sum.old_hosting == result.bills.sum(each => each.old_hosting)
+  claim result.sum.traffic == result.bills.sum(each => each.traffic)
+  claim result.sum.vacated == result.bills.sum(each => each.vacated)
+
+  // Staying put pays for every server that's in use, and for no new hosting or traffic.
+  claim result.staying.size == result.bills.size
+  claim every i, month in plan.settings.months() {
+    result.staying[i] == plan.servers.values().sum(server => cost_of_staying(plan, server, month))
+  }
+
   var unmoved = copy plan
   unmoved.clear_waves()
+  prove every month in plan.settings.months() {
+    charged(unmoved, month)
+      == plan.servers.values().sum(server => cost_of_staying(plan, server, month))
+  } by {
+    only_servers_are_charged(unmoved, plan, month)
+  }
+
   bills = monthly_bills(plan)
   staying = monthly_bills(unmoved).map(bill => bill.total())
   Forecast { start: plan.settings.start, staying, sum: add_up(bills), bills }
+}
+
+// A server that has nothing on it is switched off whether or not anything moves.
+spec fn cost_of_staying(plan: Plan, server: Server, month: Month) -> Int {
+  if server.apps.is_empty() and server.contract.first_exit(plan.settings.start) <= month {
+    0
+  } else {
+    server.cost
+  }
+}
+
+proof fn only_servers_are_charged(unmoved: Plan, plan: Plan, month: Month) {
+  require every id: AppId { unmoved.wave_of(id) is none }
+  require identical(unmoved.servers, plan.servers) and unmoved.settings == plan.settings
+  claim charged(unmoved, month)
+    == plan.servers.values().sum(server => cost_of_staying(plan, server, month))
+
+  prove unmoved.apps.keys().sum(id => hosting_charge(unmoved, id, month)) == 0
+  prove unmoved.links.values().sum(link => link_charge(unmoved, link, month)) == 0
+  prove every server in plan.servers.values() {
+    server_charge(unmoved, server, month) == cost_of_staying(plan, server, month)
+  }
 }
 
 // The bill for one quarter of the budget, counting from 0.
@@ -45,6 +87,13 @@ pub fn SwitchOff.is_in_quarter(self, first: Int) -> Bool { first <= month_of(@da
 
 // The servers that get switched off, each with its day, from the first to go to the last.
 pub fn switch_offs(plan: Plan) -> List<SwitchOff> {
+  claim result.size == plan.servers.values().count(server => switch_off(plan, server) is not none)
+  claim every off in result {
+    any _, server in plan.servers {
+      off.name == server.name and switch_off(plan, server) == month_of(off.date)
+    }
+  }
+
   var found = List<SwitchOff>()
   for _, server in plan.servers {
     month = switch_off(plan, server) else continue
