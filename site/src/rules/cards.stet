@@ -36,6 +36,10 @@ pub fn ready_month(plan: Plan, apps: [AppId]) -> Int {
 }
 
 pub fn is_ready(plan: Plan, apps: [AppId], wave: Wave) -> Bool {
+  claim result == every id in apps {
+    (plan.apps.get(id)?.ready else 0) <= plan.settings.start + 3 * wave
+  }
+
   ready_month(plan, apps) <= plan.settings.month_of_wave(wave)
 }
 

@@ -94,6 +94,14 @@ pub fn Plan.group_of(self, id: AppId) -> List<AppId> {
   @groups.keys().filter(other => @groups[other] == group)
 }
 
+// Whether this is the same estate as that one, with the same marks, whatever its waves are.
+pub spec fn Plan.has_estate_of(self, other: Plan) -> Bool {
+  identical(
+    (@settings, @apps, @servers, @links, @order, @groups),
+    (other.settings, other.apps, other.servers, other.links, other.order, other.groups),
+  )
+}
+
 pub fn Plan.name_of(self, id: AppId) -> Text { @apps[id].name }
 
 fn Plan.take_id(edit self) -> Int {

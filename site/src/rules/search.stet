@@ -1,4 +1,4 @@
-// Looks for cards that would cost less if they moved together. Nothing here is proved, since it
+// Looks for cards that would cost less if they moved together. The search isn't proved, since it
 // only proposes. suggestions.stet checks each proposal before anyone sees it.
 import ./cards {
   Card, all_cards, cards_of, contacts, is_ready, links_of, ready_month, servers_of, wave_load,
@@ -113,5 +113,12 @@ fn try_out(edit trial: Plan, moves: [Move], scope: Scope) -> Int {
 }
 
 pub fn make_moves(edit plan: Plan, moves: [Move]) {
+  claim plan.has_estate_of(old plan)
+  claim every id, _ in plan.apps {
+    plan.wave_of(id) == (old plan).wave_of(id) or any move in moves {
+      plan.are_inseparable(move.card.id, id) and plan.wave_of(id) == move.to
+    }
+  }
+
   for move in moves { plan.move(move.card.id, move.to) }
 }

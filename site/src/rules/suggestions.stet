@@ -59,6 +59,21 @@ pub fn improved(plan: Plan, moves: [Move]) -> Plan? {
     every move in moves { is_feasible(after, move) }
   }
 
+  // A saving never comes from losing part of the estate, or a mark.
+  claim if result is some(after) { after.has_estate_of(plan) }
+
+  // Whatever it moves, even as another's partner, lands in a wave that it's ready for and fits in.
+  claim if result is some(after) {
+    every id, app in plan.apps {
+      if after.wave_of(id) != plan.wave_of(id) {
+        after.wave_of(id) is some(wave)
+          and (app.ready else 0) <= plan.settings.start + 3 * wave
+          and after.apps.count((other, _) => after.wave_of(other) == wave)
+            <= plan.settings.wave_size
+      }
+    }
+  }
+
   var after = copy plan
   make_moves(edit after, moves) catch _ { return none }
   if total_cost(after) >= total_cost(plan) { return none }
@@ -73,12 +88,17 @@ fn runs_longer(before: Plan, after: Plan, server: Server) -> Bool {
   (switch_off(after, server) else return true) > was
 }
 
+// This goes by the plan's own marks, since another tab may have changed them since the card was
+// made.
 fn is_feasible(after: Plan, move: Move) -> Bool {
-  is_ready(after, move.card.apps, move.to) and wave_load(after, move.to) <= after.settings.wave_size
+  is_ready(after, after.group_of(move.card.id), move.to)
+    and wave_load(after, move.to) <= after.settings.wave_size
 }
 
 fn describe(before: Plan, after: Plan, moves: [Move]) -> Suggestion {
-  (was, now) = (add_up(monthly_bills(before)), add_up(monthly_bills(after)))
+  claim result.saving == total_cost(before) - total_cost(after)
+
+  (was, now) = (whole_bill(before), whole_bill(after))
   earlier_offs = switch_offs(before)
   related = cards_of(before, related_to(before, moves.flat_map(move => move.card.apps)))
   Suggestion {
@@ -89,4 +109,10 @@ fn describe(before: Plan, after: Plan, moves: [Move]) -> Suggestion {
     traffic_saved: was.traffic - now.traffic,
     hosting_saved: was.new_hosting - now.new_hosting,
   }
+}
+
+fn whole_bill(plan: Plan) -> Bill {
+  claim result.total() == total_cost(plan)
+
+  add_up(monthly_bills(plan))
 }

@@ -1,5 +1,5 @@
 import ./cards { all_cards }
-import ./estate { Settings }
+import ./estate { App, Settings }
 import ./fixtures { Step, add_app, add_link, add_server, blank, build, start }
 
 fn moves_of(suggestion: Suggestion) -> List<Text> {
@@ -40,6 +40,17 @@ test "nothing is suggested if moving would cost more than staying" {
   var plan = blank()
   add_server(edit plan, "S", 100, [add_app(edit plan, "A", hosting: 500)])
   expect suggest(plan, 4).is_empty() and suggest(blank(), 4).is_empty()
+}
+
+test "a suggestion is refused if its card has since gained a partner that isn't ready" {
+  var plan = blank()
+  a = add_app(edit plan, "A", hosting: 10)
+  late = plan.add_app(App { name: "Late", hosting: 0, ready: start + 12 })
+  add_server(edit plan, "S", 100, [a], renews_after: 7, term: 12)
+  moves = suggest(plan, 4)[0].moves
+  expect improved(plan, moves) is not none
+  plan.bind(a, [late], none)
+  expect improved(plan, moves) is none
 }
 
 test "a suggestion saves what it says, and can be carried out" (steps: List<Step>) {
