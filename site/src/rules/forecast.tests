@@ -1,3 +1,6 @@
+import ./cards { columns }
+import ./fixtures { Step, build }
+
 fn with_bills(totals: [Int]) -> Forecast {
   bills = totals.map(old_hosting => Bill { old_hosting })
   Forecast { start: 100, staying: totals.map(_ => 10), sum: add_up(bills), bills }
@@ -13,4 +16,15 @@ test "a plan pays back once it has made up for the dear months, and stays ahead"
 test "a switch-off on the first day of a quarter belongs to that quarter alone" {
   off = SwitchOff { name: "Oak", date: time.Date { year: 2027, month: 4, day: 1 } }
   expect [0, 3, 6].map(month => off.is_in_quarter(2027 * 12 + month)) == [false, true, false]
+}
+
+test "each column's price is what a drop there would add to the bills" (steps: List<Step>) {
+  plan = build(steps)
+  id = plan.apps.keys()[0]
+  waves = columns(plan)
+  for i, price in price_moves(plan, id, waves) {
+    var dropped = copy plan
+    dropped.move(id, waves[i])
+    expect price == forecast_of(dropped).sum.total() - forecast_of(plan).sum.total()
+  }
 }

@@ -98,3 +98,20 @@ test "a saved plan reads back, unless it has been edited to part two inseparable
   parted = saved.replace(`"waves":[[0,1],[1,1]]`, `"waves":[[0,1],[1,2]]`)
   expect parted != saved and json.try_decode<Plan>(parted) is none
 }
+
+test "a saved plan is refused if it names what isn't there, or has one id twice" {
+  var plan = blank()
+  (a, b) = (add_app(edit plan, "A", wave: 1), add_app(edit plan, "B"))
+  add_server(edit plan, "S", 10, [a])
+  add_link(edit plan, a, b, 5)
+  saved = json.encode(plan)
+  (sound, unsound) = each(
+    (`"apps":[0]`, `"apps":[9]`),
+    (`"to":1`, `"to":9`),
+    (`"waves":[[0,1]]`, `"waves":[[0,6]]`),
+    (`"waves":[[0,1]]`, `"waves":[[0,1],[0,2]]`),
+    (`"next_id":4`, `"next_id":3`),
+  )
+
+  expect saved.contains(sound) and json.try_decode<Plan>(saved.replace(sound, unsound)) is none
+}
