@@ -33,6 +33,10 @@ pub data Link { from: AppId, to: AppId, volume: Gigabytes }
 
 // Whether two entries are for the same two applications, whichever way round they're named.
 pub fn Link.has_same_ends(self, other: Link) -> Bool {
+  spec ends = [@from, @to]
+  spec other_ends = [other.from, other.to]
+  claim result == (ends.all(id => other_ends.has(id)) and other_ends.all(id => ends.has(id)))
+
   (@from == other.from and @to == other.to) or (@from == other.to and @to == other.from)
 }
 
