@@ -57,8 +57,6 @@ proof fn only_servers_are_charged(unmoved: Plan, plan: Plan, month: Month) {
   claim charged(unmoved, month)
     == plan.servers.values().sum(server => cost_of_staying(plan, server, month))
 
-  prove unmoved.apps.keys().sum(id => hosting_charge(unmoved, id, month)) == 0
-  prove unmoved.links.values().sum(link => link_charge(unmoved, link, month)) == 0
   prove every server in plan.servers.values() {
     server_charge(unmoved, server, month) == cost_of_staying(plan, server, month)
   }

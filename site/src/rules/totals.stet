@@ -76,29 +76,40 @@ proof fn by_item_or_by_month(plan: Plan) {
       + apps.sum(id => months.sum(month => hosting_charge(plan, id, month)))
       + links.sum(link => months.sum(month => link_charge(plan, link, month)))
 
-  swap_sums(servers, months, (server, month) => server_charge(plan, server, month))
-  swap_sums(apps, months, (id, month) => hosting_charge(plan, id, month))
-  swap_sums(links, months, (link, month) => link_charge(plan, link, month))
-  sum_of_three(
+  swap_three_sums(
     months,
-    month => servers.sum(server => server_charge(plan, server, month)),
-    month => apps.sum(id => hosting_charge(plan, id, month)),
-    month => links.sum(link => link_charge(plan, link, month)),
+    servers,
+    apps,
+    links,
+    (server, month) => server_charge(plan, server, month),
+    (id, month) => hosting_charge(plan, id, month),
+    (link, month) => link_charge(plan, link, month),
   )
 }
 
-// The prover finds these two by itself, once they are stated apart from the charges.
+// This is stated apart from the charges, whose own claims would only slow the search.
+proof fn swap_three_sums<A: Exact, B: Exact, C: Exact>(
+  months: [Month],
+  xs: [A],
+  ys: [B],
+  zs: [C],
+  f: fn(A, Month) -> Int,
+  g: fn(B, Month) -> Int,
+  h: fn(C, Month) -> Int,
+) {
+  claim months.sum(
+    month => xs.sum(x => f(x, month)) + ys.sum(y => g(y, month)) + zs.sum(z => h(z, month))
+  )
+    == xs.sum(x => months.sum(month => f(x, month)))
+      + ys.sum(y => months.sum(month => g(y, month)))
+      + zs.sum(z => months.sum(month => h(z, month)))
+
+  swap_sums(xs, months, f)
+  swap_sums(ys, months, g)
+  swap_sums(zs, months, h)
+}
+
 proof fn swap_sums<T: Exact>(items: [T], months: [Month], charge: fn(T, Month) -> Int) {
   claim items.sum(item => months.sum(month => charge(item, month)))
     == months.sum(month => items.sum(item => charge(item, month)))
-}
-
-proof fn sum_of_three(
-  months: [Month],
-  a: fn(Month) -> Int,
-  b: fn(Month) -> Int,
-  c: fn(Month) -> Int,
-) {
-  claim months.sum(month => a(month) + b(month) + c(month))
-    == months.sum(a) + months.sum(b) + months.sum(c)
 }
