@@ -42,6 +42,17 @@ test "nothing is suggested if moving would cost more than staying" {
   expect suggest(plan, 4).is_empty() and suggest(blank(), 4).is_empty()
 }
 
+test "a saving from waiting doesn't carry along a move that costs more for good" {
+  var plan = blank(), apps = List<AppId>()
+  plan.change_settings(Settings { ..plan.settings, wave_count: 12 })
+  for name in ["A", "B"] { apps.push(add_app(edit plan, name, hosting: 1000, wave: 0)) }
+
+  // C would pay 500 a month to switch off a server that costs 100.
+  apps.push(add_app(edit plan, "C", hosting: 500))
+  add_server(edit plan, "S", 100, apps)
+  expect suggest(plan, 4).map(each => moves_of(each)) == [["A to 11"]]
+}
+
 test "a suggestion is refused if its card has since gained a partner that isn't ready" {
   var plan = blank()
   a = add_app(edit plan, "A", hosting: 10)
