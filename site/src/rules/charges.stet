@@ -15,9 +15,13 @@ pub fn emptied_in(plan: Plan, server: Server) -> Month? {
   last
 }
 
+// By this month, every plan has made its last move and switched off its last server.
+pub const long_run: Month = 2200 * 12
+
 // The month in which a server is switched off, which is the first that it isn't billed for.
 pub fn switch_off(plan: Plan, server: Server) -> Int? {
   claim (result is none) == server.apps.any(id => plan.wave_of(id) is none)
+  claim if result is some(off) { off <= long_run }
 
   // It's off at the first renewal that it isn't needed for, and at no other time.
   claim if result is some(off) {

@@ -1,7 +1,7 @@
 // The moves that the page suggests. Each is costed in full, and checked, on a copy of the plan.
-import ./bills { Bill, add_up, monthly_bills }
+import ./bills { Bill, add_up, charged, monthly_bills }
 import ./cards { Card, cards_of, is_ready, related_to, servers_of, wave_load }
-import ./charges { never_month, switch_off }
+import ./charges { long_run, switch_off }
 import ./estate { AppId, Server, ServerId }
 import ./forecast { SwitchOff, switch_offs }
 import ./plan { Plan }
@@ -54,6 +54,9 @@ pub fn improved(plan: Plan, moves: [Move]) -> Plan? {
       }
     }
   }
+
+  // A saving inside the budget never leaves a higher bill to pay once everything has settled.
+  claim if result is some(after) { charged(after, long_run) <= charged(plan, long_run) }
 
   claim if result is some(after) {
     every move in moves { is_feasible(after, move) }
