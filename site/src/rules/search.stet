@@ -3,7 +3,7 @@
 import ./cards {
   Card, all_cards, cards_of, contacts, is_ready, links_of, ready_month, servers_of, wave_load,
 }
-import ./charges { never_month, switch_off }
+import ./charges { hosting_charge, link_charge, long_run, never_month, server_charge, switch_off }
 import ./estate { AppId, Link, Server, Wave }
 import ./plan { Plan }
 import ./totals { hosting_total, link_total, server_total }
@@ -94,17 +94,26 @@ fn Scope.cost(self, plan: Plan) -> Int {
     + @links.sum(link => link_total(plan, link))
 }
 
+fn Scope.long_run_bill(self, plan: Plan) -> Int {
+  @servers.sum(server => server_charge(plan, server, long_run))
+    + @apps.sum(id => hosting_charge(plan, id, long_run))
+    + @links.sum(link => link_charge(plan, link, long_run))
+}
+
 fn Scope.switch_offs(self, plan: Plan) -> List<Int> {
   @servers.map(server => switch_off(plan, server) else never_month)
 }
 
-// What these moves would save, which counts as nothing if they'd keep any server on longer.
+// What these moves would save, which counts as nothing if they'd keep any server on longer, or
+// raise the bill for good.
 fn try_out(edit trial: Plan, moves: [Move], scope: Scope) -> Int {
-  (cost, offs) = (scope.cost(trial), scope.switch_offs(trial))
+  (cost, offs, bill) = (scope.cost(trial), scope.switch_offs(trial), scope.long_run_bill(trial))
   make_moves(edit trial, moves)
   (new_cost, new_offs) = (scope.cost(trial), scope.switch_offs(trial))
+  new_bill = scope.long_run_bill(trial)
   for move in moves { trial.move(move.card.id, move.card.wave) }
 
+  if new_bill > bill { return 0 }
   for i, off in new_offs {
     if off > offs[i] { return 0 }
   }

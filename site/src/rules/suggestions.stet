@@ -1,5 +1,5 @@
 // The moves that the page suggests. Each is costed in full, and checked, on a copy of the plan.
-import ./bills { Bill, add_up, charged, monthly_bills }
+import ./bills { Bill, add_up, bill, charged, monthly_bills }
 import ./cards { Card, cards_of, is_ready, related_to, servers_of, wave_load }
 import ./charges { long_run, switch_off }
 import ./estate { AppId, Server, ServerId }
@@ -81,6 +81,7 @@ pub fn improved(plan: Plan, moves: [Move]) -> Plan? {
   make_moves(edit after, moves) catch _ { return none }
   if total_cost(after) >= total_cost(plan) { return none }
   if plan.servers.any((_, server) => runs_longer(plan, after, server)) { return none }
+  if bill(after, long_run).total() > bill(plan, long_run).total() { return none }
   if not moves.all(move => is_feasible(after, move)) { return none }
   after
 }

@@ -77,8 +77,9 @@ pub view Method() {
       <div>
         <dt>"Suggested moves"</dt>
         <dd>
-          "Each lowers the total, fits in its wave, waits until its applications are ready, and "
-          "keeps no server on longer. They don't always lead to the cheapest plan there is."
+          "Each lowers the total, fits in its wave, and waits until its applications are ready. "
+          "None keeps a server on longer, or raises the monthly bill for good. "
+          "They don't always lead to the cheapest plan there is."
         </dd>
       </div>
     </dl>
