@@ -113,6 +113,17 @@ test "a form is closed if another tab changes the plan under it" {
   expect first.is_visible("The plan was changed in another tab, so the form was closed.")
 }
 
+test "a form that's open while Apply all finishes doesn't move its application back" {
+  tab = open_plan(small_plan())
+  tab.click("Apply all")
+  tab.click("Edit Archive")
+  wait(5s)
+  expect total_of(tab) == "$76,350" and tab.value("Wave") == "2"
+  tab.type("Name", "Records")
+  tab.click("Save")
+  expect total_of(tab) == "$76,350"
+}
+
 test "a server's name counts if it's typed in full, even if it isn't picked from the list" {
   tab = open_plan(small_plan())
   tab.click("Edit Ledger")
