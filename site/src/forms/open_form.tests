@@ -1,5 +1,5 @@
 import json
-import test_tabs { BrowserTab, role }
+import test_tabs { BrowserTab, role, wait }
 import ../helpers { open_plan, small_plan }
 import ../rules/cards { all_cards }
 import ../rules/estate { Settings }
@@ -13,7 +13,7 @@ fn stored_plan(tab: BrowserTab) -> Plan {
 }
 
 // The proofs start at the plan's methods, so they can't see a form that passes on the wrong thing.
-test "saving any form untouched leaves the whole plan as it was" {
+test "saving any form untouched leaves the whole plan as it is, even if that has changed" {
   set_time_limit(120s)
   var plan = small_plan()
   plan.change_settings(Settings {
@@ -31,19 +31,27 @@ test "saving any form untouched leaves the whole plan as it was" {
   tab = open_plan(plan)
   (section, form) = each(
     ("Board", "Edit Ledger"),
+    ("Board", "Edit Archive"),
     ("Board", "Edit Maps"),
     ("Board", "Edit Slate"),
     ("Traffic", "Edit Maps ↔ Ledger"),
     ("Board", "Settings"),
   )
 
+  // Apply all finishes while the form is open.
+  is_searching = each(false, true)
+  if is_searching { tab.click("Apply all") }
   tab.click(role(:tab, section))
   tab.click(form)
+  wait(5s)
+  current = stored_plan(tab)
+  expect (current != plan) == is_searching
+
   tab.click("Save")
   expect not tab.is_visible("Save")
 
   saved = stored_plan(tab)
-  expect saved.settings == plan.settings and all_cards(saved) == all_cards(plan)
-  expect app_rows(saved) == app_rows(plan) and server_rows(saved) == server_rows(plan)
-  expect link_rows(saved) == link_rows(plan)
+  expect saved.settings == current.settings and all_cards(saved) == all_cards(current)
+  expect app_rows(saved) == app_rows(current) and server_rows(saved) == server_rows(current)
+  expect link_rows(saved) == link_rows(current)
 }
