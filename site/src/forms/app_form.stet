@@ -9,6 +9,9 @@ import ../views/words { wave_name }
 import ../workspace
 import ./parts { Buttons, Field, Next, Picker, check_name, finish, finish_deleting, read_picker }
 
+// Until a wave is chosen, the form follows the plan, which Apply all may change while it's open.
+type WaveChoice = as_planned | chosen(Wave?)
+
 pub view AppForm(id: AppId?) {
   live plan = workspace.plan
   live saved: App? = if id is some(known) { @plan.apps.get(known) } else { none }
@@ -26,17 +29,22 @@ pub view AppForm(id: AppId?) {
   live partners_so_far = @partners.resolve(@others) else @partners.picked
   live pulled_along = would_move(@plan, id, @partners_so_far, @wave)
 
+  var wave_choice = WaveChoice.as_planned
+  live own_wave: Wave? = match @wave_choice {
+    :chosen(chosen) => chosen
+    :as_planned => if id is some(known) { @plan.wave_of(known) } else { none }
+  }
+
   // An application that has no wave yet takes its partners' wave, rather than taking theirs away.
-  var own_wave: Wave? = if id is some(known) { @plan.wave_of(known) } else { none }
   var follows_partners = false
-  live wave: Wave? = if @follows_partners {
+  live wave: Wave? = if @follows_partners and @own_wave is none {
     @partners_so_far.filter_map(partner => @plan.wave_of(partner)).first()
   } else {
     @own_wave
   }
 
   fn choose_wave(chosen: Wave?) {
-    @own_wave = chosen
+    @wave_choice = :chosen(chosen)
     @follows_partners = false
   }
 
@@ -87,7 +95,7 @@ pub view AppForm(id: AppId?) {
       hint="These share one card, and always move in the same wave."
       names={@others}
       choice={edit @partners}
-      on.change={@follows_partners = @own_wave is none}
+      on.change={@follows_partners = true}
     />
     <div class="pair">
       <Field>
