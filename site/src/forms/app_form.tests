@@ -58,6 +58,18 @@ test "a partner that's removed gets a card of its own, and stays where it was" {
   expect board_of(tab) == ["Maps", "Pensions", "Ledger", "Payroll", "", "Archive", ""]
 }
 
+test "removing one partner warns that it's parted from the others too" {
+  tab = open_plan(small_plan())
+  tab.click("Edit Maps")
+  pick(tab, "Inseparable from", "Payroll")
+  tab.click("Save")
+
+  // Payroll and Pensions were inseparable before Maps had anything to do with them.
+  tab.click("Edit Maps")
+  tab.click("Remove: Pensions")
+  expect tab.texts(css("dialog .alert")) == ["Saving also separates Pensions from Payroll."]
+}
+
 test "mistakes are explained, and nothing is saved until they're mended" {
   tab = open_plan(small_plan())
   tab.click("Add application")
