@@ -40,6 +40,10 @@ pub fn open_plan(plan: Plan) -> BrowserTab {
   tab
 }
 
+pub fn stored_plan(tab: BrowserTab) -> Plan {
+  json.try_decode<Plan>(tab.stored(:local, "plan") else "") else panic("no plan was saved")
+}
+
 // The applications in each column, from "Not scheduled" on.
 pub fn board_of(tab: BrowserTab) -> List<Text> {
   List.filled_by(tab.count(css(".column")), i => tab.texts(css("#column-{i} .name")).join(", "))

@@ -1,5 +1,5 @@
 import test_tabs { css, open_tab, role, wait }
-import ../helpers { board_of, click_slowly, open_plan, pick, small_plan, total_of }
+import ../helpers { board_of, click_slowly, open_plan, pick, small_plan, stored_plan, total_of }
 
 with test_tabs
 
@@ -68,6 +68,34 @@ test "removing one partner warns that it's parted from the others too" {
   tab.click("Edit Maps")
   tab.click("Remove: Pensions")
   expect tab.texts(css("dialog .alert")) == ["Saving also separates Pensions from Payroll."]
+}
+
+test "the warnings name just the other applications that a save moves, or parts from another" {
+  set_time_limit(120s)
+  var plan = small_plan()
+  [payroll, pensions, ledger, archive, maps] = plan.apps.keys() else panic("there are five")
+  plan.bind(ledger, [payroll], 0)
+  plan.bind(archive, [maps], 4)
+
+  tab = open_plan(plan)
+  tab.click("Edit Ledger")
+  for name in ["Payroll", "Pensions"] {
+    if each(false, true) { tab.click("Remove: {name}") }
+  }
+
+  if each(false, true) { pick(tab, "Inseparable from", "Archive") }
+  if each(false, true) { tab.type("Wave", "Q1 2028") }
+  warnings = tab.texts(css("dialog .alert")).join(" ")
+  tab.click("Save")
+
+  saved = stored_plan(tab)
+  others = [payroll, pensions, archive, maps]
+  for id in others {
+    is_moved = saved.wave_of(id) != plan.wave_of(id)
+    is_parted =
+      others.any(other => plan.are_inseparable(id, other) and not saved.are_inseparable(id, other))
+    expect warnings.contains(plan.name_of(id)) == (is_moved or is_parted)
+  }
 }
 
 test "mistakes are explained, and nothing is saved until they're mended" {

@@ -1,16 +1,10 @@
-import json
-import test_tabs { BrowserTab, role, wait }
-import ../helpers { open_plan, small_plan }
+import test_tabs { role, wait }
+import ../helpers { open_plan, small_plan, stored_plan }
 import ../rules/cards { all_cards }
 import ../rules/estate { Settings }
 import ../rules/listings { app_rows, link_rows, server_rows }
-import ../rules/plan { Plan }
 
 with test_tabs
-
-fn stored_plan(tab: BrowserTab) -> Plan {
-  json.try_decode<Plan>(tab.stored(:local, "plan") else "") else panic("no plan was saved")
-}
 
 // The proofs start at the plan's methods, so they can't see a form that passes on the wrong thing.
 test "saving any form untouched leaves the whole plan as it is, even if that has changed" {
