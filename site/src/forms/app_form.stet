@@ -27,7 +27,7 @@ pub view AppForm(id: AppId?) {
   // A name counts as soon as it's typed in full, so the warning is seen before Save is pressed.
   live others = app_names(@plan).filter((other, _) => other != id)
   live partners_so_far = @partners.resolve(@others) else @partners.picked
-  live pulled_along = would_move(@plan, id, @partners_so_far, @wave)
+  live warnings = warn_of_save(@plan, id, @partners_so_far, @wave)
 
   var wave_choice = WaveChoice.as_planned
   live own_wave: Wave? = match @wave_choice {
@@ -118,24 +118,38 @@ pub view AppForm(id: AppId?) {
         </select>
       </Field>
     </div>
-    if not @pulled_along.is_empty() {
-      <p class="alert warning" role="status">
-        "Saving also moves {locale.list(@pulled_along)} to “{wave_name(@wave)}”."
-      </p>
-    }
+    for i, warning in @warnings key i { <p class="alert warning" role="status">{warning}</p> }
     <Buttons is_new={id is none} on.delete={delete()}/>
   </form>
 }
 
-// The names of the other applications whose wave a save would change.
-fn would_move(plan: Plan, id: AppId?, partners: [AppId], wave: Wave?) -> List<Text> {
+// What a save would do to the other applications' waves, and to the marks between them.
+fn warn_of_save(plan: Plan, id: AppId?, partners: [AppId], wave: Wave?) -> List<Text> {
   var after = copy plan
   edited = id else after.add_app(App { name: "New", hosting: 0 })
   after.bind(edited, partners, wave) catch _ { return [] }
-  plan.apps.keys()
-    .filter(other => other != edited and after.wave_of(other) != plan.wave_of(other))
-    .map(other => plan.name_of(other))
+
+  var warnings = List<Text>()
+  others = plan.apps.keys().filter(other => other != edited)
+  moved = others.filter(other => after.wave_of(other) != plan.wave_of(other))
+  if not moved.is_empty() {
+    warnings.push("Saving also moves {list_names(plan, moved)} to “{wave_name(wave)}”.")
+  }
+
+  // A partner that's removed leaves the whole card, and so those that are kept too.
+  former = others.filter(other => plan.are_inseparable(edited, other))
+  kept = former.filter(other => after.are_inseparable(edited, other))
+  removed = former.filter(other => not kept.has(other))
+  if not kept.is_empty() and not removed.is_empty() {
+    warnings.push(
+      "Saving also separates {list_names(plan, removed)} from {list_names(plan, kept)}."
+    )
+  }
+
+  warnings
 }
+
+fn list_names(plan: Plan, apps: [AppId]) -> Text { locale.list(apps.map(id => plan.name_of(id))) }
 
 // The saved quarter stays on offer even if the plan's start has since moved away from it.
 fn ready_choices(plan: Plan, saved: Quarter?) -> List<Quarter> {
