@@ -1,5 +1,6 @@
 import test_tabs { BrowserTab, css }
 import ../helpers { click_slowly, field, open_plan, pick, small_plan, total_of }
+import ../rules/fixtures { add_app }
 
 with test_tabs
 
@@ -30,6 +31,16 @@ test "names that are typed with commas between them all go on the server" {
   click_slowly(tab, "Save")
   expect tab.texts(css(".fate")) == ["15 Aug 2028", "Never emptied", "31 Mar 2028"]
   expect tab.texts(css("#column-2 .server-tag")) == ["Granite", "Chalk"]
+}
+
+test "Enter takes the name that's typed in full, and not a longer one" {
+  var plan = small_plan()
+  _ = add_app(edit plan, "Map")
+  tab = open_plan(plan)
+  tab.click("Add server")
+  tab.type("Applications on it", "Map")
+  tab.press("enter")
+  expect tab.texts(css(".chip")) == ["Map ×"]
 }
 
 test "a server isn't saved while its applications have a name that's unknown" {
