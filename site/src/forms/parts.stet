@@ -4,7 +4,7 @@ import text_search
 import widgets/combobox { MultiSelect, Option }
 import widgets/toasts
 import ../editor
-import ../rules/choice { Choice }
+import ../rules/choice { Choice, is_same_name }
 
 // What a form's submit buttons ask for.
 pub type Next = close | another
@@ -44,7 +44,7 @@ pub fn finish_deleting(deleted: Str) {
 
 // Cards and suggestions go by name, so two things of one kind can't share one.
 pub fn check_name<K: Key + Copy>(name: Str, id: K?, names: Map<K, Text>) {
-  if names.any((other, taken) => other != id and text_search.equals_no_case(taken, name)) {
+  if names.any((other, taken) => other != id and is_same_name(taken, name)) {
     fail calls.invalid("That name is already in use.", field: "name")
   }
 }
@@ -72,7 +72,11 @@ pub view Picker<K: Key + Copy + Owned>(
   on.change,
 ) {
   live options = List.filled_by(names.size, i => Option { value: "{i}", label: names.value_at(i) })
-  live matches = @options.filter(option => text_search.contains(option.label, @choice.typed))
+
+  // Enter takes the first of these, so a name that's typed in full goes before those that have it.
+  live matches = @options
+    .filter(option => text_search.contains(option.label, @choice.typed.trim()))
+    .sorted_by(option => not is_same_name(option.label, @choice.typed))
 
   fn pick(chosen: [Option]) {
     @choice.picked = chosen.filter_map(option => names.keys().get(try option.value.to_int()))

@@ -23,6 +23,8 @@ pub fn read_names<K: Key + Copy + Owned>(typed: Str, names: Map<K, Text>) -> Lis
 
 // A plan from a file may have two things of one name, and then there's no telling which is meant.
 fn find_named<K: Key + Copy + Owned>(typed: Str, names: Map<K, Text>) -> K? {
-  matches = names.keys().filter(id => text_search.equals_no_case(names[id], typed.trim()))
+  matches = names.keys().filter(id => is_same_name(names[id], typed))
   if matches is [only] { only } else { none }
 }
+
+pub fn is_same_name(a: Str, b: Str) -> Bool { text_search.equals_no_case(a.trim(), b.trim()) }
