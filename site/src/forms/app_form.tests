@@ -118,6 +118,15 @@ test "mistakes are explained, and nothing is saved until they're mended" {
   expect tab.value("Name") == ""
 }
 
+test "a name that's pasted with a no-break space after it is still in use" {
+  tab = open_plan(small_plan())
+  tab.click("Add application")
+  tab.type("Name", "Ledger\u{a0}")
+  tab.type("New hosting a month", "5")
+  tab.click("Save")
+  expect tab.texts(css(".field-error")) == ["That name is already in use."]
+}
+
 test "several can be added in a row, and Enter saves" {
   tab = open_plan(small_plan())
   tab.click("Add application")
