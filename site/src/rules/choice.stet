@@ -1,6 +1,6 @@
 // What a field for choosing several things holds. Text that's typed there but never picked from the
 // list counts as well, so it either names something or has to stop the form.
-import text_search
+import unicode
 
 pub data Choice<K> { picked: List<K>, typed: Text = "" }
 
@@ -27,4 +27,14 @@ fn find_named<K: Key + Copy + Owned>(typed: Str, names: Map<K, Text>) -> K? {
   if matches is [only] { only } else { none }
 }
 
-pub fn is_same_name(a: Str, b: Str) -> Bool { text_search.equals_no_case(a.trim(), b.trim()) }
+// Whether two names read the same on the page, apart from their case.
+pub fn is_same_name(a: Str, b: Str) -> Bool { name_key(a) == name_key(b) }
+
+fn name_key(name: Str) -> Text {
+  var visible = ""
+  for char in name.chars {
+    if not unicode.is_default_ignorable(char) { visible.push_char(char) }
+  }
+
+  unicode.name_key(unicode.words(visible).join(" "))
+}
