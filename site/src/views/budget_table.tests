@@ -1,6 +1,7 @@
 import test_tabs { role }
 import ../helpers { open_plan, rows_of, small_plan }
 import ../rules/estate { Settings }
+import ../rules/fixtures { add_server }
 
 with test_tabs
 
@@ -32,4 +33,14 @@ test "the download has the same figures, as plain numbers" {
     == "Quarter,Old hosting,New hosting,Crossing traffic,Total,Staying put,Saved so far,Switched off"
   expect lines[7] == `"Q3 2028","8000","2850","150","11000","18000","-10250","Granite"`
   expect lines.size == 14
+}
+
+test "the download is marked as UTF-8, so that a spreadsheet shows its accents" {
+  var plan = small_plan()
+  add_server(edit plan, "Québec", 10, [])
+  tab = open_plan(plan)
+  tab.click(role(:tab, "Budget"))
+  tab.click("Download as CSV")
+  body = tab.downloads()[0].body
+  expect body.starts_with("\u{feff}Quarter,") and body.contains("Québec")
 }
