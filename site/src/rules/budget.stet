@@ -67,5 +67,7 @@ pub fn budget_csv(plan: Plan) -> Text {
   var out = csv.Writer.for_people(',')
   out.write_header<BudgetRow>()
   for each in budget_rows(plan) { out.write_record(each) }
-  out.take_text()
+
+  // Without this byte-order mark, Excel garbles accented letters.
+  "\u{feff}" + out.take_text()
 }
