@@ -1,6 +1,7 @@
 import test_tabs { css, role }
 import ../helpers { field, open_plan, rows_of, small_plan, total_of }
-import ../rules/fixtures { add_server, blank }
+import ../rules/estate { Settings }
+import ../rules/fixtures { add_app, add_server, blank, start }
 
 with test_tabs
 
@@ -52,4 +53,14 @@ test "a renewal date that has passed is shown as the next one in the plan" {
   tab = open_plan(plan)
   tab.click(role(:tab, "Servers"))
   expect rows_of(tab) == ["Oak |  | $10 | 15 Nov 2027 | 12 months | 15 Nov 2027 | $100"]
+}
+
+// The tests' clock says 1 March 2027.
+test "a renewal that comes before the first wave is still the next one" {
+  var plan = blank()
+  plan.change_settings(Settings { ..plan.settings, start: start + 3 })
+  add_server(edit plan, "Oak", 10, [add_app(edit plan, "A", wave: 0)], renews_after: 2, term: 36)
+  tab = open_plan(plan)
+  tab.click(role(:tab, "Servers"))
+  expect rows_of(tab) == ["Oak | A | $10 | 15 Mar 2027 | 36 months | 15 Mar 2030 | $350"]
 }
