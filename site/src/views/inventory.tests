@@ -1,6 +1,9 @@
 import test_tabs { css, role }
+import time
 import ../helpers { field, open_plan, rows_of, small_plan, total_of }
-import ../rules/estate { Settings }
+import ../rules/calendar { date_name }
+import ../rules/contract { Contract }
+import ../rules/estate { Server, Settings }
 import ../rules/fixtures { add_app, add_server, blank, start }
 
 with test_tabs
@@ -63,4 +66,30 @@ test "a renewal that comes before the first wave is still the next one" {
   tab = open_plan(plan)
   tab.click(role(:tab, "Servers"))
   expect rows_of(tab) == ["Oak | A | $10 | 15 Mar 2027 | 36 months | 15 Mar 2030 | $350"]
+}
+
+test "the next renewal is the first from today on, whenever the plan starts" {
+  var plan = blank(), expected = List<Text>()
+  plan.change_settings(Settings { ..plan.settings, start: start + each(-12, 0, 3, 24) })
+  apps = [add_app(edit plan, "Stays")]
+  today = time.Date { year: 2027, month: 3, day: 1 }
+  for days in [-400, -28, -1, 0, 1, 45, 900] {
+    renews_on = today.plus_days(days) else panic("that's a date")
+    for term in [1, 12] {
+      contract = Contract { renews_on, term }
+      _ = plan.save_server(none, Server { name: "{days}, {term}", cost: 0, contract, apps })
+
+      var next = renews_on, terms = 0
+      while next < today {
+        terms += 1
+        next = renews_on.plus_months(terms * term) else panic("that's a date")
+      }
+
+      expected.push(date_name(next))
+    }
+  }
+
+  tab = open_plan(plan)
+  tab.click(role(:tab, "Servers"))
+  expect rows_of(tab).map(row => Text(row.split_text(" | ").list()[3])) == expected
 }
