@@ -1,17 +1,25 @@
 // The plan that's open. It's saved in the browser at each change, and each change can be undone.
 import locale
 import storage
+import time
 import extra/undo { History }
 import widgets/toasts
 import ./editor
 import ./rules/calendar { Quarter, quarter_after }
+import ./rules/contract { RenewalDate }
 import ./rules/example { example }
 import ./rules/plan { Plan, Refusal }
 import ./rules/repeats { has_repeats, read_saved }
 import ./rules/stragglers { find_stragglers }
 
+// These stand in for the day and the quarter on a device whose clock is in the wrong century.
+const fallback_day: RenewalDate = time.Date { year: 2026, month: 12, day: 31 }
+const fallback_quarter: Quarter = 2027 * 12
+
+pub var today = find_today()
+
 // A new plan starts with the next quarter.
-pub var next_quarter = find_next_quarter()
+pub live next_quarter = quarter_after(@today) else fallback_quarter
 
 // Whether the saved plan counted something twice when the page was opened.
 pub var had_repeats = has_repeats(Storage.get(:local, "plan") else "")
@@ -29,9 +37,8 @@ pub live can_undo = @history.can_undo()
 pub live can_redo = @history.can_redo()
 pub live stragglers = find_stragglers(@plan)
 
-fn find_next_quarter() -> Quarter {
-  fallback: Quarter = 2027 * 12  // This is for a device whose clock is in the wrong century.
-  quarter_after(locale.local_date(Clock.now()) else return fallback) else fallback
+fn find_today() -> RenewalDate {
+  RenewalDate.of(locale.local_date(Clock.now()) else fallback_day) else fallback_day
 }
 
 // Another tab has changed the plan. Undo would erase its change, and so might a form that's open.

@@ -2,6 +2,7 @@ import test_tabs { role, wait }
 import ../helpers { open_plan, small_plan, stored_plan }
 import ../rules/cards { all_cards }
 import ../rules/estate { Settings }
+import ../rules/fixtures { today }
 import ../rules/listings { app_rows, link_rows, server_rows }
 
 with test_tabs
@@ -46,6 +47,6 @@ test "saving any form untouched leaves the whole plan as it is, even if that has
 
   saved = stored_plan(tab)
   expect saved.settings == current.settings and all_cards(saved) == all_cards(current)
-  expect app_rows(saved) == app_rows(current) and server_rows(saved) == server_rows(current)
+  expect app_rows(saved) == app_rows(current) and server_rows(saved, today) == server_rows(current, today)
   expect link_rows(saved) == link_rows(current)
 }

@@ -1,4 +1,4 @@
-import ./fixtures { Step, build }
+import ./fixtures { Step, build, today }
 import ./listings { app_rows, link_rows, server_rows }
 import ./totals { total_cost }
 
@@ -10,7 +10,7 @@ test "the quarters add up to the budget's total, and so do the tables" (steps: L
   expect whole.saved_so_far == quarters.sum(each => each.staying - each.total)
   expect whole.saved_so_far == quarters[11].saved_so_far
 
-  expect whole.old_hosting == server_rows(plan).sum(each => each.total)
+  expect whole.old_hosting == server_rows(plan, today).sum(each => each.total)
   expect whole.new_hosting == app_rows(plan).sum(each => each.total)
   expect whole.traffic == link_rows(plan).sum(each => each.monthly * each.months)
 }

@@ -36,3 +36,15 @@ pub fn Contract.date_in(self, month: Int) -> time.Date {
 
   @renews_on.plus_months(month - month_of(@renews_on)) else panic("a plan ends long before 9999")
 }
+
+// The first renewal on or after this day.
+pub fn Contract.next_renewal(self, today: RenewalDate) -> time.Date {
+  claim @renews_in(month_of(result)) and result == @date_in(month_of(result))
+  claim not result.is_before(today)
+  claim every month in month_of(today)..month_of(result) {
+    not @renews_in(month) or @date_in(month).is_before(today)
+  }
+
+  soonest = @date_in(@first_exit(month_of(today)))
+  if soonest.is_before(today) { @date_in(@first_exit(month_of(today) + 1)) } else { soonest }
+}

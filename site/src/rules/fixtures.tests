@@ -1,10 +1,13 @@
 // Short ways to build a plan in a test. Every plan here starts in January 2027.
 import time
-import ./contract { Contract, Term }
+import ./contract { Contract, RenewalDate, Term }
 import ./estate { Amount, App, AppId, Gigabytes, Link, Name, Server, ServerId, Settings, Wave }
 import ./plan { Plan }
 
 pub const start = 2027 * 12
+
+// The day that a page test's clock starts on.
+pub const today: RenewalDate = time.Date { year: 2027, month: 3, day: 1 }
 
 // Traffic costs a tenth of a dollar for each gigabyte, and the budget runs for 36 months.
 pub fn blank() -> Plan { Plan(Settings { start, years: 3, gigabyte_price: 0.1 }) }

@@ -3,6 +3,7 @@ import fields { Fields }
 import time
 import ./cards { servers_of }
 import ./charges { crossing, link_price, switch_off }
+import ./contract { RenewalDate }
 import ./estate { AppId, LinkId, ServerId, Wave }
 import ./plan { Plan }
 import ./totals { hosting_total, link_total, server_total }
@@ -35,13 +36,13 @@ pub ServerRow is Fields
 pub AppRow is Fields
 pub LinkRow is Fields
 
-pub fn server_rows(plan: Plan) -> List<ServerRow> {
+pub fn server_rows(plan: Plan, today: RenewalDate) -> List<ServerRow> {
   plan.servers.map((id, server) => ServerRow {
     id,
     name: server.name,
     apps: names(plan, server.apps),
     monthly: server.cost,
-    renews_on: server.contract.date_in(server.contract.first_exit(plan.settings.start)),
+    renews_on: server.contract.next_renewal(today),
     term: server.contract.term,
     off: switch_off(plan, server).map(month => server.contract.date_in(month)),
     total: server_total(plan, server),

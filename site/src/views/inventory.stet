@@ -38,7 +38,7 @@ const link_columns = [
 
 pub view ServerTable() {
   live table = data_table.table(
-    server_rows(workspace.plan),
+    server_rows(workspace.plan, workspace.today),
     row => "{Int(row.id)}",
     server_columns,
     default_sort: "-total",

@@ -1,10 +1,9 @@
 import test_tabs { css, role }
-import time
 import ../helpers { field, open_plan, rows_of, small_plan, total_of }
 import ../rules/calendar { date_name }
 import ../rules/contract { Contract }
 import ../rules/estate { Server, Settings }
-import ../rules/fixtures { add_app, add_server, blank, start }
+import ../rules/fixtures { add_app, add_server, blank, start, today }
 
 with test_tabs
 
@@ -50,7 +49,7 @@ test "an empty table says so" {
   expect tab.is_visible("There are no servers yet.")
 }
 
-test "a renewal date that has passed is shown as the next one in the plan" {
+test "a renewal date that has passed is shown as the next one to come" {
   var plan = blank()
   add_server(edit plan, "Oak", 10, [], renews_after: -14, term: 12)
   tab = open_plan(plan)
@@ -58,7 +57,6 @@ test "a renewal date that has passed is shown as the next one in the plan" {
   expect rows_of(tab) == ["Oak |  | $10 | 15 Nov 2027 | 12 months | 15 Nov 2027 | $100"]
 }
 
-// The tests' clock says 1 March 2027.
 test "a renewal that comes before the first wave is still the next one" {
   var plan = blank()
   plan.change_settings(Settings { ..plan.settings, start: start + 3 })
@@ -72,7 +70,6 @@ test "the next renewal is the first from today on, whenever the plan starts" {
   var plan = blank(), expected = List<Text>()
   plan.change_settings(Settings { ..plan.settings, start: start + each(-12, 0, 3, 24) })
   apps = [add_app(edit plan, "Stays")]
-  today = time.Date { year: 2027, month: 3, day: 1 }
   for days in [-400, -28, -1, 0, 1, 45, 900] {
     renews_on = today.plus_days(days) else panic("that's a date")
     for term in [1, 12] {
