@@ -43,3 +43,11 @@ test "a browser that can't save says so" {
   expect tab.has_text(css("#notices"), "Your changes couldn't be saved on this device.")
   expect total_of(tab) == "$82,050"
 }
+
+// A test can't kill its browser, so this goes by where the plan is kept.
+test "each change is saved where it outlasts a crash" {
+  tab = open_tab("/")
+  move_card(tab, "Email", 1)
+  tab.click("Download")
+  expect tab.stored(:unsent, "plan") == tab.downloads()[0].text()
+}

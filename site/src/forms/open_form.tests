@@ -47,6 +47,7 @@ test "saving any form untouched leaves the whole plan as it is, even if that has
 
   saved = stored_plan(tab)
   expect saved.settings == current.settings and all_cards(saved) == all_cards(current)
-  expect app_rows(saved) == app_rows(current) and server_rows(saved, today) == server_rows(current, today)
+  expect app_rows(saved) == app_rows(current)
+    and server_rows(saved, today) == server_rows(current, today)
   expect link_rows(saved) == link_rows(current)
 }
