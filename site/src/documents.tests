@@ -54,7 +54,9 @@ test "a file that counts an application or some traffic twice is refused" {
 test "a plan that an earlier version saved with repeats is kept without them, and says so" {
   notice = "The plan that was saved in this browser listed some applications or traffic twice. "
     + "Only the first of each was kept, so check the Traffic tab."
-  tab = open_plan(small_plan())
+  tab = open_tab("/")
+  tab.store(:local, "plan", json.encode(small_plan()))
+  tab.reload()
   expect not tab.is_visible(notice)
 
   which = each(0..4)
@@ -70,6 +72,20 @@ test "a plan that an earlier version saved with repeats is kept without them, an
   tab.reload()
   expect board_of(tab) == ["Maps", "Payroll, Pensions", "Ledger", "Archive", "", "", ""]
   expect not tab.is_visible(notice)
+}
+
+test "a plan that an earlier version saved is still someone's work, and can be carried on with" {
+  tab = open_tab("/")
+  tab.store(:local, "plan", json.encode(small_plan()))
+  tab.reload()
+  tab.click("New plan")
+  tab.click("Cancel")
+  expect total_of(tab) == "$166,250"
+
+  second = open_tab("/")
+  move_card(tab, "Archive", -2)
+  tab.reload()
+  expect total_of(tab) == "$106,550" and total_of(second) == "$106,550"
 }
 
 test "replacing someone's work asks first, and can still be undone" {
@@ -111,7 +127,7 @@ test "inseparable applications still move together after every card is unschedul
 
 test "a saved plan that can't be read is reported" {
   tab = open_tab("/")
-  tab.store(:local, "plan", "\{")
+  tab.store(each(:local, :unsent), "plan", "\{")
   tab.reload()
   expect tab.is_visible(
     "The plan that was saved in this browser couldn't be read, so this is the example."

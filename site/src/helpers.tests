@@ -35,13 +35,13 @@ pub fn small_plan() -> Plan {
 pub fn open_plan(plan: Plan) -> BrowserTab {
   tab = open_blank_tab()
   tab.visit("/")
-  tab.store(:local, "plan", json.encode(plan))
+  tab.store(:unsent, "plan", json.encode(plan))
   tab.reload()
   tab
 }
 
 pub fn stored_plan(tab: BrowserTab) -> Plan {
-  json.try_decode<Plan>(tab.stored(:local, "plan") else "") else panic("no plan was saved")
+  json.try_decode<Plan>(tab.stored(:unsent, "plan") else "") else panic("no plan was saved")
 }
 
 // The applications in each column, from "Not scheduled" on.

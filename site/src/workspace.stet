@@ -21,18 +21,34 @@ pub var today = find_today()
 // A new plan starts with the next quarter.
 pub live next_quarter = quarter_after(@today) else fallback_quarter
 
+// Earlier versions saved the plan in :local. It's read from there until it's next changed.
+var inherited: Text? = if Storage.get(:unsent, "plan") is none {
+  Storage.get(:local, "plan")
+} else {
+  none
+}
+
+live inherited_plan = read_saved(@inherited else "")
+
 // Whether the saved plan counted something twice when the page was opened.
-pub var had_repeats = has_repeats(Storage.get(:local, "plan") else "")
+pub live had_repeats = has_repeats(@inherited else "")
 
 var history = History<Plan>.new(max_steps: 200)
 
-live saved =
-  storage.slot("plan", example(@next_quarter), from_text: read_saved, on.outside_change: catch_up())
+// This is the one area that loses nothing if the browser is killed.
+live saved = storage.slot(
+  "plan",
+  @inherited_plan else example(@next_quarter),
+  area: :unsent,
+  on.outside_change: catch_up(),
+)
+
+live found: Plan? = if @saved.found is none { @inherited_plan } else { @saved.found }
 
 pub live plan = @saved.value
 pub live is_empty = @plan.apps.is_empty() and @plan.servers.is_empty()
-pub live has_work = @saved.found is not none and not @is_empty
-pub live is_damaged = @saved.is_unreadable
+pub live has_work = @found is not none and not @is_empty
+pub live is_damaged = @saved.is_unreadable or (@inherited is not none and @found is none)
 pub live can_undo = @history.can_undo()
 pub live can_redo = @history.can_redo()
 pub live stragglers = find_stragglers(@plan)
