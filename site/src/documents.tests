@@ -1,4 +1,4 @@
-import test_tabs { BrowserTab, css, open_tab, wait }
+import test_tabs { BrowserTab, TabStorageArea, css, open_tab, wait }
 import ./helpers { board_of, move_card, open_plan, small_plan, total_of }
 
 with test_tabs
@@ -132,4 +132,19 @@ test "a saved plan that can't be read is reported" {
   expect tab.is_visible(
     "The plan that was saved in this browser couldn't be read, so this is the example."
   )
+}
+
+test "a saved plan that can't be read in full can be downloaded before it's replaced" {
+  tab = open_tab("/")
+  cut_short = Text(json.encode(small_plan()).first_bytes(300))
+  (area, text) = each(
+    (TabStorageArea.unsent, cut_short),
+    (TabStorageArea.local, cut_short),
+    (TabStorageArea.local, plans_with_repeats()[1]),
+  )
+
+  tab.store(area, "plan", text)
+  tab.reload()
+  tab.click("Download what was saved")
+  expect tab.downloads()[0].text() == text
 }
