@@ -59,6 +59,16 @@ body {
 
 .panel > p { margin: 0 }
 
+.unread {
+  display: flex;
+  flex-wrap: wrap;
+  align-items: center;
+  justify-content: space-between;
+  gap: 0.4rem 1rem;
+}
+
+.unread p { margin: 0 }
+
 .legend {
   display: flex;
   flex-wrap: wrap;

@@ -3,6 +3,7 @@ import widgets/dialog
 import widgets/shortcuts { Command }
 import widgets/toasts
 import widgets/tooltips
+import ./documents
 import ./forms/open_form { OpenForm }
 import ./moving
 import ./views/guide { Method }
@@ -35,15 +36,15 @@ view Page() {
     <TopBar/>
     <main class="page">
       if workspace.is_damaged {
-        <p class="alert warning" role="alert">
+        <UnreadNotice>
           "The plan that was saved in this browser couldn't be read, so this is the example."
-        </p>
+        </UnreadNotice>
       }
       if workspace.had_repeats {
-        <p class="alert warning" role="alert">
+        <UnreadNotice>
           "The plan that was saved in this browser listed some applications or traffic twice. "
           "Only the first of each was kept, so check the Traffic tab."
-        </p>
+        </UnreadNotice>
       }
       <Summary/>
       <Sections/>
@@ -53,5 +54,13 @@ view Page() {
     <dialog.ConfirmDialog/>
     <toasts.ToastList/>
     <tooltips.Tooltips/>
+  </div>
+}
+
+// The next change is saved in place of what couldn't be read, so this offers a copy of that.
+view UnreadNotice(children: view()) {
+  <div class="alert warning unread" role="alert">
+    <p>children()</p>
+    <button class="small" on.click={documents.download_unread()}>"Download what was saved"</button>
   </div>
 }

@@ -35,6 +35,10 @@ pub fn download() {
   Files.download(File([json.encode(workspace.plan)], "migration-plan.json"))
 }
 
+pub fn download_unread() {
+  Files.download(File([workspace.unread_text()], "migration-plan-as-saved.json"))
+}
+
 // Undo only lasts until the page is closed, so this asks first if there's any work to lose.
 fn replace_plan(next: Plan, question: Str) {
   if workspace.has_work {

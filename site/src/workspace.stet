@@ -57,6 +57,11 @@ fn find_today() -> RenewalDate {
   RenewalDate.of(locale.local_date(Clock.now()) else fallback_day) else fallback_day
 }
 
+// What the browser had saved, for when some or all of it couldn't be read.
+pub fn unread_text() -> Text {
+  (if @saved.is_unreadable { Storage.get(:unsent, "plan") } else { @inherited }) else ""
+}
+
 // Another tab has changed the plan. Undo would erase its change, and so might a form that's open.
 fn catch_up() {
   @history.clear()
