@@ -1,5 +1,7 @@
 import test_tabs { css, open_tab, role, wait }
-import ../helpers { board_of, click_slowly, open_plan, pick, small_plan, stored_plan, total_of }
+import ../helpers {
+  board_of, click_slowly, field, open_plan, pick, small_plan, stored_plan, total_of,
+}
 
 with test_tabs
 
@@ -160,6 +162,26 @@ test "a form is closed if another tab changes the plan under it" {
   wait(1s)
   expect not first.is_visible(css("dialog"))
   expect first.is_visible("The plan was changed in another tab, so the form was closed.")
+}
+
+test "a half-entered application waits while its server is added in another tab" {
+  first = open_plan(small_plan())
+  first.click("Add application")
+  first.type("Name", "Fax")
+  first.type("New hosting a month", "1")
+
+  second = open_tab("/")
+  second.click("Add server")
+  second.type("Name", "Oak")
+  second.type("Cost a month", "10")
+  second.type(field("renews_on"), "2027-10-01")
+  second.click("Save")
+  wait(1s)
+
+  pick(first, "Runs on", "Oak")
+  first.click("Save")
+  expect board_of(first)[0] == "Maps, Fax"
+  expect first.texts(css("#column-0 .server-tag")) == ["Slate", "Oak"]
 }
 
 test "a form that's open while Apply all finishes doesn't move its application back" {
