@@ -62,10 +62,13 @@ pub fn unread_text() -> Text {
   (if @saved.is_unreadable { Storage.get(:unsent, "plan") } else { @inherited }) else ""
 }
 
-// Another tab has changed the plan. Undo would erase its change, and so might a form that's open.
+// Another tab has changed the plan. Undo would erase its change, and so might a form that edits.
 fn catch_up() {
   @history.clear()
-  if editor.subject is not none {
+  subject = editor.subject else return
+  if subject.is_new() {
+    toasts.show("The plan was changed in another tab, so check this form.", kind: :warning)
+  } else {
     editor.close()
     toasts.show("The plan was changed in another tab, so the form was closed.", kind: :warning)
   }

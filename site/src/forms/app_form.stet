@@ -31,8 +31,8 @@ pub view AppForm(id: AppId?) {
 
   var wave_choice = WaveChoice.as_planned
   live own_wave: Wave? = match @wave_choice {
-    :chosen(chosen) => chosen
-    :as_planned => if id is some(known) { @plan.wave_of(known) } else { none }
+    :chosen(chosen) if columns(@plan).has(chosen) => chosen
+    else => if id is some(known) { @plan.wave_of(known) } else { none }
   }
 
   // An application that has no wave yet takes its partners' wave, rather than taking theirs away.

@@ -4,9 +4,10 @@ import unicode
 
 pub data Choice<K> { picked: List<K>, typed: Text = "" }
 
-// All that's chosen, each of them once, or none if some of the text names nothing.
+// All that's chosen, each of them once, or none if some of the text names nothing. A pick that
+// has since been deleted has no chip any more, and doesn't count.
 pub fn Choice.resolve<K: Key + Copy + Owned>(self, names: Map<K, Text>) -> List<K>? {
-  Set.of(@picked + try read_names(@typed, names)).keys()
+  Set.of(@picked.filter(id => names.has(id)) + try read_names(@typed, names)).keys()
 }
 
 // Commas separate names, unless the whole text is a name that has them.
