@@ -1,4 +1,4 @@
-import test_tabs { BrowserTab, css }
+import test_tabs { BrowserTab, css, role, wait }
 import ../helpers { open_plan, small_plan }
 
 with test_tabs
@@ -30,4 +30,15 @@ test "the chart gives its figures in words too" {
   expect tab.texts(css(".notes dd")) == ["$7,000", "$2,000"]
   expect tab.attribute(css(".month:last-child"), "data-tip")
     == "Dec 2029: $2,000 ($1,000 old, $950 new, $50 traffic)"
+}
+
+test "each month's figures can be read with the keyboard" {
+  tab = open_plan(small_plan())
+  tab.focus(css(".month[tabindex='0']"))
+  tab.press("right")
+  wait(1s)
+  expect tab.texts(role(:tooltip)) == ["Feb 2027: $6,900 ($6,000 old, $700 new, $200 traffic)"]
+  tab.press("end")
+  wait(1s)
+  expect tab.texts(role(:tooltip)) == ["Dec 2029: $2,000 ($1,000 old, $950 new, $50 traffic)"]
 }

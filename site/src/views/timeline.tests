@@ -1,4 +1,4 @@
-import test_tabs { BrowserTab, css }
+import test_tabs { BrowserTab, css, role, wait }
 import ../helpers { carry, open_plan, small_plan }
 import ../rules/fixtures { add_app, blank }
 
@@ -42,4 +42,14 @@ test "with no servers, the timeline says what to do" {
   var plan = blank()
   _ = add_app(edit plan, "Payroll")
   expect open_plan(plan).is_visible("Add a server to see when it can be switched off.")
+}
+
+test "each renewal's date can be read with the keyboard, which stops once for each server" {
+  tab = open_plan(small_plan())
+  tab.press_in("Edit Slate", "tab")
+  tab.press("right")
+  wait(1s)
+  expect tab.texts(role(:tooltip)) == ["Renews on 15 Nov 2027"]
+  tab.press("tab")
+  expect tab.count(css(".renewal:focus")) == 0
 }
