@@ -37,6 +37,17 @@ test "every tab fits a phone" {
   }
 }
 
+test "nothing is told only to a mouse" {
+  // These tips repeat what the settings, the timeline, the board and the page's foot have in words.
+  said_elsewhere = ".load, .ending, .stretch, .price, #overlap"
+  tab = open_tab("/")
+  for name in ["Board", "Servers", "Applications", "Traffic", "Budget"] {
+    tab.click(role(:tab, name))
+    expect tab.count(css("[data-tip]")) > 0
+    expect tab.count(css("[data-tip]:not(button, [tabindex], {said_elsewhere})")) == 0
+  }
+}
+
 test "no run of clicks and keys breaks the page" {
   set_time_limit(120s)
   open_tab("/").run_random_steps(120)
