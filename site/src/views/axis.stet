@@ -1,4 +1,5 @@
 // The months of the budget, which the timeline and the chart both run along.
+import widgets/list_keys
 import ../moving
 
 // How much of the axis's width this many months take up.
@@ -19,4 +20,24 @@ pub view YearLabels() {
       <span style.left="{percent_to(month)}%">"{month / 12}"</span>
     }
   </div>
+}
+
+// A row of marks along the axis. Tab stops at one of them, and the arrow keys go to the others.
+pub helper marks(name: HtmlName, count: Size) {
+  var position: Size = 0
+  live current: Size = if @position < count { @position } else { 0 }
+
+  pub fn id(index: Int) -> HtmlName { "{name}-{index}" }
+
+  pub fn tabindex(index: Int) -> Int {
+    if index == @current { 0 } else { -1 }
+  }
+
+  pub fn press(from: Size, key: KeyEvent) {
+    if key.alt or key.ctrl or key.meta { return }
+    move = list_keys.move_for(key.key, :row) else return
+    key.prevent_default()
+    @position = list_keys.item_after(move, from, count, :stop, _ => true) else return
+    Window.focus(id(@position))
+  }
 }

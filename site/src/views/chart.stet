@@ -3,7 +3,7 @@ import ../moving
 import ../rules/bills { Bill }
 import ../rules/calendar { month_name }
 import ../rules/scale { grid_step }
-import ./axis { YearLabels }
+import ./axis { YearLabels, marks }
 import ./words { money, short_money }
 
 live totals = moving.forecast.bills.map(bill => bill.total())
@@ -13,6 +13,7 @@ fn height(amount: Int) -> F64 { F64(amount) * 100.0 / F64(@step * 4) }
 
 pub view Chart() {
   live forecast = moving.forecast
+  live months = marks("month", @forecast.bills.size)
 
   <section class="panel">
     <header>
@@ -25,18 +26,14 @@ pub view Chart() {
       </ul>
     </header>
     <div class="chart">
-      <div
-        class="plot"
-        role="img"
-        aria-label="A chart of the monthly bill. The Budget tab has its figures."
-      >
+      <div class="plot" role="group" aria-label="The monthly bill. The arrow keys go by month.">
         for line in 0..=4 {
-          <div class="grid-line" style.bottom="{line * 25}%">
+          <div class="grid-line" aria-hidden="true" style.bottom="{line * 25}%">
             <span>{short_money(line * @step)}</span>
           </div>
         }
         for i, bill in @forecast.bills key i {
-          <Month month={@forecast.start + i} bill={bill} staying={@forecast.staying[i]}/>
+          <Month months={@months} index={i} bill={bill} staying={@forecast.staying[i]}/>
         }
       </div>
       <dl class="notes">
@@ -50,8 +47,18 @@ pub view Chart() {
   </section>
 }
 
-view Month(month: Int, bill: Bill, staying: Int) {
-  <div class="month" data-tip={describe(month, bill)}>
+view Month(months: marks, index: Size, bill: Bill, staying: Int) {
+  live figures = describe(moving.forecast.start + index, bill)
+
+  <div
+    class="month"
+    id={months.id(index)}
+    role="img"
+    aria-label={@figures}
+    data-tip={@figures}
+    tabindex={months.tabindex(index)}
+    on.keydown={months.press(index, event)}
+  >
     <i class="new" style.height="{height(bill.new_hosting)}%"></i>
     <i class="old" style.height="{height(bill.old_hosting)}%"></i>
     <i class="traffic" style.height="{height(bill.traffic)}%"></i>

@@ -6,7 +6,7 @@ import ../moving
 import ../rules/calendar { date_name, month_name }
 import ../rules/estate { Server, ServerId }
 import ../rules/lifetime { Lifetime, Stretch, lifetime_of }
-import ./axis { YearLabels, YearLines, percent, percent_to }
+import ./axis { YearLabels, YearLines, marks, percent, percent_to }
 import ./server_tag { ServerTag }
 import ./words { money }
 
@@ -33,6 +33,7 @@ pub view Timeline() {
 
 view Lane(id: ServerId, server: Server) {
   live life = lifetime_of(moving.shown, server)
+  live renewals = marks("renewal-{Int(id)}", @life.renewals.size)
 
   <div class="lane server">
     <div class="label">
@@ -41,14 +42,20 @@ view Lane(id: ServerId, server: Server) {
       </button>
       <small>"{money(server.cost)}/mo"</small>
     </div>
-    <div class="track" aria-hidden="true">
+    <div class="track">
       <YearLines/>
       for stretch in @life.stretches { <Bar stretch={stretch} apps={server.apps.size}/> }
-      for month in @life.renewals key month {
+      for i, month in @life.renewals key month {
+        words = "Renews on {date_name(server.contract.date_in(month))}"
         <i
           class="renewal"
+          id={@renewals.id(i)}
           style.left="{percent_to(month)}%"
-          data-tip="Renews on {date_name(server.contract.date_in(month))}"
+          role="img"
+          aria-label={words}
+          data-tip={words}
+          tabindex={@renewals.tabindex(i)}
+          on.keydown={@renewals.press(i, event)}
         ></i>
       }
     </div>
