@@ -22,6 +22,7 @@ test "a file that isn't a sound plan is refused, and changes nothing" {
   for contents in [
     "not a plan",
     json.encode(small_plan()).replace(`"cost":5000`, `"cost":-1`)[..],
+    json.encode(small_plan()).replace(`"next_id":10`, `"next_id":9223372036854775807`)[..],
   ] {
     open_file(tab, contents.bytes)
     expect tab.is_visible("That file isn't a plan from this page, or it's damaged.")
