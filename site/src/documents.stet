@@ -6,6 +6,7 @@ import widgets/toasts
 import ./rules/estate { Settings }
 import ./rules/example { example }
 import ./rules/plan { Plan }
+import ./rules/plan_file { read_file }
 import ./workspace
 
 pub action start_blank() {
@@ -25,7 +26,7 @@ pub action open(file: File) {
   queue if running
 
   text = await Files.read_text(file) else ""
-  opened = json.try_decode<Plan>(text)
+  opened = read_file(text)
     else return toasts.show("That file isn't a plan from this page, or it's damaged.", kind: :error)
 
   await replace_plan(opened, "Open “{opened.settings.title}”?")
