@@ -104,6 +104,9 @@ pub spec fn Plan.has_estate_of(self, other: Plan) -> Bool {
 
 pub fn Plan.name_of(self, id: AppId) -> Text { @apps[id].name }
 
+// Only a file that was edited by hand could have used up half of them.
+pub fn Plan.has_ids_to_spare(self) -> Bool { @next_id < Int.max_value() / 2 }
+
 fn Plan.take_id(edit self) -> Int {
   @next_id += 1
   @next_id - 1

@@ -2,4 +2,7 @@
 import json
 import ./plan { Plan }
 
-pub fn read_file(text: Str) -> Plan? { json.try_decode<Plan>(text) }
+pub fn read_file(text: Str) -> Plan? {
+  plan = try json.try_decode<Plan>(text)
+  if plan.has_ids_to_spare() { plan } else { none }
+}
