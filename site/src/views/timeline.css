@@ -68,6 +68,11 @@
   outline: 1px solid var(--card);
 }
 
+.renewal:focus-visible {
+  outline: 2px solid var(--new);
+  outline-offset: 2px;
+}
+
 .fate {
   margin: 0;
   font-size: 0.9rem;
@@ -83,6 +88,11 @@
   .lane { grid-template-columns: minmax(0, 1fr) auto }
   .server { margin-top: 0.4rem }
   .label { justify-content: start }
-  .fate { grid-area: 1 / 2 }
+  .renewal:focus-visible {
+  outline: 2px solid var(--new);
+  outline-offset: 2px;
+}
+
+.fate { grid-area: 1 / 2 }
   .track, .axis > :global(*) { grid-column: 1 / -1 }
 }
