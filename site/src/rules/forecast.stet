@@ -22,6 +22,10 @@ pub fn forecast_of(plan: Plan) -> Forecast {
   claim result.sum.traffic == result.bills.sum(each => each.traffic)
   claim result.sum.vacated == result.bills.sum(each => each.vacated)
 
+  // These are shown as "Running in two places", and as the saving on staying put.
+  claim result.sum.overlap() == result.bills.sum(each => each.vacated + each.traffic)
+  claim result.saving() == result.staying.sum() - total_cost(plan)
+
   // Staying put pays for every server that's in use, and for no new hosting or traffic.
   claim result.staying.size == result.bills.size
   claim every i, month in plan.settings.months() {
@@ -88,7 +92,9 @@ pub fn switch_offs(plan: Plan) -> List<SwitchOff> {
   claim result.size == plan.servers.values().count(server => switch_off(plan, server) is not none)
   claim every off in result {
     any _, server in plan.servers {
-      off.name == server.name and switch_off(plan, server) == month_of(off.date)
+      off.name == server.name
+        and switch_off(plan, server) == month_of(off.date)
+        and off.date == server.contract.date_in(month_of(off.date))
     }
   }
 

@@ -18,7 +18,7 @@ pub type Plan {
   next_id: Int = 0,
 }
   // Applications marked inseparable always share a wave.
-  // allow(slow-guard): only inseparable applications are in `groups`, and there are few of them.
+  // allow(slow-guard): applications are typed in by hand, so there are hundreds at most.
   claim every a, a_group in @groups {
     every b, b_group in @groups { a_group != b_group or @waves.get(a) == @waves.get(b) }
   }
