@@ -1,7 +1,9 @@
 // A plan that's small enough to cost by hand, and the steps that the page tests share.
+import clock { FakeClock }
 import json
 import random
 import test_tabs { BrowserTab, css, open_blank_tab, role, wait }
+import time
 import ./rules/estate { App, AppId, Settings, Wave }
 import ./rules/fixtures { add_app, add_link, add_server, blank, start }
 import ./rules/plan { Plan }
@@ -30,6 +32,21 @@ pub fn small_plan() -> Plan {
   add_link(edit plan, payroll, ledger, 2000)
   add_link(edit plan, maps, ledger, 500)
   plan
+}
+
+// Three years and eight waves from January 2027. Ledger's new hosting is $1,000 a month, and it's
+// alone on Granite, which costs $12,000 and renews each year from the 15th of this month.
+pub fn ledger_plan(wave: Wave, renews_after: Int) -> Plan {
+  var plan = blank()
+  plan.change_settings(Settings { ..plan.settings, wave_count: 8 })
+  ledger = add_app(edit plan, "Ledger", hosting: 1000, wave: wave)
+  add_server(edit plan, "Granite", 12_000, [ledger], renews_after: renews_after, term: 12)
+  plan
+}
+
+// A clock for a page test that doesn't start on 1 March 2027.
+pub fn clock_at(moment: Str) -> FakeClock {
+  FakeClock { ms: (time.parse(moment) else panic("that's a moment")).ms() }
 }
 
 pub fn open_plan(plan: Plan) -> BrowserTab {

@@ -1,5 +1,5 @@
-import test_tabs { becomes_true, css, open_tab }
-import ../helpers { board_of, open_plan, small_plan, total_of }
+import test_tabs { BrowserTab, becomes_true, css, open_tab, wait }
+import ../helpers { board_of, clock_at, ledger_plan, open_plan, small_plan, total_of }
 
 with test_tabs
 
@@ -76,4 +76,57 @@ test "Apply all gives way to a change that's made while it's searching" {
   tab.click("Apply: Move Fleet bookings to Q4 2027")
   expect becomes_true(1s, () => tab.is_visible("The plan changed, so the search stopped."))
   expect board_of(tab)[0] == "Case files, Records archive, Room bookings"
+}
+
+fn offers(tab: BrowserTab) -> List<Text> { tab.texts(css("#suggestions li > :is(p, .amount)")) }
+
+test "a move into a quarter that has begun isn't suggested, but the best later one is" {
+  tab = open_plan(ledger_plan(2, 0))
+  expect total_of(tab) == "$174,000"
+  expect offers(tab) == ["Move Ledger to Q1 2028", "−$6,000"]
+  tab.click("Apply all")
+  wait(1s)
+  expect total_of(tab) == "$168,000" and tab.texts(css(".fate")) == ["15 Jan 2028"]
+}
+
+test "a move that has been made isn't put off" {
+  tab = open_plan(ledger_plan(0, 9))
+  expect total_of(tab) == "$144,000"
+  expect tab.is_visible("No cheaper move was found that fits in the waves.")
+}
+
+test "a quarter is open to suggestions until its first day"
+    with Clock = clock_at("2027-03-31T23:59:00Z") {
+  tab = open_plan(ledger_plan(2, 3))
+  expect total_of(tab) == "$210,000"
+  expect offers(tab) == ["Move Ledger to Q2 2027", "−$141,000"]
+
+  // The page is first left open, and then opened again.
+  wait(1m)
+  for _ in 0..2 {
+    expect total_of(tab) == "$210,000"
+    expect offers(tab) == ["Move Ledger to Q2 2028", "−$9,000"]
+    tab.reload()
+  }
+}
+
+test "what counts is the day of the click, even if the device has only just woken"
+    with Clock = clock_at("2027-03-31T17:00:00Z") {
+  tab = open_plan(ledger_plan(2, 3))
+  Clock.jump_after(1s, 16h)
+  wait(2s)
+  (button, total) = each(("Apply: Move Ledger to Q2 2027", "$210,000"), ("Apply all", "$201,000"))
+  tab.click(button)
+  wait(1s)
+  expect total_of(tab) == total and board_of(tab)[2] == ""
+}
+
+test "Apply all moves nothing into a quarter that begins while it's searching"
+    with Clock = clock_at("2027-03-31T17:00:00Z") {
+  tab = open_plan(ledger_plan(2, 3))
+  tab.click("Apply all")
+  expect tab.is_disabled("Searching…")
+  Clock.jump_after(1ms, 16h)
+  wait(1s)
+  expect total_of(tab) == "$210,000" and tab.is_disabled("Undo")
 }
