@@ -34,7 +34,7 @@ test "whatever number is put anywhere in a file, it's refused or it can be worke
     var plan = read_file("{text[..from]}{number}{text[until..]}") else continue
     opened += 1
     expect budget_rows(plan).size > 12 and all_cards(plan).sum(card => card.apps.size) == 3
-    _ = (suggest(plan, 4), find_stragglers(plan))
+    _ = (suggest(plan, today, 4), find_stragglers(plan))
     _ = (server_rows(plan, today), app_rows(plan), link_rows(plan))
     added = add_app(edit plan, "New")
     plan.bind(added, plan.apps.keys(), 0)

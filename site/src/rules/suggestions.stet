@@ -1,5 +1,7 @@
 // The moves that the page suggests. Each is costed in full, and checked, on a copy of the plan.
+import time
 import ./bills { Bill, add_up, bill, charged, monthly_bills }
+import ./calendar { Month, month_of }
 import ./cards { Card, cards_of, is_ready, related_to, servers_of, wave_load }
 import ./charges { long_run, switch_off }
 import ./estate { AppId, Server, ServerId }
@@ -18,7 +20,7 @@ pub data Suggestion {
 }
 
 // Up to `limit` suggestions, from the one that saves most. No two touch the same card or server.
-pub fn suggest(plan: Plan, limit: Size) -> List<Suggestion> {
+pub fn suggest(plan: Plan, today: time.Date, limit: Size) -> List<Suggestion> {
   var found = List<Suggestion>(), moved = Set<AppId>(), touched = Set<ServerId>()
   for proposal in propose(plan) {
     if found.size == limit { break }
@@ -26,7 +28,7 @@ pub fn suggest(plan: Plan, limit: Size) -> List<Suggestion> {
     servers = servers_of(plan, apps)
     if apps.any(id => moved.has(id)) or servers.any(id => touched.has(id)) { continue }
 
-    after = improved(plan, proposal.moves) else continue
+    after = improved(plan, proposal.moves, today) else continue
     found.push(describe(plan, after, proposal.moves))
     moved.extend(apps)
     touched.extend(servers)
@@ -36,16 +38,16 @@ pub fn suggest(plan: Plan, limit: Size) -> List<Suggestion> {
 }
 
 // The plan after its best suggestion, or none if it has none.
-pub fn follow_best(plan: Plan) -> Plan? {
+pub fn follow_best(plan: Plan, today: time.Date) -> Plan? {
   for proposal in propose(plan) {
-    if improved(plan, proposal.moves) is some(after) { return after }
+    if improved(plan, proposal.moves, today) is some(after) { return after }
   }
 
   none
 }
 
 // The plan after these moves, or none if they'd save nothing or do harm.
-pub fn improved(plan: Plan, moves: [Move]) -> Plan? {
+pub fn improved(plan: Plan, moves: [Move], today: time.Date) -> Plan? {
   claim if result is some(after) { total_cost(after) < total_cost(plan) }
   claim if result is some(after) {
     every _, server in plan.servers {
@@ -77,6 +79,8 @@ pub fn improved(plan: Plan, moves: [Move]) -> Plan? {
     }
   }
 
+  claim if result is some(after) { has_same_past(plan, after, today) }
+
   var after = copy plan
   make_moves(edit after, moves) catch _ { return none }
   if total_cost(after) >= total_cost(plan) { return none }
@@ -84,6 +88,17 @@ pub fn improved(plan: Plan, moves: [Move]) -> Plan? {
   if bill(after, long_run).total() > bill(plan, long_run).total() { return none }
   if not moves.all(move => is_feasible(after, move)) { return none }
   after
+}
+
+// Up to the end of today's quarter, every application is in the same place in both plans, and every
+// month has the same bill.
+spec fn has_same_past(before: Plan, after: Plan, today: time.Date) -> Bool {
+  every month: Month {
+    if month / 3 <= month_of(today) / 3 {
+      (every id: AppId { after.has_moved(id, month) == before.has_moved(id, month) })
+        and bill(after, month) == bill(before, month)
+    }
+  }
 }
 
 // A saving that comes from a later switch-off may only have pushed a bill past the budget's end.

@@ -1,6 +1,7 @@
 import ./cards { all_cards }
 import ./estate { App, Settings }
-import ./fixtures { Step, add_app, add_link, add_server, blank, build, start }
+import ./fixtures { Days, Step, add_app, add_link, add_server, blank, build, day, eve, start }
+import ./forecast { forecast_of }
 
 fn moves_of(suggestion: Suggestion) -> List<Text> {
   suggestion.moves.map(move => "{move.card.title} to {move.to}")
@@ -10,7 +11,7 @@ test "applications that share a server are moved together, as late as its renewa
   var plan = blank()
   apps = [add_app(edit plan, "A", hosting: 10), add_app(edit plan, "B", hosting: 20)]
   add_server(edit plan, "S", 100, apps, renews_after: 7, term: 12)
-  [only] = suggest(plan, 4) else panic("there should be one suggestion")
+  [only] = suggest(plan, eve, 4) else panic("there should be one suggestion")
   expect moves_of(only) == ["A to 2", "B to 2"]
   expect only.saving == 29 * 100 - 30 * 30 and only.hosting_saved == -900
   expect only.sooner.map(off => "{off.name} {off.date}") == ["S 2027-08-15"]
@@ -21,7 +22,7 @@ test "a server that's too big for one wave is emptied over several" {
   for name in ["A", "B", "C"] { apps.push(add_app(edit plan, name, hosting: 10)) }
   add_server(edit plan, "S", 100, apps, renews_after: 7, term: 12)
   plan.change_settings(Settings { ..plan.settings, wave_size: 2 })
-  expect moves_of(suggest(plan, 4)[0]) == ["C to 1", "A to 2", "B to 2"]
+  expect moves_of(suggest(plan, eve, 4)[0]) == ["C to 1", "A to 2", "B to 2"]
 }
 
 test "two that exchange a lot of traffic are brought into one wave" {
@@ -31,7 +32,7 @@ test "two that exchange a lot of traffic are brought into one wave" {
   add_server(edit plan, "S", 100, [a], renews_after: 3)
   add_server(edit plan, "T", 100, [b], renews_after: 9)
   add_link(edit plan, a, b, 5000)
-  [only] = suggest(plan, 4) else panic("there should be one suggestion")
+  [only] = suggest(plan, eve, 4) else panic("there should be one suggestion")
   expect moves_of(only) == ["B to 1"] and only.joins.map(card => card.title) == ["A"]
   expect only.traffic_saved == 6 * 500 and only.saving == 6 * 490
 }
@@ -39,7 +40,7 @@ test "two that exchange a lot of traffic are brought into one wave" {
 test "nothing is suggested if moving would cost more than staying" {
   var plan = blank()
   add_server(edit plan, "S", 100, [add_app(edit plan, "A", hosting: 500)])
-  expect suggest(plan, 4).is_empty() and suggest(blank(), 4).is_empty()
+  expect suggest(plan, eve, 4).is_empty() and suggest(blank(), eve, 4).is_empty()
 }
 
 test "a saving from waiting doesn't carry along a move that costs more for good" {
@@ -50,7 +51,7 @@ test "a saving from waiting doesn't carry along a move that costs more for good"
   // C would pay 500 a month to switch off a server that costs 100.
   apps.push(add_app(edit plan, "C", hosting: 500))
   add_server(edit plan, "S", 100, apps)
-  expect suggest(plan, 4).map(each => moves_of(each)) == [["A to 11"]]
+  expect suggest(plan, eve, 4).map(each => moves_of(each)) == [["A to 11"]]
 }
 
 test "a suggestion is refused if its card has since gained a partner that isn't ready" {
@@ -58,15 +59,15 @@ test "a suggestion is refused if its card has since gained a partner that isn't 
   a = add_app(edit plan, "A", hosting: 10)
   late = plan.add_app(App { name: "Late", hosting: 0, ready: start + 12 })
   add_server(edit plan, "S", 100, [a], renews_after: 7, term: 12)
-  moves = suggest(plan, 4)[0].moves
-  expect improved(plan, moves) is not none
+  moves = suggest(plan, eve, 4)[0].moves
+  expect improved(plan, moves, eve) is not none
   plan.bind(a, [late], none)
-  expect improved(plan, moves) is none
+  expect improved(plan, moves, eve) is none
 }
 
 test "a suggestion saves what it says, and can be carried out" (steps: List<Step>) {
   plan = build(steps)
-  for suggestion in suggest(plan, 4) {
+  for suggestion in suggest(plan, eve, 4) {
     var after = copy plan
     make_moves(edit after, suggestion.moves)
     expect suggestion.saving == total_cost(plan) - total_cost(after) and suggestion.saving > 0
@@ -90,17 +91,38 @@ test "the search's quick estimates are exact" (steps: List<Step>) {
 
 test "no move of a single card beats the best suggestion" (steps: List<Step>) {
   plan = build(steps)
-  best = total_cost(follow_best(plan) else plan)
+  best = total_cost(follow_best(plan, eve) else plan)
   for card in all_cards(plan) {
     for to in 0..plan.settings.wave_count {
-      if improved(plan, [Move { card, to }]) is some(after) { expect total_cost(after) >= best }
+      if improved(plan, [Move { card, to }], eve) is some(after) {
+        expect total_cost(after) >= best
+      }
     }
   }
 }
 
 test "two suggestions are never offered for one server" (steps: List<Step>) {
   plan = build(steps)
-  touched =
-    suggest(plan, 4).flat_map(each => servers_of(plan, each.moves.flat_map(move => move.card.apps)))
+  touched = suggest(plan, eve, 4)
+    .flat_map(each => servers_of(plan, each.moves.flat_map(move => move.card.apps)))
   expect Set.of(touched).size == touched.size
+}
+
+test "following every suggestion leaves the quarters that have begun as they were" (
+  steps: List<Step>,
+  days: Days,
+) {
+  (plan, today) = (build(steps), day(days))
+  var after = copy plan
+  while follow_best(after, today) is some(better) { after = better }
+
+  for quarter in 0..12 {
+    first_day = time.Date { year: 2027 + quarter / 4, month: quarter % 4 * 3 + 1, day: 1 }
+    if today < first_day { break }
+    for id, _ in plan.apps {
+      expect (after.wave_of(id) == quarter) == (plan.wave_of(id) == quarter)
+    }
+
+    expect forecast_of(after).quarter(quarter) == forecast_of(plan).quarter(quarter)
+  }
 }

@@ -11,9 +11,9 @@ import ./words { money, wave_name }
 const shown_at_once = 4
 
 fn apply(moves: [Move]) {
-  before = total_cost(workspace.plan)
+  (before, today) = (total_cost(workspace.plan), workspace.today)
   workspace.change(plan => {
-    if improved(plan, moves) is some(after) { plan = after }
+    if improved(plan, moves, today) is some(after) { plan = after }
   })
 
   announce(before)
@@ -26,7 +26,7 @@ action apply_all() {
 
   before = copy workspace.plan
   var best = copy before
-  while follow_best(best) is some(better) {
+  while follow_best(best, workspace.today) is some(better) {
     best = better
     await sleep(5ms)
     if workspace.plan != before {
@@ -43,7 +43,7 @@ fn announce(total_before: Int) {
 }
 
 pub view SuggestionList() {
-  live suggestions = suggest(workspace.plan, shown_at_once)
+  live suggestions = suggest(workspace.plan, workspace.today, shown_at_once)
 
   <section class="panel" id="suggestions" tabindex="-1">
     <header>
