@@ -49,6 +49,9 @@ pub fn clock_at(moment: Str) -> FakeClock {
   FakeClock { ms: (time.parse(moment) else panic("that's a moment")).ms() }
 }
 
+// No quarter of these plans has begun, so a suggestion may move any card.
+pub fn clock_on_the_eve() -> FakeClock { clock_at("2026-12-31T09:00:00Z") }
+
 pub fn open_plan(plan: Plan) -> BrowserTab {
   tab = open_blank_tab()
   tab.visit("/")

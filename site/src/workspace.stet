@@ -21,6 +21,9 @@ pub var today = find_today()
 // A new plan starts with the next quarter.
 pub live next_quarter = quarter_after(@today) else fallback_quarter
 
+// The example mustn't shift under someone who has it open when a quarter begins.
+var example_start = @next_quarter
+
 // Earlier versions saved the plan in :local. It's read from there until it's next changed.
 var inherited: Text? = if Storage.get(:unsent, "plan") is none {
   Storage.get(:local, "plan")
@@ -38,7 +41,7 @@ var history = History<Plan>.new(max_steps: 200)
 // This is the one area that loses nothing if the browser is killed.
 live saved = storage.slot(
   "plan",
-  @inherited_plan else example(@next_quarter),
+  @inherited_plan else example(@example_start),
   area: :unsent,
   on.outside_change: catch_up(),
 )
@@ -55,6 +58,20 @@ pub live stragglers = find_stragglers(@plan)
 
 fn find_today() -> RenewalDate {
   RenewalDate.of(locale.local_date(Clock.now()) else fallback_day) else fallback_day
+}
+
+// `today` can be up to a minute late, so applying a suggestion goes by this.
+pub fn read_today() -> RenewalDate {
+  @today = find_today()
+  @today
+}
+
+// One long sleep until midnight would miss a device that's put to sleep, or has its clock set.
+task follow_the_date {
+  loop {
+    await sleep(1m)
+    @today = find_today()
+  }
 }
 
 // What the browser had saved, for when some or all of it couldn't be read.

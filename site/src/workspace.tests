@@ -1,5 +1,7 @@
 import test_tabs { becomes_true, css, open_tab, wait }
-import ./helpers { board_of, carry, move_card, open_plan, small_plan, total_of }
+import ./helpers {
+  board_of, carry, clock_at, clock_on_the_eve, move_card, open_plan, small_plan, total_of,
+}
 
 with test_tabs
 
@@ -18,7 +20,7 @@ test "each move can be undone and redone, by button or by key" {
   expect total_of(tab) == "$82,050"
 }
 
-test "Apply all is one step to undo" {
+test "Apply all is one step to undo" with Clock = clock_on_the_eve() {
   tab = open_plan(small_plan())
   tab.click("Apply all")
   expect becomes_true(5s, () => total_of(tab) == "$76,350")
@@ -50,4 +52,14 @@ test "each change is saved where it outlasts a crash" {
   move_card(tab, "Email", 1)
   tab.click("Download")
   expect tab.stored(:unsent, "plan") == tab.downloads()[0].text()
+}
+
+test "the example stays as it is when a quarter begins, and a new plan starts with the next one"
+    with Clock = clock_at("2027-03-31T23:59:00Z") {
+  tab = open_tab("/")
+  wait(2m)
+  expect tab.texts(css("#column-1 h3")) == ["Q2 2027"]
+  tab.click("More")
+  tab.click("Load the example")
+  expect tab.texts(css("#column-1 h3")) == ["Q3 2027"]
 }

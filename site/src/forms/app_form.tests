@@ -1,6 +1,7 @@
 import test_tabs { css, open_tab, role, wait }
 import ../helpers {
-  board_of, click_slowly, field, open_plan, pick, small_plan, stored_plan, total_of,
+  board_of, click_slowly, clock_on_the_eve, field, open_plan, pick, small_plan, stored_plan,
+  total_of,
 }
 
 with test_tabs
@@ -184,7 +185,8 @@ test "a half-entered application waits while its server is added in another tab"
   expect first.texts(css("#column-0 .server-tag")) == ["Slate", "Oak"]
 }
 
-test "a form that's open while Apply all finishes doesn't move its application back" {
+test "a form that's open while Apply all finishes doesn't move its application back"
+    with Clock = clock_on_the_eve() {
   tab = open_plan(small_plan())
   tab.click("Apply all")
   tab.click("Edit Archive")

@@ -1,6 +1,7 @@
 // Adds the charges up into a bill for each month.
 import ./calendar { Month }
 import ./charges { hosting_charge, link_charge, server_charge, vacated_charge }
+import ./estate { AppId }
 import ./plan { Plan }
 
 pub data Bill {
@@ -36,6 +37,30 @@ pub fn bill(plan: Plan, month: Month) -> Bill {
     new_hosting: plan.apps.keys().sum(id => hosting_charge(plan, id, month)),
     traffic: plan.links.values().sum(link => link_charge(plan, link, month)),
     vacated: plan.servers.values().sum(server => vacated_charge(plan, server, month)),
+  }
+}
+
+// A month's bill depends only on the moves that have been made by then.
+pub proof fn later_moves_change_no_bill(before: Plan, after: Plan, month: Month) {
+  require after.has_estate_of(before)
+  require every id: AppId {
+    every earlier in 0..=month {
+      after.has_moved(id, earlier) == before.has_moved(id, earlier)
+    }
+  }
+
+  claim charged(after, month) == charged(before, month)
+
+  prove every server in before.servers.values() {
+    server_charge(after, server, month) == server_charge(before, server, month)
+  }
+
+  prove every id in before.apps.keys() {
+    hosting_charge(after, id, month) == hosting_charge(before, id, month)
+  }
+
+  prove every link in before.links.values() {
+    link_charge(after, link, month) == link_charge(before, link, month)
   }
 }
 

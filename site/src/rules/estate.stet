@@ -1,6 +1,7 @@
 // The things that a budget officer enters. Each type refuses a value that makes no sense, whether
 // it comes from a form or from a saved file.
-import ./calendar { Month, Quarter }
+import time
+import ./calendar { Month, Quarter, month_of }
 import ./contract { Contract }
 
 pub type AppId = distinct Int
@@ -78,3 +79,8 @@ pub fn Settings.months(self) -> List<Month> {
 }
 
 pub fn Settings.month_of_wave(self, wave: Wave) -> Month { @start + wave * 3 }
+
+// A quarter has begun from its first day on, and its moves are then taken as made.
+pub fn Settings.has_begun(self, wave: Wave?, today: time.Date) -> Bool {
+  wave is some(number) and @month_of_wave(number) <= month_of(today)
+}

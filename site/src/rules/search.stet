@@ -1,5 +1,6 @@
 // Looks for cards that would cost less if they moved together. The search isn't proved, since it
 // only proposes. suggestions.stet checks each proposal before anyone sees it.
+import time
 import ./cards {
   Card, all_cards, cards_of, contacts, is_ready, links_of, ready_month, servers_of, wave_load,
 }
@@ -17,21 +18,27 @@ pub data Proposal { moves: List<Move>, saving: Int }
 fn Proposal.merit(self) -> F64 { F64(@saving) / F64(19 + @moves.size) }
 
 // The best proposal for each group that has one, from the best of them down.
-pub fn propose(plan: Plan) -> List<Proposal> {
-  room = List.filled_by(
-    plan.settings.wave_count,
-    wave => plan.settings.wave_size - wave_load(plan, wave),
-  )
+pub fn propose(plan: Plan, today: time.Date) -> List<Proposal> {
+  room = List.filled_by(plan.settings.wave_count, wave => {
+    if plan.settings.has_begun(wave, today) {
+      0
+    } else {
+      plan.settings.wave_size - wave_load(plan, wave)
+    }
+  })
+
   var trial = copy plan
-  proposals = groups_to_try(plan).filter_map(group => best_for(edit trial, group, room)) catch _ {
+  proposals = groups_to_try(plan, today)
+      .filter_map(group => best_for(edit trial, group, room)) catch _ {
     panic("the search only moves the plan's own cards, to its own waves")
   }
 
   proposals.sorted_by(proposal => -proposal.merit())
 }
 
-// Cards have a reason to move together if they share a server or exchange traffic.
-fn groups_to_try(plan: Plan) -> List<List<Card>> {
+// Cards have a reason to move together if they share a server or exchange traffic. One that has
+// already moved is left out, and the rest of its group are tried without it.
+fn groups_to_try(plan: Plan, today: time.Date) -> List<List<Card>> {
   var groups = List<List<AppId>>()
   for _, server in plan.servers { groups.push(server.apps) }
   for _, link in plan.links { groups.push([link.from, link.to]) }
@@ -40,7 +47,7 @@ fn groups_to_try(plan: Plan) -> List<List<Card>> {
 
   var seen = Set<List<AppId>>()
   groups
-    .map(apps => cards_of(plan, apps))
+    .map(apps => cards_of(plan, apps).filter(card => not plan.settings.has_begun(card.wave, today)))
     .filter(cards => seen.add(cards.map(card => card.id).sorted()))
 }
 

@@ -1,6 +1,6 @@
 // The moves that the page suggests. Each is costed in full, and checked, on a copy of the plan.
 import time
-import ./bills { Bill, add_up, bill, charged, monthly_bills }
+import ./bills { Bill, add_up, bill, charged, later_moves_change_no_bill, monthly_bills }
 import ./calendar { Month, month_of }
 import ./cards { Card, cards_of, is_ready, related_to, servers_of, wave_load }
 import ./charges { long_run, switch_off }
@@ -22,7 +22,7 @@ pub data Suggestion {
 // Up to `limit` suggestions, from the one that saves most. No two touch the same card or server.
 pub fn suggest(plan: Plan, today: time.Date, limit: Size) -> List<Suggestion> {
   var found = List<Suggestion>(), moved = Set<AppId>(), touched = Set<ServerId>()
-  for proposal in propose(plan) {
+  for proposal in propose(plan, today) {
     if found.size == limit { break }
     apps = proposal.moves.flat_map(move => move.card.apps)
     servers = servers_of(plan, apps)
@@ -39,7 +39,7 @@ pub fn suggest(plan: Plan, today: time.Date, limit: Size) -> List<Suggestion> {
 
 // The plan after its best suggestion, or none if it has none.
 pub fn follow_best(plan: Plan, today: time.Date) -> Plan? {
-  for proposal in propose(plan) {
+  for proposal in propose(plan, today) {
     if improved(plan, proposal.moves, today) is some(after) { return after }
   }
 
@@ -83,11 +83,42 @@ pub fn improved(plan: Plan, moves: [Move], today: time.Date) -> Plan? {
 
   var after = copy plan
   make_moves(edit after, moves) catch _ { return none }
+  if rewrites_past(plan, after, today) { return none }
   if total_cost(after) >= total_cost(plan) { return none }
   if plan.servers.any((_, server) => runs_longer(plan, after, server)) { return none }
   if bill(after, long_run).total() > bill(plan, long_run).total() { return none }
   if not moves.all(move => is_feasible(after, move)) { return none }
   after
+}
+
+// Whether any application has been moved into or out of a quarter that has begun.
+pub fn rewrites_past(before: Plan, after: Plan, today: time.Date) -> Bool {
+  claim if after.has_estate_of(before) { result == not has_same_past(before, after, today) }
+
+  for id, _ in before.apps {
+    (from, to) = (before.wave_of(id), after.wave_of(id))
+    if from == to { continue }
+    if before.settings.has_begun(from, today) or before.settings.has_begun(to, today) {
+      spec month = min(before.move_month(id) else long_run, after.move_month(id) else long_run)
+      prove if after.has_estate_of(before) {
+        after.has_moved(id, month) != before.has_moved(id, month)
+      }
+
+      return true
+    }
+  }
+
+  prove every month: Month {
+    if after.has_estate_of(before) and month / 3 <= month_of(today) / 3 {
+      charged(after, month) == charged(before, month)
+    }
+  } by {
+    if after.has_estate_of(before) and month / 3 <= month_of(today) / 3 {
+      later_moves_change_no_bill(before, after, month)
+    }
+  }
+
+  false
 }
 
 // Up to the end of today's quarter, every application is in the same place in both plans, and every
@@ -96,7 +127,7 @@ spec fn has_same_past(before: Plan, after: Plan, today: time.Date) -> Bool {
   every month: Month {
     if month / 3 <= month_of(today) / 3 {
       (every id: AppId { after.has_moved(id, month) == before.has_moved(id, month) })
-        and bill(after, month) == bill(before, month)
+        and charged(after, month) == charged(before, month)
     }
   }
 }

@@ -80,21 +80,25 @@ test "a suggestion saves what it says, and can be carried out" (steps: List<Step
   }
 }
 
-test "the search's quick estimates are exact" (steps: List<Step>) {
-  plan = build(steps)
-  for proposal in propose(plan) {
+test "the search's quick estimates are exact, and it wastes none on the past" (
+  steps: List<Step>,
+  days: Days,
+) {
+  (plan, today) = (build(steps), each(eve, day(days)))
+  for proposal in propose(plan, today) {
     var after = copy plan
     make_moves(edit after, proposal.moves)
     expect proposal.saving == total_cost(plan) - total_cost(after)
+    expect not rewrites_past(plan, after, today)
   }
 }
 
-test "no move of a single card beats the best suggestion" (steps: List<Step>) {
-  plan = build(steps)
-  best = total_cost(follow_best(plan, eve) else plan)
+test "no move of a single card beats the best suggestion" (steps: List<Step>, days: Days) {
+  (plan, today) = (build(steps), each(eve, day(days)))
+  best = total_cost(follow_best(plan, today) else plan)
   for card in all_cards(plan) {
     for to in 0..plan.settings.wave_count {
-      if improved(plan, [Move { card, to }], eve) is some(after) {
+      if improved(plan, [Move { card, to }], today) is some(after) {
         expect total_cost(after) >= best
       }
     }

@@ -78,7 +78,8 @@ pub view Method() {
         <dt>"Suggested moves"</dt>
         <dd>
           "Each lowers the total, fits in its wave, and waits until its applications are ready. "
-          "None keeps a server on longer, or raises the monthly bill for good. "
+          "None moves a card into or out of a quarter that has begun, keeps a server on longer, "
+          "or raises the monthly bill for good. "
           "They don't always lead to the cheapest plan there is."
         </dd>
       </div>

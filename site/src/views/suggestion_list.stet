@@ -3,7 +3,7 @@ import locale
 import widgets/toasts
 import ../rules/calendar { date_name }
 import ../rules/search { Move }
-import ../rules/suggestions { Suggestion, follow_best, improved, suggest }
+import ../rules/suggestions { Suggestion, follow_best, improved, rewrites_past, suggest }
 import ../rules/totals { total_cost }
 import ../workspace
 import ./words { money, wave_name }
@@ -11,10 +11,14 @@ import ./words { money, wave_name }
 const shown_at_once = 4
 
 fn apply(moves: [Move]) {
-  (before, today) = (total_cost(workspace.plan), workspace.today)
+  (before, today) = (total_cost(workspace.plan), workspace.read_today())
   workspace.change(plan => {
     if improved(plan, moves, today) is some(after) { plan = after }
   })
+
+  if total_cost(workspace.plan) == before {
+    return toasts.show("That suggestion was out of date, so nothing was moved.", kind: :warning)
+  }
 
   announce(before)
 }
@@ -24,14 +28,18 @@ fn apply(moves: [Move]) {
 action apply_all() {
   skip if running
 
-  before = copy workspace.plan
+  (before, today) = (copy workspace.plan, workspace.read_today())
   var best = copy before
-  while follow_best(best, workspace.today) is some(better) {
+  while follow_best(best, today) is some(better) {
     best = better
     await sleep(5ms)
     if workspace.plan != before {
       return toasts.show("The plan changed, so the search stopped.")
     }
+  }
+
+  if rewrites_past(before, best, workspace.read_today()) {
+    return toasts.show("A quarter began during the search, so nothing was moved.", kind: :warning)
   }
 
   workspace.change(plan => if plan == before { plan = copy best })

@@ -1,5 +1,7 @@
 import test_tabs { BrowserTab, becomes_true, css, open_tab, wait }
-import ../helpers { board_of, clock_at, ledger_plan, open_plan, small_plan, total_of }
+import ../helpers {
+  board_of, clock_at, clock_on_the_eve, ledger_plan, open_plan, small_plan, total_of,
+}
 
 with test_tabs
 
@@ -15,7 +17,7 @@ test "a suggestion says what it moves, what that saves and why" {
   ]
 }
 
-test "applying a suggestion lowers the total by what it said" {
+test "applying a suggestion lowers the total by what it said" with Clock = clock_on_the_eve() {
   tab = open_plan(small_plan())
   tab.click(css("#suggestions li button"))
   expect board_of(tab) == ["", "Payroll, Pensions", "Ledger", "Archive, Maps", "", "", ""]
@@ -51,7 +53,7 @@ test "a double click applies one suggestion, and not the next as well" {
   expect board_of(tab)[6] == ""
 }
 
-test "Apply all goes on until there's nothing left to suggest" {
+test "Apply all goes on until there's nothing left to suggest" with Clock = clock_on_the_eve() {
   tab = open_plan(small_plan())
   tab.click("Apply all")
   expect becomes_true(5s, () => tab.is_visible("No cheaper move was found that fits in the waves."))
@@ -110,23 +112,42 @@ test "a quarter is open to suggestions until its first day"
   }
 }
 
-test "what counts is the day of the click, even if the device has only just woken"
-    with Clock = clock_at("2027-03-31T17:00:00Z") {
+test "what counts is the day of the click, even before the page shows it"
+    with Clock = clock_at("2027-03-31T23:59:50Z") {
   tab = open_plan(ledger_plan(2, 3))
-  Clock.jump_after(1s, 16h)
-  wait(2s)
-  (button, total) = each(("Apply: Move Ledger to Q2 2027", "$210,000"), ("Apply all", "$201,000"))
+  wait(20s)
+  expect offers(tab) == ["Move Ledger to Q2 2027", "−$141,000"]
+  (button, total, notice) = each(
+    (
+      "Apply: Move Ledger to Q2 2027",
+      "$210,000",
+      "That suggestion was out of date, so nothing was moved.",
+    ),
+    ("Apply all", "$201,000", "That saves $9,000."),
+  )
+
   tab.click(button)
   wait(1s)
-  expect total_of(tab) == total and board_of(tab)[2] == ""
+  expect total_of(tab) == total and board_of(tab)[2] == "" and tab.is_visible(notice)
+  expect not tab.is_visible("Move Ledger to Q2 2027")
 }
 
 test "Apply all moves nothing into a quarter that begins while it's searching"
-    with Clock = clock_at("2027-03-31T17:00:00Z") {
+    with Clock = clock_at("2027-03-31T23:59:50Z") {
   tab = open_plan(ledger_plan(2, 3))
+  wait(9998ms)
   tab.click("Apply all")
-  expect tab.is_disabled("Searching…")
-  Clock.jump_after(1ms, 16h)
   wait(1s)
   expect total_of(tab) == "$210,000" and tab.is_disabled("Undo")
+  expect tab.is_visible("A quarter began during the search, so nothing was moved.")
+}
+
+test "the rest of a server's applications are still gathered once one has left" {
+  tab = open_plan(small_plan())
+  tab.click("Apply all")
+  wait(1s)
+
+  // That's $4,200 more hosting and $1,200 more traffic than if Payroll and Pensions could wait too.
+  expect board_of(tab) == ["", "Payroll, Pensions", "", "Ledger, Archive", "Maps", "", ""]
+  expect total_of(tab) == "$81,750"
 }
