@@ -8,6 +8,7 @@
 }
 
 .column {
+  position: relative;
   display: flex;
   flex-direction: column;
   border-top: 3px solid var(--new);
@@ -52,6 +53,23 @@ p {
 }
 
 .caption b { color: var(--foreground) }
+
+/* The header has no room to spare, so this sits on the column's top edge. */
+.begun {
+  position: absolute;
+  inset: -0.65rem auto auto 0.6rem;
+  padding-inline: 0.45rem;
+  border-radius: 1rem;
+  background: var(--muted-foreground);
+  color: var(--card);
+  font-size: 0.75rem;
+  font-weight: 600;
+  line-height: 1.05rem;
+}
+
+.column:has(.begun) { border-top-color: var(--muted-foreground) }
+
+.board:has(.begun) { padding-top: 0.5rem }
 
 .overfull {
   color: var(--destructive);

@@ -6,6 +6,7 @@ import ../rules/calendar { date_name }
 import ../rules/cards { wave_load }
 import ../rules/estate { Wave }
 import ../rules/forecast { switch_offs }
+import ../workspace
 import ./card { CardFace }
 import ./words { money, money_change, wave_name }
 
@@ -19,6 +20,7 @@ view Column(index: Size, wave: Wave?) {
   <section class="column" class.backlog={wave is none} id="column-{index}">
     <header>
       <h3>{wave_name(wave)}</h3>
+      if workspace.plan.settings.has_begun(wave, workspace.today) { <p class="begun">"Begun"</p> }
       <Load wave={wave}/>
       if moving.prices.get(index) is some(price) {
         <p class="drop-price" class.cheaper={price < 0} class.dearer={price > 0}>

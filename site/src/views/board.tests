@@ -1,5 +1,8 @@
-import test_tabs { css, open_tab }
-import ../helpers { board_of, carry, move_card, open_plan, small_plan, total_of }
+import json
+import test_tabs { BrowserTab, css, open_blank_tab, open_tab, wait }
+import ../helpers {
+  board_of, carry, clock_at, ledger_plan, move_card, open_plan, small_plan, total_of,
+}
 import ../rules/estate { Settings }
 
 with test_tabs
@@ -88,4 +91,45 @@ test "pointing at a card lights up those that share its server or its traffic" {
   expect tab.texts(css(".traffic-badge")) == ["$50/mo if apart"]
   tab.hover(css("h1"))
   expect tab.count(css(".related")) == 0
+}
+
+fn begun_quarters(tab: BrowserTab) -> List<Text> { tab.texts(css("header:has(.begun) h3")) }
+
+test "a quarter that has begun is marked, and a card can still be moved into and out of it by hand" {
+  tab = open_plan(ledger_plan(2, 0))
+  expect begun_quarters(tab) == ["Q1 2027"] and tab.texts(css(".begun")) == ["Begun"]
+  move_card(tab, "Ledger", -2)
+  expect total_of(tab) == "$36,000"
+  move_card(tab, "Ledger", 2)
+  expect total_of(tab) == "$174,000"
+}
+
+test "a quarter is marked from its first day on" with Clock = clock_at("2027-03-31T23:59:00Z") {
+  tab = open_plan(ledger_plan(2, 3))
+  expect begun_quarters(tab) == ["Q1 2027"]
+  wait(2m)
+  expect begun_quarters(tab) == ["Q1 2027", "Q2 2027"]
+  tab.reload()
+  expect begun_quarters(tab) == ["Q1 2027", "Q2 2027"]
+}
+
+test "a quarter begins by the device's own date" with Clock = clock_at("2027-03-31T16:00:00Z") {
+  (zone, begun) = each(("Asia/Tokyo", 2), ("Europe/London", 1))
+  tab = open_blank_tab()
+  tab.set_time_zone(zone)
+  tab.visit("/")
+  tab.store(:unsent, "plan", json.encode(ledger_plan(2, 3)))
+  tab.reload()
+  expect begun_quarters(tab).size == begun
+}
+
+test "the figures, stragglers, switch-offs and prices are the same on any day"
+    with Clock =
+      clock_at(each("2026-12-31T09:00:00Z", "2027-09-01T09:00:00Z", "2031-01-01T09:00:00Z")) {
+  tab = open_plan(small_plan())
+  expect total_of(tab) == "$166,250" and tab.texts(css("#stragglers .amount")) == ["$60,000"]
+  expect tab.texts(css(".fate")) == ["15 Aug 2028", "Never emptied"]
+  carry(tab, "Archive", -2)
+  expect tab.texts(css(".drop-price"))
+    == ["+$83,800", "−$59,400", "−$59,550", "−$59,700", "+$150", "No change", "−$150"]
 }

@@ -42,7 +42,9 @@ pub view Method() {
         <dt>"Waves"</dt>
         <dd>
           "A wave moves on the first day of its quarter, and new hosting is paid from that day. "
-          "Inseparable applications share a card, so they always share a wave."
+          "Inseparable applications share a card, so they always share a wave. "
+          "Once a quarter has begun, its moves are taken as made. Drag cards into or out of it "
+          "to record what really happened."
         </dd>
       </div>
       <div>
