@@ -44,6 +44,15 @@ pub fn ledger_plan(wave: Wave, renews_after: Int) -> Plan {
   plan
 }
 
+// Three years and eight waves from April 2027. Slate costs $1,000 a month, and renews every three
+// years from the 15th of the month that's this many after January 2027. It has nothing on it.
+pub fn slate_plan(renews_after: Int) -> Plan {
+  var plan = blank()
+  plan.change_settings(Settings { ..plan.settings, start: start + 3, wave_count: 8 })
+  add_server(edit plan, "Slate", 1000, [], renews_after: renews_after, term: 36)
+  plan
+}
+
 // A clock for a page test that doesn't start on 1 March 2027.
 pub fn clock_at(moment: Str) -> FakeClock {
   FakeClock { ms: (time.parse(moment) else panic("that's a moment")).ms() }

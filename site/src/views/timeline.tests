@@ -1,5 +1,5 @@
 import test_tabs { BrowserTab, css, role, wait }
-import ../helpers { carry, open_plan, small_plan }
+import ../helpers { carry, open_plan, slate_plan, small_plan }
 import ../rules/fixtures { add_app, blank }
 
 with test_tabs
@@ -52,4 +52,20 @@ test "each renewal's date can be read with the keyboard, which stops once for ea
   expect tab.texts(role(:tooltip)) == ["Renews on 15 Nov 2027"]
   tab.press("tab")
   expect tab.count(css(".renewal:focus")) == 0
+}
+
+test "an empty server goes on the date that was entered, even before the first wave" {
+  (renews_after, date) = each((2, "15 Mar 2027"), (1, "15 Feb 2027"))
+  tab = open_plan(slate_plan(renews_after))
+  expect tab.texts(css(".fate")) == [date] and tab.count(css(".stretch, .renewal")) == 0
+  expect tab.texts(css("#old-hosting dd"))[0] == "$0"
+  expect tab.texts(css("#total dd")) == ["$0", "The same as staying put"]
+}
+
+test "a server that's in use until the first wave renews before it" {
+  var plan = slate_plan(2)
+  plan.host_on(add_app(edit plan, "Ledger", hosting: 1000, wave: 0), plan.servers.keys())
+  tab = open_plan(plan)
+  expect tab.texts(css(".fate")) == ["15 Mar 2030"]
+  expect tab.texts(css("#old-hosting dd"))[0] == "$35,000"
 }
