@@ -19,7 +19,7 @@ fn live_through(plan: Plan) -> List<Bill> {
     for i, server in servers {
       gone = server.apps.count(id => moved.has(id))
       if month == renewals[i] {
-        if month >= start and gone == server.apps.size { is_on[i] = false }
+        if gone == server.apps.size { is_on[i] = false }
         renewals[i] += server.contract.term
       }
 

@@ -23,6 +23,9 @@ pub fn switch_off(plan: Plan, server: Server) -> Int? {
   claim (result is none) == server.apps.any(id => plan.wave_of(id) is none)
   claim if result is some(off) { off <= long_run }
 
+  // Nobody signs for another term of a server that has nothing on it.
+  claim if server.apps.is_empty() { result == month_of(server.contract.renews_on) }
+
   // It's off at the first renewal that it isn't needed for, and at no other time.
   claim if result is some(off) {
     server.contract.renews_in(off) and not is_needed(plan, server, off)
@@ -52,9 +55,8 @@ pub fn server_charge(plan: Plan, server: Server, month: Month) -> Int {
   if switch_off(plan, server) is some(off) and off <= month { 0 } else { server.cost }
 }
 
-// A plan can't give up a server before it starts, even one that has nothing on it.
 spec fn is_needed(plan: Plan, server: Server, month: Int) -> Bool {
-  month < plan.settings.start or server.apps.any(id => not plan.has_moved(id, month))
+  server.apps.any(id => not plan.has_moved(id, month))
 }
 
 // The part of a server's charge that's for applications which have left it, in equal shares.

@@ -48,7 +48,7 @@ pub fn forecast_of(plan: Plan) -> Forecast {
 
 // A server that has nothing on it is switched off whether or not anything moves.
 spec fn cost_of_staying(plan: Plan, server: Server, month: Month) -> Int {
-  if server.apps.is_empty() and server.contract.first_exit(plan.settings.start) <= month {
+  if server.apps.is_empty() and month_of(server.contract.renews_on) <= month {
     0
   } else {
     server.cost
