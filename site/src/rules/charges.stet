@@ -3,14 +3,15 @@ import ./calendar { Month, month_of }
 import ./estate { AppId, Link, Server, Settings }
 import ./plan { Plan }
 
-// The month in which a server's last application leaves, or none if one of them never does.
+// The month in which a server's last application leaves, or none if one of them never does. One
+// that has none has been empty all along, even before the plan starts.
 pub fn emptied_in(plan: Plan, server: Server) -> Month? {
-  claim if result is some(month) { month >= plan.settings.start }
-  claim every month: Int {
+  claim if result is some(month) { server.apps.is_empty() or month >= plan.settings.start }
+  claim every month: Size {
     is_needed(plan, server, month) == not (result is some(emptied) and emptied <= month)
   }
 
-  var last: Month = plan.settings.start
+  var last: Month = 0
   for id in server.apps { last = max(last, try plan.move_month(id)) }
   last
 }

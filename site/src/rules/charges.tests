@@ -17,10 +17,11 @@ test "one application that stays keeps its server for good" {
   expect server_charge(plan, server, start + 500) == 900
 }
 
-test "a server with nothing on it runs out the term that it's in" {
+test "a server with nothing on it ends on the date that was entered" {
   var plan = blank()
-  server = plan.servers[add_server(edit plan, "S", 900, [], renews_after: -5, term: 12)]
-  expect switch_off(plan, server) == start + 7
+  months = each(-5, 0, 7)
+  server = plan.servers[add_server(edit plan, "S", 900, [], renews_after: months, term: 12)]
+  expect switch_off(plan, server) == start + months
   expect vacated_charge(plan, server, start) == 0
 }
 

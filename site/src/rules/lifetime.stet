@@ -16,7 +16,7 @@ pub fn lifetime_of(plan: Plan, server: Server) -> Lifetime {
   off = switch_off(plan, server)
   var life = Lifetime { stretches: [], renewals: [], off }
   for month in plan.settings.months() {
-    if month == off { break }
+    if off is some(end) and end <= month { break }
     if server.contract.renews_in(month) { life.renewals.push(month) }
 
     remaining = server.apps.count(id => not plan.has_moved(id, month))

@@ -52,7 +52,8 @@ pub view Method() {
         <dd>
           "A server is billed in full, a month in advance, however little is left on it. It's "
           "switched off at the first renewal on or after the day that its last application leaves. "
-          "Any earlier renewal commits it to another whole term."
+          "Any earlier renewal commits it to another whole term. "
+          "One that has no applications ends on the renewal date that was entered."
         </dd>
       </div>
       <div>

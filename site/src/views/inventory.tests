@@ -51,10 +51,10 @@ test "an empty table says so" {
 
 test "a renewal date that has passed is shown as the next one to come" {
   var plan = blank()
-  add_server(edit plan, "Oak", 10, [], renews_after: -14, term: 12)
+  add_server(edit plan, "Oak", 10, [add_app(edit plan, "A", wave: 0)], renews_after: -14, term: 12)
   tab = open_plan(plan)
   tab.click(role(:tab, "Servers"))
-  expect rows_of(tab) == ["Oak |  | $10 | 15 Nov 2027 | 12 months | 15 Nov 2027 | $100"]
+  expect rows_of(tab) == ["Oak | A | $10 | 15 Nov 2027 | 12 months | 15 Nov 2027 | $100"]
 }
 
 test "a renewal that comes before the first wave is still the next one" {
