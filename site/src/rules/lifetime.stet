@@ -1,4 +1,6 @@
 // The rest of an old server's life, as far as the budget goes.
+import time
+import ./calendar { month_of }
 import ./charges { switch_off }
 import ./estate { Server }
 import ./plan { Plan }
@@ -28,4 +30,15 @@ pub fn lifetime_of(plan: Plan, server: Server) -> Lifetime {
   }
 
   life
+}
+
+// Whether a server is left out of the budget on the strength of a date that has passed. The page
+// can't know whether it was renewed then.
+pub fn is_taken_as_ended(plan: Plan, server: Server, today: time.Date) -> Bool {
+  claim result == (switch_off(plan, server) is some(off)
+    and off < plan.settings.start
+    and server.contract.date_in(off).is_before(today))
+
+  entered = server.contract.renews_on
+  server.apps.is_empty() and month_of(entered) < plan.settings.start and entered.is_before(today)
 }

@@ -5,6 +5,7 @@ import ./cards { servers_of }
 import ./charges { crossing, link_price, switch_off }
 import ./contract { RenewalDate }
 import ./estate { AppId, LinkId, ServerId, Wave }
+import ./lifetime { is_taken_as_ended }
 import ./plan { Plan }
 import ./totals { hosting_total, link_total, server_total }
 
@@ -16,6 +17,7 @@ pub data ServerRow {
   renews_on: time.Date,
   term: Int,
   off: time.Date?,
+  is_taken_as_ended: Bool,
   total: Int,
 }
 
@@ -45,6 +47,7 @@ pub fn server_rows(plan: Plan, today: RenewalDate) -> List<ServerRow> {
     renews_on: server.contract.next_renewal(today),
     term: server.contract.term,
     off: switch_off(plan, server).map(month => server.contract.date_in(month)),
+    is_taken_as_ended: is_taken_as_ended(plan, server, today),
     total: server_total(plan, server),
   })
 }

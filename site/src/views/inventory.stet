@@ -6,7 +6,7 @@ import ../editor
 import ../rules/calendar { date_name, quarter_name }
 import ../rules/listings { app_rows, link_rows, server_rows }
 import ../workspace
-import ./words { money, wave_name }
+import ./words { money, taken_as_ended, wave_name }
 
 const server_columns = [
   column("name", "Server"),
@@ -54,6 +54,7 @@ pub view ServerTable() {
         "term" => "{row.term.with_noun("month", "months")}"
         "off" => if row.off is some(date) {
           {date_name(date)}
+          if row.is_taken_as_ended { <p class="warning taken-as-ended">{taken_as_ended}</p> }
         } else {
           <span class="danger">"Never emptied"</span>
         }

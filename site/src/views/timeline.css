@@ -30,7 +30,17 @@
 
 .track {
   position: relative;
-  height: 2.1rem;
+  align-content: center;
+  min-height: 2.1rem;
+}
+
+/* Such a server has no bar, so this takes its place. */
+.taken-as-ended {
+  position: relative;
+  width: fit-content;
+  margin: 0;
+  background: var(--card);
+  font-size: 0.85rem;
 }
 
 .stretch {

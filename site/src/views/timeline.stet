@@ -5,10 +5,11 @@ import ../editor
 import ../moving
 import ../rules/calendar { date_name, month_name }
 import ../rules/estate { Server, ServerId }
-import ../rules/lifetime { Lifetime, Stretch, lifetime_of }
+import ../rules/lifetime { Lifetime, Stretch, is_taken_as_ended, lifetime_of }
+import ../workspace
 import ./axis { YearLabels, YearLines, marks, percent, percent_to }
 import ./server_tag { ServerTag }
-import ./words { money }
+import ./words { money, taken_as_ended }
 
 pub view Timeline() {
   <section class="panel">
@@ -44,6 +45,9 @@ view Lane(id: ServerId, server: Server) {
     </div>
     <div class="track">
       <YearLines/>
+      if is_taken_as_ended(moving.shown, server, workspace.today) {
+        <p class="warning taken-as-ended">{taken_as_ended}</p>
+      }
       for stretch in @life.stretches { <Bar stretch={stretch} apps={server.apps.size}/> }
       for i, month in @life.renewals key month {
         words = "Renews on {date_name(server.contract.date_in(month))}"

@@ -1,5 +1,5 @@
 import test_tabs { BrowserTab, css, role, wait }
-import ../helpers { carry, open_plan, slate_plan, small_plan }
+import ../helpers { carry, clock_at, open_plan, slate_plan, small_plan }
 import ../rules/fixtures { add_app, blank }
 
 with test_tabs
@@ -68,4 +68,45 @@ test "a server that's in use until the first wave renews before it" {
   tab = open_plan(plan)
   expect tab.texts(css(".fate")) == ["15 Mar 2030"]
   expect tab.texts(css("#old-hosting dd"))[0] == "$35,000"
+}
+
+// The timeline's warnings, and then those on the Servers tab.
+fn warnings(tab: BrowserTab) -> List<Text> {
+  on_timeline = tab.texts(css(".lane .warning"))
+  tab.click(role(:tab, "Servers"))
+  on_timeline + tab.texts(css("td .warning"))
+}
+
+const warning = "Taken as ended. If it was renewed, enter its next renewal."
+
+test "an empty server whose date has passed is taken as ended, and one that's in use never is" {
+  expect warnings(open_plan(slate_plan(1))) == [warning, warning]
+  expect warnings(open_plan(slate_plan(2))).is_empty()
+
+  var plan = slate_plan(each(1, 2))
+  plan.host_on(add_app(edit plan, "Ledger", hosting: 1000, wave: 0), plan.servers.keys())
+  expect warnings(open_plan(plan)).is_empty()
+}
+
+test "the warning starts on the day after the date, and changes no cost"
+    with Clock = clock_at("2027-03-15T23:59:00Z") {
+  tab = open_plan(slate_plan(2))
+  expect not tab.is_visible(warning)
+  wait(2m)
+  expect tab.texts(css(".fate")) == ["15 Mar 2027"] and tab.texts(css("#total dd"))[0] == "$0"
+  expect warnings(tab) == [warning, warning]
+}
+
+test "there's no warning for a date that's within the budget"
+    with Clock = clock_at("2027-06-01T09:00:00Z") {
+  expect warnings(open_plan(slate_plan(3))).is_empty()
+}
+
+test "the warning fits a phone" {
+  tab = open_plan(slate_plan(1))
+  tab.resize(360, 740)
+  tab.click(role(:tab, each("Board", "Servers")))
+  (words, panel) =
+    (tab.bounding_box(css(".warning")), tab.bounding_box(css(".panel:has(.warning) > header")))
+  expect words.x + words.width <= panel.x + panel.width
 }
