@@ -1,5 +1,5 @@
 import test_tabs { css, role }
-import ../helpers { field, open_plan, rows_of, small_plan, total_of }
+import ../helpers { field, ledger_plan, move_card, open_plan, rows_of, small_plan, total_of }
 import ../rules/calendar { date_name }
 import ../rules/contract { Contract }
 import ../rules/estate { Server, Settings }
@@ -89,4 +89,18 @@ test "the next renewal is the first from today on, whenever the plan starts" {
   tab = open_plan(plan)
   tab.click(role(:tab, "Servers"))
   expect rows_of(tab).map(row => Text(row.split_text(" | ").list()[3])) == expected
+}
+
+test "a server that's already off has no next renewal" {
+  tab = open_plan(ledger_plan(2, 0))
+  move_card(tab, "Ledger", -2)
+  tab.click(role(:tab, "Servers"))
+  expect rows_of(tab) == ["Granite | Ledger | $12,000 | None | 12 months | 15 Jan 2027 | $0"]
+}
+
+test "a server that's been emptied still has the renewal that it will go at" {
+  tab = open_plan(ledger_plan(0, 9))
+  tab.click(role(:tab, "Servers"))
+  expect rows_of(tab)
+    == ["Granite | Ledger | $12,000 | 15 Oct 2027 | 12 months | 15 Oct 2027 | $108,000"]
 }
