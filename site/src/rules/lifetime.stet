@@ -2,6 +2,7 @@
 import time
 import ./calendar { month_of }
 import ./charges { switch_off }
+import ./contract { RenewalDate }
 import ./estate { Server }
 import ./plan { Plan }
 
@@ -32,12 +33,25 @@ pub fn lifetime_of(plan: Plan, server: Server) -> Lifetime {
   life
 }
 
+// The contract's first renewal from today on, or none if the server has already been switched off.
+pub fn next_renewal(plan: Plan, server: Server, today: RenewalDate) -> time.Date? {
+  claim (result is none)
+    == (switch_off(plan, server) is some(off) and server.contract.date_in(off).is_before(today))
+  claim if result is some(next) { next == server.contract.next_renewal(today) }
+
+  // No renewal is ever shown for a month after the server has gone.
+  claim if result is some(next) and switch_off(plan, server) is some(off) { month_of(next) <= off }
+
+  server.contract.next_renewal(today)
+}
+
 // Whether a server is left out of the budget on the strength of a date that has passed. The page
 // can't know whether it was renewed then.
 pub fn is_taken_as_ended(plan: Plan, server: Server, today: time.Date) -> Bool {
-  claim result == (switch_off(plan, server) is some(off)
-    and off < plan.settings.start
-    and server.contract.date_in(off).is_before(today))
+  claim result
+    == (switch_off(plan, server) is some(off)
+      and off < plan.settings.start
+      and server.contract.date_in(off).is_before(today))
 
   entered = server.contract.renews_on
   server.apps.is_empty() and month_of(entered) < plan.settings.start and entered.is_before(today)

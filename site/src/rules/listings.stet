@@ -5,7 +5,7 @@ import ./cards { servers_of }
 import ./charges { crossing, link_price, switch_off }
 import ./contract { RenewalDate }
 import ./estate { AppId, LinkId, ServerId, Wave }
-import ./lifetime { is_taken_as_ended }
+import ./lifetime { is_taken_as_ended, next_renewal }
 import ./plan { Plan }
 import ./totals { hosting_total, link_total, server_total }
 
@@ -14,7 +14,7 @@ pub data ServerRow {
   name: Text,
   apps: Text,
   monthly: Int,
-  renews_on: time.Date,
+  renews_on: time.Date?,
   term: Int,
   off: time.Date?,
   is_taken_as_ended: Bool,
@@ -44,7 +44,7 @@ pub fn server_rows(plan: Plan, today: RenewalDate) -> List<ServerRow> {
     name: server.name,
     apps: names(plan, server.apps),
     monthly: server.cost,
-    renews_on: server.contract.next_renewal(today),
+    renews_on: next_renewal(plan, server, today),
     term: server.contract.term,
     off: switch_off(plan, server).map(month => server.contract.date_in(month)),
     is_taken_as_ended: is_taken_as_ended(plan, server, today),

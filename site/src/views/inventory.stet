@@ -50,7 +50,7 @@ pub view ServerTable() {
         "name" => <Opener name={row.name} subject={:server(row.id)}/>
         "apps" => "{row.apps}"
         "monthly" => "{money(row.monthly)}"
-        "renews_on" => "{date_name(row.renews_on)}"
+        "renews_on" => if row.renews_on is some(date) { {date_name(date)} } else { "None" }
         "term" => "{row.term.with_noun("month", "months")}"
         "off" => if row.off is some(date) {
           {date_name(date)}
