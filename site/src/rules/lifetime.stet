@@ -42,6 +42,10 @@ pub fn next_renewal(plan: Plan, server: Server, today: RenewalDate) -> time.Date
   // No renewal is ever shown for a month after the server has gone.
   claim if result is some(next) and switch_off(plan, server) is some(off) { month_of(next) <= off }
 
+  if switch_off(plan, server) is some(off) and server.contract.date_in(off).is_before(today) {
+    return none
+  }
+
   server.contract.next_renewal(today)
 }
 

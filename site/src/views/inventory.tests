@@ -1,5 +1,7 @@
-import test_tabs { css, role }
-import ../helpers { field, ledger_plan, move_card, open_plan, rows_of, small_plan, total_of }
+import test_tabs { css, role, wait }
+import ../helpers {
+  clock_at, field, ledger_plan, move_card, open_plan, rows_of, small_plan, total_of,
+}
 import ../rules/calendar { date_name }
 import ../rules/contract { Contract }
 import ../rules/estate { Server, Settings }
@@ -103,4 +105,13 @@ test "a server that's been emptied still has the renewal that it will go at" {
   tab.click(role(:tab, "Servers"))
   expect rows_of(tab)
     == ["Granite | Ledger | $12,000 | 15 Oct 2027 | 12 months | 15 Oct 2027 | $108,000"]
+}
+
+test "a server's last renewal is shown on the day itself, and not on the next"
+    with Clock = clock_at("2027-10-15T23:59:00Z") {
+  tab = open_plan(ledger_plan(0, 9))
+  tab.click(role(:tab, "Servers"))
+  expect rows_of(tab)[0].contains("$12,000 | 15 Oct 2027 |")
+  wait(2m)
+  expect rows_of(tab)[0].contains("$12,000 | None |")
 }
