@@ -29,14 +29,13 @@ pub fn forecast_of(plan: Plan) -> Forecast {
   // Staying put pays for every server that's in use, and for no new hosting or traffic.
   claim result.staying.size == result.bills.size
   claim every i, month in plan.settings.months() {
-    result.staying[i] == plan.servers.values().sum(server => cost_of_staying(plan, server, month))
+    result.staying[i] == plan.servers.values().sum(server => cost_of_staying(server, month))
   }
 
   var unmoved = copy plan
   unmoved.clear_waves()
   prove every month in plan.settings.months() {
-    charged(unmoved, month)
-      == plan.servers.values().sum(server => cost_of_staying(plan, server, month))
+    charged(unmoved, month) == plan.servers.values().sum(server => cost_of_staying(server, month))
   } by {
     only_servers_are_charged(unmoved, plan, month)
   }
@@ -47,7 +46,7 @@ pub fn forecast_of(plan: Plan) -> Forecast {
 }
 
 // A server that has nothing on it is switched off whether or not anything moves.
-spec fn cost_of_staying(plan: Plan, server: Server, month: Month) -> Int {
+spec fn cost_of_staying(server: Server, month: Month) -> Int {
   if server.apps.is_empty() and month_of(server.contract.renews_on) <= month {
     0
   } else {
@@ -59,10 +58,10 @@ proof fn only_servers_are_charged(unmoved: Plan, plan: Plan, month: Month) {
   require every id: AppId { unmoved.wave_of(id) is none }
   require identical(unmoved.servers, plan.servers) and unmoved.settings == plan.settings
   claim charged(unmoved, month)
-    == plan.servers.values().sum(server => cost_of_staying(plan, server, month))
+    == plan.servers.values().sum(server => cost_of_staying(server, month))
 
   prove every server in plan.servers.values() {
-    server_charge(unmoved, server, month) == cost_of_staying(plan, server, month)
+    server_charge(unmoved, server, month) == cost_of_staying(server, month)
   }
 }
 
