@@ -49,3 +49,12 @@ test "Undo's key does nothing under a card that's being carried" {
   tab.press("escape")
   expect total_of(tab) == "$106,550"
 }
+
+test "a card that's dropped where it was isn't a step to undo" {
+  tab = open_plan(small_plan())
+  card = each("Ledger", "Payroll + Pensions")
+  carry(tab, card, 1)
+  tab.press("left")
+  tab.press("space")
+  expect tab.is_disabled("Undo")
+}

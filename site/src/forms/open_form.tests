@@ -1,12 +1,10 @@
 import json
 import test_tabs { css, role, wait }
 import time
-import ../helpers { field, open_plan, pick, small_plan, stored_plan }
-import ../rules/cards { all_cards }
+import ../helpers { field, move_card, open_plan, pick, small_plan, stored_plan }
 import ../rules/contract { Contract }
 import ../rules/estate { Server, Settings }
-import ../rules/fixtures { add_app, add_link, today }
-import ../rules/listings { app_rows, link_rows, server_rows }
+import ../rules/fixtures { add_app, add_link }
 
 with test_tabs
 
@@ -48,11 +46,32 @@ test "saving any form untouched leaves the whole plan as it is, even if that has
   tab.click("Save")
   expect not tab.is_visible("Save")
 
-  saved = stored_plan(tab)
-  expect saved.settings == current.settings and all_cards(saved) == all_cards(current)
-  expect app_rows(saved) == app_rows(current)
-    and server_rows(saved, today) == server_rows(current, today)
-  expect link_rows(saved) == link_rows(current)
+  expect json.encode(stored_plan(tab)) == json.encode(current)
+  expect tab.is_enabled("Undo") == is_searching
+}
+
+test "a Save that changes nothing keeps Redo, even if a name was taken out and put back" {
+  set_time_limit(120s)
+  var plan = small_plan()
+  [payroll, pensions, ledger, ..] = plan.apps.keys() else panic("there are five")
+  plan.bind(ledger, [payroll, pensions], 1)
+  plan.host_on(payroll, plan.servers.keys())
+
+  tab = open_plan(plan)
+  move_card(tab, "Archive", -2)
+  tab.click("Undo")
+  (form, picker, name) = each(
+    ("Edit Payroll", "Runs on", "Granite"),
+    ("Edit Payroll", "Inseparable from", "Pensions"),
+    ("Edit Granite", "Applications on it", "Pensions"),
+  )
+
+  tab.click(form)
+  tab.click("Remove: {name}")
+  pick(tab, picker, name)
+  tab.click("Save")
+  expect not tab.is_visible("Save") and stored_plan(tab) == plan
+  expect tab.is_disabled("Undo") and tab.is_enabled("Redo")
 }
 
 test "a form that adds something outlasts another tab's change, and saves what it then shows" {

@@ -195,6 +195,11 @@ pub fn Plan.host_on(edit self, app: AppId, hosts: [ServerId]) {
   // No contract changes, and no other application comes or goes.
   claim every id, server in @servers { differs_only_by(server, (old @servers)[id], app) }
 
+  // If it's on just those already, Undo has nothing to record.
+  claim if (old @servers).all((id, server) => server.apps.has(app) == hosts.has(id)) {
+    self == old self
+  }
+
   if not @apps.has(app) { fail Refusal.missing }
   rehost(edit @servers, app, hosts)
 }
@@ -333,6 +338,13 @@ pub fn Plan.bind(edit self, id: AppId, partners: [AppId], wave: Wave?) {
       }
     }
   }
+
+  // If it has just those partners and that wave already, Undo has nothing to record.
+  spec has_same_partners = every other, _ in old @apps {
+    (old self).are_inseparable(id, other) == (other == id or partners.has(other))
+  }
+
+  claim if has_same_partners and (old self).wave_of(id) == wave { self == old self }
 
   if not @can_place(id, wave) { fail Refusal.missing }
   members = @apps.keys().filter(other => @would_bind(id, partners, other))
