@@ -12,7 +12,11 @@ pub view ServerForm(id: ServerId?) {
   var residents = Choice { picked: @saved?.apps else [] }
 
   fn save(name: Name, cost: Amount, renews_on: RenewalDate, term: Term, next: Next) {
+    // A name that's taken out and put back keeps its place, or that would count as a change.
+    listed = @saved?.apps else []
     apps = read_picker("residents", @residents, app_names(@plan))
+      .sorted_by(app => listed.find(app) else listed.size)
+
     server = Server { name: name.trim(), cost, contract: Contract { renews_on, term }, apps }
     check_name(server.name, id, server_names(@plan))
     its_id = id

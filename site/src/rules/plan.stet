@@ -347,6 +347,10 @@ pub fn Plan.bind(edit self, id: AppId, partners: [AppId], wave: Wave?) {
   claim if has_same_partners and (old self).wave_of(id) == wave { self == old self }
 
   if not @can_place(id, wave) { fail Refusal.missing }
+  if @apps.all((other, _) => other == id or partners.has(other) == @are_inseparable(id, other)) {
+    return @move(id, wave)
+  }
+
   members = @apps.keys().filter(other => @would_bind(id, partners, other))
   group = @take_id()
   assign(edit @groups, members, group)
@@ -383,9 +387,13 @@ fn rehost(edit servers: Map<ServerId, Server>, app: AppId, hosts: [ServerId]) {
     server.apps.has(app) == hosts.has(id) and differs_only_by(server, (old servers)[id], app)
   }
 
+  claim every id, server in old servers {
+    if server.apps.has(app) == hosts.has(id) { servers[id] == server }
+  }
+
   for id, edit server in servers {
-    server.apps.retain(other => other != app)
-    if hosts.has(id) { server.apps.push(app) }
+    if server.apps.has(app) == hosts.has(id) { continue }
+    if hosts.has(id) { server.apps.push(app) } else { server.apps.retain(other => other != app) }
   }
 }
 
