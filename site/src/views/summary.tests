@@ -1,4 +1,4 @@
-import test_tabs { BrowserTab, css }
+import test_tabs { BrowserTab, css, open_tab, wait }
 import ../helpers { move_card, open_plan, small_plan }
 import ../rules/fixtures { blank }
 
@@ -33,4 +33,14 @@ test "an empty plan costs nothing" {
   tab = open_plan(blank())
   expect figures(tab) == ["$0", "$0", "$0", "$0", "$0", "0 of 0"]
   expect tab.is_visible("The same as staying put")
+}
+
+test "the example's two dates can be read in full once every suggestion is applied" {
+  tab = open_tab("/")
+  tab.resize(each(835, 1200), 800)
+  tab.click("Apply all")
+  wait(1s)
+  expect tab.texts(css(":is(#total, #servers-off) dd + dd"))
+    == ["$1,704,140 less than staying put, ahead from Dec 2027", "The last on 15 Aug 2028"]
+  expect not tab.overflows_horizontally(css(".summary dd"))
 }
