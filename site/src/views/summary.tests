@@ -1,6 +1,6 @@
 import test_tabs { BrowserTab, css, open_tab, wait }
-import ../helpers { move_card, open_plan, small_plan }
-import ../rules/fixtures { blank }
+import ../helpers { carry, move_card, open_plan, small_plan }
+import ../rules/fixtures { add_app, add_server, blank }
 
 with test_tabs
 
@@ -43,4 +43,37 @@ test "the example's two dates can be read in full once every suggestion is appli
   expect tab.texts(css(":is(#total, #servers-off) dd + dd"))
     == ["$1,704,140 less than staying put, ahead from Dec 2027", "The last on 15 Aug 2028"]
   expect not tab.overflows_horizontally(css(".summary dd"))
+}
+
+// Each side of every change of layout, and some between.
+const widths = [
+  320, 344, 360, 390, 480, 520, 600, 680, 768, 831, 832, 900, 1024, 1199, 1200, 1280, 1366, 1920,
+]
+
+// Where the board starts at each width, having checked that no figure or small print is cut off.
+fn board_tops(tab: BrowserTab) -> List<(Int, F64)> {
+  widths.map(width => {
+    tab.resize(width, 800)
+    expect (width, tab.overflows_horizontally(css(".summary, .summary dd"))) == (width, false)
+    (width, tab.bounding_box(css(".board")).y - tab.bounding_box(css(".summary")).y)
+  })
+}
+
+test "at any width the small print is whole, and a card that changes it doesn't shift the board" {
+  set_time_limit(120s)
+  var plan = blank()
+  cost = each(900, 90_000, 100_000_000)
+  ledger = add_app(edit plan, "Ledger", hosting: cost / 3)
+  add_server(edit plan, "Granite", cost, [ledger], renews_after: 4, term: 12)
+
+  tab = open_plan(plan)
+  small_print = css(":is(#total, #servers-off) dd + dd")
+  expect tab.texts(small_print) == ["The same as staying put", "1 never emptied"]
+  at_rest = board_tops(tab)
+
+  carry(tab, "Ledger", 2)
+  [verdict, last_off] = tab.texts(small_print) else panic("there are two")
+  expect verdict.ends_with("ahead from May 2027") and last_off == "The last on 15 May 2027"
+  expect board_tops(tab) == at_rest
+  expect tab.count(css(".drop-price")) > 0
 }
