@@ -34,14 +34,11 @@ dd + dd {
 
 .total dt + dd { font-size: 2.1rem }
 
-/* These lines change while a card is carried, and mustn't push the board down by wrapping. */
-@media (width >= 52rem) {
-  dd + dd {
-    overflow: hidden;
-    text-overflow: ellipsis;
-    white-space: nowrap;
-  }
-}
+/* These change while a card is carried. They keep room to wrap, or they'd push the board down. */
+.total dd + dd,
+#servers-off dd + dd { min-height: 2lh }
+
+.date { white-space: nowrap }
 
 .part dt::before {
   content: "";
@@ -69,11 +66,16 @@ dd + dd {
   .total { grid-column: 1 / -1 }
 }
 
+/* Here the total has a whole row, and the other figures have the least room. */
+@media (52rem <= width < 75rem) {
+  .total dd + dd { min-height: 0 }
+  dd { font-size: min(1.45rem, 2.2vw) }
+}
+
 @media (width < 52rem) {
   .summary { grid-template-columns: repeat(auto-fill, minmax(8.9rem, 1fr)); column-gap: 0.6rem }
   .apart { margin: 0; padding: 0; border: 0 }
   dd { font-size: 1.1rem; line-height: 1.6rem }
   .total dt + dd { line-height: 2.4rem }
-  .total dd + dd { min-height: 2lh }
   .part dd + dd, .apart dd + dd { display: none }
 }

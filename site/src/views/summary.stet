@@ -40,7 +40,9 @@ view Verdict() {
   if @saving > 0 {
     <b class="success">"{money(@saving)} less"</b>
     " than staying put"
-    if moving.forecast.payback() is some(month) { ", ahead from {month_name(month)}" }
+    if moving.forecast.payback() is some(month) {
+      ", " <span class="date">"ahead from {month_name(month)}"</span>
+    }
   } else if @saving < 0 {
     <b class="danger">"{money(-@saving)} more"</b>
     " than staying put"
@@ -68,7 +70,7 @@ view ServersOff() {
       if @offs.size < @servers {
         <b class="danger">"{@servers - @offs.size} never emptied"</b>
       } else if @offs.last() is some(last) {
-        "The last on {date_name(last.date)}"
+        "The last on " <span class="date">{date_name(last.date)}</span>
       } else {
         "No servers yet"
       }
