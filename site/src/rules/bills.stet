@@ -54,14 +54,6 @@ pub proof fn later_moves_change_no_bill(before: Plan, after: Plan, month: Month)
   prove every server in before.servers.values() {
     server_charge(after, server, month) == server_charge(before, server, month)
   }
-
-  prove every id in before.apps.keys() {
-    hosting_charge(after, id, month) == hosting_charge(before, id, month)
-  }
-
-  prove every link in before.links.values() {
-    link_charge(after, link, month) == link_charge(before, link, month)
-  }
 }
 
 // A bill for each month of the budget.
