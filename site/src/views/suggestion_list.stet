@@ -16,10 +16,6 @@ fn apply(moves: [Move]) {
     if improved(plan, moves, today) is some(after) { plan = after }
   })
 
-  if total_cost(workspace.plan) == before {
-    return toasts.show("That suggestion was out of date, so nothing was moved.", kind: :warning)
-  }
-
   announce(before)
 }
 
@@ -47,7 +43,12 @@ action apply_all() {
 }
 
 fn announce(total_before: Int) {
-  toasts.show("That saves {money(total_before - total_cost(workspace.plan))}.", kind: :success)
+  saving = total_before - total_cost(workspace.plan)
+  if saving == 0 {
+    toasts.show("That suggestion was out of date, so nothing was moved.", kind: :warning)
+  } else {
+    toasts.show("That saves {money(saving)}.", kind: :success)
+  }
 }
 
 pub view SuggestionList() {

@@ -132,6 +132,18 @@ test "what counts is the day of the click, even before the page shows it"
   expect not tab.is_visible("Move Ledger to Q2 2027")
 }
 
+test "Apply all says so if its last open quarter has just begun"
+    with Clock = clock_at("2028-09-30T23:59:50Z") {
+  var plan = ledger_plan(0, 9)
+  plan.clear_waves()
+  tab = open_plan(plan)
+  wait(20s)
+  tab.click("Apply all")
+  wait(1s)
+  expect tab.is_visible("That suggestion was out of date, so nothing was moved.")
+  expect board_of(tab)[0] == "Ledger" and offers(tab).is_empty()
+}
+
 test "Apply all moves nothing into a quarter that begins while it's searching"
     with Clock = clock_at("2027-03-31T23:59:50Z") {
   tab = open_plan(ledger_plan(2, 3))
