@@ -62,15 +62,17 @@ fn find_today() -> RenewalDate {
 
 // `today` can be up to a minute late, so applying a suggestion goes by this.
 pub fn read_today() -> RenewalDate {
-  @today = find_today()
-  @today
+  // Setting it makes the page search for suggestions again, even if it's the same day.
+  now = find_today()
+  if now != @today { @today = now }
+  now
 }
 
 // One long sleep until midnight would miss a device that's put to sleep, or has its clock set.
 task follow_the_date {
   loop {
     await sleep(1m)
-    @today = find_today()
+    _ = read_today()
   }
 }
 
