@@ -4,7 +4,7 @@ import time
 import ../helpers { field, move_card, open_plan, pick, small_plan, stored_plan }
 import ../rules/contract { Contract }
 import ../rules/estate { Server, Settings }
-import ../rules/fixtures { add_app, add_link }
+import ../rules/fixtures { add_app, add_link, set_notice }
 
 with test_tabs
 
@@ -23,6 +23,7 @@ test "saving any form untouched leaves the whole plan as it is, even if that has
   [payroll, pensions, ledger, ..] = plan.apps.keys() else panic("there are five")
   plan.bind(ledger, [payroll, pensions], 1)
   plan.host_on(ledger, plan.servers.keys())
+  set_notice(edit plan, 10)
 
   tab = open_plan(plan)
   (section, form) = each(

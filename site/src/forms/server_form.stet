@@ -1,7 +1,7 @@
 // Adds or changes an old server.
 import ../rules/cards { app_names, server_names }
 import ../rules/choice { Choice }
-import ../rules/contract { Contract, RenewalDate, Term }
+import ../rules/contract { Contract, NoticeDays, RenewalDate, Term }
 import ../rules/estate { Amount, Name, Server, ServerId }
 import ../workspace
 import ./parts { Buttons, Field, Next, Picker, check_name, finish, finish_deleting, read_picker }
@@ -11,13 +11,21 @@ pub view ServerForm(id: ServerId?) {
   live saved: Server? = if id is some(known) { @plan.servers.get(known) } else { none }
   var residents = Choice { picked: @saved?.apps else [] }
 
-  fn save(name: Name, cost: Amount, renews_on: RenewalDate, term: Term, next: Next) {
+  fn save(
+    name: Name,
+    cost: Amount,
+    renews_on: RenewalDate,
+    term: Term,
+    notice: NoticeDays?,
+    next: Next,
+  ) {
     // A name that's taken out and put back keeps its place, or that would count as a change.
     listed = @saved?.apps else []
     apps = read_picker("residents", @residents, app_names(@plan))
       .sorted_by(app => listed.find(app) else listed.size)
 
-    server = Server { name: name.trim(), cost, contract: Contract { renews_on, term }, apps }
+    contract = Contract { renews_on, term, notice: notice else 0 }
+    server = Server { name: name.trim(), cost, contract, apps }
     check_name(server.name, id, server_names(@plan))
     its_id = id
     workspace.change(changed => _ = changed.save_server(its_id, server))
@@ -58,11 +66,21 @@ pub view ServerForm(id: ServerId?) {
         />
         <small>"Enter 1 if it rolls monthly."</small>
       </Field>
+      <Field>
+        "Days of notice"
+        <input
+          name="notice"
+          inputmode="numeric"
+          value={@saved?.contract.notice}
+          autocomplete="off"
+        />
+        <small>"Blank means none."</small>
+      </Field>
     </div>
     <Picker
       id="residents"
       label="Applications on it"
-      hint="The contract renews for as long as any of these is still there."
+      hint="Notice can't be given until all of these have left."
       names={app_names(@plan)}
       choice={edit @residents}
     />

@@ -1,5 +1,5 @@
-import test_tabs { BrowserTab, css }
-import ../helpers { click_slowly, field, open_plan, pick, small_plan, total_of }
+import test_tabs { BrowserTab, css, role }
+import ../helpers { click_slowly, field, open_plan, pick, rows_of, small_plan, total_of }
 import ../rules/fixtures { add_app }
 
 with test_tabs
@@ -82,4 +82,28 @@ test "deleting a server keeps its applications" {
   tab.click("Edit Granite")
   tab.click("Delete")
   expect total_of(tab) == "$71,250" and tab.count(css(".column .name")) == 5
+}
+
+test "a server's notice is saved and listed, is at most 365 days, and is none if it's blank" {
+  tab = open_plan(small_plan())
+  tab.click(role(:tab, "Servers"))
+  tab.click("Edit Granite")
+  tab.type(field("notice"), each("366", "-1"))
+  tab.click("Save")
+  expect tab.texts(css(".field-error")) == ["Enter from 0 to 365 days."]
+
+  // Archive leaves on 1 January 2028, which is 227 days before a renewal.
+  tab.type(field("notice"), "228")
+  tab.click("Save")
+  tab.reload()
+  tab.click(role(:tab, "Servers"))
+  expect rows_of(tab)[0].ends_with("| 12 months | 228 | 15 Aug 2029 | $155,000")
+
+  tab.click("Edit Granite")
+  expect tab.value(field("notice")) == "228"
+  tab.type(field("notice"), "")
+  tab.click("Save")
+  expect rows_of(tab)[0].ends_with("| 12 months | 0 | 15 Aug 2028 | $95,000")
+  tab.click("Undo")
+  expect total_of(tab) == "$226,250"
 }

@@ -1,6 +1,20 @@
-import ./estate { AppId }
+import time
+import ./estate { AppId, Server }
 import ./fixtures { Step, build, start }
 import ./totals { total_cost }
+
+// Whether the server was empty on the notice day of its renewal in this month.
+fn could_give_notice(server: Server, month: Int, left_on: Map<AppId, time.Date>) -> Bool {
+  renewal = the_first_of(month).with_day(server.contract.renews_on.day)
+  server.apps.all(
+    id => left_on.get(id) is some(left)
+      and time.days_between(left, renewal) >= server.contract.notice
+  )
+}
+
+fn the_first_of(month: Int) -> time.Date {
+  time.Date.of(month / 12, month % 12 + 1, 1) else panic("that's a date")
+}
 
 // Lives through the plan a month at a time, and decides at each renewal whether to sign again. It
 // shares no arithmetic with the real bills.
@@ -9,17 +23,22 @@ fn live_through(plan: Plan) -> List<Bill> {
   var renewals =
     servers.map(it => Int(it.contract.renews_on.year) * 12 + it.contract.renews_on.month - 1)
   var is_on = servers.map(_ => true), moved = Set<AppId>(), bills = List<Bill>()
+  var left_on = Map<AppId, time.Date>()
   for month in start - 40..start + 36 {
     var due = Bill {}
     for id, app in plan.apps {
-      if plan.wave_of(id) is some(wave) and month == start + 3 * wave { moved.add(id) }
+      if plan.wave_of(id) is some(wave) and month == start + 3 * wave {
+        moved.add(id)
+        left_on[id] = the_first_of(month)
+      }
+
       if moved.has(id) { due.new_hosting += app.hosting }
     }
 
     for i, server in servers {
       gone = server.apps.count(id => moved.has(id))
       if month == renewals[i] {
-        if gone == server.apps.size { is_on[i] = false }
+        if could_give_notice(server, month, left_on) { is_on[i] = false }
         renewals[i] += server.contract.term
       }
 

@@ -17,6 +17,12 @@ pub fn month_of(date: time.Date) -> Int {
   Int(date.year) * 12 + date.month - 1
 }
 
+pub fn first_day(month: Month) -> time.Date {
+  claim month_of(result) == month and result.day == 1
+
+  time.Date { year: month / 12, month: month % 12 + 1, day: 1 }
+}
+
 // The first quarter that begins after this day.
 pub fn quarter_after(date: time.Date) -> Quarter? { Quarter.of(month_of(date) / 3 * 3 + 3) }
 

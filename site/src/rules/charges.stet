@@ -27,15 +27,10 @@ pub fn switch_off(plan: Plan, server: Server) -> Int? {
   // Nobody signs for another term of a server that has nothing on it.
   claim if server.apps.is_empty() { result == month_of(server.contract.renews_on) }
 
-  // It's off at the first renewal that it isn't needed for, and at no other time.
-  claim if result is some(off) {
-    server.contract.renews_in(off) and not is_needed(plan, server, off)
-  }
-
-  claim every month: Int {
-    if server.contract.renews_in(month) and not is_needed(plan, server, month) {
-      result is some(off) and off <= month
-    }
+  // It's off at the first renewal that notice can be given for, and at no other time.
+  claim if result is some(off) { can_end_in(plan, server, off) }
+  claim every month: Month {
+    if can_end_in(plan, server, month) { result is some(off) and off <= month }
   }
 
   server.contract.first_exit(try emptied_in(plan, server))
@@ -43,9 +38,7 @@ pub fn switch_off(plan: Plan, server: Server) -> Int? {
 
 // A server keeps costing money until its last application leaves and its paid term ends.
 pub fn server_charge(plan: Plan, server: Server, month: Month) -> Int {
-  spec could_have_ended = any renewal in 0..=month {
-    server.contract.renews_in(renewal) and not is_needed(plan, server, renewal)
-  }
+  spec could_have_ended = any renewal in 0..=month { can_end_in(plan, server, renewal) }
 
   claim result == if could_have_ended { 0 } else { server.cost }
 
@@ -54,6 +47,12 @@ pub fn server_charge(plan: Plan, server: Server, month: Month) -> Int {
   claim if month < month_of(server.contract.renews_on) { result == server.cost }
 
   if switch_off(plan, server) is some(off) and off <= month { 0 } else { server.cost }
+}
+
+// Whether the contract renews in this month, and the server is empty on that renewal's notice day.
+spec fn can_end_in(plan: Plan, server: Server, month: Int) -> Bool {
+  server.contract.renews_in(month)
+    and not is_needed(plan, server, month_of(server.contract.notice_day(month)))
 }
 
 spec fn is_needed(plan: Plan, server: Server, month: Int) -> Bool {

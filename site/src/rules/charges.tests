@@ -20,7 +20,8 @@ test "one application that stays keeps its server for good" {
 test "a server with nothing on it ends on the date that was entered" {
   var plan = blank()
   months = each(-5, 0, 7)
-  server = plan.servers[add_server(edit plan, "S", 900, [], renews_after: months, term: 12)]
+  id = add_server(edit plan, "S", 900, [], renews_after: months, term: 12, notice: each(0, 365))
+  server = plan.servers[id]
   expect switch_off(plan, server) == start + months
   expect vacated_charge(plan, server, start) == 0
 }

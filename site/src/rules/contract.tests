@@ -28,3 +28,24 @@ test "a renewal on the 31st falls on the last day of a shorter month" {
   expect "{contract.date_in(january + 1)}" == "2027-02-28"
   expect "{contract.date_in(january + 2)}" == "2027-03-31"
 }
+
+test "leaving on the notice day is in time, and the day after it costs a whole term" {
+  contract = Contract { ..renewing(1, 15, 12), notice: 14 }
+  expect "{contract.notice_day(january)}" == "2027-01-01"
+  expect contract.first_exit(january) == january
+  expect Contract { ..contract, notice: 15 }.first_exit(january) == january + 12
+}
+
+test "notice is counted in calendar days, so a leap year gives one more" {
+  contract = Contract { ..renewing(3, 31, 12), notice: 90 }
+  expect "{contract.notice_day(january + 14)}" == "2028-01-01"
+  expect contract.first_exit(january + 12) == january + 14
+  expect "{contract.notice_day(january + 26)}" == "2028-12-31"
+  expect contract.first_exit(january + 24) == january + 38
+}
+
+test "notice that's longer than the term runs through several renewals" {
+  expect Contract { ..renewing(3, 31, 1), notice: 90 }.first_exit(january + 3) == january + 5
+  expect Contract { ..renewing(3, 31, 1), notice: 91 }.first_exit(january + 3) == january + 6
+  expect Contract { ..renewing(1, 1, 1), notice: 365 }.first_exit(january) == january + 12
+}

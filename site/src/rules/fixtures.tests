@@ -1,6 +1,6 @@
 // Short ways to build a plan in a test. Every plan here starts in January 2027.
 import time
-import ./contract { Contract, RenewalDate, Term }
+import ./contract { Contract, NoticeDays, RenewalDate, Term }
 import ./estate { Amount, App, AppId, Gigabytes, Link, Name, Server, ServerId, Settings, Wave }
 import ./plan { Plan }
 
@@ -34,10 +34,25 @@ pub fn add_server(
   apps: [AppId],
   renews_after: Int = 0,
   term: Term = 1,
+  notice: NoticeDays = 0,
 ) -> ignorable ServerId {
   first_day = time.Date { year: 2027, month: 1, day: 15 }
   renews_on = first_day.plus_months(renews_after) else panic("that's a date")
-  plan.save_server(none, Server { name, cost, contract: Contract { renews_on, term }, apps })
+  plan.save_server(none, Server {
+    name,
+    cost,
+    contract: Contract { renews_on, term, notice },
+    apps,
+  })
+}
+
+pub fn date(text: Str) -> RenewalDate { time.Date.parse(text) else panic("that's a date") }
+
+// Every server gets this much notice.
+pub fn set_notice(edit plan: Plan, notice: NoticeDays) {
+  for id, server in copy plan.servers {
+    _ = plan.save_server(id, Server { ..server, contract: Contract { ..server.contract, notice } })
+  }
 }
 
 pub fn add_link(edit plan: Plan, from: AppId, to: AppId, volume: Gigabytes) {
@@ -47,11 +62,13 @@ pub fn add_link(edit plan: Plan, from: AppId, to: AppId, volume: Gigabytes) {
 // The makings of a generated plan. It has six applications, so servers and traffic often overlap.
 pub type Which = Int where 0 <= it < 6
 pub type Cost = Int where 0 <= it <= 5000
+pub type DayOfMonth = Int where 1 <= it <= 31
 
 pub type Step =
   | host(Which, Cost)
   | wait_until(Which, Which)
   | server(Cost, List<Which>, renews_after: i8, Term)
+  | need_notice(Which, NoticeDays, day: DayOfMonth)
   | link(Which, Which, Gigabytes)
   | move(Which, Which?)
   | bind(Which, Which)
@@ -68,6 +85,14 @@ pub fn build(steps: [Step]) -> Plan {
       :server(cost, apps, renews_after, term) => {
         residents = Set.of(apps.map(app => ids[app])).keys()
         add_server(edit plan, "Server", cost, residents, renews_after: renews_after / 4, term: term)
+      }
+      :need_notice(which, notice, day_of_month) => {
+        if plan.servers.is_empty() { continue }
+        id = plan.servers.keys()[which % plan.servers.size]
+        var server = copy plan.servers[id]
+        server.contract.notice = notice
+        server.contract.renews_on = server.contract.renews_on.with_day(day_of_month)
+        _ = plan.save_server(id, server)
       }
       :link(from, to, volume) => add_link(edit plan, ids[from], ids[to], volume) catch :same_ends
         | :pair_taken {}

@@ -16,6 +16,7 @@ pub data ServerRow {
   monthly: Int,
   renews_on: time.Date?,
   term: Int,
+  notice: Int,
   off: time.Date?,
   is_taken_as_ended: Bool,
   total: Int,
@@ -46,6 +47,7 @@ pub fn server_rows(plan: Plan, today: RenewalDate) -> List<ServerRow> {
     monthly: server.cost,
     renews_on: next_renewal(plan, server, today),
     term: server.contract.term,
+    notice: server.contract.notice,
     off: switch_off(plan, server).map(month => server.contract.date_in(month)),
     is_taken_as_ended: is_taken_as_ended(plan, server, today),
     total: server_total(plan, server),

@@ -14,6 +14,7 @@ const server_columns = [
   column("monthly", "A month"),
   column("renews_on", "Next renewal"),
   column("term", "Term"),
+  column("notice", "Days of notice"),
   column("off", "Switched off"),
   column("total", "In this budget"),
 ]
@@ -52,6 +53,7 @@ pub view ServerTable() {
         "monthly" => "{money(row.monthly)}"
         "renews_on" => if row.renews_on is some(date) { {date_name(date)} } else { "None" }
         "term" => "{row.term.with_noun("month", "months")}"
+        "notice" => "{row.notice}"
         "off" => if row.off is some(date) {
           {date_name(date)}
           if row.is_taken_as_ended { <p class="warning taken-as-ended">{taken_as_ended}</p> }

@@ -13,8 +13,8 @@ test "the servers are listed with their contracts, and add up to the old hosting
   tab = open_plan(small_plan())
   tab.click(role(:tab, "Servers"))
   expect rows_of(tab) == [
-    "Granite | Archive, Ledger, Payroll, Pensions | $5,000 | 15 Aug 2027 | 12 months | 15 Aug 2028 | $95,000",
-    "Slate | Maps | $1,000 | 15 May 2027 | 6 months | Never emptied | $36,000",
+    "Granite | Archive, Ledger, Payroll, Pensions | $5,000 | 15 Aug 2027 | 12 months | 0 | 15 Aug 2028 | $95,000",
+    "Slate | Maps | $1,000 | 15 May 2027 | 6 months | 0 | Never emptied | $36,000",
   ]
 }
 
@@ -56,7 +56,7 @@ test "a renewal date that has passed is shown as the next one to come" {
   add_server(edit plan, "Oak", 10, [add_app(edit plan, "A", wave: 0)], renews_after: -14, term: 12)
   tab = open_plan(plan)
   tab.click(role(:tab, "Servers"))
-  expect rows_of(tab) == ["Oak | A | $10 | 15 Nov 2027 | 12 months | 15 Nov 2027 | $100"]
+  expect rows_of(tab) == ["Oak | A | $10 | 15 Nov 2027 | 12 months | 0 | 15 Nov 2027 | $100"]
 }
 
 test "a renewal that comes before the first wave is still the next one" {
@@ -65,7 +65,7 @@ test "a renewal that comes before the first wave is still the next one" {
   add_server(edit plan, "Oak", 10, [add_app(edit plan, "A", wave: 0)], renews_after: 2, term: 36)
   tab = open_plan(plan)
   tab.click(role(:tab, "Servers"))
-  expect rows_of(tab) == ["Oak | A | $10 | 15 Mar 2027 | 36 months | 15 Mar 2030 | $350"]
+  expect rows_of(tab) == ["Oak | A | $10 | 15 Mar 2027 | 36 months | 0 | 15 Mar 2030 | $350"]
 }
 
 test "the next renewal is the first from today on, whenever the plan starts" {
@@ -97,14 +97,14 @@ test "a server that's already off has no next renewal" {
   tab = open_plan(ledger_plan(2, 0))
   move_card(tab, "Ledger", -2)
   tab.click(role(:tab, "Servers"))
-  expect rows_of(tab) == ["Granite | Ledger | $12,000 | None | 12 months | 15 Jan 2027 | $0"]
+  expect rows_of(tab) == ["Granite | Ledger | $12,000 | None | 12 months | 0 | 15 Jan 2027 | $0"]
 }
 
 test "a server that's been emptied still has the renewal that it will go at" {
   tab = open_plan(ledger_plan(0, 9))
   tab.click(role(:tab, "Servers"))
   expect rows_of(tab)
-    == ["Granite | Ledger | $12,000 | 15 Oct 2027 | 12 months | 15 Oct 2027 | $108,000"]
+    == ["Granite | Ledger | $12,000 | 15 Oct 2027 | 12 months | 0 | 15 Oct 2027 | $108,000"]
 }
 
 test "a server's last renewal is shown on the day itself, and not on the next"
