@@ -3,7 +3,7 @@ import locale
 import ../rules/calendar { Quarter, quarter_name }
 import ../rules/cards { app_names, columns, server_names, servers_of }
 import ../rules/choice { Choice }
-import ../rules/estate { Amount, App, AppId, Name, Wave, max_waves }
+import ../rules/estate { Amount, App, AppId, Fallback, Name, Wave, max_waves }
 import ../rules/plan { Plan }
 import ../views/words { wave_name }
 import ../workspace
@@ -48,8 +48,8 @@ pub view AppForm(id: AppId?) {
     @follows_partners = false
   }
 
-  fn save(name: Name, hosting: Amount, ready: Quarter?, next: Next) {
-    app = App { name: name.trim(), hosting, ready }
+  fn save(name: Name, hosting: Amount, ready: Quarter?, fallback: Fallback?, next: Next) {
+    app = App { name: name.trim(), hosting, ready, fallback }
     check_name(app.name, id, app_names(@plan))
     its_hosts = read_picker("hosts", @hosts, server_names(@plan))
     its_partners = read_picker("partners", @partners, @others)
@@ -116,6 +116,13 @@ pub view AppForm(id: AppId?) {
             <option value="{quarter}">"From {quarter_name(quarter)}"</option>
           }
         </select>
+      </Field>
+    </div>
+    <div class="pair">
+      <Field>
+        "Months of fallback"
+        <input name="fallback" inputmode="numeric" value={@saved?.fallback} autocomplete="off"/>
+        <small>"Blank follows the usual, now {@plan.settings.usual_fallback}."</small>
       </Field>
     </div>
     for i, warning in @warnings key i { <p class="alert warning" role="status">{warning}</p> }

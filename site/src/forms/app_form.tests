@@ -1,7 +1,7 @@
 import test_tabs { css, open_tab, role, wait }
 import ../helpers {
-  board_of, click_slowly, clock_on_the_eve, field, open_plan, pick, small_plan, stored_plan,
-  total_of,
+  board_of, click_slowly, clock_on_the_eve, field, open_plan, pick, rows_of, small_plan,
+  stored_plan, total_of,
 }
 
 with test_tabs
@@ -266,4 +266,24 @@ test "an application can be given a quarter that it's ready from, and lose it ag
   tab.type("Ready to move", "At any time")
   tab.click("Save")
   expect tab.count(css(".early")) == 0
+}
+
+test "an application's fallback is saved and listed, and follows the usual one if it's blank" {
+  tab = open_plan(small_plan())
+  tab.click(role(:tab, "Applications"))
+  tab.click("Edit Archive")
+  tab.type(field("fallback"), each("13", "-1"))
+  tab.click("Save")
+  expect tab.texts(css(".field-error")) == ["Enter from 0 to 12 months."]
+
+  // It moves in January 2028, so it now leaves just after Granite's renewal in August.
+  tab.type(field("fallback"), "8")
+  tab.click("Save")
+  expect rows_of(tab)[0].contains("| Q1 2028 | 8 |") and total_of(tab) == "$226,250"
+
+  tab.click("Edit Archive")
+  expect tab.value(field("fallback")) == "8"
+  tab.type(field("fallback"), "")
+  tab.click("Save")
+  expect rows_of(tab)[0].contains("| Q1 2028 | 0 (usual) |") and total_of(tab) == "$166,250"
 }

@@ -3,7 +3,7 @@ import test_tabs { css, role, wait }
 import time
 import ../helpers { field, move_card, open_plan, pick, small_plan, stored_plan }
 import ../rules/contract { Contract }
-import ../rules/estate { Server, Settings }
+import ../rules/estate { App, Server, Settings }
 import ../rules/fixtures { add_app, add_link, set_notice }
 
 with test_tabs
@@ -18,12 +18,14 @@ test "saving any form untouched leaves the whole plan as it is, even if that has
     currency: :gbp,
     wave_count: 7,
     wave_size: 3,
+    usual_fallback: 1,
   })
 
   [payroll, pensions, ledger, ..] = plan.apps.keys() else panic("there are five")
   plan.bind(ledger, [payroll, pensions], 1)
   plan.host_on(ledger, plan.servers.keys())
   set_notice(edit plan, 10)
+  plan.update_app(ledger, App { ..plan.apps[ledger], fallback: 0 })
 
   tab = open_plan(plan)
   (section, form) = each(

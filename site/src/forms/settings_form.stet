@@ -58,6 +58,11 @@ pub view SettingsForm() {
         <input name="gigabyte_price" inputmode="decimal" value={@saved.gigabyte_price}/>
         <small>"For traffic between old and new."</small>
       </Field>
+      <Field>
+        "Usual fallback"
+        <input name="usual_fallback" inputmode="numeric" value={@saved.usual_fallback}/>
+        <small>"Months to keep an old copy for."</small>
+      </Field>
     </div>
     <footer>
       <button type="button" on.click={editor.close()}>"Cancel"</button>

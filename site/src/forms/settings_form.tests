@@ -48,3 +48,15 @@ test "a setting that's left blank is pointed out, and isn't quietly reset" {
   tab.click("Save")
   expect tab.count(css(".field-error")) == 2 and total_of(tab) == "$166,250"
 }
+
+test "the usual fallback starts at 0, and is at most 12 months" {
+  tab = open_plan(small_plan())
+  tab.click("Settings")
+  expect tab.value(field("usual_fallback")) == "0"
+  tab.type(field("usual_fallback"), "13")
+  tab.click("Save")
+  expect tab.texts(css(".field-error")) == ["Enter from 0 to 12 months."]
+  tab.type(field("usual_fallback"), "12")
+  tab.click("Save")
+  expect tab.texts(css(".fate"))[0] == "15 Aug 2029"
+}

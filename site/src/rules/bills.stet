@@ -8,7 +8,7 @@ pub data Bill {
   old_hosting: Int = 0,
   new_hosting: Int = 0,
   traffic: Int = 0,
-  vacated: Int = 0,  // The part of `old_hosting` that's for applications which have already left.
+  vacated: Int = 0,  // The part of `old_hosting` that's for applications which have already moved.
 }
 
 pub fn Bill.total(self) -> Int { @old_hosting + @new_hosting + @traffic }

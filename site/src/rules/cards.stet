@@ -1,6 +1,6 @@
 // The board has a card for each application, or for each group of them that's inseparable.
 import ./charges { link_price }
-import ./estate { AppId, Link, ServerId, Wave }
+import ./estate { AppId, Link, Server, ServerId, Wave }
 import ./plan { Plan }
 
 // A card is known by its first application.
@@ -41,6 +41,11 @@ pub fn is_ready(plan: Plan, apps: [AppId], wave: Wave) -> Bool {
   }
 
   ready_month(plan, apps) <= plan.settings.month_of_wave(wave)
+}
+
+// How many months after its move the last of a card's applications leaves this server.
+pub fn fallback_on(plan: Plan, server: Server, card: Card) -> Int {
+  card.apps.filter(id => server.apps.has(id)).map(id => plan.fallback_of(id)).max() else 0
 }
 
 // The servers that any of these applications runs on.

@@ -12,7 +12,7 @@ pub fn emptied_in(plan: Plan, server: Server) -> Month? {
   }
 
   var last: Month = 0
-  for id in server.apps { last = max(last, try plan.move_month(id)) }
+  for id in server.apps { last = max(last, try plan.leave_month(id)) }
   last
 }
 
@@ -43,7 +43,7 @@ pub fn server_charge(plan: Plan, server: Server, month: Month) -> Int {
   claim result == if could_have_ended { 0 } else { server.cost }
 
   // The budget never counts on a saving from a server that's in use, or that's already paid for.
-  claim if server.apps.any(id => not plan.has_moved(id, month)) { result == server.cost }
+  claim if server.apps.any(id => not plan.has_left(id, month)) { result == server.cost }
   claim if month < month_of(server.contract.renews_on) { result == server.cost }
 
   if switch_off(plan, server) is some(off) and off <= month { 0 } else { server.cost }
@@ -56,19 +56,20 @@ spec fn can_end_in(plan: Plan, server: Server, month: Int) -> Bool {
 }
 
 spec fn is_needed(plan: Plan, server: Server, month: Int) -> Bool {
-  server.apps.any(id => not plan.has_moved(id, month))
+  server.apps.any(id => not plan.has_left(id, month))
 }
 
-// The part of a server's charge that's for applications which have left it, in equal shares.
+// The part of a server's charge that's for applications which have moved, in equal shares. That
+// includes any whose old copy is still kept there as a fallback.
 pub fn vacated_charge(plan: Plan, server: Server, month: Month) -> Int {
   claim 0 <= result <= server_charge(plan, server, month)
 
-  // It's the leavers' share, less any fraction of a unit. So it's nothing until one of them leaves.
-  spec leavers = server.apps.count(id => plan.has_moved(id, month))
-  claim if leavers == 0 {
+  // It's the movers' share, less any fraction of a unit. So it's nothing until one of them moves.
+  spec movers = server.apps.count(id => plan.has_moved(id, month))
+  claim if movers == 0 {
     result == 0
   } else {
-    0 <= server_charge(plan, server, month) * leavers - result * server.apps.size < server.apps.size
+    0 <= server_charge(plan, server, month) * movers - result * server.apps.size < server.apps.size
   }
 
   if server.apps.is_empty() { return 0 }

@@ -1,3 +1,4 @@
+import ./estate { Settings }
 import ./fixtures { add_app, add_link, add_server, blank, start }
 
 test "a shared server is billed in full until the renewal after its last application leaves" {
@@ -32,4 +33,22 @@ test "traffic is charged from the first move until the second, whichever end goe
   add_link(edit plan, a, b, 1005)
   link = plan.links.values()[0]
   expect [2, 3, 8, 9].map(it => link_charge(plan, link, start + it)) == [0, 101, 101, 0]
+}
+
+test "a fallback keeps a server on, and inseparable applications each have their own" {
+  var plan = blank()
+  plan.change_settings(Settings { ..plan.settings, usual_fallback: 5 })
+  apps = [
+    add_app(edit plan, "Usual"),
+    add_app(edit plan, "None", fallback: 0),
+    add_app(edit plan, "Long", fallback: 12),
+  ]
+  plan.bind(apps[0], apps[1..], 1)
+  for id in apps { add_server(edit plan, "S", 900, [id]) }
+  expect plan.servers.values().map(server => switch_off(plan, server))
+    == [some(start + 8), some(start + 3), some(start + 15)]
+
+  // Its share counts as vacated from the move, and not from the end of its fallback.
+  expect [2, 3, 7, 8].map(it => vacated_charge(plan, plan.servers.values()[0], start + it))
+    == [0, 900, 900, 0]
 }

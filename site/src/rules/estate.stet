@@ -16,9 +16,15 @@ pub type Amount = Int where 0 <= it <= 100_000_000, "Enter a whole amount from 0
 pub type Gigabytes = Int where 1 <= it <= 100_000_000, "Enter a whole number from 1 to 100,000,000."
 pub type Price = Decimal(4) where 0 <= it <= 100, "Enter a price from 0 to 100."
 
-// `hosting` is the monthly price in the new home, and `ready` is the first quarter it could move
-// in.
-pub data App { name: Name, hosting: Amount, ready: Quarter? = none }
+// How long an application's old copy is kept after its move.
+pub type Fallback = Int where 0 <= it <= 12, "Enter from 0 to 12 months."
+
+pub data App {
+  name: Name,
+  hosting: Amount,  // The monthly price in the new home.
+  ready: Quarter? = none,  // The first quarter that it could move in.
+  fallback: Fallback? = none,  // With none of its own, it follows the usual one.
+}
 
 // `cost` is the monthly bill. An application may be spread over several servers.
 pub data Server { name: Name, cost: Amount, contract: Contract, apps: List<AppId> = [] }
@@ -67,6 +73,7 @@ pub data Settings {
   wave_size: WaveSize = 5,       // How many applications the team can move in one wave.
   years: Years = 4,              // How long the budget runs from `start`.
   gigabyte_price: Price = 0.09,  // The charge for traffic between the old home and the new.
+  usual_fallback: Fallback = 0,
 }
 
 // The first month after the budget.

@@ -1,7 +1,9 @@
 // Short ways to build a plan in a test. Every plan here starts in January 2027.
 import time
 import ./contract { Contract, NoticeDays, RenewalDate, Term }
-import ./estate { Amount, App, AppId, Gigabytes, Link, Name, Server, ServerId, Settings, Wave }
+import ./estate {
+  Amount, App, AppId, Fallback, Gigabytes, Link, Name, Server, ServerId, Settings, Wave,
+}
 import ./plan { Plan }
 
 pub const start = 2027 * 12
@@ -20,8 +22,14 @@ pub fn day(days: Days) -> RenewalDate { eve.plus_days(days) else panic("that's a
 // Traffic costs a tenth of a dollar for each gigabyte, and the budget runs for 36 months.
 pub fn blank() -> Plan { Plan(Settings { start, years: 3, gigabyte_price: 0.1 }) }
 
-pub fn add_app(edit plan: Plan, name: Name, hosting: Amount = 0, wave: Wave? = none) -> AppId {
-  id = plan.add_app(App { name, hosting })
+pub fn add_app(
+  edit plan: Plan,
+  name: Name,
+  hosting: Amount = 0,
+  wave: Wave? = none,
+  fallback: Fallback? = none,
+) -> AppId {
+  id = plan.add_app(App { name, hosting, fallback })
   plan.move(id, wave)
   id
 }
@@ -67,6 +75,8 @@ pub type DayOfMonth = Int where 1 <= it <= 31
 pub type Step =
   | host(Which, Cost)
   | wait_until(Which, Which)
+  | keep_copy(Which, Fallback?)
+  | usually_keep(Fallback)
   | server(Cost, List<Which>, renews_after: i8, Term)
   | need_notice(Which, NoticeDays, day: DayOfMonth)
   | link(Which, Which, Gigabytes)
@@ -82,6 +92,10 @@ pub fn build(steps: [Step]) -> Plan {
       :host(app, hosting) => plan.update_app(ids[app], App { ..plan.apps[ids[app]], hosting })
       :wait_until(app, wave) =>
         plan.update_app(ids[app], App { ..plan.apps[ids[app]], ready: start + 3 * wave })
+      :keep_copy(app, fallback) =>
+        plan.update_app(ids[app], App { ..plan.apps[ids[app]], fallback })
+      :usually_keep(usual_fallback) =>
+        plan.change_settings(Settings { ..plan.settings, usual_fallback })
       :server(cost, apps, renews_after, term) => {
         residents = Set.of(apps.map(app => ids[app])).keys()
         add_server(edit plan, "Server", cost, residents, renews_after: renews_after / 4, term: term)

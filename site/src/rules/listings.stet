@@ -29,6 +29,8 @@ pub data AppRow {
   partners: Text,
   ready: Int?,
   wave: Wave?,
+  fallback: Int,
+  has_own_fallback: Bool,
   monthly: Int,
   total: Int,
 }
@@ -62,6 +64,8 @@ pub fn app_rows(plan: Plan) -> List<AppRow> {
     partners: names(plan, plan.group_of(id).filter(other => other != id)),
     ready: app.ready,
     wave: plan.wave_of(id),
+    fallback: plan.fallback_of(id),
+    has_own_fallback: app.fallback is not none,
     monthly: app.hosting,
     total: hosting_total(plan, id),
   })

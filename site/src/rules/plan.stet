@@ -2,7 +2,7 @@
 // change it only through these methods, which all have to keep the claims below true.
 import json { Json }
 import ./calendar { Month }
-import ./estate { App, AppId, Link, LinkId, Server, ServerId, Settings, Wave }
+import ./estate { App, AppId, Fallback, Link, LinkId, Server, ServerId, Settings, Wave }
 
 pub type Plan {
   pub readonly settings: Settings,
@@ -78,6 +78,26 @@ pub fn Plan.has_moved(self, id: AppId, month: Int) -> Bool {
   claim result == (@wave_of(id) is some(wave) and month >= @settings.start + 3 * wave)
 
   @move_month(id) is some(moves) and moves <= month
+}
+
+pub fn Plan.fallback_of(self, id: AppId) -> Fallback {
+  claim result
+    == if @apps.get(id) is some(app) and app.fallback is some(own) {
+      own
+    } else {
+      @settings.usual_fallback
+    }
+
+  @apps.get(id)?.fallback else @settings.usual_fallback
+}
+
+// An application leaves its old servers on the first day of this month, when its fallback ends.
+pub fn Plan.leave_month(self, id: AppId) -> Month? { (try @move_month(id)) + @fallback_of(id) }
+
+pub fn Plan.has_left(self, id: AppId, month: Int) -> Bool {
+  claim result == @has_moved(id, month - @fallback_of(id))
+
+  @leave_month(id) is some(leaves) and leaves <= month
 }
 
 pub fn Plan.are_inseparable(self, a: AppId, b: AppId) -> Bool {

@@ -1,14 +1,15 @@
 // Finds the few applications that keep a server alive after the rest have left it.
-import ./cards { cards_of }
+import ./calendar { Month }
+import ./cards { cards_of, fallback_on }
 import ./charges { never_month, switch_off }
-import ./estate { AppId, ServerId, Wave }
+import ./estate { AppId, ServerId }
 import ./plan { Plan }
 
 pub data Stragglers {
   key server: ServerId,
   apps: List<AppId>,
-  others_gone: Wave,  // The wave in which the last of the server's other applications leaves.
-  months: Int,        // How many more months of the budget the server runs for their sake.
+  others_gone: Month,  // The month in which the last of the server's other applications leaves.
+  months: Int,         // How many more months of the budget the server runs for their sake.
   cost: Int,
 }
 
@@ -19,22 +20,23 @@ pub fn find_stragglers(plan: Plan) -> List<Stragglers> {
 
 // Of two sets that cost the same, this picks the smaller, since the rest aren't to blame.
 fn worst_on(plan: Plan, id: ServerId) -> Stragglers? {
-  waves = plan.servers[id].apps.filter_map(app => plan.wave_of(app))
-  waves
-    .filter_map(wave => left_after(plan, id, wave))
+  server = plan.servers[id]
+  cards_of(plan, server.apps)
+    .filter_map(
+      card => left_after(plan, id, (try plan.move_month(card.id)) + fallback_on(plan, server, card))
+    )
     .max_by(found => (found.cost, found.others_gone))
 }
 
-// Those that are still on a server after this wave are stragglers if they make it cost more, and
-// are no more than half of its cards.
-fn left_after(plan: Plan, id: ServerId, wave: Wave) -> Stragglers? {
+// Those that are still on a server after this month's leavers are stragglers if they make it cost
+// more, and are no more than half of its cards.
+fn left_after(plan: Plan, id: ServerId, month: Month) -> Stragglers? {
   server = plan.servers[id]
-  month = plan.settings.month_of_wave(wave)
-  apps = server.apps.filter(app => not plan.has_moved(app, month))
+  apps = server.apps.filter(app => not plan.has_left(app, month))
   if cards_of(plan, apps).size * 2 > cards_of(plan, server.apps).size { return none }
 
   runs_until = min(switch_off(plan, server) else never_month, plan.settings.end())
   months = runs_until - server.contract.first_exit(month)
   if months <= 0 or server.cost == 0 { return none }
-  Stragglers { server: id, apps, others_gone: wave, months, cost: months * server.cost }
+  Stragglers { server: id, apps, others_gone: month, months, cost: months * server.cost }
 }

@@ -1,13 +1,25 @@
-import ./fixtures { Step, add_app, add_server, blank, build }
+import ./charges { emptied_in }
+import ./estate { App, Fallback, Wave }
+import ./fixtures { Step, add_app, add_server, blank, build, set_notice, start }
 import ./totals { server_total }
 
 // One server of $100 a month, which renews yearly from month 7, with an application in each wave
 // given.
-fn stragglers_among(waves: [Wave?]) -> List<(List<Text>, Int)> {
+fn one_server(waves: [Wave?]) -> Plan {
   var plan = blank(), apps = List<AppId>()
   for i, wave in waves { apps.push(add_app(edit plan, "{i}", wave: wave)) }
   add_server(edit plan, "S", 100, apps, renews_after: 7, term: 12)
+  plan
+}
+
+fn stragglers_in(plan: Plan) -> List<(List<Text>, Int)> {
   find_stragglers(plan).map(found => (found.apps.map(id => plan.name_of(id)), found.cost))
+}
+
+fn stragglers_among(waves: [Wave?]) -> List<(List<Text>, Int)> { stragglers_in(one_server(waves)) }
+
+fn set_fallback(edit plan: Plan, id: AppId, fallback: Fallback) {
+  plan.update_app(id, App { ..plan.apps[id], fallback })
 }
 
 test "an application that misses the renewal is a straggler, and one that makes it isn't" {
@@ -29,12 +41,50 @@ test "there are no stragglers until half have left" {
   expect stragglers_among([none]).is_empty() and stragglers_among([]).is_empty()
 }
 
+test "a long fallback makes a straggler of one that moves with the rest, or before them" {
+  var plan = one_server([0, each(0, 2)])
+  set_fallback(edit plan, plan.apps.keys()[0], 7)
+  expect stragglers_in(plan).is_empty()
+  set_fallback(edit plan, plan.apps.keys()[0], 8)
+  expect stragglers_in(plan) == [(["0"], 1200)]
+}
+
+test "one that misses the notice day is a straggler, unless the rest miss it too" {
+  var plan = one_server([1, 1, 2])
+  set_notice(edit plan, 46)
+  expect stragglers_in(plan) == [(["2"], 1200)]
+  set_notice(edit plan, 137)
+  expect stragglers_in(plan).is_empty()
+}
+
+test "a card leaves a server with the last of its applications that's on that server" {
+  var plan = one_server([0, 0, 0])
+  [first, second, other] = plan.apps.keys() else panic("there are three")
+  elsewhere = add_app(edit plan, "Elsewhere", fallback: 12)
+  plan.bind(first, [second, elsewhere], 0)
+  expect stragglers_in(plan).is_empty()
+
+  set_fallback(edit plan, second, 8)
+  expect stragglers_in(plan) == [(["1"], 1200)]
+
+  // The rest are gone when the other card is, so both of these are still there.
+  set_fallback(edit plan, first, 4)
+  set_fallback(edit plan, other, 2)
+  expect stragglers_in(plan) == [(["0", "1"], 1200)]
+  expect find_stragglers(plan)[0].others_gone == start + 2
+}
+
 test "bringing stragglers forward saves just what they're said to cost" (steps: List<Step>) {
   plan = build(steps)
   for found in find_stragglers(plan) {
     var mended = copy plan
-    for id in found.apps { mended.move(id, found.others_gone) }
+    for id in found.apps {
+      mended.move(id, 0)
+      set_fallback(edit mended, id, 0)
+    }
+
     server = plan.servers[found.server]
+    expect emptied_in(mended, server) == found.others_gone
     expect server_total(plan, server) - server_total(mended, server) == found.cost
   }
 }

@@ -25,6 +25,7 @@ const app_columns = [
   column("partners", "Inseparable from", cell_class: "wrap"),
   column("ready", "Ready", searchable: false),
   column("wave", "Wave", searchable: false),
+  column("fallback", "Months of fallback"),
   column("monthly", "New hosting a month"),
   column("total", "In this budget"),
 ]
@@ -86,6 +87,7 @@ pub view AppTable() {
         "partners" => "{row.partners}"
         "ready" => if row.ready is some(month) { {quarter_name(month)} } else { "Any time" }
         "wave" => "{wave_name(row.wave)}"
+        "fallback" => if row.has_own_fallback { "{row.fallback}" } else { "{row.fallback} (usual)" }
         "monthly" => "{money(row.monthly)}"
         else => "{money(row.total)}"
       }

@@ -1,9 +1,10 @@
 // The applications that keep a server alive after the rest have left.
 import locale
+import ../rules/calendar { Month, date_name, first_day, quarter_name }
 import ../rules/stragglers { Stragglers }
 import ../workspace
 import ./server_tag { ServerTag }
-import ./words { money, wave_name }
+import ./words { money }
 
 pub view StragglerList() {
   <section class="panel" id="stragglers">
@@ -32,8 +33,13 @@ view Finding(found: Stragglers) {
     </p>
     <b class="amount danger">{money(found.cost)}</b>
     <small>
-      "The rest leave by {wave_name(found.others_gone)}. "
+      "The rest leave by {leaving_name(found.others_gone)}. "
       "This adds {found.months.with_noun("month", "months")} of its bills."
     </small>
   </li>
+}
+
+// A fallback can end partway through a quarter.
+fn leaving_name(month: Month) -> Text {
+  if month % 3 == 0 { quarter_name(month) } else { date_name(first_day(month)) }
 }

@@ -1,5 +1,5 @@
 import test_tabs { css, open_tab }
-import ../helpers { move_card, open_plan, small_plan }
+import ../helpers { field, move_card, open_plan, small_plan }
 
 with test_tabs
 
@@ -28,4 +28,13 @@ test "the most expensive stragglers come first" {
 
   // Those are 24 months at $34,000, 41 at $18,500 and 48 at $4,300.
   expect tab.texts(css("#stragglers .amount")) == ["$816,000", "$758,500", "$206,400"]
+}
+
+test "when the rest leave partway through a quarter, the day is given" {
+  tab = open_plan(small_plan())
+  tab.click("Settings")
+  tab.type(field("usual_fallback"), "2")
+  tab.click("Save")
+  expect tab.texts(css("#stragglers small"))
+    == ["The rest leave by 1 Jun 2027. This adds 12 months of its bills."]
 }

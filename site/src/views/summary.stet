@@ -24,7 +24,7 @@ pub view Summary() {
     <div
       class="apart"
       id="overlap"
-      data-tip="The part of the total that goes on crossing traffic, and on old servers' room for applications that have already left."
+      data-tip="The part of the total that goes on crossing traffic, and on old servers' room for applications that have already moved."
     >
       <dt>"Running in two places"</dt>
       <dd>{money(@sum.overlap())}</dd>
