@@ -14,6 +14,7 @@
   --old: light-dark(#d98a1f, #d9953b);
   --new: light-dark(#14899a, #3bb3c3);
   --traffic: light-dark(#b5368c, #e670bd);
+  --moves: light-dark(#4a4fb5, #9a9ff0);
 }
 
 html,

@@ -48,8 +48,15 @@ pub view AppForm(id: AppId?) {
     @follows_partners = false
   }
 
-  fn save(name: Name, hosting: Amount, ready: Quarter?, fallback: Fallback?, next: Next) {
-    app = App { name: name.trim(), hosting, ready, fallback }
+  fn save(
+    name: Name,
+    hosting: Amount,
+    ready: Quarter?,
+    fallback: Fallback?,
+    move_cost: Amount?,
+    next: Next,
+  ) {
+    app = App { name: name.trim(), hosting, ready, fallback, move_cost: move_cost else 0 }
     check_name(app.name, id, app_names(@plan))
     its_hosts = read_picker("hosts", @hosts, server_names(@plan))
     its_partners = read_picker("partners", @partners, @others)
@@ -123,6 +130,11 @@ pub view AppForm(id: AppId?) {
         "Months of fallback"
         <input name="fallback" inputmode="numeric" value={@saved?.fallback} autocomplete="off"/>
         <small>"Blank follows the usual, now {@plan.settings.usual_fallback}."</small>
+      </Field>
+      <Field>
+        "Cost of the move"
+        <input name="move_cost" inputmode="numeric" value={@saved?.move_cost} autocomplete="off"/>
+        <small>"Paid once. Blank means none."</small>
       </Field>
     </div>
     for i, warning in @warnings key i { <p class="alert warning" role="status">{warning}</p> }

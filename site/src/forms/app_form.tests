@@ -287,3 +287,22 @@ test "an application's fallback is saved and listed, and follows the usual one i
   tab.click("Save")
   expect rows_of(tab)[0].contains("| Q1 2028 | 0 (usual) |") and total_of(tab) == "$166,250"
 }
+
+test "the cost of a move is saved and listed, has an amount's limits, and is none if it's blank" {
+  tab = open_plan(small_plan())
+  tab.click(role(:tab, "Applications"))
+  tab.click("Edit Archive")
+  tab.type(field("move_cost"), each("-1", "100,000,001"))
+  tab.click("Save")
+  expect tab.texts(css(".field-error")) == ["Enter a whole amount from 0 to 100,000,000."]
+
+  tab.type(field("move_cost"), "3,000")
+  tab.click("Save")
+  expect rows_of(tab)[0].ends_with("| $50 | $3,000 | $4,200") and total_of(tab) == "$169,250"
+  expect tab.texts(css(":is(#moves, #overlap) dt + dd")) == ["$3,000", "$78,500"]
+
+  tab.click("Edit Archive")
+  tab.type(field("move_cost"), "")
+  tab.click("Save")
+  expect rows_of(tab)[0].ends_with("| $50 | $0 | $1,200") and total_of(tab) == "$166,250"
+}

@@ -1,6 +1,6 @@
 // Adds the charges up into a bill for each month.
 import ./calendar { Month }
-import ./charges { hosting_charge, link_charge, server_charge, vacated_charge }
+import ./charges { hosting_charge, link_charge, move_charge, server_charge, vacated_charge }
 import ./estate { AppId }
 import ./plan { Plan }
 
@@ -8,10 +8,11 @@ pub data Bill {
   old_hosting: Int = 0,
   new_hosting: Int = 0,
   traffic: Int = 0,
+  moves: Int = 0,
   vacated: Int = 0,  // The part of `old_hosting` that's for applications which have already moved.
 }
 
-pub fn Bill.total(self) -> Int { @old_hosting + @new_hosting + @traffic }
+pub fn Bill.total(self) -> Int { @old_hosting + @new_hosting + @traffic + @moves }
 
 // What's paid only because the estate is in two places.
 pub fn Bill.overlap(self) -> Int { @vacated + @traffic }
@@ -21,21 +22,25 @@ pub spec fn charged(plan: Plan, month: Month) -> Int {
   plan.servers.values().sum(server => server_charge(plan, server, month))
     + plan.apps.keys().sum(id => hosting_charge(plan, id, month))
     + plan.links.values().sum(link => link_charge(plan, link, month))
+    + plan.apps.keys().sum(id => move_charge(plan, id, month))
 }
 
 pub fn bill(plan: Plan, month: Month) -> Bill {
-  claim result.old_hosting + result.new_hosting + result.traffic == charged(plan, month)
+  claim result.old_hosting + result.new_hosting + result.traffic + result.moves
+    == charged(plan, month)
 
   // No cost is put under another's heading.
   claim result.old_hosting
     == plan.servers.values().sum(server => server_charge(plan, server, month))
   claim result.traffic == plan.links.values().sum(link => link_charge(plan, link, month))
+  claim result.moves == plan.apps.keys().sum(id => move_charge(plan, id, month))
   claim result.vacated == plan.servers.values().sum(server => vacated_charge(plan, server, month))
 
   Bill {
     old_hosting: plan.servers.values().sum(server => server_charge(plan, server, month)),
     new_hosting: plan.apps.keys().sum(id => hosting_charge(plan, id, month)),
     traffic: plan.links.values().sum(link => link_charge(plan, link, month)),
+    moves: plan.apps.keys().sum(id => move_charge(plan, id, month)),
     vacated: plan.servers.values().sum(server => vacated_charge(plan, server, month)),
   }
 }
@@ -69,6 +74,7 @@ pub fn add_up(bills: [Bill]) -> Bill {
     old_hosting: bills.sum(each => each.old_hosting),
     new_hosting: bills.sum(each => each.new_hosting),
     traffic: bills.sum(each => each.traffic),
+    moves: bills.sum(each => each.moves),
     vacated: bills.sum(each => each.vacated),
   }
 }

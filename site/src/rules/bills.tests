@@ -29,6 +29,7 @@ fn live_through(plan: Plan) -> List<Bill> {
     for id, app in plan.apps {
       if plan.wave_of(id) is some(wave) and month == start + 3 * wave {
         moved.add(id)
+        due.moves += app.move_cost
         left_on[id] = the_first_of(month + (app.fallback else plan.settings.usual_fallback))
       }
 

@@ -11,6 +11,7 @@ pub data BudgetRow {
   old_hosting: Int,
   new_hosting: Int,
   traffic: Int,
+  moves: Int,
   total: Int,
   staying: Int,
   saved_so_far: Int,
@@ -24,6 +25,7 @@ pub BudgetRow is csv.Csv {
   old_hosting as "Old hosting"
   new_hosting as "New hosting"
   traffic as "Crossing traffic"
+  moves as "Moves"
   total as "Total"
   staying as "Staying put"
   saved_so_far as "Saved so far"
@@ -57,6 +59,7 @@ fn row(period: Str, bill: Bill, staying: Int, saved_so_far: Int) -> BudgetRow {
     old_hosting: bill.old_hosting,
     new_hosting: bill.new_hosting,
     traffic: bill.traffic,
+    moves: bill.moves,
     total: bill.total(),
     staying,
     saved_so_far,

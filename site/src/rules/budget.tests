@@ -11,6 +11,8 @@ test "the quarters add up to the budget's total, and so do the tables" (steps: L
   expect whole.saved_so_far == quarters[11].saved_so_far
 
   expect whole.old_hosting == server_rows(plan, today).sum(each => each.total)
-  expect whole.new_hosting == app_rows(plan).sum(each => each.total)
+  expect whole.new_hosting + whole.moves == app_rows(plan).sum(each => each.total)
+  expect whole.moves
+    == app_rows(plan).filter(each => each.wave is not none).sum(each => each.move_cost)
   expect whole.traffic == link_rows(plan).sum(each => each.monthly * each.months)
 }

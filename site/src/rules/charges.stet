@@ -84,6 +84,14 @@ pub fn hosting_charge(plan: Plan, id: AppId, month: Month) -> Int {
   if plan.has_moved(id, month) and plan.apps.get(id) is some(app) { app.hosting } else { 0 }
 }
 
+// A move is paid for in its wave's first month.
+pub fn move_charge(plan: Plan, id: AppId, month: Month) -> Int {
+  spec is_moving = plan.has_moved(id, month) and not plan.has_moved(id, month - 1)
+  claim result == if is_moving { plan.apps[id].move_cost } else { 0 }
+
+  if plan.move_month(id) == month and plan.apps.get(id) is some(app) { app.move_cost } else { 0 }
+}
+
 // What a month of this traffic costs while it crosses, to the nearest whole unit.
 pub fn link_price(settings: Settings, link: Link) -> Int {
   claim (result * 10_000 - link.volume * settings.gigabyte_price.units).abs() <= 5000

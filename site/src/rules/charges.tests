@@ -52,3 +52,11 @@ test "a fallback keeps a server on, and inseparable applications each have their
   expect [2, 3, 7, 8].map(it => vacated_charge(plan, plan.servers.values()[0], start + it))
     == [0, 900, 900, 0]
 }
+
+test "a move is charged in its wave's first month, whatever its fallback, and not if it's unscheduled" {
+  var plan = blank()
+  id = add_app(edit plan, "A", wave: 1, fallback: 2, move_cost: 700)
+  expect [2, 3, 4, 5].map(it => move_charge(plan, id, start + it)) == [0, 700, 0, 0]
+  plan.move(id, none)
+  expect plan.settings.months().all(month => move_charge(plan, id, month) == 0)
+}

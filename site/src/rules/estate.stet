@@ -24,6 +24,7 @@ pub data App {
   hosting: Amount,  // The monthly price in the new home.
   ready: Quarter? = none,  // The first quarter that it could move in.
   fallback: Fallback? = none,  // With none of its own, it follows the usual one.
+  move_cost: Amount = 0,  // This is paid once.
 }
 
 // `cost` is the monthly bill. An application may be spread over several servers.

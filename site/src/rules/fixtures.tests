@@ -28,8 +28,9 @@ pub fn add_app(
   hosting: Amount = 0,
   wave: Wave? = none,
   fallback: Fallback? = none,
+  move_cost: Amount = 0,
 ) -> AppId {
-  id = plan.add_app(App { name, hosting, fallback })
+  id = plan.add_app(App { name, hosting, fallback, move_cost })
   plan.move(id, wave)
   id
 }
@@ -76,6 +77,7 @@ pub type Step =
   | host(Which, Cost)
   | wait_until(Which, Which)
   | keep_copy(Which, Fallback?)
+  | price_move(Which, Cost)
   | usually_keep(Fallback)
   | server(Cost, List<Which>, renews_after: i8, Term)
   | need_notice(Which, NoticeDays, day: DayOfMonth)
@@ -94,6 +96,8 @@ pub fn build(steps: [Step]) -> Plan {
         plan.update_app(ids[app], App { ..plan.apps[ids[app]], ready: start + 3 * wave })
       :keep_copy(app, fallback) =>
         plan.update_app(ids[app], App { ..plan.apps[ids[app]], fallback })
+      :price_move(app, move_cost) =>
+        plan.update_app(ids[app], App { ..plan.apps[ids[app]], move_cost })
       :usually_keep(usual_fallback) =>
         plan.change_settings(Settings { ..plan.settings, usual_fallback })
       :server(cost, apps, renews_after, term) => {

@@ -20,13 +20,14 @@ pub fn forecast_of(plan: Plan) -> Forecast {
   claim result.start == plan.settings.start and result.bills == monthly_bills(plan)
   claim result.sum.old_hosting == result.bills.sum(each => each.old_hosting)
   claim result.sum.traffic == result.bills.sum(each => each.traffic)
+  claim result.sum.moves == result.bills.sum(each => each.moves)
   claim result.sum.vacated == result.bills.sum(each => each.vacated)
 
   // These are shown as "Running in two places", and as the saving on staying put.
   claim result.sum.overlap() == result.bills.sum(each => each.vacated + each.traffic)
   claim result.saving() == result.staying.sum() - total_cost(plan)
 
-  // Staying put pays for every server that's in use, and for no new hosting or traffic.
+  // Staying put pays for every server that's in use, and for no new hosting, traffic or moves.
   claim result.staying.size == result.bills.size
   claim every i, month in plan.settings.months() {
     result.staying[i] == plan.servers.values().sum(server => cost_of_staying(server, month))

@@ -7,7 +7,7 @@ import ./contract { RenewalDate }
 import ./estate { AppId, LinkId, ServerId, Wave }
 import ./lifetime { is_taken_as_ended, next_renewal }
 import ./plan { Plan }
-import ./totals { hosting_total, link_total, server_total }
+import ./totals { hosting_total, link_total, move_total, server_total }
 
 pub data ServerRow {
   id: ServerId,
@@ -32,6 +32,7 @@ pub data AppRow {
   fallback: Int,
   has_own_fallback: Bool,
   monthly: Int,
+  move_cost: Int,
   total: Int,
 }
 
@@ -67,7 +68,8 @@ pub fn app_rows(plan: Plan) -> List<AppRow> {
     fallback: plan.fallback_of(id),
     has_own_fallback: app.fallback is not none,
     monthly: app.hosting,
-    total: hosting_total(plan, id),
+    move_cost: app.move_cost,
+    total: hosting_total(plan, id) + move_total(plan, id),
   })
 }
 

@@ -7,7 +7,7 @@ import ./cards {
 import ./charges { hosting_charge, link_charge, long_run, never_month, server_charge, switch_off }
 import ./estate { AppId, Link, Server, Wave }
 import ./plan { Plan }
-import ./totals { hosting_total, link_total, server_total }
+import ./totals { hosting_total, link_total, move_total, server_total }
 
 pub data Move { card: Card, to: Wave }
 
@@ -97,7 +97,7 @@ fn scope_of(plan: Plan, group: [Card]) -> Scope {
 
 fn Scope.cost(self, plan: Plan) -> Int {
   @servers.sum(server => server_total(plan, server))
-    + @apps.sum(id => hosting_total(plan, id))
+    + @apps.sum(id => hosting_total(plan, id) + move_total(plan, id))
     + @links.sum(link => link_total(plan, link))
 }
 

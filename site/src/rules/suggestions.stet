@@ -17,6 +17,7 @@ pub data Suggestion {
   sooner: List<SwitchOff>,  // The servers that it switches off sooner, with their new dates.
   traffic_saved: Int,
   hosting_saved: Int,
+  moves_added: Int,  // The cost of moving those of its cards that weren't scheduled.
 }
 
 // Up to `limit` suggestions, from the one that saves most. No two touch the same card or server.
@@ -158,6 +159,7 @@ fn describe(before: Plan, after: Plan, moves: [Move]) -> Suggestion {
     sooner: switch_offs(after).filter(off => not earlier_offs.has(off)),
     traffic_saved: was.traffic - now.traffic,
     hosting_saved: was.new_hosting - now.new_hosting,
+    moves_added: now.moves - was.moves,
   }
 }
 

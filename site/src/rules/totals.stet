@@ -3,7 +3,7 @@
 import ./bills { charged }
 import ./calendar { Month }
 import ./charges {
-  crossing, hosting_charge, link_charge, link_price, never_month, server_charge, switch_off,
+  crossing, hosting_charge, link_charge, link_price, move_charge, never_month, server_charge, switch_off,
 }
 import ./estate { AppId, Link, Server, Settings }
 import ./plan { Plan }
@@ -39,6 +39,17 @@ pub fn hosting_total(plan: Plan, id: AppId) -> Int {
   price_between(plan.settings, price, plan.move_month(id) else never_month, never_month)
 }
 
+pub fn move_total(plan: Plan, id: AppId) -> Int {
+  claim result == plan.settings.months().sum(month => move_charge(plan, id, month))
+
+  // The budget has a scheduled move exactly once, however late its wave is, and no other.
+  claim result == if plan.wave_of(id) is none { 0 } else { plan.apps[id].move_cost }
+
+  price = plan.apps.get(id)?.move_cost else 0
+  month = plan.move_month(id) else never_month
+  price_between(plan.settings, price, month, month + 1)
+}
+
 pub fn link_total(plan: Plan, link: Link) -> Int {
   claim result == plan.settings.months().sum(month => link_charge(plan, link, month))
 
@@ -52,6 +63,7 @@ pub fn total_cost(plan: Plan) -> Int {
   old_hosting = plan.servers.values().sum(server => server_total(plan, server))
   new_hosting = plan.apps.keys().sum(id => hosting_total(plan, id))
   traffic = plan.links.values().sum(link => link_total(plan, link))
+  moves = plan.apps.keys().sum(id => move_total(plan, id))
 
   spec months = plan.settings.months()
   prove old_hosting
@@ -60,9 +72,10 @@ pub fn total_cost(plan: Plan) -> Int {
     == plan.apps.keys().sum(id => months.sum(month => hosting_charge(plan, id, month)))
   prove traffic
     == plan.links.values().sum(link => months.sum(month => link_charge(plan, link, month)))
+  prove moves == plan.apps.keys().sum(id => months.sum(month => move_charge(plan, id, month)))
   proof by_item_or_by_month(plan)
 
-  old_hosting + new_hosting + traffic
+  old_hosting + new_hosting + traffic + moves
 }
 
 // Adding up each item's months comes to the same as adding up each month's items.
@@ -75,8 +88,9 @@ proof fn by_item_or_by_month(plan: Plan) {
     == servers.sum(server => months.sum(month => server_charge(plan, server, month)))
       + apps.sum(id => months.sum(month => hosting_charge(plan, id, month)))
       + links.sum(link => months.sum(month => link_charge(plan, link, month)))
+      + apps.sum(id => months.sum(month => move_charge(plan, id, month)))
 
-  swap_three_sums(
+  swap_four_sums(
     months,
     servers,
     apps,
@@ -84,11 +98,12 @@ proof fn by_item_or_by_month(plan: Plan) {
     (server, month) => server_charge(plan, server, month),
     (id, month) => hosting_charge(plan, id, month),
     (link, month) => link_charge(plan, link, month),
+    (id, month) => move_charge(plan, id, month),
   )
 }
 
 // This is stated apart from the charges, whose own claims would only slow the search.
-proof fn swap_three_sums<A: Exact, B: Exact, C: Exact>(
+proof fn swap_four_sums<A: Exact, B: Exact, C: Exact>(
   months: [Month],
   xs: [A],
   ys: [B],
@@ -96,17 +111,20 @@ proof fn swap_three_sums<A: Exact, B: Exact, C: Exact>(
   f: fn(A, Month) -> Int,
   g: fn(B, Month) -> Int,
   h: fn(C, Month) -> Int,
+  k: fn(B, Month) -> Int,
 ) {
   claim months.sum(
-    month => xs.sum(x => f(x, month)) + ys.sum(y => g(y, month)) + zs.sum(z => h(z, month))
+    month => xs.sum(x => f(x, month)) + ys.sum(y => g(y, month)) + zs.sum(z => h(z, month)) + ys.sum(y => k(y, month))
   )
     == xs.sum(x => months.sum(month => f(x, month)))
       + ys.sum(y => months.sum(month => g(y, month)))
       + zs.sum(z => months.sum(month => h(z, month)))
+      + ys.sum(y => months.sum(month => k(y, month)))
 
   swap_sums(xs, months, f)
   swap_sums(ys, months, g)
   swap_sums(zs, months, h)
+  swap_sums(ys, months, k)
 }
 
 proof fn swap_sums<T: Exact>(items: [T], months: [Month], charge: fn(T, Month) -> Int) {

@@ -12,6 +12,7 @@ const columns = [
   column("old_hosting", "Old hosting", sortable: false),
   column("new_hosting", "New hosting", sortable: false),
   column("traffic", "Crossing traffic", sortable: false),
+  column("moves", "Moves", sortable: false),
   column("total", "Total", sortable: false),
   column("staying", "Staying put", sortable: false),
   column("saved_so_far", "Saved so far", sortable: false),
@@ -43,6 +44,7 @@ pub view BudgetTable() {
           "old_hosting" => "{money(row.old_hosting)}"
           "new_hosting" => "{money(row.new_hosting)}"
           "traffic" => "{money(row.traffic)}"
+          "moves" => "{money(row.moves)}"
           "total" => <b>{money(row.total)}</b>
           "staying" => "{money(row.staying)}"
           "saved_so_far" => <span

@@ -10,9 +10,9 @@ test "the budget has each quarter's costs, a running saving and a total" {
   tab.click(role(:tab, "Budget"))
   rows = rows_of(tab)
   expect rows.size == 13
-  expect rows[0] == "Q1 2027 | $18,000 | $2,100 | $600 | $20,700 | $18,000 | -$2,700 | "
-  expect rows[6] == "Q3 2028 | $8,000 | $2,850 | $150 | $11,000 | $18,000 | -$10,250 | Granite"
-  expect rows[12] == "Total | $131,000 | $33,000 | $2,250 | $166,250 | $216,000 | $49,750 | "
+  expect rows[0] == "Q1 2027 | $18,000 | $2,100 | $600 | $0 | $20,700 | $18,000 | -$2,700 | "
+  expect rows[6] == "Q3 2028 | $8,000 | $2,850 | $150 | $0 | $11,000 | $18,000 | -$10,250 | Granite"
+  expect rows[12] == "Total | $131,000 | $33,000 | $2,250 | $0 | $166,250 | $216,000 | $49,750 | "
 }
 
 test "the longest budget is shown whole" {
@@ -30,8 +30,8 @@ test "the download has the same figures, as plain numbers" {
   text = tab.downloads()[0].text()
   lines = text.lines()
   expect lines[0]
-    == "Quarter,Old hosting,New hosting,Crossing traffic,Total,Staying put,Saved so far,Switched off"
-  expect lines[7] == `"Q3 2028","8000","2850","150","11000","18000","-10250","Granite"`
+    == "Quarter,Old hosting,New hosting,Crossing traffic,Moves,Total,Staying put,Saved so far,Switched off"
+  expect lines[7] == `"Q3 2028","8000","2850","150","0","11000","18000","-10250","Granite"`
   expect lines.size == 14
 }
 

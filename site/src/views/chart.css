@@ -48,6 +48,7 @@
 .old { background: var(--old) }
 .new { background: var(--new) }
 .traffic { background: var(--traffic) }
+.moves { background: var(--moves) }
 
 .month .staying {
   position: absolute;

@@ -22,6 +22,7 @@ pub view Chart() {
         <li><i class="old"></i>"Old hosting"</li>
         <li><i class="new"></i>"New hosting"</li>
         <li><i class="traffic"></i>"Crossing traffic"</li>
+        <li><i class="moves"></i>"Moves"</li>
         <li><i class="staying-key"></i>"Staying put"</li>
       </ul>
     </header>
@@ -62,12 +63,13 @@ view Month(months: marks, index: Size, bill: Bill, staying: Int) {
     <i class="new" style.height="{height(bill.new_hosting)}%"></i>
     <i class="old" style.height="{height(bill.old_hosting)}%"></i>
     <i class="traffic" style.height="{height(bill.traffic)}%"></i>
+    <i class="moves" style.height="{height(bill.moves)}%"></i>
     <i class="staying" style.bottom="{height(staying)}%"></i>
   </div>
 }
 
 fn describe(month: Int, bill: Bill) -> Text {
-  parts =
-    "{money(bill.old_hosting)} old, {money(bill.new_hosting)} new, {money(bill.traffic)} traffic"
+  hosting = "{money(bill.old_hosting)} old, {money(bill.new_hosting)} new"
+  parts = "{hosting}, {money(bill.traffic)} traffic, {money(bill.moves)} moves"
   "{month_name(month)}: {money(bill.total())} ({parts})"
 }

@@ -1,5 +1,6 @@
 import test_tabs { BrowserTab, css, role, wait }
 import ../helpers { open_plan, small_plan }
+import ../rules/estate { App }
 
 with test_tabs
 
@@ -14,7 +15,7 @@ fn drawn(tab: BrowserTab, month: Int, part: Str) -> F64 {
   value_at(tab, tab.bounding_boxes(css(".month {part}"))[month].y)
 }
 
-test "each month's bar stacks its three costs against the scale" {
+test "each month's bar stacks its monthly costs against the scale" {
   tab = open_plan(small_plan())
   expect tab.texts(css(".grid-line")) == ["$0", "$2K", "$4K", "$6K", "$8K"]
   expect tab.count(css(".month")) == 36
@@ -29,7 +30,7 @@ test "the chart gives its figures in words too" {
   tab = open_plan(small_plan())
   expect tab.texts(css(".notes dd")) == ["$7,000", "$2,000"]
   expect tab.attribute(css(".month:last-child"), "data-tip")
-    == "Dec 2029: $2,000 ($1,000 old, $950 new, $50 traffic)"
+    == "Dec 2029: $2,000 ($1,000 old, $950 new, $50 traffic, $0 moves)"
 }
 
 test "each month's figures can be read with the keyboard" {
@@ -37,8 +38,22 @@ test "each month's figures can be read with the keyboard" {
   tab.focus(css(".month[tabindex='0']"))
   tab.press("right")
   wait(1s)
-  expect tab.texts(role(:tooltip)) == ["Feb 2027: $6,900 ($6,000 old, $700 new, $200 traffic)"]
+  expect tab.texts(role(:tooltip))
+    == ["Feb 2027: $6,900 ($6,000 old, $700 new, $200 traffic, $0 moves)"]
   tab.press("end")
   wait(1s)
-  expect tab.texts(role(:tooltip)) == ["Dec 2029: $2,000 ($1,000 old, $950 new, $50 traffic)"]
+  expect tab.texts(role(:tooltip))
+    == ["Dec 2029: $2,000 ($1,000 old, $950 new, $50 traffic, $0 moves)"]
+}
+
+test "a move's cost goes on top of the traffic, in its wave's first month alone" {
+  var plan = small_plan()
+  payroll = plan.apps.keys()[0]
+  plan.update_app(payroll, App { ..plan.apps[payroll], move_cost: 1000 })
+  tab = open_plan(plan)
+  expect [0, 1].map(month => drawn(tab, month, ".moves")) == [7900.0, 6900.0]
+  expect tab.attribute(css("#month-0"), "data-tip")
+    == "Jan 2027: $7,900 ($6,000 old, $700 new, $200 traffic, $1,000 moves)"
+  expect tab.texts(css(".panel:has(.chart) .legend li"))
+    == ["Old hosting", "New hosting", "Crossing traffic", "Moves", "Staying put"]
 }

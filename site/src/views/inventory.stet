@@ -27,6 +27,7 @@ const app_columns = [
   column("wave", "Wave", searchable: false),
   column("fallback", "Months of fallback"),
   column("monthly", "New hosting a month"),
+  column("move_cost", "Cost of the move"),
   column("total", "In this budget"),
 ]
 
@@ -89,6 +90,7 @@ pub view AppTable() {
         "wave" => "{wave_name(row.wave)}"
         "fallback" => if row.has_own_fallback { "{row.fallback}" } else { "{row.fallback} (usual)" }
         "monthly" => "{money(row.monthly)}"
+        "move_cost" => "{money(row.move_cost)}"
         else => "{money(row.total)}"
       }
     }

@@ -22,11 +22,11 @@ test "the applications are listed with their waves, and add up to the new hostin
   tab = open_plan(small_plan())
   tab.click(role(:tab, "Applications"))
   expect rows_of(tab) == [
-    "Archive | Granite |  | Any time | Q1 2028 | 0 (usual) | $50 | $1,200",
-    "Ledger | Granite |  | Any time | Q2 2027 | 0 (usual) | $200 | $6,600",
-    "Maps | Slate |  | Q3 2027 | Not scheduled | 0 (usual) | $100 | $0",
-    "Payroll | Granite | Pensions | Any time | Q1 2027 | 0 (usual) | $400 | $14,400",
-    "Pensions | Granite | Payroll | Any time | Q1 2027 | 0 (usual) | $300 | $10,800",
+    "Archive | Granite |  | Any time | Q1 2028 | 0 (usual) | $50 | $0 | $1,200",
+    "Ledger | Granite |  | Any time | Q2 2027 | 0 (usual) | $200 | $0 | $6,600",
+    "Maps | Slate |  | Q3 2027 | Not scheduled | 0 (usual) | $100 | $0 | $0",
+    "Payroll | Granite | Pensions | Any time | Q1 2027 | 0 (usual) | $400 | $0 | $14,400",
+    "Pensions | Granite | Payroll | Any time | Q1 2027 | 0 (usual) | $300 | $0 | $10,800",
   ]
 }
 

@@ -120,5 +120,9 @@ fn reasons(suggestion: Suggestion) -> List<Text> {
     if saved < 0 { sentences.push("Adds {money(-saved)} of {kind}.") }
   }
 
+  if suggestion.moves_added > 0 {
+    sentences.push("Adds {money(suggestion.moves_added)} in moves.")
+  }
+
   sentences
 }

@@ -2,6 +2,7 @@ import test_tabs { BrowserTab, becomes_true, css, open_tab, wait }
 import ../helpers {
   board_of, clock_at, clock_on_the_eve, ledger_plan, open_plan, small_plan, total_of,
 }
+import ../rules/estate { App }
 
 with test_tabs
 
@@ -162,4 +163,14 @@ test "the rest of a server's applications are still gathered once one has left" 
   // That's $4,200 more hosting and $1,200 more traffic than if Payroll and Pensions could wait too.
   expect board_of(tab) == ["", "Payroll, Pensions", "", "Ledger, Archive", "Maps", "", ""]
   expect total_of(tab) == "$81,750"
+}
+
+test "a suggestion adds the cost of a move only for a card that wasn't scheduled" {
+  var plan = small_plan()
+  [_, _, _, archive, maps] = plan.apps.keys() else panic("there are five")
+  plan.update_app(archive, App { ..plan.apps[archive], move_cost: 900 })
+  plan.update_app(maps, App { ..plan.apps[maps], move_cost: 4000 })
+  tab = open_plan(plan)
+  expect offers(tab) == ["Move Archive and Maps to Q3 2027", "−$80,200"]
+  expect tab.texts(css("#suggestions small"))[0].ends_with("of new hosting. Adds $4,000 in moves.")
 }

@@ -1,6 +1,6 @@
 .summary {
   display: grid;
-  grid-template-columns: minmax(0, 2.35fr) repeat(5, minmax(max-content, 1fr));
+  grid-template-columns: minmax(0, 2.35fr) repeat(6, minmax(max-content, 1fr));
   gap: 0.9rem 1rem;
   margin: 0;
   padding: 0.85rem 1.1rem;
@@ -53,6 +53,7 @@ dd + dd {
 #old-hosting { --swatch: var(--old) }
 #new-hosting { --swatch: var(--new) }
 #traffic { --swatch: var(--traffic) }
+#moves { --swatch: var(--moves) }
 
 /* The figures before this line add up to the total, and those after it don't. */
 .apart {
@@ -61,15 +62,15 @@ dd + dd {
   border-inline-start: 1px solid var(--border);
 }
 
-@media (width < 75rem) {
-  .summary { grid-template-columns: repeat(5, minmax(0, 1fr)) }
+@media (width < 87.5rem) {
+  .summary { grid-template-columns: repeat(6, minmax(0, 1fr)) }
   .total { grid-column: 1 / -1 }
 }
 
 /* Here the total has a whole row, and the other figures have the least room. */
-@media (52rem <= width < 75rem) {
+@media (52rem <= width < 87.5rem) {
   .total dd + dd { min-height: 0 }
-  dd { font-size: min(1.45rem, 2.2vw) }
+  dd { font-size: min(1.45rem, 1.8vw) }
 }
 
 @media (width < 52rem) {

@@ -21,6 +21,7 @@ pub view Summary() {
     />
     <Part id="new-hosting" label="New hosting" amount={@sum.new_hosting} note="From each move on"/>
     <Part id="traffic" label="Crossing traffic" amount={@sum.traffic} note="Between old and new"/>
+    <Part id="moves" label="Moves" amount={@sum.moves} note="Paid once each"/>
     <div
       class="apart"
       id="overlap"

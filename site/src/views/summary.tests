@@ -10,7 +10,7 @@ test "the figures are those worked out by hand" {
   tab = open_plan(small_plan())
 
   // Granite's vacated room is 3 months at a half, 9 at three quarters and 7 of the whole.
-  expect figures(tab) == ["$166,250", "$131,000", "$33,000", "$2,250", "$78,500", "1 of 2"]
+  expect figures(tab) == ["$166,250", "$131,000", "$33,000", "$2,250", "$0", "$78,500", "1 of 2"]
 
   // It's $18,750 behind when Granite goes in August 2028, and then gains $4,000 a month.
   expect tab.texts(css("#total dd + dd")) == ["$49,750 less than staying put, ahead from Dec 2028"]
@@ -31,7 +31,7 @@ test "a plan that switches nothing off costs more than staying put" {
 
 test "an empty plan costs nothing" {
   tab = open_plan(blank())
-  expect figures(tab) == ["$0", "$0", "$0", "$0", "$0", "0 of 0"]
+  expect figures(tab) == ["$0", "$0", "$0", "$0", "$0", "$0", "0 of 0"]
   expect tab.is_visible("The same as staying put")
 }
 
