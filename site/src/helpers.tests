@@ -122,11 +122,12 @@ pub fn rows_of(tab: BrowserTab) -> List<Text> {
 }
 
 // A large department: 200 applications on 60 servers, with 300 links and a ten-year budget.
+// Nearly all of them have some fallback, notice or move cost.
 pub fn large_plan() -> Plan {
   var plan = blank(), rng = random.new(1), apps = List<AppId>()
   plan.change_settings(Settings { ..plan.settings, wave_count: 12, wave_size: 25, years: 10 })
   for i in 0..200 {
-    apps.push(add_app(edit plan, "App {i}", hosting: rng.below(3000), wave: Wave.of(rng.below(14))))
+    apps.push(add_app(edit plan, "App {i}", hosting: rng.below(3000), wave: Wave.of(rng.below(14)), fallback: i % 13, move_cost: i * 100))
   }
 
   for i in 0..60 {
@@ -138,6 +139,7 @@ pub fn large_plan() -> Plan {
       residents,
       renews_after: rng.below(24),
       term: 12,
+      notice: i * 6,
     )
   }
 

@@ -43,9 +43,9 @@ pub fn is_ready(plan: Plan, apps: [AppId], wave: Wave) -> Bool {
   ready_month(plan, apps) <= plan.settings.month_of_wave(wave)
 }
 
-// How many months after its move the last of a card's applications leaves this server.
-pub fn fallback_on(plan: Plan, server: Server, card: Card) -> Int {
-  card.apps.filter(id => server.apps.has(id)).map(id => plan.fallback_of(id)).max() else 0
+// The longest fallback among those of these applications that are on this server.
+pub fn fallback_on(plan: Plan, server: Server, apps: [AppId]) -> Int {
+  apps.filter(id => server.apps.has(id)).map(id => plan.fallback_of(id)).max() else 0
 }
 
 // The servers that any of these applications runs on.

@@ -25,6 +25,9 @@ pub fn Contract.first_exit(self, month: Month) -> Int {
     not @renews_in(earlier) or month_of(@notice_day(earlier)) < month
   }
 
+  // The search for suggestions asks this so often that counting days would slow it down.
+  if @notice == 0 { return @renewal_from(month) }
+
   soonest = first_day(month).plus_days(@notice) else panic("a plan ends long before 9999")
   month_of(@next_renewal(soonest))
 }

@@ -2,7 +2,7 @@
 // only proposes. suggestions.stet checks each proposal before anyone sees it.
 import time
 import ./cards {
-  Card, all_cards, cards_of, contacts, is_ready, links_of, ready_month, servers_of, wave_load,
+  Card, all_cards, cards_of, contacts, fallback_on, is_ready, links_of, ready_month, servers_of, wave_load,
 }
 import ./charges { hosting_charge, link_charge, long_run, never_month, server_charge, switch_off }
 import ./estate { AppId, Link, Server, Wave }
@@ -29,7 +29,7 @@ pub fn propose(plan: Plan, today: time.Date) -> List<Proposal> {
 
   var trial = copy plan
   proposals = groups_to_try(plan, today)
-      .filter_map(group => best_for(edit trial, group, room)) catch _ {
+      .filter_map(group => best_for(edit trial, group, room, today)) catch _ {
     panic("the search only moves the plan's own cards, to its own waves")
   }
 
@@ -51,15 +51,25 @@ fn groups_to_try(plan: Plan, today: time.Date) -> List<List<Card>> {
     .filter(cards => seen.add(cards.map(card => card.id).sorted()))
 }
 
-// Tries each wave as the group's deadline, both by hurrying the cards that are late for it, and by
-// gathering them all there. `trial` is left as it was found.
-fn best_for(edit trial: Plan, group: [Card], room: [Int]) -> Proposal? {
+// The last wave that each of a group's cards may move in.
+type Deadlines = List<Wave>
+
+// Tries each wave as the whole group's deadline, and then the deadlines of each server that it
+// could empty. It tries each both by hurrying the cards that are late, and by putting off the rest
+// too. `trial` is left as it was found.
+fn best_for(edit trial: Plan, group: [Card], room: [Int], today: time.Date) -> Proposal? {
   scope = scope_of(trial, group)
+  together = List.filled_by(trial.settings.wave_count, wave => List.filled(group.size, Wave(wave)))
+  emptied = scope.servers.filter(server => {
+    server.apps.all(id => scope.apps.has(id) or trial.settings.has_begun(trial.wave_of(id), today))
+  })
+
   var tried = List<Proposal>()
-  for deadline in 0..trial.settings.wave_count {
-    late = group.filter(card => not (card.wave is some(wave) and wave <= deadline))
-    for movers in [late[..], group] {
-      moves = fit(trial, movers, deadline, copy room) else continue
+  for deadlines in together + emptied.flat_map(server => staggered(trial, group, server)) {
+    all = List.filled_by(group.size, i => Due { card: group[i], deadline: deadlines[i] })
+    late = all.filter(due => not (due.card.wave is some(wave) and wave <= due.deadline))
+    for movers in [late[..], all[..]] {
+      moves = fit(trial, movers, copy room) else continue
       saving = try_out(edit trial, moves, scope)
       if saving > 0 { tried.push(Proposal { moves, saving }) }
     }
@@ -68,15 +78,43 @@ fn best_for(edit trial: Plan, group: [Card], room: [Int]) -> Proposal? {
   tried.max_by(proposal => proposal.merit())
 }
 
-// Puts each card in the last wave up to the deadline that has room for it, or returns none if one
+// Cards whose fallbacks differ need different waves to leave a server by the same day. This gives
+// their deadlines for each renewal that they could all make, up to its present switch-off.
+fn staggered(plan: Plan, group: [Card], server: Server) -> List<Deadlines> {
+  residents = group.filter(card => card.apps.any(id => server.apps.has(id)))
+  if Set.of(residents.map(card => fallback_on(plan, server, card.apps))).size < 2 { return [] }
+
+  // The first renewal that each card is in time for, from each wave.
+  exits = group.map(card => {
+    // One that isn't on the server keeps pace with those that it exchanges traffic with.
+    pace = if residents.has(card) { card.apps } else { contacts(plan, card.apps) }
+    fallback = fallback_on(plan, server, pace)
+    List.filled_by(plan.settings.wave_count, wave => {
+      server.contract.first_exit(plan.settings.month_of_wave(wave) + fallback)
+    })
+  })
+
+  off = switch_off(plan, server) else never_month
+  renewals = Set.of(exits.flat_map(by_wave => by_wave.filter(exit => exit <= off)))
+  renewals.keys().filter_map(renewal => {
+    var deadlines = List<Wave>()
+    for by_wave in exits { deadlines.push(try by_wave.find_last_where(exit => exit <= renewal)) }
+    deadlines
+  })
+}
+
+// A card that's to be moved, and the last wave that it may go in.
+data Due { card: read Card, deadline: Wave }
+
+// Puts each card in the last wave up to its deadline that has room for it, or returns none if one
 // doesn't fit. Those that take longest to get ready choose first.
-fn fit(plan: Plan, cards: [Card], deadline: Wave, take room: List<Int>) -> List<Move>? {
-  for card in cards {
+fn fit(plan: Plan, movers: [Due], take room: List<Int>) -> List<Move>? {
+  for Due { card, .. } in movers {
     if card.wave is some(wave) { room[wave] += card.apps.size }
   }
 
   var moves = List<Move>()
-  for card in cards.sorted_by(card => -ready_month(plan, card.apps)) {
+  for Due { card, deadline } in movers.sorted_by(due => -ready_month(plan, due.card.apps)) {
     wave = try room[..=deadline].find_last_where(places => places >= card.apps.size)
     if not is_ready(plan, card.apps, wave) { return none }
     room[wave] -= card.apps.size

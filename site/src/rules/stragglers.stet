@@ -23,7 +23,11 @@ fn worst_on(plan: Plan, id: ServerId) -> Stragglers? {
   server = plan.servers[id]
   cards_of(plan, server.apps)
     .filter_map(
-      card => left_after(plan, id, (try plan.move_month(card.id)) + fallback_on(plan, server, card))
+      card => left_after(
+        plan,
+        id,
+        (try plan.move_month(card.id)) + fallback_on(plan, server, card.apps),
+      )
     )
     .max_by(found => (found.cost, found.others_gone))
 }

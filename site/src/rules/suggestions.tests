@@ -1,6 +1,9 @@
 import ./cards { all_cards }
-import ./estate { App, Settings }
-import ./fixtures { Days, Step, add_app, add_link, add_server, blank, build, day, eve, start }
+import ./contract { NoticeDays, Term }
+import ./estate { App, Fallback, Settings }
+import ./fixtures {
+  Cost, Days, Step, Which, add_app, add_link, add_server, blank, build, day, eve, start,
+}
 import ./forecast { forecast_of }
 
 fn moves_of(suggestion: Suggestion) -> List<Text> {
@@ -23,6 +26,79 @@ test "a server that's too big for one wave is emptied over several" {
   add_server(edit plan, "S", 100, apps, renews_after: 7, term: 12)
   plan.change_settings(Settings { ..plan.settings, wave_size: 2 })
   expect moves_of(suggest(plan, eve, 4)[0]) == ["C to 1", "A to 2", "B to 2"]
+}
+
+test "a suggestion leaves time for the fallback and the notice" {
+  (fallback, notice, wave) = each((1, 14, 2), (2, 14, 1), (1, 15, 1), (4, 15, 0))
+  var plan = blank()
+  apps = [add_app(edit plan, "A", hosting: 10, fallback: fallback)]
+  add_server(edit plan, "S", 100, apps, renews_after: 7, term: 36, notice: notice)
+  expect suggest(plan, eve, 4).map(each => moves_of(each)) == [["A to {wave}"]]
+}
+
+// S renews in month 13, and not again in the budget. A has to move at once to be off it by then,
+// and B isn't ready to.
+fn long_and_late() -> Plan {
+  var plan = blank()
+  a = add_app(edit plan, "A", hosting: 10, fallback: 12)
+  b = plan.add_app(App { name: "B", hosting: 10, ready: start + 6 })
+  add_server(edit plan, "S", 100, [a, b], renews_after: 13, term: 36)
+  plan
+}
+
+test "applications with different fallbacks each get the last wave that's early enough" {
+  expect suggest(long_and_late(), eve, 4).map(each => moves_of(each)) == [["A to 0", "B to 4"]]
+}
+
+test "a partner's fallback on another server doesn't hurry a card" {
+  var plan = long_and_late()
+  plan.bind(add_app(edit plan, "C", fallback: 12), [plan.apps.keys()[1]], none)
+  expect suggest(plan, eve, 4).map(each => moves_of(each)) == [["A to 0", "B + C to 4"]]
+}
+
+test "one that has to move early takes along those that it exchanges traffic with" {
+  var plan = long_and_late()
+  add_link(edit plan, plan.apps.keys()[0], add_app(edit plan, "C", hosting: 10), 5000)
+  expect suggest(plan, eve, 4).map(each => moves_of(each)) == [["A to 0", "C to 0", "B to 4"]]
+}
+
+type Resident { hosting: Cost, fallback: Fallback, ready: Which, move_cost: Cost }
+
+test "for a server on its own, Apply all ends as cheap as the best of all schedules" (
+  residents: (Resident, Resident, Resident),
+  contract: (i8, Term, NoticeDays),
+) {
+  var plan = blank()
+  apps = [residents.0, residents.1, residents.2].map(it => plan.add_app(App {
+    name: "App",
+    hosting: it.hosting,
+    ready: start + 3 * it.ready,
+    fallback: it.fallback,
+    move_cost: it.move_cost,
+  }))
+
+  (renews_after, term, notice) = contract
+  add_server(
+    edit plan,
+    "S",
+    20_000,
+    apps,
+    renews_after: renews_after / 4,
+    term: term,
+    notice: notice,
+  )
+
+  var cheapest = total_cost(plan), trial = copy plan
+  for schedule in 0..6 * 6 * 6 {
+    waves = [schedule % 6, schedule / 6 % 6, schedule / 36]
+    for i, id in apps { trial.move(id, waves[i]) }
+    if every i in 0..3 { is_ready(trial, [apps[i]], waves[i]) } {
+      cheapest = min(cheapest, total_cost(trial))
+    }
+  }
+
+  while follow_best(plan, eve) is some(better) { plan = better }
+  expect total_cost(plan) == cheapest
 }
 
 test "two that exchange a lot of traffic are brought into one wave" {
