@@ -31,7 +31,7 @@ test "someone can go from a blank plan to a server that's switched off" {
 test "every tab fits a phone" {
   tab = open_tab("/")
   tab.resize(360, 740)
-  for name in ["Board", "Servers", "Applications", "Traffic", "Budget"] {
+  for name in ["Board", "Servers", "Applications", "Traffic", "Budget", "Notices"] {
     tab.click(role(:tab, name))
     expect not tab.overflows_horizontally(css("html"))
   }
@@ -41,7 +41,7 @@ test "nothing is told only to a mouse" {
   // These tips repeat what the settings, the timeline, the board and the page's foot have in words.
   said_elsewhere = ".load, .ending, .stretch, .price, #overlap"
   tab = open_tab("/")
-  for name in ["Board", "Servers", "Applications", "Traffic", "Budget"] {
+  for name in ["Board", "Servers", "Applications", "Traffic", "Budget", "Notices"] {
     tab.click(role(:tab, name))
     expect tab.count(css("[data-tip]")) > 0
     expect tab.count(css("[data-tip]:not(button, [tabindex], {said_elsewhere})")) == 0

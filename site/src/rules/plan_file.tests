@@ -2,6 +2,7 @@ import ./budget { budget_rows }
 import ./cards { all_cards }
 import ./fixtures { add_app, add_link, add_server, blank, today }
 import ./listings { app_rows, link_rows, server_rows }
+import ./notices { notices }
 import ./stragglers { find_stragglers }
 import ./suggestions { suggest }
 
@@ -35,7 +36,7 @@ test "whatever number is put anywhere in a file, it's refused or it can be worke
     opened += 1
     expect budget_rows(plan).size > 12 and all_cards(plan).sum(card => card.apps.size) == 3
     _ = (suggest(plan, today, 4), find_stragglers(plan))
-    _ = (server_rows(plan, today), app_rows(plan), link_rows(plan))
+    _ = (server_rows(plan, today), app_rows(plan), link_rows(plan), notices(plan, today))
     added = add_app(edit plan, "New")
     plan.bind(added, plan.apps.keys(), 0)
     expect all_cards(plan).size == 1

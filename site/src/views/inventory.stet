@@ -131,7 +131,7 @@ view Listing<T: Fields + Owned + Copy>(
   </section>
 }
 
-view Opener(name: Str, subject: editor.Subject) {
+pub view Opener(name: Str, subject: editor.Subject) {
   <button class="link row-link" aria-label="Edit {name}" on.click={editor.open(subject)}>
     {name}
   </button>

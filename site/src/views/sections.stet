@@ -4,6 +4,7 @@ import ../workspace
 import ./add_buttons { AddButtons }
 import ./budget_table { BudgetTable }
 import ./inventory { AppTable, LinkTable, ServerTable }
+import ./notice_table { NoticeTable }
 import ./overview { Overview }
 
 table Section | label: Str {
@@ -12,6 +13,7 @@ table Section | label: Str {
   apps        | "Applications"
   traffic     | "Traffic"
   budget      | "Budget"
+  notices     | "Notices"
 }
 
 pub view Sections() {
@@ -41,6 +43,7 @@ pub view Sections() {
       :apps => <AppTable/>
       :traffic => <LinkTable/>
       :budget => <BudgetTable/>
+      :notices => <NoticeTable/>
     }
   </tabs.Panel>
 }
