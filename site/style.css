@@ -33,7 +33,7 @@ body {
 .panel {
   /* The room on each side of a time axis, so that the timeline and the chart line up. */
   --axis-before: 11rem;
-  --axis-after: 7rem;
+  --axis-after: 8.75rem;
 
   display: grid;
   grid-template-columns: minmax(0, 1fr);

@@ -6,28 +6,50 @@ import ./contract { RenewalDate }
 import ./estate { Server }
 import ./plan { Plan }
 
-// Some months in which the server is paid for, and has the same number of applications on it.
-pub data Stretch { key from: Int, months: Int, remaining: Int }
+// Some months in which the server is paid for, and has the same applications on it.
+pub data Stretch {
+  key from: Int,
+  months: Int,
+  in_use: Int,       // Those that haven't moved.
+  in_fallback: Int,  // Those that have, and whose old copy is still kept.
+}
+
+// A day on which the contract has to be signed again, or by which notice has to be given.
+pub data Mark { date: time.Date, kind: MarkKind }
+pub type MarkKind = renewal | notice
 
 pub data Lifetime {
   stretches: List<Stretch>,
-  renewals: List<Int>,  // The months in which the contract has to be signed again.
+  marks: List<Mark>,  // In order of time.
   off: Int?,
 }
 
 pub fn lifetime_of(plan: Plan, server: Server) -> Lifetime {
   off = switch_off(plan, server)
-  var life = Lifetime { stretches: [], renewals: [], off }
+  var life = Lifetime { stretches: [], marks: [], off }
   for month in plan.settings.months() {
     if off is some(end) and end <= month { break }
-    if server.contract.renews_in(month) { life.renewals.push(month) }
+    if server.contract.renews_in(month) {
+      life.marks.push(Mark { date: server.contract.date_in(month), kind: :renewal })
+    }
 
-    remaining = server.apps.count(id => not plan.has_moved(id, month))
-    if life.stretches.last()?.remaining != remaining {
-      life.stretches.push(Stretch { from: month, months: 0, remaining })
+    in_use = server.apps.count(id => not plan.has_moved(id, month))
+    in_fallback =
+      server.apps.count(id => plan.has_moved(id, month) and not plan.has_left(id, month))
+    if life.stretches.last().map(last => (last.in_use, last.in_fallback)) != (in_use, in_fallback) {
+      life.stretches.push(Stretch { from: month, months: 0, in_use, in_fallback })
     }
 
     life.stretches[life.stretches.size - 1].months += 1
+  }
+
+  // Notice that's longer than the term is due before some of the renewals.
+  if off is some(end) {
+    date = server.contract.notice_day(end)
+    if plan.settings.start <= month_of(date) < plan.settings.end() {
+      life.marks.push(Mark { date, kind: :notice })
+      life.marks.sort_by(mark => mark.date)
+    }
   }
 
   life

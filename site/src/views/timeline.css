@@ -47,12 +47,13 @@
   position: absolute;
   inset-block: 0.35rem;
   display: flex;
-  align-items: end;
+  flex-direction: column;
+  justify-content: end;
 }
 
-.stretch .in-use { width: 100% }
-
 .in-use { background: var(--old) }
+
+.fallback { background: light-dark(#7d4a0b, #f5dcb0) }
 
 .vacated {
   background: repeating-linear-gradient(
@@ -78,17 +79,43 @@
   outline: 1px solid var(--card);
 }
 
-.renewal:focus-visible {
+/* This is on the bar's lower edge, so that it never covers a renewal in the same month. */
+.notice-day,
+.legend .notice-key {
+  width: 9px;
+  height: 9px;
+  border-radius: 50%;
+  background: var(--success);
+}
+
+.notice-day {
+  position: absolute;
+  bottom: 0.35rem;
+  translate: -50% 50%;
+  outline: 1px solid var(--card);
+}
+
+:is(.renewal, .notice-day):focus-visible {
   outline: 2px solid var(--new);
   outline-offset: 2px;
+}
+
+.outcome {
+  line-height: 1.15;
+  text-align: right;
+  white-space: nowrap;
+}
+
+.outcome small {
+  display: block;
+  color: var(--muted-foreground);
+  font-size: 0.78rem;
 }
 
 .fate {
   margin: 0;
   font-size: 0.9rem;
   font-weight: 600;
-  text-align: right;
-  white-space: nowrap;
 }
 
 .off { color: var(--success) }
@@ -98,11 +125,6 @@
   .lane { grid-template-columns: minmax(0, 1fr) auto }
   .server { margin-top: 0.4rem }
   .label { justify-content: start }
-  .renewal:focus-visible {
-  outline: 2px solid var(--new);
-  outline-offset: 2px;
-}
-
-.fate { grid-area: 1 / 2 }
+  .outcome { grid-area: 1 / 2 }
   .track, .axis > :global(*) { grid-column: 1 / -1 }
 }

@@ -3,7 +3,7 @@
 import icons { Icon }
 import ../editor
 import ../moving
-import ../rules/calendar { date_name, month_name }
+import ../rules/calendar { date_name, month_name, month_of }
 import ../rules/estate { Server, ServerId }
 import ../rules/lifetime { Lifetime, Stretch, is_taken_as_ended, lifetime_of }
 import ../workspace
@@ -17,8 +17,10 @@ pub view Timeline() {
       <h2>"When each server can be switched off"</h2>
       <ul class="legend">
         <li><i class="in-use"></i>"In use"</li>
+        <li><i class="fallback"></i>"Fallback"</li>
         <li><i class="vacated"></i>"Vacated, but paid for"</li>
         <li><i class="renewal-key"></i>"Contract renews"</li>
+        <li><i class="notice-key"></i>"Notice day"</li>
       </ul>
     </header>
     if moving.shown.servers.is_empty() {
@@ -34,7 +36,7 @@ pub view Timeline() {
 
 view Lane(id: ServerId, server: Server) {
   live life = lifetime_of(moving.shown, server)
-  live renewals = marks("renewal-{Int(id)}", @life.renewals.size)
+  live days = marks("day-{Int(id)}", @life.marks.size)
 
   <div class="lane server">
     <div class="label">
@@ -49,37 +51,50 @@ view Lane(id: ServerId, server: Server) {
         <p class="warning taken-as-ended">{taken_as_ended}</p>
       }
       for stretch in @life.stretches { <Bar stretch={stretch} apps={server.apps.size}/> }
-      for i, month in @life.renewals key month {
-        words = "Renews on {date_name(server.contract.date_in(month))}"
+      for i, mark in @life.marks key i {
+        words = match mark.kind {
+          :renewal => "Renews on {date_name(mark.date)}"
+          :notice => "Give notice by {date_name(mark.date)}"
+        }
+
         <i
-          class="renewal"
-          id={@renewals.id(i)}
-          style.left="{percent_to(month)}%"
+          class.renewal={mark.kind == :renewal}
+          class.notice-day={mark.kind == :notice}
+          id={@days.id(i)}
+          style.left="{percent_to(month_of(mark.date))}%"
           role="img"
           aria-label={words}
           data-tip={words}
-          tabindex={@renewals.tabindex(i)}
-          on.keydown={@renewals.press(i, event)}
+          tabindex={@days.tabindex(i)}
+          on.keydown={@days.press(i, event)}
         ></i>
       }
     </div>
-    if @life.off is some(month) {
-      <p class="fate off">
-        <Icon name={icons.power}/>" {date_name(server.contract.date_in(month))}"
-      </p>
-    } else {
-      <p class="fate on">"Never emptied"</p>
-    }
+    <div class="outcome">
+      if @life.off is some(month) {
+        <p class="fate off">
+          <Icon name={icons.power}/>" {date_name(server.contract.date_in(month))}"
+        </p>
+        // The notice day may be outside the budget, where it can't be marked.
+        <small>"Notice by {date_name(server.contract.notice_day(month))}"</small>
+      } else {
+        <p class="fate on">"Never emptied"</p>
+      }
+    </div>
   </div>
 }
 
 view Bar(stretch: Stretch, apps: Int) {
+  live remaining = stretch.in_use + stretch.in_fallback
+  live kept = if stretch.in_fallback > 0 { ", {stretch.in_fallback} as a fallback" } else { "" }
+
   <div
     class="stretch vacated"
     style.left="{percent_to(stretch.from)}%"
     style.width="{percent(stretch.months)}%"
-    data-tip="{stretch.remaining} of {apps} still on it from {month_name(stretch.from)}"
+    data-tip="{@remaining} of {apps} still on it from {month_name(stretch.from)}{@kept}"
   >
-    <div class="in-use" style.height="{stretch.remaining * 100 / max(apps, 1)}%"></div>
+    <div class="fallback" style.height="{stretch.in_fallback * 100 / max(apps, 1)}%"></div>
+    <div class="in-use" style.height="{stretch.in_use * 100 / max(apps, 1)}%"></div>
   </div>
 }

@@ -1,6 +1,6 @@
 import test_tabs { BrowserTab, css, role, wait }
 import ../helpers { carry, clock_at, open_plan, slate_plan, small_plan }
-import ../rules/fixtures { add_app, blank }
+import ../rules/fixtures { add_app, add_server, blank, set_notice }
 
 with test_tabs
 
@@ -109,4 +109,58 @@ test "the warning fits a phone" {
   (words, panel) =
     (tab.bounding_box(css(".warning")), tab.bounding_box(css(".panel:has(.warning) > header")))
   expect words.x + words.width <= panel.x + panel.width
+}
+
+test "a fallback is drawn apart from use and vacancy, until its last month" {
+  var plan = blank()
+  apps = [
+    add_app(edit plan, "A", wave: 0, fallback: 4),
+    add_app(edit plan, "B", wave: 0),
+    add_app(edit plan, "C", wave: 1, fallback: 2),
+    add_app(edit plan, "D", wave: 1, fallback: 2),
+  ]
+  add_server(edit plan, "Oak", 10, apps, renews_after: 7, term: 12)
+  tab = open_plan(plan)
+  expect months_drawn(tab, ".stretch") == [(0.0, 3.0), (3.0, 1.0), (4.0, 1.0), (5.0, 2.0)]
+
+  full = tab.bounding_boxes(css(".stretch"))[0].height
+  [in_use, fallback] = [".in-use", ".fallback"].map(part => {
+    tab.bounding_boxes(css(".stretch {part}"))
+      .map(box => (box.height * 4.0 / full).round())
+      .filter(height => height > 0.0)
+  }) else panic("there are two")
+
+  expect in_use == [2.0] and fallback == [1.0, 3.0, 2.0]
+  expect tab.attribute(css(".stretch:first-of-type"), "data-tip")
+    == "3 of 4 still on it from Jan 2027, 1 as a fallback"
+}
+
+test "each switch-off's notice day is marked, and follows a card that's carried" {
+  var plan = small_plan()
+  set_notice(edit plan, 30)
+  tab = open_plan(plan)
+  expect months_drawn(tab, ".notice-day").map(mark => mark.0) == [18.0]
+  expect tab.texts(css(".outcome small")) == ["Notice by 16 Jul 2028"]
+  carry(tab, "Archive", -2)
+  expect months_drawn(tab, ".notice-day").map(mark => mark.0) == [6.0]
+  expect tab.attribute(css(".notice-day"), "data-tip") == "Give notice by 16 Jul 2027"
+}
+
+test "the keyboard comes to a notice day in its place among the renewals" {
+  var plan = blank()
+  add_server(edit plan, "Oak", 10, [add_app(edit plan, "A", wave: 0, fallback: 1)], notice: 40)
+  tab = open_plan(plan)
+  tab.press_in("Edit Oak", "tab")
+  for words in ["Renews on 15 Jan 2027", "Give notice by 3 Feb 2027", "Renews on 15 Feb 2027"] {
+    expect tab.attribute(css(".track :focus"), "aria-label") == words
+    tab.press("right")
+  }
+}
+
+test "a notice day that's outside the budget is given in words alone" {
+  (renews_after, words) = each((3, "Notice by 16 Mar 2027"), (40, "Notice by 15 Apr 2030"))
+  var plan = slate_plan(renews_after)
+  set_notice(edit plan, 30)
+  tab = open_plan(plan)
+  expect tab.texts(css(".outcome small")) == [words] and tab.count(css(".notice-day")) == 0
 }
