@@ -48,12 +48,28 @@ pub view Method() {
         </dd>
       </div>
       <div>
+        <dt>"Fallback"</dt>
+        <dd>
+          "After a move, the old copy is kept for the application's months of fallback, or for the "
+          "usual fallback in Settings if those are blank. Only then does it leave its old servers. "
+          "Inseparable applications each keep their own. New hosting and traffic don't wait for it."
+        </dd>
+      </div>
+      <div>
         <dt>"Old servers"</dt>
         <dd>
           "A server is billed in full, a month in advance, however little is left on it. It's "
-          "switched off at the first renewal on or after the day that its last application leaves. "
-          "Any earlier renewal commits it to another whole term. "
+          "switched off at the first renewal whose notice day is on or after the day that its last "
+          "application leaves. Any earlier renewal commits it to another whole term. "
           "One that has no applications ends on the renewal date that was entered."
+        </dd>
+      </div>
+      <div>
+        <dt>"Notice"</dt>
+        <dd>
+          "A renewal's notice day is the server's days of notice before it, in calendar days. "
+          "Notice is only given once a server is empty. The Notices tab lists the days to give it "
+          "by, and once one has passed, the figures take it as given."
         </dd>
       </div>
       <div>
@@ -64,23 +80,34 @@ pub view Method() {
         </dd>
       </div>
       <div>
+        <dt>"Moves"</dt>
+        <dd>
+          "The cost of a move is charged once, in its wave's first month, and not at all while it's "
+          "unscheduled. It counts in the total and in “ahead from”, but not in “Staying put” or "
+          "“Running in two places”."
+        </dd>
+      </div>
+      <div>
         <dt>"Running in two places"</dt>
         <dd>
           "This is crossing traffic, plus the share of each server's bill that belongs to "
-          "applications which have already left. It's part of the total, and not on top of it."
+          "applications which have already moved, even during their fallback. "
+          "It's part of the total, and not on top of it."
         </dd>
       </div>
       <div>
         <dt>"Stragglers"</dt>
         <dd>
           "Once at least half of a server's cards have left, the rest are stragglers "
-          "if they make it miss a renewal."
+          "if they make it miss a notice day. A card leaves when its last application there does, "
+          "so a long fallback can make one."
         </dd>
       </div>
       <div>
         <dt>"Suggested moves"</dt>
         <dd>
           "Each lowers the total, fits in its wave, and waits until its applications are ready. "
+          "Its saving allows for fallback, notice and the cost of the moves. "
           "None moves a card into or out of a quarter that has begun, keeps a server on longer, "
           "or raises the monthly bill for good. "
           "They don't always lead to the cheapest plan there is."

@@ -26,8 +26,8 @@ test "the most expensive stragglers come first" {
     "Room bookings keeps Quartz on for good",
   ]
 
-  // Those are 24 months at $34,000, 41 at $18,500 and 48 at $4,300.
-  expect tab.texts(css("#stragglers .amount")) == ["$816,000", "$758,500", "$206,400"]
+  // Those are 24 months at $34,000, 41 at $18,500 and 45 at $4,300.
+  expect tab.texts(css("#stragglers .amount")) == ["$816,000", "$758,500", "$193,500"]
 }
 
 test "when the rest leave partway through a quarter, the day is given" {

@@ -40,8 +40,8 @@ test "the example's stragglers get plain moves, and its unscheduled pair goes to
   expect tab.texts(css("#suggestions li p")) == [
     "Move Microfiche index to Q1 2028",
     "Move Fleet bookings to Q4 2027",
-    "Move Room bookings to Q2 2027",
-    "Move Case files and Records archive to Q3 2028",
+    "Move Room bookings to Q3 2027",
+    "Move Case files and Records archive to Q2 2028",
   ]
   expect tab.texts(css("#suggestions small"))[0]
     == "Joins Payroll + Pensions. Switches off Granite on 15 Feb 2028. Adds $1,500 of new hosting."

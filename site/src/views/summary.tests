@@ -41,7 +41,7 @@ test "the example's two dates can be read in full once every suggestion is appli
   tab.click("Apply all")
   wait(1s)
   expect tab.texts(css(":is(#total, #servers-off) dd + dd"))
-    == ["$1,704,140 less than staying put, ahead from Dec 2027", "The last on 15 Aug 2028"]
+    == ["$1,453,040 less than staying put, ahead from Aug 2028", "The last on 15 Aug 2028"]
   expect not tab.overflows_horizontally(css(".summary dd"))
 }
 

@@ -1,0 +1,33 @@
+import ./calendar { first_day }
+import ./charges { switch_off }
+import ./fixtures { set_notice, start, today }
+import ./forecast { forecast_of }
+import ./stragglers { find_stragglers }
+import ./suggestions { follow_best }
+
+test "whenever it starts, the example costs more than staying, until every server is emptied" {
+  first = start + 3 * each(1..=8)
+  var plan = example(first)
+  expect forecast_of(plan).saving() < 0 and find_stragglers(plan).size == 3
+  while follow_best(plan, first_day(first - 1)) is some(better) { plan = better }
+  expect forecast_of(plan).saving() > 0
+  expect plan.servers.all((_, server) => switch_off(plan, server) is not none)
+}
+
+test "without fallback, notice or move costs it saves what it did, and 60 days' notice undoes that" {
+  var plan = example(start + 3)
+  set_notice(edit plan, 0)
+  for id, app in copy plan.apps {
+    plan.update_app(id, App { ..app, fallback: none, move_cost: 0 })
+  }
+
+  while follow_best(plan, today) is some(better) { plan = better }
+  expect forecast_of(plan).saving() == 1_704_140
+
+  var with_notice = copy plan
+  set_notice(edit with_notice, 60)
+  expect forecast_of(with_notice).saving() == 154_040
+  for id, server in plan.servers {
+    expect switch_off(with_notice, with_notice.servers[id]) != switch_off(plan, server)
+  }
+}
