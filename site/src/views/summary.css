@@ -1,23 +1,38 @@
 .summary {
+  /* The room that the total has, and each other figure. */
+  --total-width: 17cqi;
+  --figure-width: 11cqi;
+
+  container-type: inline-size;
   display: grid;
   grid-template-columns: minmax(0, 2.35fr) repeat(6, minmax(max-content, 1fr));
-  gap: 0.9rem 1rem;
+  gap: 0 1rem;
   margin: 0;
-  padding: 0.85rem 1.1rem;
+  padding: 0.4rem 1.1rem;
   border: 1px solid var(--border);
   border-radius: var(--radius);
   background: var(--card);
 }
 
+/* Neighbors share their rows, so a label that wraps doesn't leave its figure lower than theirs. */
+.summary > div {
+  display: grid;
+  grid-row: span 3;
+  grid-template: subgrid / minmax(0, 1fr);
+  margin-block: 0.45rem;
+}
+
 dt {
+  align-self: end;
   color: var(--muted-foreground);
   font-size: 0.9rem;
   font-weight: 500;
 }
 
+/* A long figure gets smaller before it would wrap. A character is about 0.6 em wide. */
 dd {
   margin: 0;
-  font-size: 1.45rem;
+  font-size: min(var(--largest, 1.45rem), var(--figure-width) / var(--figure-length) / 0.6);
   font-weight: 650;
   line-height: 2.2rem;
   letter-spacing: -0.01em;
@@ -32,7 +47,7 @@ dd + dd {
   letter-spacing: 0;
 }
 
-.total dt + dd { font-size: 2.1rem }
+.total { --largest: 2.1rem; --figure-width: var(--total-width) }
 
 /* These change while a card is carried. They keep room to wrap, or they'd push the board down. */
 .total dd + dd,
@@ -62,21 +77,31 @@ dd + dd {
   border-inline-start: 1px solid var(--border);
 }
 
-@media (width < 87.5rem) {
-  .summary { grid-template-columns: repeat(6, minmax(0, 1fr)) }
+@media (width < 75rem) {
+  .summary {
+    --columns: 6;
+    --total-width: 100cqi;
+    --figure-width: calc(100cqi / var(--columns) - 1rem);
+
+    grid-template-columns: repeat(var(--columns), minmax(0, 1fr));
+  }
+
   .total { grid-column: 1 / -1 }
 }
 
-/* Here the total has a whole row, and the other figures have the least room. */
-@media (52rem <= width < 87.5rem) {
+/* Here the total has a whole row, which its small print fits on. */
+@media (52rem <= width < 75rem) {
   .total dd + dd { min-height: 0 }
-  dd { font-size: min(1.45rem, 1.8vw) }
 }
 
 @media (width < 52rem) {
-  .summary { grid-template-columns: repeat(auto-fill, minmax(8.9rem, 1fr)); column-gap: 0.6rem }
-  .apart { margin: 0; padding: 0; border: 0 }
-  dd { font-size: 1.1rem; line-height: 1.6rem }
+  .summary { --columns: 3; --largest: 1.1rem; column-gap: 0.6rem }
+  .apart { margin-inline: 0; padding: 0; border: 0 }
+  dd { line-height: 1.6rem }
   .total dt + dd { line-height: 2.4rem }
   .part dd + dd, .apart dd + dd { display: none }
+}
+
+@media (width < 34rem) {
+  .summary { --columns: 2 }
 }

@@ -7,7 +7,8 @@ import ./words { money }
 pub view Summary() {
   live sum = moving.forecast.sum
 
-  <dl class="summary">
+  // No figure is longer than the total.
+  <dl class="summary" style.--figure-length={money(@sum.total()).char_count()}>
     <div class="total" id="total">
       <dt>"Total over {moving.shown.settings.years} years"</dt>
       <dd>{money(@sum.total())}</dd>

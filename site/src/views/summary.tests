@@ -1,5 +1,6 @@
 import test_tabs { BrowserTab, css, open_tab, wait }
 import ../helpers { carry, move_card, open_plan, small_plan }
+import ../rules/estate { Settings }
 import ../rules/fixtures { add_app, add_server, blank }
 
 with test_tabs
@@ -47,7 +48,8 @@ test "the example's two dates can be read in full once every suggestion is appli
 
 // Each side of every change of layout, and some between.
 const widths = [
-  320, 344, 360, 390, 480, 520, 600, 680, 768, 831, 832, 900, 1024, 1199, 1200, 1280, 1366, 1920,
+  320, 344, 360, 390, 480, 520, 543, 544, 600, 680, 768, 831, 832, 835, 900, 1024, 1199, 1200, 1280,
+  1366, 1920,
 ]
 
 // Where the board starts at each width, having checked that no figure or small print is cut off.
@@ -76,4 +78,31 @@ test "at any width the small print is whole, and a card that changes it doesn't 
   expect verdict.ends_with("ahead from May 2027") and last_off == "The last on 15 May 2027"
   expect board_tops(tab) == at_rest
   expect tab.count(css(".drop-price")) > 0
+}
+
+test "at any width each figure is on one line, and level with the others in its row" {
+  set_time_limit(120s)
+  var plan = blank()
+  (cost, count) = each((900, 1), (100_000_000, 20))
+  plan.change_settings(Settings { ..plan.settings, years: 10, currency: :cad })
+  for i in 0..count {
+    id = add_app(edit plan, "App {i}", hosting: cost, wave: 0, move_cost: cost)
+    add_server(edit plan, "Host {i}", cost, [id], renews_after: 100)
+  }
+
+  tab = open_plan(plan)
+  for width in widths {
+    tab.resize(width, 800)
+    cells = tab.bounding_boxes(css(".summary > div"))
+    boxes = tab.bounding_boxes(css(".summary dt + dd"))
+    labels = tab.bounding_boxes(css(".summary dt"))
+    expect (width, boxes.count(box => box.height > 40.0)) == (width, 0)
+    expect (width, tab.overflows_horizontally(css(".summary, .summary dd"))) == (width, false)
+    for i in 1..cells.size {
+      if cells[i].y != cells[i - 1].y { continue }
+      expect (width, i, boxes[i].y, boxes[i].height)
+        == (width, i, boxes[i - 1].y, boxes[i - 1].height)
+      expect not labels[i].overlaps(labels[i - 1])
+    }
+  }
 }
