@@ -33,7 +33,17 @@ test "every tab fits a phone" {
   tab.resize(360, 740)
   for name in ["Board", "Servers", "Applications", "Traffic", "Budget", "Notices"] {
     tab.click(role(:tab, name))
-    expect not tab.overflows_horizontally(css("html"))
+    expect not tab.overflows_horizontally(css("html, [role=tablist]"))
+  }
+}
+
+test "no table has a column cut off on a small laptop" {
+  tab = open_tab("/")
+  tab.resize(1100, 740)
+  for name in ["Servers", "Applications", "Traffic", "Budget", "Notices"] {
+    tab.click(role(:tab, name))
+    (table, panel) = (tab.bounding_box(css("table")), tab.bounding_box(css(".panel")))
+    expect (name, table.x + table.width < panel.x + panel.width) == (name, true)
   }
 }
 

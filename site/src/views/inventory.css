@@ -4,3 +4,12 @@
   font-size: 0.85rem;
   white-space: normal;
 }
+
+/* Long headings wrap, to leave room for all the columns. */
+.panel :global(thead th),
+.panel :global(thead th button) {
+  line-height: 1.15;
+  white-space: normal;
+}
+
+.panel :global(thead th button) { text-align: inherit }

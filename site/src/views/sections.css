@@ -6,7 +6,12 @@
   gap: 0.6rem 1rem;
 }
 
-.tab-row :global([role="tablist"]) { max-width: 100% }
+/* On a phone, a row that scrolled would give no sign of its last tab. */
+.tab-row :global([role="tablist"]) {
+  flex-wrap: wrap;
+  max-width: 100%;
+  row-gap: 0;
+}
 
 .tab-row :global(.add-buttons) { --gap: 0.4rem }
 
@@ -25,7 +30,7 @@
   color: var(--muted-foreground);
 }
 
-@media (width < 72rem) {
+@media (width < 78rem) {
   .hint { flex-basis: 100%; order: 1 }
 }
 
