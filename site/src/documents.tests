@@ -1,13 +1,7 @@
-import test_tabs { BrowserTab, TabStorageArea, css, open_tab, wait }
-import ./helpers { board_of, move_card, open_plan, small_plan, total_of }
+import test_tabs { TabStorageArea, css, open_tab, wait }
+import ./helpers { board_of, move_card, open_file, open_plan, small_plan, total_of }
 
 with test_tabs
-
-fn open_file(tab: BrowserTab, contents: [u8]) {
-  tab.add_file("plan.json", "application/json", contents)
-  tab.type(css("input[type=file]"), "plan.json")
-  wait(1s)
-}
 
 test "a downloaded plan opens in another browser just as it was" {
   tab = open_plan(small_plan())

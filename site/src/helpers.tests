@@ -69,6 +69,12 @@ pub fn open_plan(plan: Plan) -> BrowserTab {
   tab
 }
 
+pub fn open_file(tab: BrowserTab, contents: [u8]) {
+  tab.add_file("plan.json", "application/json", contents)
+  tab.type(css("input[type=file]"), "plan.json")
+  wait(1s)
+}
+
 pub fn stored_plan(tab: BrowserTab) -> Plan {
   json.try_decode<Plan>(tab.stored(:unsent, "plan") else "") else panic("no plan was saved")
 }
@@ -93,6 +99,9 @@ pub fn move_card(tab: BrowserTab, card: Str, columns: Int) {
 }
 
 pub fn total_of(tab: BrowserTab) -> Text { tab.texts(css("#total dd"))[0] }
+
+// Each suggestion's headline, and then its saving.
+pub fn offers(tab: BrowserTab) -> List<Text> { tab.texts(css("#suggestions li > :is(p, .amount)")) }
 
 // Chooses something in a field that takes several.
 pub fn pick(tab: BrowserTab, field: Str, name: Str) {

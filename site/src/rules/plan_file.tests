@@ -1,5 +1,6 @@
 import ./budget { budget_rows }
 import ./cards { all_cards }
+import ./estate { Settings }
 import ./fixtures { add_app, add_link, add_server, blank, today }
 import ./listings { app_rows, link_rows, server_rows }
 import ./notices { notices }
@@ -8,7 +9,8 @@ import ./suggestions { suggest }
 
 fn sample() -> Text {
   var plan = blank()
-  (a, b, c) = (add_app(edit plan, "A"), add_app(edit plan, "B"), add_app(edit plan, "C"))
+  (a, b, c) =
+    (add_app(edit plan, "A"), add_app(edit plan, "B"), add_app(edit plan, "C", fallback: 1))
   plan.bind(a, [b], 1)
   add_server(edit plan, "S", 10, [a, b, c])
   add_link(edit plan, a, c, 5)
@@ -43,4 +45,18 @@ test "whatever number is put anywhere in a file, it's refused or it can be worke
   }
 
   expect opened > 0
+}
+
+test "a file keeps fallback, notice and move costs up to their limits, and is refused past them" {
+  var plan = blank()
+  plan.change_settings(Settings { ..plan.settings, usual_fallback: 12 })
+  id = add_app(edit plan, "A", fallback: 12, move_cost: 100_000_000)
+  add_server(edit plan, "S", 10, [id], notice: 365)
+  text = json.encode(plan)
+  expect read_file(text) == plan
+
+  (name, limit) =
+    each(("usual_fallback", 12), ("fallback", 12), ("notice", 365), ("move_cost", 100_000_000))
+  edited = text.replace("\"{name}\":{limit}", "\"{name}\":{each(-1, limit + 1)}")
+  expect edited != text and read_file(edited) is none
 }

@@ -88,3 +88,40 @@ test "bringing stragglers forward saves just what they're said to cost" (steps: 
     expect server_total(plan, server) - server_total(mended, server) == found.cost
   }
 }
+
+// The rule from before there was any fallback or notice, when cards left a server by the wave.
+fn stragglers_by_wave(plan: Plan, id: ServerId) -> Stragglers? {
+  server = plan.servers[id]
+  var worst: Stragglers? = none
+  for wave in 0..plan.settings.wave_count {
+    if not server.apps.any(app => plan.wave_of(app) == wave) { continue }
+    apps = server.apps.filter(app => (plan.wave_of(app) else 99) > wave)
+    if cards_of(plan, apps).size * 2 > cards_of(plan, server.apps).size { continue }
+
+    var could_be_off = false, is_off = false, months = 0
+    for month in start + 3 * wave..plan.settings.end() {
+      if server.contract.renews_in(month) {
+        could_be_off = true
+        if apps.all(app => plan.has_moved(app, month)) { is_off = true }
+      }
+
+      if could_be_off and not is_off { months += 1 }
+    }
+
+    cost = months * server.cost
+    if cost >= (worst?.cost else 1) {
+      worst = Stragglers { server: id, apps, others_gone: start + 3 * wave, months, cost }
+    }
+  }
+
+  worst
+}
+
+test "with no fallback or notice, the stragglers are those that there always were" (
+  steps: List<Step>,
+) {
+  plan =
+    build(steps.filter(step => step is not :keep_copy(..) | :usually_keep(..) | :need_notice(..)))
+  expected = plan.servers.keys().filter_map(id => stragglers_by_wave(plan, id))
+  expect find_stragglers(plan) == expected.sorted_by(found => -found.cost)
+}

@@ -1,6 +1,6 @@
-import test_tabs { BrowserTab, becomes_true, css, open_tab, wait }
+import test_tabs { becomes_true, css, open_tab, wait }
 import ../helpers {
-  board_of, clock_at, clock_on_the_eve, ledger_plan, open_plan, small_plan, total_of,
+  board_of, clock_at, clock_on_the_eve, ledger_plan, offers, open_plan, small_plan, total_of,
 }
 import ../rules/estate { App }
 
@@ -80,8 +80,6 @@ test "Apply all gives way to a change that's made while it's searching" {
   expect becomes_true(1s, () => tab.is_visible("The plan changed, so the search stopped."))
   expect board_of(tab)[0] == "Case files, Records archive, Room bookings"
 }
-
-fn offers(tab: BrowserTab) -> List<Text> { tab.texts(css("#suggestions li > :is(p, .amount)")) }
 
 test "a move into a quarter that has begun isn't suggested, but the best later one is" {
   tab = open_plan(ledger_plan(2, 0))
