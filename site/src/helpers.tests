@@ -136,7 +136,16 @@ pub fn large_plan() -> Plan {
   var plan = blank(), rng = random.new(1), apps = List<AppId>()
   plan.change_settings(Settings { ..plan.settings, wave_count: 12, wave_size: 25, years: 10 })
   for i in 0..200 {
-    apps.push(add_app(edit plan, "App {i}", hosting: rng.below(3000), wave: Wave.of(rng.below(14)), fallback: i % 13, move_cost: i * 100))
+    apps.push(
+      add_app(
+        edit plan,
+        "App {i}",
+        hosting: rng.below(3000),
+        wave: Wave.of(rng.below(14)),
+        fallback: i % 13,
+        move_cost: i * 100,
+      )
+    )
   }
 
   for i in 0..60 {

@@ -56,6 +56,19 @@ pub proof fn later_moves_change_no_bill(before: Plan, after: Plan, month: Month)
 
   claim charged(after, month) == charged(before, month)
 
+  // An application that has moved by then moved in the same month, and so leaves in the same one.
+  prove every id: AppId {
+    after.fallback_of(id) == before.fallback_of(id)
+      and if after.has_moved(id, month) { after.wave_of(id) == before.wave_of(id) }
+  } by {
+    prove if after.move_month(id) is some(moved) and moved <= month { before.has_moved(id, moved) }
+    prove if before.move_month(id) is some(moved) and moved <= month { after.has_moved(id, moved) }
+  }
+
+  prove every id: AppId {
+    every earlier in 0..=month { after.has_left(id, earlier) == before.has_left(id, earlier) }
+  }
+
   prove every server in before.servers.values() {
     server_charge(after, server, month) == server_charge(before, server, month)
   }
@@ -70,6 +83,9 @@ pub fn monthly_bills(plan: Plan) -> List<Bill> {
 }
 
 pub fn add_up(bills: [Bill]) -> Bill {
+  claim result.old_hosting + result.new_hosting + result.traffic + result.moves
+    == bills.sum(each => each.old_hosting + each.new_hosting + each.traffic + each.moves)
+
   Bill {
     old_hosting: bills.sum(each => each.old_hosting),
     new_hosting: bills.sum(each => each.new_hosting),

@@ -1,12 +1,20 @@
 // What each server, application and link is charged in one month.
-import ./calendar { Month, month_of }
+import time
+import ./calendar { Month, first_day, month_of }
 import ./estate { AppId, Link, Server, Settings }
 import ./plan { Plan }
 
 // The month in which a server's last application leaves, or none if one of them never does. One
 // that has none has been empty all along, even before the plan starts.
 pub fn emptied_in(plan: Plan, server: Server) -> Month? {
-  claim if result is some(month) { server.apps.is_empty() or month >= plan.settings.start }
+  claim if result is some(month) {
+    if server.apps.is_empty() {
+      month == 0
+    } else {
+      plan.settings.start <= month < plan.settings.start + 48
+    }
+  }
+
   claim every month: Size {
     is_needed(plan, server, month) == not (result is some(emptied) and emptied <= month)
   }
@@ -33,7 +41,30 @@ pub fn switch_off(plan: Plan, server: Server) -> Int? {
     if can_end_in(plan, server, month) { result is some(off) and off <= month }
   }
 
+  // Notice never has to be given while an application, or its old copy, is still on the server.
+  claim if result is some(off) {
+    every id in server.apps {
+      leaves_in_time(plan, id, server.contract.date_in(off), server.contract.notice)
+    }
+  }
+
+  // With no notice or fallback, it's the first renewal by which every application has moved.
+  claim if server.contract.notice == 0 and server.apps.all(id => plan.fallback_of(id) == 0) {
+    every month: Month {
+      if server.contract.renews_in(month) {
+        (result is some(off) and off <= month) == server.apps.all(id => plan.has_moved(id, month))
+      }
+    }
+  }
+
   server.contract.first_exit(try emptied_in(plan, server))
+}
+
+// Whether an application's fallback is over at least this many days before that date.
+spec fn leaves_in_time(plan: Plan, id: AppId, date: time.Date, days: Int) -> Bool {
+  wave = plan.wave_of(id) else return false
+  fallback = plan.apps.get(id)?.fallback else plan.settings.usual_fallback
+  time.days_between(first_day(plan.settings.start + 3 * wave + fallback), date) >= days
 }
 
 // A server keeps costing money until its last application leaves and its paid term ends.

@@ -20,7 +20,10 @@ pub fn Contract.renews_in(self, month: Int) -> Bool {
 
 // The first chance to end the contract for someone who can give notice on the first day of `month`.
 pub fn Contract.first_exit(self, month: Month) -> Int {
-  claim result >= month and @renews_in(result) and month_of(@notice_day(result)) >= month
+  require month < 2150 * 12
+  claim never panics
+  claim month <= result < 2200 * 12
+  claim @renews_in(result) and month_of(@notice_day(result)) >= month
   claim every earlier in 0..result {
     not @renews_in(earlier) or month_of(@notice_day(earlier)) < month
   }
@@ -34,7 +37,10 @@ pub fn Contract.first_exit(self, month: Month) -> Int {
 
 // The last day on which notice can be given for a renewal in this month.
 pub fn Contract.notice_day(self, month: Int) -> time.Date {
+  require 2000 * 12 <= month < 9999 * 12
+  claim never panics
   claim time.days_between(result, @date_in(month)) == @notice
+  claim month_of(result) <= month and (@notice > 0 or month_of(result) == month)
 
   @date_in(month).plus_days(-@notice) else panic("no contract is older than 2000")
 }

@@ -21,10 +21,10 @@ pub type Fallback = Int where 0 <= it <= 12, "Enter from 0 to 12 months."
 
 pub data App {
   name: Name,
-  hosting: Amount,  // The monthly price in the new home.
-  ready: Quarter? = none,  // The first quarter that it could move in.
+  hosting: Amount,             // The monthly price in the new home.
+  ready: Quarter? = none,      // The first quarter that it could move in.
   fallback: Fallback? = none,  // With none of its own, it follows the usual one.
-  move_cost: Amount = 0,  // This is paid once.
+  move_cost: Amount = 0,       // This is paid once.
 }
 
 // `cost` is the monthly bill. An application may be spread over several servers.

@@ -2,10 +2,10 @@
 import time
 import ./bills { Bill, add_up, charged, monthly_bills }
 import ./calendar { Month, month_of }
-import ./charges { hosting_charge, link_charge, server_charge, switch_off }
+import ./charges { hosting_charge, link_charge, move_charge, server_charge, switch_off }
 import ./estate { AppId, Server, Wave }
 import ./plan { Plan }
-import ./totals { total_cost }
+import ./totals { each_move_is_paid_once, total_cost }
 
 pub data Forecast {
   start: Int,
@@ -22,6 +22,10 @@ pub fn forecast_of(plan: Plan) -> Forecast {
   claim result.sum.traffic == result.bills.sum(each => each.traffic)
   claim result.sum.moves == result.bills.sum(each => each.moves)
   claim result.sum.vacated == result.bills.sum(each => each.vacated)
+
+  // Each scheduled move is paid for once, and no other is.
+  claim result.sum.moves == plan.apps.keys()
+    .sum(id => if plan.wave_of(id) is none { 0 } else { plan.apps[id].move_cost })
 
   // These are shown as "Running in two places", and as the saving on staying put.
   claim result.sum.overlap() == result.bills.sum(each => each.vacated + each.traffic)
@@ -42,6 +46,9 @@ pub fn forecast_of(plan: Plan) -> Forecast {
   }
 
   bills = monthly_bills(plan)
+  proof each_move_is_paid_once(plan)
+  prove bills.sum(each => each.moves)
+    == plan.settings.months().sum(month => plan.apps.keys().sum(id => move_charge(plan, id, month)))
   staying = monthly_bills(unmoved).map(bill => bill.total())
   Forecast { start: plan.settings.start, staying, sum: add_up(bills), bills }
 }

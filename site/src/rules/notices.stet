@@ -23,6 +23,12 @@ pub Notice is Fields
 
 // The servers that go off today or later, from the earliest notice day on, and then by name.
 pub fn notices(plan: Plan, today: time.Date) -> List<Notice> {
+  claim is_permutation(
+    result,
+    plan.servers.filter_map((id, server) => notice_for(plan, id, server, today)),
+  )
+  claim every i in 1..result.size { result[i - 1].due <= result[i].due }
+
   plan.servers
     .filter_map((id, server) => notice_for(plan, id, server, today))
     .sorted_by(notice => (notice.due, text_order.sort_key(notice.name)))
@@ -33,6 +39,7 @@ fn notice_for(plan: Plan, id: ServerId, server: Server, today: time.Date) -> Not
     == (switch_off(plan, server) is some(off) and not server.contract.date_in(off).is_before(today))
   claim if result is some(notice) {
     switch_off(plan, server) is some(off)
+      and notice.name == server.name
       and notice.off == server.contract.date_in(off)
       and time.days_between(notice.due, notice.off) == server.contract.notice
       and notice.is_taken_as_given == notice.due.is_before(today)

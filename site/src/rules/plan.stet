@@ -95,7 +95,8 @@ pub fn Plan.fallback_of(self, id: AppId) -> Fallback {
 pub fn Plan.leave_month(self, id: AppId) -> Month? { (try @move_month(id)) + @fallback_of(id) }
 
 pub fn Plan.has_left(self, id: AppId, month: Int) -> Bool {
-  claim result == @has_moved(id, month - @fallback_of(id))
+  claim result
+    == (@wave_of(id) is some(wave) and month >= @settings.start + 3 * wave + @fallback_of(id))
 
   @leave_month(id) is some(leaves) and leaves <= month
 }

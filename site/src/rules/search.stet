@@ -2,7 +2,8 @@
 // only proposes. suggestions.stet checks each proposal before anyone sees it.
 import time
 import ./cards {
-  Card, all_cards, cards_of, contacts, fallback_on, is_ready, links_of, ready_month, servers_of, wave_load,
+  Card, all_cards, cards_of, contacts, fallback_on, is_ready, links_of, ready_month, servers_of,
+  wave_load,
 }
 import ./charges { hosting_charge, link_charge, long_run, never_month, server_charge, switch_off }
 import ./estate { AppId, Link, Server, Wave }
@@ -98,7 +99,10 @@ fn staggered(plan: Plan, group: [Card], server: Server) -> List<Deadlines> {
   renewals = Set.of(exits.flat_map(by_wave => by_wave.filter(exit => exit <= off)))
   renewals.keys().filter_map(renewal => {
     var deadlines = List<Wave>()
-    for by_wave in exits { deadlines.push(try by_wave.find_last_where(exit => exit <= renewal)) }
+    for by_wave in exits {
+      deadlines.push(try by_wave.find_last_where(exit => exit <= renewal))
+    }
+
     deadlines
   })
 }

@@ -206,3 +206,14 @@ test "following every suggestion leaves the quarters that have begun as they wer
     expect forecast_of(after).quarter(quarter) == forecast_of(plan).quarter(quarter)
   }
 }
+
+test "no saving counts on a notice day that has already passed" (steps: List<Step>, days: Days) {
+  (plan, today) = (build(steps), day(days))
+  var after = copy plan
+  while follow_best(after, today) is some(better) { after = better }
+
+  for _, server in plan.servers {
+    off = switch_off(after, server) else continue
+    expect off == switch_off(plan, server) or today < server.contract.notice_day(off)
+  }
+}

@@ -3,7 +3,8 @@
 import ./bills { charged }
 import ./calendar { Month }
 import ./charges {
-  crossing, hosting_charge, link_charge, link_price, move_charge, never_month, server_charge, switch_off,
+  crossing, hosting_charge, link_charge, link_price, move_charge, never_month, server_charge,
+  switch_off,
 }
 import ./estate { AppId, Link, Server, Settings }
 import ./plan { Plan }
@@ -48,6 +49,19 @@ pub fn move_total(plan: Plan, id: AppId) -> Int {
   price = plan.apps.get(id)?.move_cost else 0
   month = plan.move_month(id) else never_month
   price_between(plan.settings, price, month, month + 1)
+}
+
+pub proof fn each_move_is_paid_once(plan: Plan) {
+  spec months = plan.settings.months()
+  claim months.sum(month => plan.apps.keys().sum(id => move_charge(plan, id, month)))
+    == plan.apps.keys()
+      .sum(id => if plan.wave_of(id) is none { 0 } else { plan.apps[id].move_cost })
+
+  prove every id in plan.apps.keys() {
+    move_total(plan, id) == months.sum(month => move_charge(plan, id, month))
+  }
+
+  swap_sums(plan.apps.keys(), months, (id, month) => move_charge(plan, id, month))
 }
 
 pub fn link_total(plan: Plan, link: Link) -> Int {
@@ -114,7 +128,10 @@ proof fn swap_four_sums<A: Exact, B: Exact, C: Exact>(
   k: fn(B, Month) -> Int,
 ) {
   claim months.sum(
-    month => xs.sum(x => f(x, month)) + ys.sum(y => g(y, month)) + zs.sum(z => h(z, month)) + ys.sum(y => k(y, month))
+    month => xs.sum(x => f(x, month))
+      + ys.sum(y => g(y, month))
+      + zs.sum(z => h(z, month))
+      + ys.sum(y => k(y, month))
   )
     == xs.sum(x => months.sum(month => f(x, month)))
       + ys.sum(y => months.sum(month => g(y, month)))
