@@ -92,7 +92,7 @@ pub view AppForm(id: AppId?) {
     <Picker
       id="hosts"
       label="Runs on"
-      hint="The old servers that it needs until it moves."
+      hint="The old servers that it needs until its move and its fallback are over."
       names={server_names(@plan)}
       choice={edit @hosts}
     />

@@ -51,6 +51,7 @@ pub fn move_total(plan: Plan, id: AppId) -> Int {
   price_between(plan.settings, price, month, month + 1)
 }
 
+// Adding up each month's moves comes to the cost of those that are scheduled.
 pub proof fn each_move_is_paid_once(plan: Plan) {
   spec months = plan.settings.months()
   claim months.sum(month => plan.apps.keys().sum(id => move_charge(plan, id, month)))
