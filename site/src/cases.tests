@@ -205,3 +205,21 @@ test "a fallback of 0 is kept in a file, and isn't the same as a blank one" {
   enter(again, "Edit Ledger", "fallback", "")
   expect total_of(again) == "$279,000"
 }
+
+test "the latest plan, with the longest fallback, notice and term, can be worked on" {
+  var plan = granite_plan(
+    none,
+    notice: 365,
+    fallback: 12,
+    move_cost: 100_000_000,
+    renews_on: "2099-12-31",
+    term: 120,
+  )
+  plan.change_settings(Settings { ..plan.settings, start: 2099 * 12 + 9, wave_count: 12 })
+  plan.move(plan.apps.keys()[0], 11)
+
+  // Ledger moves in July 2102, and leaves a year later.
+  tab = open_plan(plan)
+  expect rows_in(tab, "Notices") == ["Granite | 31 Dec 2108 | 2,010 | 31 Dec 2109"]
+  expect figure(tab, "moves") == "$100,000,000" and total_of(tab) == "$100,435,000"
+}

@@ -20,7 +20,7 @@ pub fn Contract.renews_in(self, month: Int) -> Bool {
 
 // The first chance to end the contract for someone who can give notice on the first day of `month`.
 pub fn Contract.first_exit(self, month: Month) -> Int {
-  require month < 2150 * 12
+  require month < 2150 * 12  // A plan starts before 2100, and its last fallback ends in four years.
   claim never panics
   claim month <= result < 2200 * 12
   claim @renews_in(result) and month_of(@notice_day(result)) >= month

@@ -21,19 +21,17 @@ pub fn find_stragglers(plan: Plan) -> List<Stragglers> {
 // Of two sets that cost the same, this picks the smaller, since the rest aren't to blame.
 fn worst_on(plan: Plan, id: ServerId) -> Stragglers? {
   server = plan.servers[id]
-  cards_of(plan, server.apps)
-    .filter_map(
-      card => left_after(
-        plan,
-        id,
-        (try plan.move_month(card.id)) + fallback_on(plan, server, card.apps),
-      )
-    )
+  leavings = cards_of(plan, server.apps).filter_map(card => {
+    (try plan.move_month(card.id)) + fallback_on(plan, server, card.apps)
+  })
+
+  leavings
+    .filter_map(month => left_after(plan, id, month))
     .max_by(found => (found.cost, found.others_gone))
 }
 
-// Those that are still on a server after this month's leavers are stragglers if they make it cost
-// more, and are no more than half of its cards.
+// Those that are still on a server in this month are stragglers if they make it cost more, and are
+// no more than half of its cards.
 fn left_after(plan: Plan, id: ServerId, month: Month) -> Stragglers? {
   server = plan.servers[id]
   apps = server.apps.filter(app => not plan.has_left(app, month))

@@ -1,6 +1,7 @@
 // The days by which notice has to be given. A click on a row opens that server's form.
 import browser
 import icons { Icon }
+import locale
 import extra/data_table { column }
 import ../rules/calendar { date_name }
 import ../rules/notices { notices, notices_csv, taken_as_given }
@@ -39,7 +40,7 @@ pub view NoticeTable() {
             {date_name(row.due)}
             if row.is_taken_as_given { <p class="warning taken-as-given">{taken_as_given}</p> }
           }
-          "days_to_spare" => if row.days_to_spare is some(days) { "{days}" }
+          "days_to_spare" => if row.days_to_spare is some(days) { {locale.number(days)} }
           else => "{date_name(row.off)}"
         }
       }
