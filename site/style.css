@@ -163,6 +163,14 @@ dialog.editor { width: min(34rem, 100vw - 1.5rem) }
 
 .editor .picker small:not(.field-error) { color: var(--muted-foreground) }
 
+.editor .pin {
+  display: grid;
+  justify-items: start;
+  gap: 0.35rem;
+}
+
+.editor .pin small { color: var(--muted-foreground) }
+
 .editor .delete { margin-inline-end: auto }
 
 @media print {

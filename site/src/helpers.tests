@@ -98,6 +98,9 @@ pub fn move_card(tab: BrowserTab, card: Str, columns: Int) {
   tab.press("space")
 }
 
+// What the board says of pins, from "Not scheduled" on.
+pub fn pins_of(tab: BrowserTab) -> List<Text> { tab.texts(css(".column .pinned")) }
+
 pub fn total_of(tab: BrowserTab) -> Text { tab.texts(css("#total dd"))[0] }
 
 // Each suggestion's headline, and then its saving.

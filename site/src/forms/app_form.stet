@@ -54,9 +54,10 @@ pub view AppForm(id: AppId?) {
     ready: Quarter?,
     fallback: Fallback?,
     move_cost: Amount?,
+    is_pinned: Bool,
     next: Next,
   ) {
-    app = App { name: name.trim(), hosting, ready, fallback, move_cost: move_cost else 0 }
+    app = App { name: name.trim(), hosting, ready, fallback, move_cost: move_cost else 0, is_pinned }
     check_name(app.name, id, app_names(@plan))
     its_hosts = read_picker("hosts", @hosts, server_names(@plan))
     its_partners = read_picker("partners", @partners, @others)
@@ -124,6 +125,18 @@ pub view AppForm(id: AppId?) {
           }
         </select>
       </Field>
+    </div>
+    <div class="pin">
+      <label>
+        <input
+          type="checkbox"
+          name="is_pinned"
+          checked={@saved?.is_pinned else false}
+          aria-describedby="pin-hint"
+        />
+        "Pinned"
+      </label>
+      <small id="pin-hint">"It stays in its column until you move it yourself."</small>
     </div>
     <div class="pair">
       <Field>

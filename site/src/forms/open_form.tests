@@ -25,7 +25,7 @@ test "saving any form untouched leaves the whole plan as it is, even if that has
   plan.bind(ledger, [payroll, pensions], 1)
   plan.host_on(ledger, plan.servers.keys())
   set_notice(edit plan, 10)
-  plan.update_app(ledger, App { ..plan.apps[ledger], fallback: 0, move_cost: 900 })
+  plan.update_app(ledger, App { ..plan.apps[ledger], fallback: 0, move_cost: 900, is_pinned: true })
 
   tab = open_plan(plan)
   (section, form) = each(

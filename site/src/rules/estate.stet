@@ -25,6 +25,7 @@ pub data App {
   ready: Quarter? = none,      // The first quarter that it could move in.
   fallback: Fallback? = none,  // With none of its own, it follows the usual one.
   move_cost: Amount = 0,       // This is paid once.
+  is_pinned: Bool = false,     // Only a move by hand changes a pinned application's wave.
 }
 
 // `cost` is the monthly bill. An application may be spread over several servers.

@@ -35,6 +35,10 @@ pub fn add_app(
   id
 }
 
+pub fn pin(edit plan: Plan, id: AppId) {
+  plan.update_app(id, App { ..plan.apps[id], is_pinned: true })
+}
+
 // The contract first renews this many months after the start.
 pub fn add_server(
   edit plan: Plan,

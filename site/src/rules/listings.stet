@@ -29,6 +29,7 @@ pub data AppRow {
   partners: Text,
   ready: Int?,
   wave: Wave?,
+  is_pinned: Bool,
   fallback: Int,
   has_own_fallback: Bool,
   monthly: Int,
@@ -65,6 +66,7 @@ pub fn app_rows(plan: Plan) -> List<AppRow> {
     partners: names(plan, plan.group_of(id).filter(other => other != id)),
     ready: app.ready,
     wave: plan.wave_of(id),
+    is_pinned: app.is_pinned,
     fallback: plan.fallback_of(id),
     has_own_fallback: app.fallback is not none,
     monthly: app.hosting,

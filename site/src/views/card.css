@@ -45,6 +45,12 @@
   margin-top: 0.1em;
 }
 
+.pinned {
+  color: var(--foreground);
+  font-weight: 600;
+  overflow-wrap: anywhere;
+}
+
 .early,
 .keeps-on {
   color: var(--destructive);

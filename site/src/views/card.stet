@@ -47,6 +47,13 @@ pub view CardFace(card: Card) {
       </span>
     </div>
     if card.apps.size > 1 { <p class="flag"><Icon name={icons.link}/>"Inseparable"</p> }
+    for i, app in @apps key i {
+      if not app.is_pinned { continue }
+      <p class="flag pinned">
+        <Icon name={icons.pin}/>
+        if card.apps.size == 1 { "Pinned" } else { "{app.name} is pinned" }
+      </p>
+    }
     for found in @held_up {
       <p class="flag keeps-on">
         <Icon name={icons.anchor}/>"Keeps {@plan.servers[found.server].name} on"

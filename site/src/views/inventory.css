@@ -5,6 +5,12 @@
   white-space: normal;
 }
 
+.pinned {
+  margin: 0;
+  font-size: 0.85rem;
+  font-weight: 600;
+}
+
 /* Long headings wrap, to leave room for all the columns. */
 .panel :global(thead th),
 .panel :global(thead th button) {

@@ -1,5 +1,6 @@
 // The tables of what has been entered. A click on a row opens its form.
 import fields { Fields }
+import icons { Icon }
 import locale
 import extra/data_table { column }
 import ../editor
@@ -87,7 +88,10 @@ pub view AppTable() {
         }
         "partners" => "{row.partners}"
         "ready" => if row.ready is some(month) { {quarter_name(month)} } else { "Any time" }
-        "wave" => "{wave_name(row.wave)}"
+        "wave" => {
+          {wave_name(row.wave)}
+          if row.is_pinned { <p class="pinned"><Icon name={icons.pin}/>" Pinned"</p> }
+        }
         "fallback" => if row.has_own_fallback { "{row.fallback}" } else { "{row.fallback} (usual)" }
         "monthly" => "{money(row.monthly)}"
         "move_cost" => "{money(row.move_cost)}"

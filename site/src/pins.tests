@@ -1,0 +1,111 @@
+// The budget officer's own cases for pins, and what follows from them. Today is 1 March 2027.
+import test_tabs { BrowserTab, css, open_tab, role }
+import ./helpers { board_of, carry, open_file, open_plan, pins_of, rows_of, small_plan, total_of }
+import ./rules/estate { Settings, Wave }
+import ./rules/fixtures { add_app, add_server, start }
+import ./rules/plan { Plan }
+
+with test_tabs
+
+// Wave 0 is Q2 2027. Granite holds both applications, and renews each year from 15 January 2028.
+fn granite_plan(ledger: Wave?, payroll: Wave?) -> Plan {
+  var plan = Plan(Settings { start: start + 3, years: 3, wave_count: 8 })
+  apps = [
+    add_app(edit plan, "Ledger", hosting: 1000, wave: ledger),
+    add_app(edit plan, "Payroll", hosting: 2000, wave: payroll),
+  ]
+
+  add_server(edit plan, "Granite", 12_000, apps, renews_after: 12, term: 12)
+  plan
+}
+
+fn toggle_pin(tab: BrowserTab, name: Str) {
+  tab.click("Edit {name}")
+  tab.click("Pinned")
+  tab.click("Save")
+}
+
+// The heading of the column that an application is in.
+fn column_of(tab: BrowserTab, name: Str) -> Text {
+  tab.texts(css(".column:has([aria-label='Edit {name}']) h3"))[0]
+}
+
+// The applications that the Applications tab gives as pinned, having gone back to the board.
+fn listed_as_pinned(tab: BrowserTab) -> List<Text> {
+  tab.click(role(:tab, "Applications"))
+  rows = rows_of(tab).filter(row => row.contains(" Pinned |"))
+  tab.click(role(:tab, "Board"))
+  rows.map(row => Text(row.cut_text(" | ").0))
+}
+
+test "a pin starts off, is saved, and can be undone, redone and taken off" {
+  tab = open_tab("/")
+  expect pins_of(tab).is_empty() and listed_as_pinned(tab).is_empty()
+  tab.click("Add application")
+  expect not tab.is_checked("Pinned")
+  tab.type("Name", "Fax")
+  tab.type("New hosting a month", "1")
+  tab.click("Pinned")
+  tab.click("Save and add another")
+  expect not tab.is_checked("Pinned")
+  tab.click("Cancel")
+
+  tab.click("Undo")
+  expect pins_of(tab).is_empty()
+  tab.click("Redo")
+  tab.reload()
+  expect pins_of(tab) == ["Pinned"] and listed_as_pinned(tab) == ["Fax"]
+  toggle_pin(tab, "Fax")
+  expect pins_of(tab).is_empty() and listed_as_pinned(tab).is_empty()
+}
+
+test "a card with several applications says in words which of them are pinned" {
+  tab = open_plan(small_plan())
+  toggle_pin(tab, "Pensions")
+  expect pins_of(tab) == ["Pensions is pinned"] and listed_as_pinned(tab) == ["Pensions"]
+  toggle_pin(tab, "Payroll")
+  expect pins_of(tab) == ["Payroll is pinned", "Pensions is pinned"]
+}
+
+// Each column's price, and every figure, switch-off and straggler, while Archive is carried.
+fn all_figures(tab: BrowserTab) -> List<Text> {
+  carry(tab, "Archive", 0)
+  figures = tab.texts(css(".summary dd, .fate, .drop-price, #stragglers li"))
+  tab.press("escape")
+  figures + tab.texts(css(".caption")) + board_of(tab)
+}
+
+test "pinning and unpinning change no wave, total, date, straggler or price" {
+  set_time_limit(120s)
+  tab = open_plan(small_plan())
+  before = all_figures(tab)
+  name = each("Archive", "Maps", "Pensions")
+  for pins in [1, 0] {
+    toggle_pin(tab, name)
+    expect pins_of(tab).size == pins and all_figures(tab) == before
+  }
+}
+
+test "a pinned application can be moved by hand, and stays pinned" {
+  tab = open_plan(granite_plan(0, 4))
+  toggle_pin(tab, "Payroll")
+  carry(tab, "Payroll", -1)
+  expect tab.texts(css("#column-4 :is(h3, .drop-price)")) == ["Q1 2028", "−$138,000"]
+  tab.press("space")
+  expect total_of(tab) == "$198,000" and tab.texts(css("#column-4 .pinned")) == ["Pinned"]
+
+  tab.click("Edit Payroll")
+  tab.type("Wave", "Q4 2027")
+  tab.click("Save")
+  expect total_of(tab) == "$204,000" and tab.texts(css("#column-3 .pinned")) == ["Pinned"]
+}
+
+test "a new first wave shifts a pinned application with the rest" {
+  tab = open_plan(granite_plan(0, 4))
+  toggle_pin(tab, "Payroll")
+  tab.click("Settings")
+  tab.type(css("[name=start]"), "Q3 2027")
+  tab.click("Save")
+  expect column_of(tab, "Ledger") == "Q3 2027" and column_of(tab, "Payroll") == "Q3 2028"
+  expect listed_as_pinned(tab) == ["Payroll"]
+}
