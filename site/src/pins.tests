@@ -1,8 +1,13 @@
 // The budget officer's own cases for pins, and what follows from them. Today is 1 March 2027.
-import test_tabs { BrowserTab, css, open_tab, role }
-import ./helpers { board_of, carry, open_file, open_plan, pins_of, rows_of, small_plan, total_of }
+import json
+import test_tabs { BrowserTab, css, open_tab, role, wait }
+import ./helpers {
+  board_of, carry, offers, open_file, open_plan, pins_of, rows_of, small_plan, stored_plan,
+  total_of,
+}
 import ./rules/estate { Settings, Wave }
-import ./rules/fixtures { add_app, add_server, start }
+import ./rules/example { example }
+import ./rules/fixtures { add_app, add_server, pin, start }
 import ./rules/plan { Plan }
 
 with test_tabs
@@ -108,4 +113,65 @@ test "a new first wave shifts a pinned application with the rest" {
   tab.click("Save")
   expect column_of(tab, "Ledger") == "Q3 2027" and column_of(tab, "Payroll") == "Q3 2028"
   expect listed_as_pinned(tab) == ["Payroll"]
+}
+
+test "suggestions and Apply all plan the others around a pinned application" {
+  tab = open_plan(granite_plan(0, 4))
+  expect total_of(tab) == "$336,000"
+  expect offers(tab) == ["Move Ledger and Payroll to Q1 2028", "−$147,000"]
+
+  toggle_pin(tab, "Ledger")
+  expect total_of(tab) == "$336,000" and offers(tab) == ["Move Payroll to Q1 2028", "−$138,000"]
+  tab.click("Apply all")
+  wait(1s)
+  expect column_of(tab, "Ledger") == "Q2 2027"
+  expect total_of(tab) == "$198,000" and offers(tab).is_empty()
+}
+
+test "a pinned application can be a straggler, and the others may as well wait for it" {
+  tab = open_plan(granite_plan(0, 4))
+  toggle_pin(tab, "Payroll")
+  expect tab.texts(css("#stragglers li > :is(p, .amount)"))
+    == ["Payroll keeps Granite on longer", "$144,000"]
+  expect offers(tab) == ["Move Ledger to Q1 2029", "−$21,000"]
+}
+
+test "an application that's pinned in Not scheduled is never scheduled" {
+  tab = open_plan(granite_plan(none, none))
+  toggle_pin(tab, "Payroll")
+  expect total_of(tab) == "$432,000" and offers(tab).is_empty()
+  toggle_pin(tab, "Payroll")
+  expect offers(tab) == ["Move Ledger and Payroll to Q1 2028", "−$243,000"]
+}
+
+test "a pinned application takes up its place in its wave" {
+  var plan = granite_plan(none, 3)
+  payroll = plan.apps.keys()[1]
+  plan.change_settings(Settings { ..plan.settings, wave_size: 1 })
+  plan.host_on(payroll, [])
+  pin(edit plan, payroll)
+  tab = open_plan(plan)
+  expect total_of(tab) == "$486,000" and offers(tab) == ["Move Ledger to Q4 2027", "−$294,000"]
+}
+
+test "Apply all leaves the example's scheduled applications alone once they're pinned" {
+  var plan = example(start + 3)
+  scheduled = plan.apps.keys().filter(id => plan.wave_of(id) is not none)
+  for id in scheduled { pin(edit plan, id) }
+  tab = open_plan(plan)
+  tab.click("Apply all")
+  wait(5s)
+  after = stored_plan(tab)
+  expect scheduled.size == 14 and scheduled.all(id => after.wave_of(id) == plan.wave_of(id))
+  expect board_of(tab)[0] == "" and offers(tab).is_empty()
+}
+
+test "Apply all gives way to a pin that another tab adds while it's searching" {
+  var plan = granite_plan(0, 4)
+  tab = open_plan(plan)
+  tab.click("Apply all")
+  pin(edit plan, plan.apps.keys()[0])
+  tab.store(:unsent, "plan", json.encode(plan))
+  wait(1s)
+  expect stored_plan(tab) == plan and tab.is_visible("The plan changed, so the search stopped.")
 }

@@ -89,6 +89,7 @@ pub type Step =
   | move(Which, Which?)
   | bind(Which, Which)
   | limit_waves(Which)
+  | pin(Which)
 
 pub fn build(steps: [Step]) -> Plan {
   var plan = blank()
@@ -121,6 +122,7 @@ pub fn build(steps: [Step]) -> Plan {
       :move(app, wave) => plan.move(ids[app], wave)
       :bind(app, partner) => plan.bind(ids[app], [ids[partner]], plan.wave_of(ids[partner]))
       :limit_waves(size) => plan.change_settings(Settings { ..plan.settings, wave_size: size + 1 })
+      :pin(app) => pin(edit plan, ids[app])
     }
   }
 

@@ -115,6 +115,19 @@ pub fn Plan.group_of(self, id: AppId) -> List<AppId> {
   @groups.keys().filter(other => @groups[other] == group)
 }
 
+pub fn Plan.is_pinned(self, id: AppId) -> Bool {
+  claim result == (@apps.get(id) is some(app) and app.is_pinned)
+
+  @apps.get(id)?.is_pinned else false
+}
+
+// A pin holds its whole card, since none of a card's applications can move without the rest.
+pub fn Plan.is_held(self, id: AppId) -> Bool {
+  claim result == any other, app in @apps { app.is_pinned and @are_inseparable(id, other) }
+
+  @group_of(id).any(other => @is_pinned(other))
+}
+
 // Whether this is the same estate as that one, with the same marks, whatever its waves are.
 pub spec fn Plan.has_estate_of(self, other: Plan) -> Bool {
   identical(

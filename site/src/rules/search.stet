@@ -37,8 +37,13 @@ pub fn propose(plan: Plan, today: time.Date) -> List<Proposal> {
   proposals.sorted_by(proposal => -proposal.merit())
 }
 
-// Cards have a reason to move together if they share a server or exchange traffic. One that has
-// already moved is left out, and the rest of its group are tried without it.
+// Whether an application has to stay in its column, because it has already moved or a pin holds it.
+fn is_fixed(plan: Plan, id: AppId, today: time.Date) -> Bool {
+  plan.settings.has_begun(plan.wave_of(id), today) or plan.is_held(id)
+}
+
+// Cards have a reason to move together if they share a server or exchange traffic. One that's
+// fixed is left out, and the rest of its group are tried without it.
 fn groups_to_try(plan: Plan, today: time.Date) -> List<List<Card>> {
   var groups = List<List<AppId>>()
   for _, server in plan.servers { groups.push(server.apps) }
@@ -48,7 +53,7 @@ fn groups_to_try(plan: Plan, today: time.Date) -> List<List<Card>> {
 
   var seen = Set<List<AppId>>()
   groups
-    .map(apps => cards_of(plan, apps).filter(card => not plan.settings.has_begun(card.wave, today)))
+    .map(apps => cards_of(plan, apps).filter(card => not is_fixed(plan, card.id, today)))
     .filter(cards => seen.add(cards.map(card => card.id).sorted()))
 }
 
@@ -62,7 +67,7 @@ fn best_for(edit trial: Plan, group: [Card], room: [Int], today: time.Date) -> P
   scope = scope_of(trial, group)
   together = List.filled_by(trial.settings.wave_count, wave => List.filled(group.size, Wave(wave)))
   emptied = scope.servers.filter(server => {
-    server.apps.all(id => scope.apps.has(id) or trial.settings.has_begun(trial.wave_of(id), today))
+    server.apps.all(id => scope.apps.has(id) or is_fixed(trial, id, today))
   })
 
   var tried = List<Proposal>()

@@ -40,6 +40,9 @@ pub fn suggest(plan: Plan, today: time.Date, limit: Size) -> List<Suggestion> {
 
 // The plan after its best suggestion, or none if it has none.
 pub fn follow_best(plan: Plan, today: time.Date) -> Plan? {
+  // The pins are part of the estate, so they hold however many times Apply all calls this.
+  claim if result is some(after) { after.has_estate_of(plan) and keeps_pinned(plan, after) }
+
   for proposal in propose(plan, today) {
     if improved(plan, proposal.moves, today) is some(after) { return after }
   }
@@ -81,10 +84,15 @@ pub fn improved(plan: Plan, moves: [Move], today: time.Date) -> Plan? {
   }
 
   claim if result is some(after) { has_same_past(plan, after, today) }
+  claim if result is some(after) { keeps_pinned(plan, after) }
 
   var after = copy plan
   make_moves(edit after, moves) catch _ { return none }
   if rewrites_past(plan, after, today) { return none }
+  if plan.apps.any((id, app) => app.is_pinned and after.wave_of(id) != plan.wave_of(id)) {
+    return none
+  }
+
   if total_cost(after) >= total_cost(plan) { return none }
   if plan.servers.any((_, server) => runs_longer(plan, after, server)) { return none }
   if bill(after, long_run).total() > bill(plan, long_run).total() { return none }
@@ -130,6 +138,12 @@ spec fn has_same_past(before: Plan, after: Plan, today: time.Date) -> Bool {
       (every id: AppId { after.has_moved(id, month) == before.has_moved(id, month) })
         and charged(after, month) == charged(before, month)
     }
+  }
+}
+
+spec fn keeps_pinned(before: Plan, after: Plan) -> Bool {
+  every id: AppId {
+    if before.is_pinned(id) { after.wave_of(id) == before.wave_of(id) }
   }
 }
 

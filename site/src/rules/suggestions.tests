@@ -2,7 +2,7 @@ import ./cards { all_cards }
 import ./contract { NoticeDays, Term }
 import ./estate { App, Fallback, Settings }
 import ./fixtures {
-  Cost, Days, Step, Which, add_app, add_link, add_server, blank, build, day, eve, start,
+  Cost, Days, Step, Which, add_app, add_link, add_server, blank, build, day, eve, pin, start,
 }
 import ./forecast { forecast_of }
 
@@ -62,11 +62,20 @@ test "one that has to move early takes along those that it exchanges traffic wit
   expect suggest(plan, eve, 4).map(each => moves_of(each)) == [["A to 0", "C to 0", "B to 4"]]
 }
 
+test "those with different fallbacks are still staggered around one that's pinned" {
+  var plan = long_and_late()
+  pinned = add_app(edit plan, "C", hosting: 10, wave: 1)
+  plan.host_on(pinned, plan.servers.keys())
+  pin(edit plan, pinned)
+  expect suggest(plan, eve, 4).map(each => moves_of(each)) == [["A to 0", "B to 4"]]
+}
+
 type Resident { hosting: Cost, fallback: Fallback, ready: Which, move_cost: Cost }
 
 test "for a server on its own, Apply all ends as cheap as the best of all schedules" (
   residents: (Resident, Resident, Resident),
   contract: (i8, Term, NoticeDays),
+  agreed: Which,
 ) {
   var plan = blank()
   apps = [residents.0, residents.1, residents.2].map(it => plan.add_app(App {
@@ -88,11 +97,19 @@ test "for a server on its own, Apply all ends as cheap as the best of all schedu
     notice: notice,
   )
 
+  // The first is tried both free, and pinned in a wave that it may not even be ready for.
+  is_pinned = each(false, true)
+  if is_pinned {
+    plan.move(apps[0], agreed)
+    pin(edit plan, apps[0])
+  }
+
   var cheapest = total_cost(plan), trial = copy plan
   for schedule in 0..6 * 6 * 6 {
     waves = [schedule % 6, schedule / 6 % 6, schedule / 36]
     for i, id in apps { trial.move(id, waves[i]) }
-    if every i in 0..3 { is_ready(trial, [apps[i]], waves[i]) } {
+    first_fits = if is_pinned { waves[0] == agreed } else { is_ready(trial, [apps[0]], waves[0]) }
+    if first_fits and every i in 1..3 { is_ready(trial, [apps[i]], waves[i]) } {
       cheapest = min(cheapest, total_cost(trial))
     }
   }
@@ -141,6 +158,17 @@ test "a suggestion is refused if its card has since gained a partner that isn't 
   expect improved(plan, moves, eve) is none
 }
 
+test "a suggestion is refused if its card has since been pinned, or gained a pinned partner" {
+  var plan = blank()
+  (a, b) = (add_app(edit plan, "A", hosting: 10), add_app(edit plan, "B"))
+  add_server(edit plan, "S", 100, [a], renews_after: 7, term: 12)
+  moves = suggest(plan, eve, 4)[0].moves
+  plan.bind(a, [b], none)
+  expect improved(plan, moves, eve) is not none
+  pin(edit plan, each(a, b))
+  expect improved(plan, moves, eve) is none and suggest(plan, eve, 4).is_empty()
+}
+
 test "a suggestion saves what it says, and can be carried out" (steps: List<Step>) {
   plan = build(steps)
   for suggestion in suggest(plan, eve, 4) {
@@ -156,7 +184,7 @@ test "a suggestion saves what it says, and can be carried out" (steps: List<Step
   }
 }
 
-test "the search's quick estimates are exact, and it wastes none on the past" (
+test "the search's quick estimates are exact, and it wastes none on the past or on pins" (
   steps: List<Step>,
   days: Days,
 ) {
@@ -166,6 +194,7 @@ test "the search's quick estimates are exact, and it wastes none on the past" (
     make_moves(edit after, proposal.moves)
     expect proposal.saving == total_cost(plan) - total_cost(after)
     expect not rewrites_past(plan, after, today)
+    expect plan.apps.all((id, app) => not app.is_pinned or after.wave_of(id) == plan.wave_of(id))
   }
 }
 
