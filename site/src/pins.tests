@@ -175,3 +175,68 @@ test "Apply all gives way to a pin that another tab adds while it's searching" {
   wait(1s)
   expect stored_plan(tab) == plan and tab.is_visible("The plan changed, so the search stopped.")
 }
+
+test "unscheduling leaves a pinned application where it is, and is one step to undo" {
+  tab = open_plan(granite_plan(0, 3))
+  toggle_pin(tab, "Ledger")
+  expect total_of(tab) == "$198,000"
+  tab.click("More")
+  tab.click("Unschedule all but the pinned")
+  expect column_of(tab, "Ledger") == "Q2 2027" and column_of(tab, "Payroll") == "Not scheduled"
+
+  // Staying put still means that nothing moves, pinned or not.
+  expect tab.texts(css("#total dd")) == ["$468,000", "$36,000 more than staying put"]
+  tab.click("Undo")
+  expect total_of(tab) == "$198,000"
+}
+
+test "unscheduling leaves those that are inseparable from a pinned application too" {
+  tab = open_plan(small_plan())
+  toggle_pin(tab, each("Payroll", "Pensions"))
+  tab.click("More")
+  tab.click("Unschedule all but the pinned")
+  expect board_of(tab) == ["Ledger, Archive, Maps", "Payroll, Pensions", "", "", "", "", ""]
+}
+
+test "the menu speaks of pins even if the only one is in Not scheduled" {
+  tab = open_plan(small_plan())
+  toggle_pin(tab, "Maps")
+  tab.click("More")
+  tab.click("Unschedule all but the pinned")
+  expect tab.texts(css("#total dd")) == ["$216,000", "The same as staying put"]
+}
+
+// The page wrote this before it had pins.
+const older_file = `{"settings":{"title":"Migration plan","currency":"usd","start":24327,`
+  + `"wave_count":8,"wave_size":5,"years":3,"gigabyte_price":0.0900,"usual_fallback":0},`
+  + `"apps":[[0,{"name":"Ledger","hosting":1000,"move_cost":0}],`
+  + `[1,{"name":"Payroll","hosting":2000,"move_cost":0}]],`
+  + `"servers":[[2,{"name":"Granite","cost":12000,`
+  + `"contract":{"renews_on":"2028-01-15","term":12,"notice":0},"apps":[0,1]}]],`
+  + `"links":[],"order":[0,1],"waves":[[0,0],[1,3]],"groups":[],"next_id":3}`
+
+test "an older file or saved plan has no pins, and one that's added is downloaded and undone" {
+  tab = open_tab("/")
+  if each(true, false) {
+    open_file(tab, older_file.bytes)
+  } else {
+    tab.store(each(:local, :unsent), "plan", older_file)
+    tab.reload()
+  }
+
+  expect pins_of(tab).is_empty() and listed_as_pinned(tab).is_empty()
+  tab.click("More")
+  expect tab.is_visible("Unschedule every card")
+  tab.press("escape")
+
+  toggle_pin(tab, "Ledger")
+  expect tab.texts(css("#column-1 .pinned")) == ["Pinned"] and listed_as_pinned(tab) == ["Ledger"]
+  expect offers(tab).is_empty()
+  tab.click("Download")
+  elsewhere = open_tab("/", browser: "laptop")
+  open_file(elsewhere, tab.downloads()[0].body)
+  expect listed_as_pinned(elsewhere) == ["Ledger"] and total_of(elsewhere) == "$198,000"
+
+  tab.click("Undo")
+  expect pins_of(tab).is_empty() and offers(tab) == ["Move Ledger to Q1 2028", "−$9,000"]
+}

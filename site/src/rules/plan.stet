@@ -45,7 +45,7 @@ pub type Plan {
   // Each part of a plan is changed only by the methods named for it here, which claim just what
   // they do to it. So a method that's added later can't lose a mark or move a card unnoticed.
   claim every pub method except [bind, remove_app] { identical(@groups, old @groups) }
-  claim every pub method except [move, bind, clear_waves, remove_app] {
+  claim every pub method except [move, bind, clear_waves, clear_unheld_waves, remove_app] {
     identical(@waves, old @waves)
   }
   claim every pub method except [add_app, update_app, remove_app] { identical(@apps, old @apps) }
@@ -320,11 +320,23 @@ pub fn Plan.put_before(edit self, id: AppId, next: AppId?) {
   @order.insert(@order.find_where(other => other == next) else @order.size, id)
 }
 
-// Takes every application off the schedule.
+// Takes every application off the schedule, pinned or not, which is what "staying put" means.
 pub fn Plan.clear_waves(edit self) {
   claim every id: AppId { @wave_of(id) is none }
 
   @waves.clear()
+}
+
+// Takes every application off the schedule, apart from those that a pin holds.
+pub fn Plan.clear_unheld_waves(edit self) {
+  claim every id: AppId {
+    @wave_of(id) == if (old self).is_held(id) { (old self).wave_of(id) } else { none }
+  }
+
+  claim every id, app in @apps { not app.is_pinned or @wave_of(id) == (old self).wave_of(id) }
+
+  unheld = @waves.keys().filter(id => not @is_held(id))
+  assign(edit @waves, unheld, none)
 }
 
 // Makes an application inseparable from just these partners, and from whatever they were already

@@ -53,10 +53,12 @@ pub view TopBar() {
 }
 
 view MoreMenu() {
+  live has_pins = workspace.plan.apps.any((_, app) => app.is_pinned)
+
   <Menu class="ghost icon" aria-label="More">
     view label() { <Icon name={icons.ellipsis}/> }
-    <MenuItem on.click={workspace.change(plan => plan.clear_waves())}>
-      "Unschedule every card"
+    <MenuItem on.click={workspace.change(plan => plan.clear_unheld_waves())}>
+      if @has_pins { "Unschedule all but the pinned" } else { "Unschedule every card" }
     </MenuItem>
     <MenuItem on.click={documents.load_example()}>"Load the example"</MenuItem>
     <MenuItem on.click={Window.print()}>"Print"</MenuItem>
