@@ -2,8 +2,8 @@
 import json
 import test_tabs { BrowserTab, css, open_tab, role, wait }
 import ./helpers {
-  board_of, carry, offers, open_file, open_plan, pins_of, rows_of, small_plan, stored_plan,
-  total_of,
+  board_of, carry, move_card, offers, open_file, open_plan, pick, pins_of, rows_of, small_plan,
+  stored_plan, total_of,
 }
 import ./rules/estate { Settings, Wave }
 import ./rules/example { example }
@@ -239,4 +239,77 @@ test "an older file or saved plan has no pins, and one that's added is downloade
 
   tab.click("Undo")
   expect pins_of(tab).is_empty() and offers(tab) == ["Move Ledger to Q1 2028", "−$9,000"]
+}
+
+const refusal = "Saving would move Pensions, which is pinned in “Q1 2027”. "
+  + "Choose that, or drag its card first."
+
+test "a partner's form can't move a pinned application, but dragging their card does" {
+  var plan = small_plan()
+  [payroll, pensions, ..] = plan.apps.keys() else panic("there are five")
+  pin(edit plan, pensions)
+  if each(false, true) { pin(edit plan, payroll) }
+  tab = open_plan(plan)
+  tab.click("Edit Payroll")
+  tab.type("Name", "Wages")
+  tab.type("Wave", each("Q3 2027", "Not scheduled"))
+  tab.click("Save")
+  expect tab.texts(css(".field-error")) == [refusal] and stored_plan(tab) == plan
+
+  tab.click("Cancel")
+  move_card(tab, "Payroll + Pensions", 2)
+  expect board_of(tab)[3] == "Payroll, Pensions" and pins_of(tab).has("Pensions is pinned")
+}
+
+test "a pinned application's own form takes its partner along" {
+  tab = open_plan(small_plan())
+  toggle_pin(tab, "Pensions")
+  tab.click("Edit Pensions")
+  tab.type("Wave", "Q3 2027")
+  expect tab.is_visible("Saving also moves Payroll to “Q3 2027”.")
+  tab.click("Save")
+  expect board_of(tab)[3] == "Payroll, Pensions" and pins_of(tab) == ["Pensions is pinned"]
+}
+
+test "marking can't pull a pinned application into another wave, and the form can be mended" {
+  set_time_limit(120s)
+  tab = open_plan(small_plan())
+  toggle_pin(tab, "Pensions")
+  tab.click("Edit Ledger")
+  partner = each("Pensions", "Payroll")
+  pick(tab, "Inseparable from", partner)
+  tab.click("Save")
+  expect tab.texts(css(".field-error")) == [refusal]
+
+  joins = each(true, false)
+  if joins { tab.type("Wave", "Q1 2027") } else { tab.click("Remove: {partner}") }
+  tab.click("Save")
+  expect not tab.is_visible(css("dialog")) and column_of(tab, "Pensions") == "Q1 2027"
+  expect column_of(tab, "Ledger") == if joins { "Q1 2027" } else { "Q2 2027" }
+}
+
+test "an application that's pinned in Not scheduled doesn't follow a new partner out of it" {
+  tab = open_plan(small_plan())
+  toggle_pin(tab, "Maps")
+  tab.click("Edit Maps")
+  pick(tab, "Inseparable from", "Archive")
+  expect tab.is_visible("Saving also moves Archive to “Not scheduled”.")
+  tab.click("Save")
+  expect board_of(tab)[0] == "Archive, Maps"
+}
+
+test "a new application joins the partner that's pinned, whichever was picked first" {
+  tab = open_plan(small_plan())
+  (pinned, column) = each(("Archive", "Q1 2028"), ("Maps", "Not scheduled"))
+  toggle_pin(tab, pinned)
+  tab.click("Add application")
+  tab.type("Name", "Fax")
+  tab.type("New hosting a month", "1")
+  for name in ["Ledger", pinned] { pick(tab, "Inseparable from", name) }
+
+  // Its own pin changes no wave.
+  tab.click("Pinned")
+  expect tab.is_visible("Saving also moves Ledger to “{column}”.")
+  tab.click("Save")
+  expect ["Fax", "Ledger", pinned].all(name => column_of(tab, name) == column)
 }

@@ -1,4 +1,5 @@
 // Adds or changes an application.
+import calls
 import locale
 import ../rules/calendar { Quarter, quarter_name }
 import ../rules/cards { app_names, columns, server_names, servers_of }
@@ -15,6 +16,7 @@ type WaveChoice = as_planned | chosen(Wave?)
 pub view AppForm(id: AppId?) {
   live plan = workspace.plan
   live saved: App? = if id is some(known) { @plan.apps.get(known) } else { none }
+  live was_pinned = @saved?.is_pinned else false
   var hosts = Choice { picked: if id is some(known) { servers_of(@plan, [known]) } else { [] } }
   var partners = Choice {
     picked: if id is some(known) {
@@ -36,9 +38,10 @@ pub view AppForm(id: AppId?) {
   }
 
   // An application that has no wave yet takes its partners' wave, rather than taking theirs away.
+  // One that's pinned waits for a wave to be chosen.
   var follows_partners = false
-  live wave: Wave? = if @follows_partners and @own_wave is none {
-    @partners_so_far.filter_map(partner => @plan.wave_of(partner)).first()
+  live wave: Wave? = if @follows_partners and @own_wave is none and not @was_pinned {
+    wave_to_join(@plan, @partners_so_far)
   } else {
     @own_wave
   }
@@ -57,7 +60,15 @@ pub view AppForm(id: AppId?) {
     is_pinned: Bool,
     next: Next,
   ) {
-    app = App { name: name.trim(), hosting, ready, fallback, move_cost: move_cost else 0, is_pinned }
+    app = App {
+      name: name.trim(),
+      hosting,
+      ready,
+      fallback,
+      move_cost: move_cost else 0,
+      is_pinned,
+    }
+
     check_name(app.name, id, app_names(@plan))
     its_hosts = read_picker("hosts", @hosts, server_names(@plan))
     its_partners = read_picker("partners", @partners, @others)
@@ -67,7 +78,13 @@ pub view AppForm(id: AppId?) {
       changed.update_app(stored, app)
       changed.host_on(stored, its_hosts)
       changed.bind(stored, its_partners, its_wave)
-    })
+    }) catch :pinned(other) {
+      fail calls.invalid(
+        "Saving would move {@plan.name_of(other)}, which is pinned in "
+          + "“{wave_name(@plan.wave_of(other))}”. Choose that, or drag its card first.",
+        field: "wave",
+      )
+    }
 
     finish(next, app.name)
   }
@@ -108,7 +125,7 @@ pub view AppForm(id: AppId?) {
     <div class="pair">
       <Field>
         "Wave"
-        <select value={@wave} on.change={choose_wave(value)}>
+        <select name="wave" value={@wave} on.change={choose_wave(value)}>
           for i, choice in columns(@plan) key i {
             <option value={if choice is some(number) { "{number}" } else { "" }}>
               {wave_name(choice)}
@@ -128,12 +145,7 @@ pub view AppForm(id: AppId?) {
     </div>
     <div class="pin">
       <label>
-        <input
-          type="checkbox"
-          name="is_pinned"
-          checked={@saved?.is_pinned else false}
-          aria-describedby="pin-hint"
-        />
+        <input type="checkbox" name="is_pinned" checked={@was_pinned} aria-describedby="pin-hint"/>
         "Pinned"
       </label>
       <small id="pin-hint">"It stays in its column until you move it yourself."</small>
@@ -153,6 +165,15 @@ pub view AppForm(id: AppId?) {
     for i, warning in @warnings key i { <p class="alert warning" role="status">{warning}</p> }
     <Buttons is_new={id is none} on.delete={delete()}/>
   </form>
+}
+
+// A partner that a pin holds can't come to the others, so its column goes before theirs.
+fn wave_to_join(plan: Plan, partners: [AppId]) -> Wave? {
+  if partners.first_where(partner => plan.is_held(partner)) is some(held) {
+    return plan.wave_of(held)
+  }
+
+  partners.filter_map(partner => plan.wave_of(partner)).first()
 }
 
 // What a save would do to the other applications' waves, and to the marks between them.

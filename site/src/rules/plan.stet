@@ -61,7 +61,13 @@ pub type Plan {
 pub Plan is Json
 
 // Something is `missing` if it was deleted, as in another tab, while it was being edited.
-pub type Refusal = missing | listed_twice | same_ends | pair_taken | wave_in_use(Wave)
+pub type Refusal =
+  | missing
+  | listed_twice
+  | same_ends
+  | pair_taken
+  | wave_in_use(Wave)
+  | pinned(AppId)
 
 pub fn Plan.new(settings: Settings) -> Plan { Plan { settings } }
 
@@ -341,8 +347,20 @@ pub fn Plan.clear_unheld_waves(edit self) {
 
 // Makes an application inseparable from just these partners, and from whatever they were already
 // inseparable from, and puts them all in this wave. Its former partners stay with each other.
+// It refuses to move any other application that's pinned.
 pub fn Plan.bind(edit self, id: AppId, partners: [AppId], wave: Wave?) {
-  claim succeeds == (old self).can_place(id, wave)
+  spec takes_a_pin_along = any other, app in old @apps {
+    other != id
+      and app.is_pinned
+      and (old self).would_bind(id, partners, other)
+      and (old self).wave_of(other) != wave
+  }
+
+  claim succeeds == ((old self).can_place(id, wave) and not takes_a_pin_along)
+  claim every other, app in @apps {
+    if app.is_pinned and other != id { @wave_of(other) == (old self).wave_of(other) }
+  }
+
   claim if fails { identical(self, old self) } else { @wave_of(id) == wave }
   claim every partner in partners {
     fails or not @apps.has(partner) or @are_inseparable(id, partner)
@@ -393,11 +411,15 @@ pub fn Plan.bind(edit self, id: AppId, partners: [AppId], wave: Wave?) {
   claim if has_same_partners and (old self).wave_of(id) == wave { self == old self }
 
   if not @can_place(id, wave) { fail Refusal.missing }
+  members = @apps.keys().filter(other => @would_bind(id, partners, other))
+  for other in members {
+    if other != id and @is_pinned(other) and @wave_of(other) != wave { fail Refusal.pinned(other) }
+  }
+
   if @apps.all((other, _) => other == id or partners.has(other) == @are_inseparable(id, other)) {
     return @move(id, wave)
   }
 
-  members = @apps.keys().filter(other => @would_bind(id, partners, other))
   group = @take_id()
   assign(edit @groups, members, group)
   assign(edit @waves, members, wave)

@@ -1,5 +1,5 @@
 import json
-import ./fixtures { add_app, add_link, add_server, blank }
+import ./fixtures { add_app, add_link, add_server, blank, pin }
 
 test "moving an application takes its partners along, and nothing else" {
   var plan = blank()
@@ -21,6 +21,22 @@ test "binding to one of a group joins the whole group, and leaving it keeps the 
   plan.bind(a, [], 0)
   expect plan.are_inseparable(c, b) and not plan.are_inseparable(a, b)
   expect [a, b, c].map(id => plan.wave_of(id)) == [some(0), some(3), some(3)]
+}
+
+test "binding never moves another application that's pinned, even as a partner's partner" {
+  var plan = blank()
+  (a, b, c) = (add_app(edit plan, "A"), add_app(edit plan, "B"), add_app(edit plan, "C", wave: 4))
+  plan.bind(a, [b], 1)
+  pin(edit plan, a)
+  before = copy plan
+  expect plan.bind(b, [a], 2) fails :pinned(_)
+  expect plan.bind(c, [b], 4) fails :pinned(_)
+  expect plan == before
+
+  plan.bind(c, [b], 1)
+  plan.bind(a, [b, c], 2)
+  plan.bind(b, [], 3)
+  expect [a, b, c].map(id => plan.wave_of(id)) == [some(2), some(3), some(2)]
 }
 
 test "a deleted application leaves its servers and takes its traffic with it" {
