@@ -1,6 +1,6 @@
 import test_tabs { css, open_tab, role }
 import ./helpers { carry, field, large_plan, move_card, open_plan, pick, small_plan, total_of }
-import ./rules/fixtures { add_app, add_server }
+import ./rules/fixtures { add_app, add_server, pin }
 
 with test_tabs
 
@@ -80,6 +80,11 @@ test "a large department's plan can be worked on" {
 test "the longest names stay inside their cards and out of the timeline" {
   var plan = small_plan()
   id = add_app(edit plan, "W".repeat(60))
+  if each(false, true) {
+    plan.bind(id, [add_app(edit plan, "Partner")], none)
+    pin(edit plan, id)
+  }
+
   add_server(edit plan, "M".repeat(60), 100, [id])
   tab = open_plan(plan)
   expect not tab.overflows_horizontally(css("#column-0 ul"))

@@ -48,6 +48,14 @@ pub view Method() {
         </dd>
       </div>
       <div>
+        <dt>"Pins"</dt>
+        <dd>
+          "A pinned application stays in its column, with any that are inseparable from it, until "
+          "you drag it or choose a wave in its own form. Suggestions plan the others around it. "
+          "A pin changes no cost, and a pinned application can still be a straggler."
+        </dd>
+      </div>
+      <div>
         <dt>"Fallback"</dt>
         <dd>
           "After a move, the old copy is kept for the application's months of fallback, or for the "
@@ -108,8 +116,8 @@ pub view Method() {
         <dd>
           "Each lowers the total, fits in its wave, and waits until its applications are ready. "
           "Its saving allows for fallback, notice and the cost of the moves. "
-          "None moves a card into or out of a quarter that has begun, keeps a server on longer, "
-          "or raises the monthly bill for good. "
+          "None moves a pinned application, moves a card into or out of a quarter that has begun, "
+          "keeps a server on longer, or raises the monthly bill for good. "
           "They don't always lead to the cheapest plan there is."
         </dd>
       </div>
