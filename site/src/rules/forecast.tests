@@ -1,5 +1,7 @@
 import ./cards { columns }
-import ./fixtures { Step, build }
+import ./estate { App }
+import ./fixtures { Step, Which, build }
+import ./stragglers { find_stragglers }
 
 fn with_bills(totals: [Int]) -> Forecast {
   bills = totals.map(old_hosting => Bill { old_hosting })
@@ -26,5 +28,17 @@ test "each column's price is what a drop there would add to the bills" (steps: L
     var dropped = copy plan
     dropped.move(id, waves[i])
     expect price == forecast_of(dropped).sum.total() - forecast_of(plan).sum.total()
+  }
+}
+
+test "a pin changes no figure, switch-off, straggler or price" (steps: List<Step>, which: Which) {
+  plan = build(steps)
+  id = plan.apps.keys()[which]
+  var after = copy plan
+  after.update_app(id, App { ..plan.apps[id], is_pinned: not plan.is_pinned(id) })
+  expect forecast_of(after) == forecast_of(plan) and switch_offs(after) == switch_offs(plan)
+  expect find_stragglers(after) == find_stragglers(plan)
+  for other, _ in plan.apps {
+    expect price_moves(after, other, columns(after)) == price_moves(plan, other, columns(plan))
   }
 }

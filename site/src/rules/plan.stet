@@ -142,6 +142,15 @@ pub spec fn Plan.has_estate_of(self, other: Plan) -> Bool {
   )
 }
 
+pub spec fn Plan.differs_only_in_pins(self, other: Plan) -> Bool {
+  identical(
+    (@settings, @servers, @links, @order, @waves, @groups),
+    (other.settings, other.servers, other.links, other.order, other.waves, other.groups),
+  )
+    and @apps.keys() == other.apps.keys()
+    and every id, app in @apps { is_same_but_for_pin(app, other.apps[id]) }
+}
+
 pub fn Plan.name_of(self, id: AppId) -> Text { @apps[id].name }
 
 // Only a file that was edited by hand could have used up half of them.
@@ -169,6 +178,9 @@ pub fn Plan.update_app(edit self, id: AppId, app: App) {
   claim succeeds == (old @apps).has(id)
   claim if fails { identical(self, old self) } else { @apps.get(id) == app }
   claim agree_except(@apps, old @apps, id)
+  claim if succeeds and is_same_but_for_pin(app, (old @apps)[id]) {
+    @differs_only_in_pins(old self)
+  }
 
   if not @apps.has(id) { fail Refusal.missing }
   @apps[id] = app
@@ -341,6 +353,10 @@ pub fn Plan.clear_unheld_waves(edit self) {
 
   claim every id, app in @apps { not app.is_pinned or @wave_of(id) == (old self).wave_of(id) }
 
+  prove every a, a_group in @groups {
+    every b, b_group in @groups { a_group != b_group or @is_held(a) == @is_held(b) }
+  }
+
   unheld = @waves.keys().filter(id => not @is_held(id))
   assign(edit @waves, unheld, none)
 }
@@ -479,3 +495,5 @@ spec fn differs_only_by(now: Server, before: Server, app: AppId) -> Bool {
       other == app or now.apps.has(other) == before.apps.has(other)
     }
 }
+
+spec fn is_same_but_for_pin(a: App, b: App) -> Bool { App { ..a, is_pinned: b.is_pinned } == b }

@@ -149,3 +149,33 @@ proof fn swap_sums<T: Exact>(items: [T], months: [Month], charge: fn(T, Month) -
   claim items.sum(item => months.sum(month => charge(item, month)))
     == months.sum(month => items.sum(item => charge(item, month)))
 }
+
+// Pinning or unpinning changes no switch-off, no month's bill and no total.
+pub proof fn pins_change_no_cost(before: Plan, after: Plan) {
+  require after.differs_only_in_pins(before)
+  claim every _, server in before.servers {
+    switch_off(after, server) == switch_off(before, server)
+  }
+
+  claim every month: Month { charged(after, month) == charged(before, month) }
+  claim total_cost(after) == total_cost(before)
+
+  prove every id: AppId {
+    after.wave_of(id) == before.wave_of(id) and after.fallback_of(id) == before.fallback_of(id)
+  }
+
+  prove every month: Month { charged(after, month) == charged(before, month) } by {
+    prove every server in before.servers.values() {
+      server_charge(after, server, month) == server_charge(before, server, month)
+    }
+
+    prove every id in before.apps.keys() {
+      hosting_charge(after, id, month) == hosting_charge(before, id, month)
+        and move_charge(after, id, month) == move_charge(before, id, month)
+    }
+
+    prove every link in before.links.values() {
+      link_charge(after, link, month) == link_charge(before, link, month)
+    }
+  }
+}
