@@ -44,6 +44,18 @@ pub fn ledger_plan(wave: Wave, renews_after: Int) -> Plan {
   plan
 }
 
+// Wave 0 is Q2 2027. Granite holds both applications, and renews each year from 15 January 2028.
+pub fn granite_plan(ledger: Wave?, payroll: Wave?) -> Plan {
+  var plan = Plan(Settings { start: start + 3, years: 3, wave_count: 8 })
+  apps = [
+    add_app(edit plan, "Ledger", hosting: 1000, wave: ledger),
+    add_app(edit plan, "Payroll", hosting: 2000, wave: payroll),
+  ]
+
+  add_server(edit plan, "Granite", 12_000, apps, renews_after: 12, term: 12)
+  plan
+}
+
 // Three years and eight waves from April 2027. Slate costs $1,000 a month, and renews every three
 // years from the 15th of the month that's this many after January 2027. It has nothing on it.
 pub fn slate_plan(renews_after: Int) -> Plan {

@@ -2,7 +2,7 @@
 import json
 import test_tabs { BrowserTab, css, open_tab, role, wait }
 import ./helpers {
-  board_of, carry, move_card, offers, open_file, open_plan, pick, pins_of, rows_of, small_plan,
+  board_of, carry, granite_plan, move_card, offers, open_file, open_plan, pick, pins_of, rows_of, small_plan,
   stored_plan, total_of,
 }
 import ./rules/estate { Settings, Wave }
@@ -11,18 +11,6 @@ import ./rules/fixtures { add_app, add_server, pin, start }
 import ./rules/plan { Plan }
 
 with test_tabs
-
-// Wave 0 is Q2 2027. Granite holds both applications, and renews each year from 15 January 2028.
-fn granite_plan(ledger: Wave?, payroll: Wave?) -> Plan {
-  var plan = Plan(Settings { start: start + 3, years: 3, wave_count: 8 })
-  apps = [
-    add_app(edit plan, "Ledger", hosting: 1000, wave: ledger),
-    add_app(edit plan, "Payroll", hosting: 2000, wave: payroll),
-  ]
-
-  add_server(edit plan, "Granite", 12_000, apps, renews_after: 12, term: 12)
-  plan
-}
 
 fn toggle_pin(tab: BrowserTab, name: Str) {
   tab.click("Edit {name}")

@@ -1,4 +1,7 @@
 // Adds or changes an old server.
+import time
+import unicode
+import ../rules/calendar { date_name }
 import ../rules/cards { app_names, server_names }
 import ../rules/choice { Choice }
 import ../rules/contract { Contract, NoticeDays, RenewalDate, Term }
@@ -10,6 +13,10 @@ pub view ServerForm(id: ServerId?) {
   live plan = workspace.plan
   live saved: Server? = if id is some(known) { @plan.servers.get(known) } else { none }
   var residents = Choice { picked: @saved?.apps else [] }
+
+  // These are text, since a field that's tied to a date or a number loses an entry that isn't one.
+  var typed_date = if @saved is some(server) { "{server.contract.renews_on}" } else { "" }
+  var typed_term = "{@saved?.contract.term else 12}"
 
   fn save(
     name: Name,
@@ -53,17 +60,12 @@ pub view ServerForm(id: ServerId?) {
     <div class="pair">
       <Field>
         "Next renewal"
-        <input name="renews_on" type="date" value={@saved?.contract.renews_on}/>
-        <small>"It's paid for until this day."</small>
+        <input name="renews_on" type="date" value={edit @typed_date}/>
+        <RenewalHint date={time.Date.parse(@typed_date)} term={read_term(@typed_term)}/>
       </Field>
       <Field>
         "Months in each term"
-        <input
-          name="term"
-          inputmode="numeric"
-          value={@saved?.contract.term else 12}
-          autocomplete="off"
-        />
+        <input name="term" inputmode="numeric" value={edit @typed_term} autocomplete="off"/>
         <small>"Enter 1 if it rolls monthly."</small>
       </Field>
       <Field>
@@ -86,4 +88,29 @@ pub view ServerForm(id: ServerId?) {
     />
     <Buttons is_new={id is none} on.delete={delete()}/>
   </form>
+}
+
+// A new term runs from the date that's entered, so one that has passed would backdate it.
+view RenewalHint(date: time.Date?, term: Term?) {
+  if date is some(entered) and entered.is_before(workspace.today) {
+    <small class="warning" role="status">
+      "This date has passed, and terms are counted from it."
+      if RenewalDate.of(entered) is some(renews_on) and term is some(months) {
+        next = Contract { renews_on, term: months }.next_renewal(workspace.today)
+        " If the server is still running, it next renews on {date_name(next)}."
+      }
+    </small>
+  } else {
+    <small>"It's paid for until this day."</small>
+  }
+}
+
+// The form takes a number in the reader's own digits too.
+fn read_term(typed: Str) -> Term? {
+  var digits = ""
+  for char in unicode.trim(typed).chars {
+    digits.add(if unicode.digit_value(char) is some(digit) { "{digit}" } else { "{char}" })
+  }
+
+  Term.of(try digits.to_int())
 }

@@ -1,6 +1,9 @@
-import test_tabs { BrowserTab, css, role }
-import ../helpers { click_slowly, field, open_plan, pick, rows_of, small_plan, total_of }
-import ../rules/fixtures { add_app }
+import test_tabs { BrowserTab, css, role, wait }
+import ../helpers {
+  click_slowly, clock_at, field, granite_plan, open_plan, pick, rows_of, small_plan, stored_plan,
+  total_of,
+}
+import ../rules/fixtures { add_app, date, set_renewal }
 
 with test_tabs
 
@@ -106,4 +109,93 @@ test "a server's notice is saved and listed, is at most 365 days, and is none if
   expect rows_of(tab)[0].ends_with("| 12 months | 0 | 15 Aug 2028 | $95,000")
   tab.click("Undo")
   expect total_of(tab) == "$226,250"
+}
+
+const paid_until = "It's paid for until this day."
+const has_passed = "This date has passed, and terms are counted from it."
+
+fn next_renews(day: Str) -> Text {
+  "{has_passed} If the server is still running, it next renews on {day}."
+}
+
+fn renewal_hint(tab: BrowserTab) -> Text {
+  tab.texts(css("label:has([name=renews_on]) small")).join(" | ")
+}
+
+test "a renewal date that has passed is warned of, with the next one by the term that's typed" {
+  var plan = granite_plan(0, none)
+  plan.remove_app(plan.apps.keys()[1])
+  set_renewal(edit plan, date("2026-06-15"))
+  tab = open_plan(plan)
+  expect total_of(tab) == "$60,000"
+
+  tab.click("Edit Granite")
+  expect renewal_hint(tab) == next_renews("15 Jun 2027")
+  tab.type(field("term"), "36")
+  expect renewal_hint(tab) == next_renews("15 Jun 2029")
+  tab.type(field("renews_on"), "2027-06-15")
+  expect renewal_hint(tab) == paid_until
+  tab.click("Save")
+  expect total_of(tab) == "$60,000" and tab.texts(css(".fate")) == ["15 Jun 2027"]
+}
+
+test "yesterday has passed and today hasn't, and either is saved as it's entered" {
+  tab = open_plan(granite_plan(0, 4))
+  tab.click("Edit Granite")
+  tab.type(field("renews_on"), "2027-03-01")
+  expect renewal_hint(tab) == paid_until
+  tab.type(field("renews_on"), "2027-02-28")
+  expect renewal_hint(tab) == next_renews("28 Feb 2028")
+  click_slowly(tab, "Save")
+  expect total_of(tab) == "$348,000"
+
+  saved = stored_plan(tab)
+  tab.click("Edit Granite")
+  expect tab.value(field("renews_on")) == "2027-02-28"
+  expect renewal_hint(tab) == next_renews("28 Feb 2028")
+  tab.click("Save")
+  expect not tab.is_visible("Save") and stored_plan(tab) == saved
+  tab.click("Undo")
+  expect total_of(tab) == "$336,000" and tab.is_disabled("Undo")
+}
+
+test "the warning names a renewal only for a date and a term that could be saved" {
+  tab = open_plan(small_plan())
+  tab.click("Add server")
+  expect renewal_hint(tab) == paid_until
+  for (day, term, hint) in [
+    ("2026-03-01", "12", next_renews("1 Mar 2027")),
+    ("2026-10-31", " 6 ", next_renews("30 Apr 2027")),
+    ("2000-01-01", "120", next_renews("1 Jan 2030")),
+    ("2026-06-15", "", Text(has_passed)),
+    ("2026-06-15", "1", next_renews("15 Mar 2027")),
+    ("2026-06-15", "٣٦", next_renews("15 Jun 2029")),
+    ("2026-06-15", "0", Text(has_passed)),
+    ("2026-06-15", "121", Text(has_passed)),
+    ("2026-06-15", "1x", Text(has_passed)),
+    ("1999-12-31", "12", Text(has_passed)),
+    ("", "12", Text(paid_until)),
+  ] {
+    tab.type(field("term"), term)
+    tab.type(field("renews_on"), day)
+    expect (renewal_hint(tab), tab.value(field("term"))) == (hint, term)
+  }
+}
+
+test "a term that's mistyped stays in its field while the rest of the form is filled in" {
+  tab = open_plan(small_plan())
+  tab.click("Edit Granite")
+  typed = each("130", "1x")
+  tab.type(field("term"), typed)
+  tab.click("Remove: Ledger")
+  expect tab.value(field("term")) == typed
+}
+
+test "the warning comes when the date passes while the form is open"
+    with Clock = clock_at("2028-01-15T23:59:00Z") {
+  tab = open_plan(granite_plan(0, 4))
+  tab.click("Edit Granite")
+  expect renewal_hint(tab) == paid_until
+  wait(2m)
+  expect renewal_hint(tab) == next_renews("15 Jan 2029")
 }
