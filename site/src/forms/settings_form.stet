@@ -3,14 +3,24 @@ import calls
 import ../editor
 import ../rules/calendar { Quarter, quarter_name }
 import ../rules/estate { Currency, Settings }
+import ../rules/first_wave { moves_in_the_past }
 import ../views/words { wave_name }
 import ../workspace
 import ./parts { Field }
 
 pub view SettingsForm() {
   live saved = workspace.plan.settings
+  var chosen_start: Quarter? = none
+  live start = @chosen_start else @saved.start
+  live past_moves = moves_in_the_past(workspace.plan, @start, workspace.today)
 
   fn save(settings: Settings) {
+    // A quarter may have begun since the warning was drawn. If so, it's drawn again to be read.
+    warned_of = @past_moves
+    if moves_in_the_past(workspace.plan, settings.start, workspace.read_today()) > warned_of {
+      return
+    }
+
     workspace.change(plan => plan.change_settings(settings)) catch :wave_in_use(wave) {
       fail calls.invalid("Move the cards out of {wave_name(wave)} first.", field: "wave_count")
     }
@@ -24,7 +34,7 @@ pub view SettingsForm() {
     <div class="pair">
       <Field>
         "First wave"
-        <select name="start" value={@saved.start}>
+        <select name="start" value={@start} on.change={@chosen_start = value}>
           for quarter in start_choices(@saved.start) key quarter {
             <option value="{quarter}">{quarter_name(quarter)}</option>
           }
@@ -64,6 +74,12 @@ pub view SettingsForm() {
         <small>"Months to keep an old copy for."</small>
       </Field>
     </div>
+    if @past_moves > 0 {
+      <p class="alert warning" role="status">
+        "Saving moves {@past_moves.with_noun("application", "applications")} "
+        "into or out of a quarter that has begun."
+      </p>
+    }
     <footer>
       <button type="button" on.click={editor.close()}>"Cancel"</button>
       <button class="primary">"Save"</button>

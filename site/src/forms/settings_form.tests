@@ -1,5 +1,8 @@
-import test_tabs { css }
-import ../helpers { field, open_plan, small_plan, total_of }
+import test_tabs { BrowserTab, css, wait }
+import ../helpers {
+  click_slowly, clock_at, field, granite_plan, open_plan, small_plan, stored_plan, total_of,
+}
+import ../rules/fixtures { date, set_renewal, start }
 
 with test_tabs
 
@@ -59,4 +62,67 @@ test "the usual fallback starts at 0, and is at most 12 months" {
   tab.type(field("usual_fallback"), "12")
   tab.click("Save")
   expect tab.texts(css(".fate"))[0] == "15 Aug 2029"
+}
+
+fn warnings(tab: BrowserTab) -> List<Text> { tab.texts(css("dialog .alert")) }
+
+fn moves(applications: Str) -> List<Text> {
+  ["Saving moves {applications} into or out of a quarter that has begun."]
+}
+
+test "a later first wave warns that it undoes a move, and can still be saved and undone" {
+  var plan = granite_plan(0, none)
+  plan.remove_app(plan.apps.keys()[1])
+  plan.change_settings(Settings { ..plan.settings, start: start - 3 })
+  set_renewal(edit plan, date("2026-10-15"))
+  tab = open_plan(plan)
+  expect total_of(tab) == "$36,000"
+
+  tab.click("Settings")
+  expect warnings(tab).is_empty()
+  tab.type(field("start"), "Q2 2027")
+  expect warnings(tab) == moves("1 application")
+  click_slowly(tab, "Save")
+  expect total_of(tab) == "$108,000"
+  tab.click("Undo")
+  expect total_of(tab) == "$36,000"
+}
+
+test "an earlier first wave warns too, and one that touches no begun quarter doesn't" {
+  tab = open_plan(granite_plan(0, 4))
+  tab.click("Settings")
+  tab.type(field("start"), "Q1 2027")
+  expect warnings(tab) == moves("1 application")
+  tab.type(field("start"), "Q3 2027")
+  expect warnings(tab).is_empty()
+  tab.click("Save")
+  expect total_of(tab) == "$300,000"
+}
+
+test "the warning counts each application on a card, and none that's unscheduled" {
+  tab = open_plan(small_plan())
+  tab.click("Settings")
+  for (quarter, expected) in [
+    ("Q2 2027", moves("2 applications")),
+    ("Q4 2026", moves("3 applications")),
+    ("Q1 2026", moves("4 applications")),
+    ("Q1 2027", []),
+  ] {
+    tab.type(field("start"), quarter)
+    expect warnings(tab) == expected
+  }
+}
+
+test "a quarter that begins just before Save is warned of before anything is saved"
+    with Clock = clock_at("2027-03-31T23:59:40Z") {
+  plan = granite_plan(0, 4)
+  tab = open_plan(plan)
+  tab.click("Settings")
+  tab.type(field("start"), "Q3 2027")
+  wait(30s)
+  expect warnings(tab).is_empty()
+  tab.click("Save")
+  expect warnings(tab) == moves("1 application") and stored_plan(tab) == plan
+  tab.click("Save")
+  expect total_of(tab) == "$300,000"
 }
