@@ -2,8 +2,8 @@
 import json
 import test_tabs { BrowserTab, css, open_tab, role, wait }
 import ./helpers {
-  board_of, carry, granite_plan, move_card, offers, open_file, open_plan, pick, pins_of, rows_of, small_plan,
-  stored_plan, total_of,
+  board_of, carry, granite_plan, move_card, offers, open_file, open_plan, pick, pins_of, rows_of,
+  small_plan, stored_plan, total_of,
 }
 import ./rules/estate { Settings, Wave }
 import ./rules/example { example }

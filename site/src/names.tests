@@ -1,0 +1,92 @@
+// Names that are hard to see, as a pasted cell or a file may have.
+import json
+import test_tabs { BrowserTab, css, open_tab, role }
+import ./helpers { field, granite_plan, open_file, open_plan, stored_plan, total_of }
+import ./rules/fixtures { add_app, add_server }
+import ./rules/plan { Plan }
+import ./rules/estate { Settings }
+
+with test_tabs
+
+const refusal = "Enter a name of up to 60 characters."
+
+fn errors(tab: BrowserTab) -> List<Text> { tab.texts(css(".field-error")) }
+
+fn plan_with_invisible_names() -> Plan {
+  var plan = granite_plan(0, 4)
+  _ = add_app(edit plan, "\u{200e}")
+  add_server(edit plan, "\u{ad}", 500, [], renews_after: 5, term: 12)
+  plan
+}
+
+test "a name or title that can't be seen is refused, as a blank one is" {
+  plan = granite_plan(0, 4)
+  tab = open_plan(plan)
+  (form, label) = each(("Edit Ledger", "Name"), ("Edit Granite", "Name"), ("Settings", "Title"))
+  tab.click(form)
+  for name in [
+    " ",
+    "\u{200e}",
+    "\u{ad}",
+    "\u{3164}",
+    "\u{fe0f}",
+    "\u{202a}\u{202c}",
+    " \u{200e} ",
+  ] {
+    tab.type(label, name)
+    tab.click("Save")
+    expect errors(tab) == [refusal] and stored_plan(tab) == plan
+  }
+
+  tab.type(label, "Maps\u{200e}")
+  tab.click("Save")
+  expect not tab.is_visible("Save") and json.encode(stored_plan(tab)).contains("Maps\u{200e}")
+}
+
+test "a file with invisible names opens, and saving the other forms untouched changes nothing" {
+  plan = plan_with_invisible_names()
+  tab = open_tab("/")
+  open_file(tab, json.encode(plan))
+  expect total_of(tab) == "$337,000"
+  for name in ["Granite", "Ledger", "Payroll"] {
+    tab.click("Edit {name}")
+    tab.click("Save")
+    expect not tab.is_visible("Save") and stored_plan(tab) == plan
+  }
+
+  // The one step that Undo has is the opening of the file.
+  tab.click("Undo")
+  expect tab.is_disabled("Undo")
+}
+
+test "an invisible name's own form can't be saved until it's changed" {
+  var plan = plan_with_invisible_names()
+  plan.change_settings(Settings { ..plan.settings, title: "\u{3164}" })
+  tab = open_plan(plan)
+  (form, label) = each(("Edit \u{200e}", "Name"), ("Edit \u{ad}", "Name"), ("Settings", "Title"))
+  tab.click(form)
+  tab.click("Save")
+  expect errors(tab) == [refusal] and tab.is_disabled("Undo")
+  tab.type(label, "Maps")
+  tab.click("Save")
+  expect not tab.is_visible("Save") and tab.is_enabled("Undo") and total_of(tab) == "$337,000"
+}
+
+test "an invisible name is added by picking it and not by typing it, and can be taken off again" {
+  tab = open_plan(plan_with_invisible_names())
+  tab.click("Edit Granite")
+  tab.type("Applications on it", "\u{200e}")
+  tab.click("Save")
+  expect not tab.is_visible("Save") and total_of(tab) == "$337,000"
+
+  tab.click("Edit Granite")
+  tab.click("Applications on it")
+  tab.click(role(:option))
+  tab.click("Save")
+  expect total_of(tab) == "$517,000"
+
+  tab.click("Edit Granite")
+  tab.click("Remove: \u{200e}")
+  tab.click("Save")
+  expect total_of(tab) == "$337,000"
+}
