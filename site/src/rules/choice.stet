@@ -7,6 +7,16 @@ pub data Choice<K> { picked: List<K>, typed: Text = "" }
 // All that's chosen, each of them once, or none if some of the text names nothing. A pick that
 // has since been deleted has no chip any more, and doesn't count.
 pub fn Choice.resolve<K: Key + Copy + Owned>(self, names: Map<K, Text>) -> List<K>? {
+  // A field with no text holds just what was picked, whatever the names are.
+  claim if @typed.is_empty() {
+    result is some(all) and every id: K { all.has(id) == (@picked.has(id) and names.has(id)) }
+  }
+
+  // Whatever the text is, something whose name can't be seen is there only if it was picked.
+  claim if result is some(all) {
+    every id in all { @picked.has(id) or not looks_blank(names[id]) }
+  }
+
   Set.of(@picked.filter(id => names.has(id)) + try read_names(@typed, names)).keys()
 }
 
@@ -26,6 +36,17 @@ pub fn read_names<K: Key + Copy + Owned>(typed: Str, names: Map<K, Text>) -> Lis
 fn find_named<K: Key + Copy + Owned>(typed: Str, names: Map<K, Text>) -> K? {
   matches = names.keys().filter(id => is_same_name(names[id], typed))
   if matches is [only] { only } else { none }
+}
+
+// Whether this has only spaces and invisible characters. Unicode's list of those leaves out the
+// controls, the empty Braille cell and the marks around an annotation.
+pub fn looks_blank(text: Str) -> Bool {
+  text.chars.all(char => {
+    char.is_space()
+      or unicode.is_default_ignorable(char)
+      or unicode.category(char) == :control
+      or char is '\u{2800}' | '\u{fff9}'..='\u{fffb}'
+  })
 }
 
 // Whether two names read the same on the page, apart from their case.

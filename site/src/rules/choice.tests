@@ -43,3 +43,23 @@ test "names that read the same are the same, and others aren't" (
   expect is_same_name(typed, "Café menu")
   expect not is_same_name(typed, each("Cafe menu", "Cafémenu", "Café menus", "Café"))
 }
+
+test "text looks blank unless it has something to see" (
+  before: List<Padding>,
+  after: List<Padding>,
+) {
+  unseen = each(
+    "",
+    "\u{200e}",
+    "\u{ad}",
+    "\u{3164}",
+    "\u{fe0f}",
+    "\u{202a}\u{202c}",
+    "\u{1}",
+    "\u{2800}",
+    "\u{fff9}",
+    "\u{e0041}",
+  )
+  expect looks_blank(spell(before) + unseen + spell(after))
+  expect not looks_blank(spell(before) + unseen + each("a", ".", "地", "❤\u{fe0f}") + spell(after))
+}
