@@ -4,11 +4,11 @@ import locale
 import ../rules/calendar { Quarter, quarter_name }
 import ../rules/cards { app_names, columns, server_names, servers_of }
 import ../rules/choice { Choice }
-import ../rules/estate { Amount, App, AppId, Fallback, Name, Wave, max_waves }
+import ../rules/estate { Amount, App, AppId, Fallback, Wave, max_waves }
 import ../rules/plan { Plan }
 import ../views/words { wave_name }
 import ../workspace
-import ./parts { Buttons, Field, Next, Picker, check_name, finish, finish_deleting, read_picker }
+import ./parts { Buttons, Field, Next, Picker, VisibleName, check_name, finish, finish_deleting, read_picker }
 
 // Until a wave is chosen, the form follows the plan, which Apply all may change while it's open.
 type WaveChoice = as_planned | chosen(Wave?)
@@ -52,7 +52,7 @@ pub view AppForm(id: AppId?) {
   }
 
   fn save(
-    name: Name,
+    name: VisibleName,
     hosting: Amount,
     ready: Quarter?,
     fallback: Fallback?,

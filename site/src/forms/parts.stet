@@ -4,10 +4,14 @@ import text_search
 import widgets/combobox { MultiSelect, Option }
 import widgets/toasts
 import ../editor
-import ../rules/choice { Choice, is_same_name }
+import ../rules/choice { Choice, is_same_name, looks_blank }
+import ../rules/estate { Name }
 
 // What a form's submit buttons ask for.
 pub type Next = close | another
+
+// What a form accepts. A plan that has a name which can't be seen still has to open.
+pub type VisibleName = Name where not looks_blank(it), "Enter a name of up to 60 characters."
 
 // A label that sits beside another. The wrapper keeps its error message in the same column.
 pub view Field(children: view()) {

@@ -5,9 +5,9 @@ import ../rules/calendar { date_name }
 import ../rules/cards { app_names, server_names }
 import ../rules/choice { Choice }
 import ../rules/contract { Contract, NoticeDays, RenewalDate, Term }
-import ../rules/estate { Amount, Name, Server, ServerId }
+import ../rules/estate { Amount, Server, ServerId }
 import ../workspace
-import ./parts { Buttons, Field, Next, Picker, check_name, finish, finish_deleting, read_picker }
+import ./parts { Buttons, Field, Next, Picker, VisibleName, check_name, finish, finish_deleting, read_picker }
 
 pub view ServerForm(id: ServerId?) {
   live plan = workspace.plan
@@ -19,7 +19,7 @@ pub view ServerForm(id: ServerId?) {
   var typed_term = "{@saved?.contract.term else 12}"
 
   fn save(
-    name: Name,
+    name: VisibleName,
     cost: Amount,
     renews_on: RenewalDate,
     term: Term,

@@ -6,7 +6,7 @@ import ../rules/estate { Currency, Settings }
 import ../rules/first_wave { moves_in_the_past }
 import ../views/words { wave_name }
 import ../workspace
-import ./parts { Field }
+import ./parts { Field, VisibleName }
 
 pub view SettingsForm() {
   live saved = workspace.plan.settings
@@ -14,7 +14,9 @@ pub view SettingsForm() {
   live start = @chosen_start else @saved.start
   live past_moves = moves_in_the_past(workspace.plan, @start, workspace.today)
 
-  fn save(settings: Settings) {
+  fn save(entered: Settings, title: VisibleName) {
+    settings = Settings { ..entered, title }
+
     // A quarter may have begun since the warning was drawn. If so, it's drawn again to be read.
     warned_of = @past_moves
     if moves_in_the_past(workspace.plan, settings.start, workspace.read_today()) > warned_of {

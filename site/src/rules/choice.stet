@@ -22,19 +22,26 @@ pub fn Choice.resolve<K: Key + Copy + Owned>(self, names: Map<K, Text>) -> List<
 
 // Commas separate names, unless the whole text is a name that has them.
 pub fn read_names<K: Key + Copy + Owned>(typed: Str, names: Map<K, Text>) -> List<K>? {
+  claim if typed.is_empty() { result is some(all) and all.is_empty() }
+  claim if result is some(all) {
+    every id in all { names.has(id) and not looks_blank(names[id]) }
+  }
+
+  if looks_blank(typed) { return [] }
   if find_named(typed, names) is some(only) { return [only] }
 
   var found = List<K>()
   for part in typed.split(',') {
-    if not part.is_blank() { found.push(try find_named(part, names)) }
+    if not looks_blank(part) { found.push(try find_named(part, names)) }
   }
 
   found
 }
 
 // A plan from a file may have two things of one name, and then there's no telling which is meant.
+// It may also have a name that can't be seen, which would read the same as an empty field.
 fn find_named<K: Key + Copy + Owned>(typed: Str, names: Map<K, Text>) -> K? {
-  matches = names.keys().filter(id => is_same_name(names[id], typed))
+  matches = names.keys().filter(id => is_same_name(names[id], typed) and not looks_blank(names[id]))
   if matches is [only] { only } else { none }
 }
 

@@ -9,6 +9,7 @@
 .name {
   justify-self: start;
   width: auto;
+  min-width: 1.5rem; /* A name from a file may be invisible. */
   min-height: 0;
   padding: 0;
   text-align: start;
