@@ -2,9 +2,9 @@
 import json
 import test_tabs { BrowserTab, css, open_tab, role }
 import ./helpers { field, granite_plan, open_file, open_plan, stored_plan, total_of }
-import ./rules/fixtures { add_app, add_server }
+import ./rules/fixtures { add_app, add_server, blank }
 import ./rules/plan { Plan }
-import ./rules/estate { Settings }
+import ./rules/estate { Name, Settings }
 
 with test_tabs
 
@@ -89,4 +89,14 @@ test "an invisible name is added by picking it and not by typing it, and can be 
   tab.click("Remove: \u{200e}")
   tab.click("Save")
   expect total_of(tab) == "$337,000"
+}
+
+test "saving a form untouched doesn't respell its name" {
+  name: Name = each(" Ledger ", "Led\nger")
+  var plan = blank()
+  _ = add_app(edit plan, name)
+  tab = open_plan(plan)
+  tab.click(css(".name"))
+  tab.click("Save")
+  expect not tab.is_visible("Save") and stored_plan(tab) == plan and tab.is_disabled("Undo")
 }
