@@ -2,7 +2,7 @@
 import json
 import test_tabs { BrowserTab, css, open_tab, role }
 import ./helpers { field, granite_plan, open_file, open_plan, stored_plan, total_of }
-import ./rules/fixtures { add_app, add_server, blank }
+import ./rules/fixtures { add_app, add_link, add_server, blank }
 import ./rules/plan { Plan }
 import ./rules/estate { Name, Settings }
 
@@ -99,4 +99,62 @@ test "saving a form untouched doesn't respell its name" {
   tab.click(css(".name"))
   tab.click("Save")
   expect not tab.is_visible("Save") and stored_plan(tab) == plan and tab.is_disabled("Undo")
+}
+
+// What a browser, a form or a picker might drop, change or split a name at.
+const oddities = [
+  " ",
+  "\t",
+  "\n",
+  "\r",
+  "\r\n",
+  "\u{0}",
+  "\u{c}",
+  "\u{85}",
+  "\u{a0}",
+  "\u{ad}",
+  "\u{301}",
+  "\u{200b}",
+  "\u{200e}",
+  "\u{2028}",
+  "\u{2800}",
+  "\u{feff}",
+  "\u{fb01}",
+  ",",
+  ";",
+  "\"",
+  "<b>",
+]
+
+test "no form that's saved untouched changes the plan, whatever the names in it" {
+  set_time_limit(120s)
+  odd = oddities[each(0..oddities.size)]
+  name = Name.of("{odd}a{odd}b{odd}") else panic("that's a name")
+  var plan = blank()
+  plan.change_settings(Settings { ..plan.settings, title: name })
+  (first, second) = (add_app(edit plan, name), add_app(edit plan, "Plain"))
+  plan.bind(first, [second], 1)
+  add_server(edit plan, name, 100, [first, second])
+  add_link(edit plan, first, second, 10)
+
+  // These are on no list, and an untouched picker mustn't find them.
+  if Name.of(odd) is some(alone) {
+    _ = add_app(edit plan, alone)
+    add_server(edit plan, alone, 0, [])
+  }
+
+  tab = open_plan(plan)
+  for (section, opener) in [
+    ("Board", css("#column-2 .name:nth-of-type(1)")),
+    ("Board", css("#column-2 .name:nth-of-type(2)")),
+    ("Board", Text("Settings")),
+    ("Servers", css("tbody tr:first-child button")),
+    ("Traffic", css("tbody button")),
+  ] {
+    tab.click(role(:tab, section))
+    tab.press_in(opener, "enter")
+    tab.click("Save")
+    expect not tab.is_visible("Save") and tab.is_disabled("Undo")
+    expect json.encode(stored_plan(tab)) == json.encode(plan)
+  }
 }
