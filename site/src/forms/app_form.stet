@@ -8,7 +8,7 @@ import ../rules/estate { Amount, App, AppId, Fallback, Wave, max_waves }
 import ../rules/plan { Plan }
 import ../views/words { wave_name }
 import ../workspace
-import ./parts { Buttons, Field, Next, Picker, VisibleName, check_name, finish, finish_deleting, read_picker }
+import ./parts { Buttons, Field, Next, Picker, VisibleName, check_name, finish, finish_deleting, read_picker, unchanged_name }
 
 // Until a wave is chosen, the form follows the plan, which Apply all may change while it's open.
 type WaveChoice = as_planned | chosen(Wave?)
@@ -61,7 +61,7 @@ pub view AppForm(id: AppId?) {
     next: Next,
   ) {
     app = App {
-      name: name.trim(),
+      name: unchanged_name(name, @saved?.name) else name.trim(),
       hosting,
       ready,
       fallback,

@@ -46,6 +46,13 @@ pub fn finish_deleting(deleted: Str) {
   toasts.show("Deleted {deleted}. Undo brings it back.")
 }
 
+// The saved name, if its field still shows it. One from a file may have spaces at its ends, or line
+// breaks, which a field drops.
+pub fn unchanged_name(entered: Str, saved: Name?) -> Name? {
+  name = try saved
+  if entered == name.replace("\r", "").replace("\n", "") { name } else { none }
+}
+
 // Cards and suggestions go by name, so two things of one kind can't share one.
 pub fn check_name<K: Key + Copy>(name: Str, id: K?, names: Map<K, Text>) {
   if names.any((other, taken) => other != id and is_same_name(taken, name)) {

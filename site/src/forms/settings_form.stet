@@ -6,7 +6,7 @@ import ../rules/estate { Currency, Settings }
 import ../rules/first_wave { moves_in_the_past }
 import ../views/words { wave_name }
 import ../workspace
-import ./parts { Field, VisibleName }
+import ./parts { Field, VisibleName, unchanged_name }
 
 pub view SettingsForm() {
   live saved = workspace.plan.settings
@@ -15,7 +15,7 @@ pub view SettingsForm() {
   live past_moves = moves_in_the_past(workspace.plan, @start, workspace.today)
 
   fn save(entered: Settings, title: VisibleName) {
-    settings = Settings { ..entered, title }
+    settings = Settings { ..entered, title: unchanged_name(title, @saved.title) else title }
 
     // A quarter may have begun since the warning was drawn. If so, it's drawn again to be read.
     warned_of = @past_moves
