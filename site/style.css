@@ -163,6 +163,8 @@ dialog.editor { width: min(34rem, 100vw - 1.5rem) }
 
 .editor .picker small:not(.field-error) { color: var(--muted-foreground) }
 
+.editor .picker [role=option]:has(.nothing) { display: none }
+
 .editor .pin {
   display: grid;
   justify-items: start;

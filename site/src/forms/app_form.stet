@@ -17,6 +17,7 @@ pub view AppForm(id: AppId?) {
   live plan = workspace.plan
   live saved: App? = if id is some(known) { @plan.apps.get(known) } else { none }
   live was_pinned = @saved?.is_pinned else false
+  var typed_name: Text = @saved?.name else ""
   var hosts = Choice { picked: if id is some(known) { servers_of(@plan, [known]) } else { [] } }
   var partners = Choice {
     picked: if id is some(known) {
@@ -101,7 +102,7 @@ pub view AppForm(id: AppId?) {
       if id is none { "Add an application" } else { "Edit application" }
     </h2>
     <div class="pair">
-      <Field>"Name" <input name="name" value={@saved?.name} autocomplete="off" autofocus/></Field>
+      <Field>"Name" <input name="name" value={edit @typed_name} autocomplete="off" autofocus/></Field>
       <Field>
         "New hosting a month"
         <input name="hosting" inputmode="numeric" value={@saved?.hosting} autocomplete="off"/>
@@ -120,6 +121,7 @@ pub view AppForm(id: AppId?) {
       hint="These share one card, and always move in the same wave."
       names={@others}
       choice={edit @partners}
+      own_names={[@saved?.name else "", @typed_name]}
       on.change={@follows_partners = true}
     />
     <div class="pair">

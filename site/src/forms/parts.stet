@@ -72,29 +72,46 @@ pub fn read_picker<K: Key + Copy + Owned>(
   )
 }
 
+// MultiSelect's Enter takes the first option, and it has no mode in which none is active. So this
+// one, which is hidden, goes first whenever Enter should add nothing.
+const nothing = Option { value: "", label: "nothing" }
+
 // A field for choosing several things by name. Its form reads it with `read_picker`.
 // Nothing may change as it's left, or Save could move from under the click that left it.
+// `own_names` are those of the thing that the form is about, if it's of the kind that's listed.
 pub view Picker<K: Key + Copy + Owned>(
   id: HtmlName,
   label: Str,
   hint: Str,
   names: Map<K, Text>,
   edit choice: Choice<K>,
+  own_names: [Text] = [],
   on.change,
 ) {
   live options = List.filled_by(names.size, i => Option { value: "{i}", label: names.value_at(i) })
+  live chips = @choice.picked.filter_map(each => @options.get(try names.position(each)))
 
   // Enter takes the first of these, so a name that's typed in full goes before those that have it.
   live matches = @options
     .filter(option => text_search.contains(option.label, @choice.typed.trim()))
+    .filter(option => not @chips.has(option))
     .sorted_by(option => not is_same_name(option.label, @choice.typed))
 
+  // A closed list starts with a name, so that the arrow that opens it reaches one.
+  var is_open = false
+  live starts_with_nothing =
+    @is_open and not @matches.is_empty() and not @choice.is_seeking(names, own_names)
+
   fn pick(chosen: [Option]) {
+    if chosen.size > @chips.size { @is_open = false }
+    if chosen.has(nothing) { return }
     @choice.picked = chosen.filter_map(option => names.keys().get(try option.value.to_int()))
     on.change()
   }
 
   fn search(typed: Str) {
+    @is_open = true
+    if typed == @choice.typed { return }
     @choice.typed = typed
     on.change()
   }
@@ -104,12 +121,20 @@ pub view Picker<K: Key + Copy + Owned>(
     <label for={id}>{label}</label>
     <MultiSelect
       id={id}
-      chosen={@choice.picked.filter_map(each => @options.get(try names.position(each)))}
-      options={@matches}
+      chosen={@chips}
+      options={if @starts_with_nothing { [nothing] + @matches } else { @matches }}
       no_options={if @choice.resolve(names) is none { "Nothing matches." } else { "" }}
       on.search={search(value)}
       on.change={pick(value)}
-    />
+      on.click={@is_open = true}
+      on.keydown={if event.key is "ArrowDown" | "ArrowUp" { @is_open = true }}
+      on.keydown.escape={@is_open = false}
+      on.blur={@is_open = false}
+    >
+      view row(option) {
+        <span class.nothing={option == nothing}>{option.label}</span>
+      }
+    </MultiSelect>
     <small>{hint}</small>
   </fieldset>
 }

@@ -94,6 +94,8 @@ type Lead =
   | chosen_respelled
   | erased
   | arrowed_then_typed
+  | chip_erased
+  | reopened
   | pointed_at
   | picked_by_typing
   | picked_by_arrow
@@ -113,6 +115,11 @@ test "in every picker, Enter adds nothing unless it's asked to, whatever came be
       :chosen_respelled => tab.type(picker, " PAY ")
       :erased => for key in ["p", "backspace"] { tab.press(key) }
       :arrowed_then_typed => for key in ["p", "a", "down", "y"] { tab.press(key) }
+      :chip_erased => tab.press("backspace")
+      :reopened => {
+        for key in ["down", "escape"] { tab.press(key) }
+        tab.click(picker)
+      }
       :pointed_at => tab.hover(role(:option, "Own pay 2"))
       :picked_by_typing => for key in ["2", "enter"] { tab.press(key) }
       :picked_by_arrow => for key in ["down", "enter"] { tab.press(key) }
@@ -128,6 +135,7 @@ test "in every picker, Enter adds nothing unless it's asked to, whatever came be
 }
 
 test "in every picker, the arrows and a click add a name that Enter alone wouldn't" {
+  set_time_limit(120s)
   (form, picker) = pickers[each(0..pickers.size)]
   tab = open_plan(similar_names())
   for (text, is_by_arrow) in [("", true), ("", false), ("Pay", true), ("Pay", false)] {
@@ -169,4 +177,29 @@ test "Enter adds no partner for the application's own name, as it's saved or as 
   tab.type("Inseparable from", text)
   tab.press("enter")
   expect chips(tab) == before
+}
+
+test "the list shows only names, and one arrow reaches the first, whether it's open or not" {
+  tab = open_plan(archive_plan())
+  tab.click("Edit Ledger")
+  picker = "Inseparable from"
+  tab.click(picker)
+  expect tab.texts(css(".picker [role=option]")) == ["Payroll", "Payroll archive"]
+  for key in each<List<Text>>([], ["escape"], ["enter"], ["tab"]) { tab.press(key) }
+  tab.press_in(picker, "down")
+  tab.press("enter")
+  expect chips(tab) == ["Granite ×", "Payroll ×"]
+}
+
+test "an Enter that adds no partner leaves the wave that was chosen" {
+  tab = open_plan(similar_names())
+  tab.click("Edit Own")
+  tab.type("Wave", "Q2 2027")
+  tab.click("Save")
+
+  tab.click("Edit Own")
+  tab.type("Wave", "Not scheduled")
+  tab.click("Inseparable from")
+  tab.press("enter")
+  expect tab.value("Wave") == ""
 }

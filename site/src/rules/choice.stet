@@ -20,6 +20,13 @@ pub fn Choice.resolve<K: Key + Copy + Owned>(self, names: Map<K, Text>) -> List<
   Set.of(@picked.filter(id => names.has(id)) + try read_names(@typed, names)).keys()
 }
 
+// Whether the text asks for something more. It doesn't if it's blank, or if it's the whole name of
+// something that's picked, or of the thing that the choice is made for.
+pub fn Choice.is_seeking<K: Key + Copy + Owned>(self, names: Map<K, Text>, own_names: [Text]) -> Bool {
+  taken = @picked.filter_map(id => names.get(id)) + own_names
+  not looks_blank(@typed) and not taken.any(name => is_same_name(name, @typed))
+}
+
 // Commas separate names, unless the whole text is a name that has them.
 pub fn read_names<K: Key + Copy + Owned>(typed: Str, names: Map<K, Text>) -> List<K>? {
   claim if typed.is_empty() { result is some(all) and all.is_empty() }
