@@ -1,5 +1,8 @@
-import test_tabs { css, open_tab }
-import ../helpers { field, move_card, open_plan, small_plan }
+import test_tabs { BrowserTab, css, open_tab }
+import ../helpers { field, move_card, open_plan, small_plan, total_of }
+import ../rules/estate { Name, Settings }
+import ../rules/fixtures { add_app, add_server, start }
+import ../rules/plan { Plan }
 
 with test_tabs
 
@@ -37,4 +40,35 @@ test "when the rest leave partway through a quarter, the day is given" {
   tab.click("Save")
   expect tab.texts(css("#stragglers small"))
     == ["The rest leave by 1 Jun 2027. This adds 12 months of its bills."]
+}
+
+// Granite holds one card of applications that move in Q2 2027, and these, which aren't scheduled.
+fn left_behind(movers: Int, names: [Name], are_inseparable: Bool = false) -> Plan {
+  var plan = Plan(Settings { start: start + 3, years: 3, wave_count: 8 })
+  card = List.filled_by(movers, i => add_app(edit plan, "App {i}", hosting: 100))
+  plan.bind(card[0], card[1..], 0)
+  rest = names.map(name => add_app(edit plan, name, hosting: 100))
+  if are_inseparable { plan.bind(rest[0], rest[1..], none) }
+  add_server(edit plan, "Granite", 12_000, card + rest, renews_after: 12, term: 12)
+  plan
+}
+
+fn findings(tab: BrowserTab) -> List<Text> { tab.texts(css("#stragglers li > :is(p, .amount)")) }
+
+test "half of a server's applications or fewer are stragglers, even if they're most of its cards" {
+  (movers, total) = each((10, "$468,000"), (2, "$439,200"))
+  tab = open_plan(left_behind(movers, ["Maps", "Permits"]))
+  expect total_of(tab) == total
+  expect findings(tab) == ["Maps and Permits keep Granite on for good", "$324,000"]
+  expect tab.texts(css(".straggler .name")) == ["Maps", "Permits"]
+}
+
+test "most of a server's applications are stragglers only if they're at most half of its cards" {
+  (are_inseparable, expected) = each<(Bool, List<Text>)>(
+    (false, []),
+    (true, ["Maps, Permits, and Rates keep Granite on for good", "$324,000"]),
+  )
+
+  tab = open_plan(left_behind(2, ["Maps", "Permits", "Rates"], are_inseparable: are_inseparable))
+  expect findings(tab) == expected
 }
