@@ -1,6 +1,7 @@
 import ./charges { emptied_in }
-import ./estate { App, Fallback, Wave }
-import ./fixtures { Step, add_app, add_server, blank, build, set_notice, start }
+import ./contract { NoticeDays }
+import ./estate { App, Fallback, Server, Wave }
+import ./fixtures { Step, Which, add_app, add_server, blank, build, set_notice, start }
 import ./totals { server_total }
 
 // One server of $100 a month, which renews yearly from month 7, with an application in each wave
@@ -89,14 +90,57 @@ test "bringing stragglers forward saves just what they're said to cost" (steps: 
   }
 }
 
-// The rule from before there was any fallback or notice, when cards left a server by the wave.
+// A card has one application, and another for each of these fallbacks.
+data DrawnCard { wave: Which?, partners: List<Fallback> }
+
+test "whenever a few cards or a few applications add to a server's bill, they're named" (
+  drawn: List<DrawnCard>,
+  notice: NoticeDays,
+) {
+  var plan = blank(), cards = List<List<AppId>>()
+  for card in drawn[..min(drawn.size, 6)] {
+    first = add_app(edit plan, "First")
+    partners = card.partners[..min(card.partners.size, 9)].map(
+      fallback => add_app(edit plan, "Partner", fallback: fallback)
+    )
+
+    plan.bind(first, partners, card.wave)
+    cards.push([first] + partners)
+  }
+
+  apps = plan.apps.keys()
+  id = add_server(edit plan, "S", 100, apps, renews_after: 1, term: 5, notice: notice)
+  server = plan.servers[id]
+  found = find_stragglers(plan).first()
+
+  // As each card goes, see what the server would cost without those that are left.
+  var dearest = 0
+  for card in cards {
+    month = card.filter_map(app => plan.leave_month(app)).max() else continue
+    left = apps.filter(app => not plan.has_left(app, month))
+    cards_left = cards.count(other => other.any(app => left.has(app)))
+    if left.size > apps.size / 2 and cards_left > cards.size / 2 { continue }
+
+    without = Server { ..server, apps: apps.filter(app => not left.has(app)) }
+    cost = server_total(plan, server) - server_total(plan, without)
+    dearest = max(dearest, cost)
+    if cost > 0 { expect found is some(named) and named.cost >= cost }
+    if found is some(named) and named.cost > cost { expect left.all(app => named.apps.has(app)) }
+  }
+
+  expect (found?.cost else 0) == dearest
+}
+
+// The rule from before there was any fallback or notice, when cards left a server by the wave. It
+// has since come to count applications as well as cards.
 fn stragglers_by_wave(plan: Plan, id: ServerId) -> Stragglers? {
   server = plan.servers[id]
   var worst: Stragglers? = none
   for wave in 0..plan.settings.wave_count {
     if not server.apps.any(app => plan.wave_of(app) == wave) { continue }
     apps = server.apps.filter(app => (plan.wave_of(app) else 99) > wave)
-    if cards_of(plan, apps).size * 2 > cards_of(plan, server.apps).size { continue }
+    are_most_cards = cards_of(plan, apps).size * 2 > cards_of(plan, server.apps).size
+    if are_most_cards and apps.size * 2 > server.apps.size { continue }
 
     var could_be_off = false, is_off = false, months = 0
     for month in start + 3 * wave..plan.settings.end() {
@@ -117,9 +161,7 @@ fn stragglers_by_wave(plan: Plan, id: ServerId) -> Stragglers? {
   worst
 }
 
-test "with no fallback or notice, the stragglers are those that there always were" (
-  steps: List<Step>,
-) {
+test "with no fallback or notice, the stragglers are those found by the wave" (steps: List<Step>) {
   plan =
     build(steps.filter(step => step is not :keep_copy(..) | :usually_keep(..) | :need_notice(..)))
   expected = plan.servers.keys().filter_map(id => stragglers_by_wave(plan, id))
