@@ -31,11 +31,14 @@ fn worst_on(plan: Plan, id: ServerId) -> Stragglers? {
 }
 
 // Those that are still on a server in this month are stragglers if they make it cost more, and are
-// no more than half of its cards.
+// no more than half of its applications, or of its cards.
 fn left_after(plan: Plan, id: ServerId, month: Month) -> Stragglers? {
   server = plan.servers[id]
   apps = server.apps.filter(app => not plan.has_left(app, month))
-  if cards_of(plan, apps).size * 2 > cards_of(plan, server.apps).size { return none }
+  are_few = apps.size * 2 <= server.apps.size
+    or cards_of(plan, apps).size * 2 <= cards_of(plan, server.apps).size
+
+  if not are_few { return none }
 
   runs_until = min(switch_off(plan, server) else never_month, plan.settings.end())
   months = runs_until - server.contract.first_exit(month)

@@ -106,9 +106,9 @@ pub view Method() {
       <div>
         <dt>"Stragglers"</dt>
         <dd>
-          "Once at least half of a server's cards have left, the rest are stragglers "
-          "if they make it miss a notice day. A card leaves when its last application there does, "
-          "so a long fallback can make one."
+          "Once at least half of a server's cards or of its applications have left, the rest are "
+          "stragglers if they make it miss a notice day. They're counted as each card leaves, which "
+          "is when its last application there does, so a long fallback can make one."
         </dd>
       </div>
       <div>
