@@ -150,6 +150,11 @@ dialog.editor { width: min(34rem, 100vw - 1.5rem) }
   gap: 0.9rem;
 }
 
+.editor .pair .alert {
+  grid-column: 1 / -1;
+  margin: 0;
+}
+
 .editor .pair .field-error { display: block }
 
 .editor .picker {

@@ -20,7 +20,7 @@ pub view SettingsForm() {
     // A quarter may have begun since the warning was drawn. If so, it's drawn again to be read.
     warned_of = @past_moves
     if moves_in_the_past(workspace.plan, settings.start, workspace.read_today()) > warned_of {
-      return
+      return Window.focus("first-wave")
     }
 
     workspace.change(plan => plan.change_settings(settings)) catch :wave_in_use(wave) {
@@ -36,7 +36,7 @@ pub view SettingsForm() {
     <div class="pair">
       <Field>
         "First wave"
-        <select name="start" value={@start} on.change={@chosen_start = value}>
+        <select id="first-wave" name="start" value={@start} on.change={@chosen_start = value}>
           for quarter in start_choices(@saved.start) key quarter {
             <option value="{quarter}">{quarter_name(quarter)}</option>
           }
@@ -48,6 +48,12 @@ pub view SettingsForm() {
         <input name="years" inputmode="numeric" value={@saved.years}/>
         <small>"From the first wave on."</small>
       </Field>
+      if @past_moves > 0 {
+        <p class="alert warning" role="status">
+          "Saving moves {@past_moves.with_noun("application", "applications")} "
+          "into or out of a quarter that has begun."
+        </p>
+      }
       <Field>
         "Waves"
         <input name="wave_count" inputmode="numeric" value={@saved.wave_count}/>
@@ -76,12 +82,6 @@ pub view SettingsForm() {
         <small>"Months to keep an old copy for."</small>
       </Field>
     </div>
-    if @past_moves > 0 {
-      <p class="alert warning" role="status">
-        "Saving moves {@past_moves.with_noun("application", "applications")} "
-        "into or out of a quarter that has begun."
-      </p>
-    }
     <footer>
       <button type="button" on.click={editor.close()}>"Cancel"</button>
       <button class="primary">"Save"</button>

@@ -123,6 +123,16 @@ test "a quarter that begins just before Save is warned of before anything is sav
   expect warnings(tab).is_empty()
   tab.click("Save")
   expect warnings(tab) == moves("1 application") and stored_plan(tab) == plan
+  expect tab.is_focused(field("start"))
   tab.click("Save")
   expect total_of(tab) == "$300,000"
+}
+
+test "on a phone, the warning is in sight of the first wave" {
+  tab = open_plan(granite_plan(0, 4))
+  tab.resize(360, 640)
+  tab.click("Settings")
+  tab.type(field("start"), "Q1 2027")
+  warning = tab.bounding_box(css("dialog .alert"))
+  expect warning.y > 0.0 and warning.y + warning.height < 600.0
 }
