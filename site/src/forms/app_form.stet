@@ -8,7 +8,10 @@ import ../rules/estate { Amount, App, AppId, Fallback, Wave, max_waves }
 import ../rules/plan { Plan }
 import ../views/words { wave_name }
 import ../workspace
-import ./parts { Buttons, Field, Next, Picker, VisibleName, check_name, finish, finish_deleting, read_picker, unchanged_name }
+import ./parts {
+  Buttons, Field, Next, Picker, VisibleName, check_name, finish, finish_deleting, read_picker,
+  unchanged_name,
+}
 
 // Until a wave is chosen, the form follows the plan, which Apply all may change while it's open.
 type WaveChoice = as_planned | chosen(Wave?)
@@ -102,7 +105,9 @@ pub view AppForm(id: AppId?) {
       if id is none { "Add an application" } else { "Edit application" }
     </h2>
     <div class="pair">
-      <Field>"Name" <input name="name" value={edit @typed_name} autocomplete="off" autofocus/></Field>
+      <Field>
+        "Name" <input name="name" value={edit @typed_name} autocomplete="off" autofocus/>
+      </Field>
       <Field>
         "New hosting a month"
         <input name="hosting" inputmode="numeric" value={@saved?.hosting} autocomplete="off"/>

@@ -4,7 +4,7 @@ import text_search
 import widgets/combobox { MultiSelect, Option }
 import widgets/toasts
 import ../editor
-import ../rules/choice { Choice, is_same_name, looks_blank }
+import ../rules/choice { Choice, is_same_name, looks_blank, spells_out }
 import ../rules/estate { Name }
 
 // What a form's submit buttons ask for.
@@ -95,7 +95,7 @@ pub view Picker<K: Key + Copy + Owned>(
   live matches = @options
     .filter(option => text_search.contains(option.label, @choice.typed.trim()))
     .filter(option => not @chips.has(option))
-    .sorted_by(option => not is_same_name(option.label, @choice.typed))
+    .sorted_by(option => not spells_out(@choice.typed, option.label))
 
   // A closed list starts with a name, so that the arrow that opens it reaches one.
   var is_open = false

@@ -180,11 +180,13 @@ test "Enter adds no partner for the application's own name, as it's saved or as 
 }
 
 test "the list shows only names, and one arrow reaches the first, whether it's open or not" {
-  tab = open_plan(archive_plan())
+  var plan = archive_plan()
+  _ = add_app(edit plan, "\u{200e}")
+  tab = open_plan(plan)
   tab.click("Edit Ledger")
   picker = "Inseparable from"
   tab.click(picker)
-  expect tab.texts(css(".picker [role=option]")) == ["Payroll", "Payroll archive"]
+  expect tab.texts(css(".picker [role=option]")) == ["Payroll", "Payroll archive", "\u{200e}"]
   for key in each<List<Text>>([], ["escape"], ["enter"], ["tab"]) { tab.press(key) }
   tab.press_in(picker, "down")
   tab.press("enter")

@@ -7,7 +7,10 @@ import ../rules/choice { Choice }
 import ../rules/contract { Contract, NoticeDays, RenewalDate, Term }
 import ../rules/estate { Amount, Server, ServerId }
 import ../workspace
-import ./parts { Buttons, Field, Next, Picker, VisibleName, check_name, finish, finish_deleting, read_picker, unchanged_name }
+import ./parts {
+  Buttons, Field, Next, Picker, VisibleName, check_name, finish, finish_deleting, read_picker,
+  unchanged_name,
+}
 
 pub view ServerForm(id: ServerId?) {
   live plan = workspace.plan
@@ -32,7 +35,13 @@ pub view ServerForm(id: ServerId?) {
       .sorted_by(app => listed.find(app) else listed.size)
 
     contract = Contract { renews_on, term, notice: notice else 0 }
-    server = Server { name: unchanged_name(name, @saved?.name) else name.trim(), cost, contract, apps }
+    server = Server {
+      name: unchanged_name(name, @saved?.name) else name.trim(),
+      cost,
+      contract,
+      apps,
+    }
+
     check_name(server.name, id, server_names(@plan))
     its_id = id
     workspace.change(changed => _ = changed.save_server(its_id, server))

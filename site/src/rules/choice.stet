@@ -22,7 +22,11 @@ pub fn Choice.resolve<K: Key + Copy + Owned>(self, names: Map<K, Text>) -> List<
 
 // Whether the text asks for something more. It doesn't if it's blank, or if it's the whole name of
 // something that's picked, or of the thing that the choice is made for.
-pub fn Choice.is_seeking<K: Key + Copy + Owned>(self, names: Map<K, Text>, own_names: [Text]) -> Bool {
+pub fn Choice.is_seeking<K: Key + Copy + Owned>(
+  self,
+  names: Map<K, Text>,
+  own_names: [Text],
+) -> Bool {
   taken = @picked.filter_map(id => names.get(id)) + own_names
   not looks_blank(@typed) and not taken.any(name => is_same_name(name, @typed))
 }
@@ -46,10 +50,14 @@ pub fn read_names<K: Key + Copy + Owned>(typed: Str, names: Map<K, Text>) -> Lis
 }
 
 // A plan from a file may have two things of one name, and then there's no telling which is meant.
-// It may also have a name that can't be seen, which would read the same as an empty field.
 fn find_named<K: Key + Copy + Owned>(typed: Str, names: Map<K, Text>) -> K? {
-  matches = names.keys().filter(id => is_same_name(names[id], typed) and not looks_blank(names[id]))
+  matches = names.keys().filter(id => spells_out(typed, names[id]))
   if matches is [only] { only } else { none }
+}
+
+// Whether the text is this name in full. None is, for a name that can't be seen.
+pub fn spells_out(typed: Str, name: Str) -> Bool {
+  is_same_name(name, typed) and not looks_blank(name)
 }
 
 // Whether this has only spaces and invisible characters. Unicode's list of those leaves out the
