@@ -1,6 +1,7 @@
 import test_tabs { css, open_tab, role }
-import ./helpers { carry, field, large_plan, move_card, open_plan, pick, small_plan, total_of }
+import ./helpers { carry, field, move_card, open_plan, pick, total_of }
 import ./rules/fixtures { add_app, add_server, pin }
+import ./sample_plans { large_plan, small_plan }
 
 with test_tabs
 

@@ -2,37 +2,13 @@
 // 2027.
 import test_tabs { BrowserTab, css, open_tab, role }
 import ./helpers {
-  carry, clock_at, field, move_card, offers, open_file, open_plan, rows_of, slate_plan, total_of,
+  carry, clock_at, field, move_card, offers, open_file, open_plan, rows_of, total_of,
 }
-import ./rules/contract { Contract, NoticeDays, Term }
-import ./rules/estate { Amount, Fallback, Server, Settings, Wave }
-import ./rules/fixtures { add_app, add_link, add_server, date, set_notice, start }
-import ./rules/plan { Plan }
+import ./rules/estate { App, Settings }
+import ./rules/fixtures { add_app, add_link, add_server }
+import ./sample_plans { app_named, empty_server_plan, granite_plan, place }
 
 with test_tabs
-
-// Wave 0 is Q2 2027, and Ledger is alone on Granite.
-fn granite_plan(
-  wave: Wave?,
-  notice: NoticeDays = 0,
-  fallback: Fallback? = none,
-  move_cost: Amount = 0,
-  renews_on: Str = "2028-01-15",
-  term: Term = 12,
-) -> Plan {
-  var plan = Plan(Settings { start: start + 3, years: 3, wave_count: 8 })
-  ledger = add_app(
-    edit plan,
-    "Ledger",
-    hosting: 1000,
-    wave: wave,
-    fallback: fallback,
-    move_cost: move_cost,
-  )
-  contract = Contract { renews_on: date(renews_on), term, notice }
-  _ = plan.save_server(none, Server { name: "Granite", cost: 12_000, contract, apps: [ledger] })
-  plan
-}
 
 // Changes one field of a form.
 fn enter(tab: BrowserTab, form: Str, name: Str, text: Str) {
@@ -60,7 +36,7 @@ fn figure(tab: BrowserTab, id: Str) -> Text { tab.texts(css("#{id} dd"))[0] }
 fn fates(tab: BrowserTab) -> List<Text> { tab.texts(css(".fate")) }
 
 test "one more day of notice costs a year, unless Ledger moves a quarter sooner" {
-  tab = open_plan(granite_plan(3, notice: 14))
+  tab = open_plan(granite_plan(ledger: "Q1 2028", notice: 14))
   expect fates(tab) == ["15 Jan 2028"] and total_of(tab) == "$135,000"
   expect rows_in(tab, "Notices") == ["Granite | 1 Jan 2028 | 0 | 15 Jan 2028"]
 
@@ -70,7 +46,7 @@ test "one more day of notice costs a year, unless Ledger moves a quarter sooner"
 }
 
 test "one more month of fallback does too" {
-  tab = open_plan(granite_plan(1, notice: 90, fallback: 3))
+  tab = open_plan(granite_plan(ledger: "Q3 2027", ledger_fallback: 3, notice: 90))
   expect rows_in(tab, "Notices") == ["Granite | 17 Oct 2027 | 16 | 15 Jan 2028"]
   expect total_of(tab) == "$141,000" and figure(tab, "overlap") == "$72,000"
 
@@ -80,24 +56,24 @@ test "one more month of fallback does too" {
 }
 
 test "a notice day that's met in a leap year is missed in the next" {
-  tab = open_plan(granite_plan(3, notice: 90, renews_on: "2028-03-31"))
+  tab = open_plan(granite_plan(ledger: "Q1 2028", renews_on: "2028-03-31", notice: 90))
   expect rows_in(tab, "Notices") == ["Granite | 1 Jan 2028 | 0 | 31 Mar 2028"]
   move_card(tab, "Ledger", 4)
   expect fates(tab) == ["31 Mar 2030"]
 }
 
 test "a monthly contract runs on through its notice" {
-  tab = open_plan(granite_plan(0, notice: 90, renews_on: "2027-03-31", term: 1))
+  tab = open_plan(granite_plan(ledger: "Q2 2027", renews_on: "2027-03-31", term: 1, notice: 90))
   expect rows_in(tab, "Notices") == ["Granite | 1 Apr 2027 | 0 | 30 Jun 2027"]
   expect figure(tab, "old-hosting") == "$24,000"
 }
 
 test "the usual fallback makes a straggler of the first to move, and changes no traffic" {
-  var plan = granite_plan(0, notice: 90)
+  var plan = granite_plan(ledger: "Q2 2027", notice: 90)
   plan.change_settings(Settings { ..plan.settings, usual_fallback: 6 })
-  payroll = add_app(edit plan, "Payroll", hosting: 2000, wave: 1, fallback: 0)
+  payroll = place(edit plan, App { name: "Payroll", hosting: 2000, fallback: 0 }, "Q3 2027")
   plan.host_on(payroll, plan.servers.keys())
-  add_link(edit plan, plan.apps.keys()[0], payroll, 10_000)
+  add_link(edit plan, app_named(plan, "Ledger"), payroll, 10_000)
 
   tab = open_plan(plan)
   expect figure(tab, "traffic") == "$2,700" and total_of(tab) == "$212,700"
@@ -114,10 +90,10 @@ test "the usual fallback makes a straggler of the first to move, and changes no 
 }
 
 test "inseparable applications each have their own fallback and their own move to pay for" {
-  var plan = granite_plan(2, notice: 30, move_cost: 20_000)
-  ledger = plan.apps.keys()[0]
+  var plan = granite_plan(ledger: "Q4 2027", ledger_move_cost: 20_000, notice: 30)
+  ledger = app_named(plan, "Ledger")
   payroll = add_app(edit plan, "Payroll", hosting: 2000, fallback: 6, move_cost: 5000)
-  plan.bind(payroll, [ledger], 2)
+  plan.bind(payroll, [ledger], plan.wave_of(ledger))
   add_server(edit plan, "Slate", 5000, [payroll], renews_after: 12, term: 12, notice: 30)
   add_link(edit plan, ledger, payroll, 10_000)
 
@@ -132,7 +108,7 @@ test "inseparable applications each have their own fallback and their own move t
 }
 
 test "a move is only suggested if it earns back its cost, which is only paid once it's scheduled" {
-  tab = open_plan(granite_plan(none, move_cost: 300_000))
+  tab = open_plan(granite_plan(ledger: "Not scheduled", ledger_move_cost: 300_000))
   expect total_of(tab) == "$432,000" and figure(tab, "moves") == "$0" and offers(tab).is_empty()
   carry(tab, "Ledger", 0)
   expect tab.texts(css("#column-4 :is(h3, .drop-price)")) == ["Q1 2028", "+$3,000"]
@@ -151,9 +127,7 @@ test "a move is only suggested if it earns back its cost, which is only paid onc
 }
 
 test "an empty server's notice is taken as given once its day has passed" {
-  var plan = slate_plan(3)
-  set_notice(edit plan, 45)
-  tab = open_plan(plan)
+  tab = open_plan(empty_server_plan(renews_on: "2027-04-15", notice: 45))
   expect rows_in(tab, "Notices") == ["Slate | 1 Mar 2027 |  | 15 Apr 2027"]
   expect total_of(tab) == "$0"
 
@@ -165,9 +139,7 @@ test "an empty server's notice is taken as given once its day has passed" {
 }
 
 test "it isn't listed once it has gone off" with Clock = clock_at("2027-04-16T09:00:00Z") {
-  var plan = slate_plan(3)
-  set_notice(edit plan, each(45, 46))
-  tab = open_plan(plan)
+  tab = open_plan(empty_server_plan(renews_on: "2027-04-15", notice: each(45, 46)))
   tab.click(role(:tab, "Notices"))
   expect rows_of(tab).is_empty() and tab.is_visible("No server goes off today or later.")
 }
@@ -208,15 +180,15 @@ test "a fallback of 0 is kept in a file, and isn't the same as a blank one" {
 
 test "the latest plan, with the longest fallback, notice and term, can be worked on" {
   var plan = granite_plan(
-    none,
-    notice: 365,
-    fallback: 12,
-    move_cost: 100_000_000,
+    ledger: "Not scheduled",
+    ledger_fallback: 12,
+    ledger_move_cost: 100_000_000,
     renews_on: "2099-12-31",
     term: 120,
+    notice: 365,
   )
   plan.change_settings(Settings { ..plan.settings, start: 2099 * 12 + 9, wave_count: 12 })
-  plan.move(plan.apps.keys()[0], 11)
+  plan.move(app_named(plan, "Ledger"), 11)
 
   // Ledger moves in July 2102, and leaves a year later.
   tab = open_plan(plan)

@@ -1,5 +1,6 @@
 import test_tabs { TabStorageArea, css, open_tab, wait }
-import ./helpers { board_of, move_card, open_file, open_plan, small_plan, total_of }
+import ./helpers { board_of, move_card, open_file, open_plan, total_of }
+import ./sample_plans { small_plan }
 
 with test_tabs
 

@@ -1,76 +1,16 @@
-// A plan that's small enough to cost by hand, and the steps that the page tests share.
+// The steps and questions that the page tests share. Their plans are in sample_plans.tests.
 import clock { FakeClock }
 import json
-import random
 import test_tabs { BrowserTab, css, open_blank_tab, role, wait }
 import time
-import ./rules/estate { App, AppId, Settings, Wave }
-import ./rules/fixtures { add_app, add_link, add_server, blank, start }
 import ./rules/plan { Plan }
-
-// The budget is the 36 months from January 2027.
-// - Granite is emptied in month 12, misses its renewal in month 7, and so runs for 19 months.
-// - Slate runs for all 36, since Maps never leaves.
-// - Payroll's traffic costs $200 for 3 months, and that of Maps costs $50 for 33.
-pub fn small_plan() -> Plan {
-  var plan = blank()
-  payroll = add_app(edit plan, "Payroll", hosting: 400)
-  pensions = add_app(edit plan, "Pensions", hosting: 300)
-  ledger = add_app(edit plan, "Ledger", hosting: 200, wave: 1)
-  archive = add_app(edit plan, "Archive", hosting: 50, wave: 4)
-  maps = plan.add_app(App { name: "Maps", hosting: 100, ready: start + 6 })
-  plan.bind(payroll, [pensions], 0)
-  add_server(
-    edit plan,
-    "Granite",
-    5000,
-    [payroll, pensions, ledger, archive],
-    renews_after: 7,
-    term: 12,
-  )
-  add_server(edit plan, "Slate", 1000, [maps], renews_after: 4, term: 6)
-  add_link(edit plan, payroll, ledger, 2000)
-  add_link(edit plan, maps, ledger, 500)
-  plan
-}
-
-// Three years and eight waves from January 2027. Ledger's new hosting is $1,000 a month, and it's
-// alone on Granite, which costs $12,000 and renews each year from the 15th of this month.
-pub fn ledger_plan(wave: Wave, renews_after: Int) -> Plan {
-  var plan = blank()
-  plan.change_settings(Settings { ..plan.settings, wave_count: 8 })
-  ledger = add_app(edit plan, "Ledger", hosting: 1000, wave: wave)
-  add_server(edit plan, "Granite", 12_000, [ledger], renews_after: renews_after, term: 12)
-  plan
-}
-
-// Wave 0 is Q2 2027. Granite holds both applications, and renews each year from 15 January 2028.
-pub fn granite_plan(ledger: Wave?, payroll: Wave?) -> Plan {
-  var plan = Plan(Settings { start: start + 3, years: 3, wave_count: 8 })
-  apps = [
-    add_app(edit plan, "Ledger", hosting: 1000, wave: ledger),
-    add_app(edit plan, "Payroll", hosting: 2000, wave: payroll),
-  ]
-
-  add_server(edit plan, "Granite", 12_000, apps, renews_after: 12, term: 12)
-  plan
-}
-
-// Three years and eight waves from April 2027. Slate costs $1,000 a month, and renews every three
-// years from the 15th of the month that's this many after January 2027. It has nothing on it.
-pub fn slate_plan(renews_after: Int) -> Plan {
-  var plan = blank()
-  plan.change_settings(Settings { ..plan.settings, start: start + 3, wave_count: 8 })
-  add_server(edit plan, "Slate", 1000, [], renews_after: renews_after, term: 36)
-  plan
-}
 
 // A clock for a page test that doesn't start on 1 March 2027.
 pub fn clock_at(moment: Str) -> FakeClock {
   FakeClock { ms: (time.parse(moment) else panic("that's a moment")).ms() }
 }
 
-// No quarter of these plans has begun, so a suggestion may move any card.
+// No quarter of the sample plans has begun, so a suggestion may move any card.
 pub fn clock_on_the_eve() -> FakeClock { clock_at("2026-12-31T09:00:00Z") }
 
 pub fn open_plan(plan: Plan) -> BrowserTab {
@@ -143,42 +83,4 @@ pub fn rows_of(tab: BrowserTab) -> List<Text> {
     tab.count(css("tbody tr")),
     i => tab.texts(css("tbody tr:nth-of-type({i + 1}) > *")).join(" | "),
   )
-}
-
-// A large department: 200 applications on 60 servers, with 300 links and a ten-year budget.
-// Nearly all of them have some fallback, notice or move cost.
-pub fn large_plan() -> Plan {
-  var plan = blank(), rng = random.new(1), apps = List<AppId>()
-  plan.change_settings(Settings { ..plan.settings, wave_count: 12, wave_size: 25, years: 10 })
-  for i in 0..200 {
-    apps.push(
-      add_app(
-        edit plan,
-        "App {i}",
-        hosting: rng.below(3000),
-        wave: Wave.of(rng.below(14)),
-        fallback: i % 13,
-        move_cost: i * 100,
-      )
-    )
-  }
-
-  for i in 0..60 {
-    residents = apps.filter(id => Int(id) % 60 == i)
-    add_server(
-      edit plan,
-      "Host {i}",
-      2000 + rng.below(20_000),
-      residents,
-      renews_after: rng.below(24),
-      term: 12,
-      notice: i * 6,
-    )
-  }
-
-  for i in 0..300 {
-    add_link(edit plan, apps[i % 200], apps[(i + 1 + i / 200 * 6) % 200], 1 + rng.below(9000))
-  }
-
-  plan
 }

@@ -1,5 +1,6 @@
 import test_tabs { css, open_tab, role, wait }
-import ./helpers { board_of, carry, move_card, open_plan, pick, small_plan, total_of }
+import ./helpers { board_of, carry, move_card, open_plan, pick, total_of }
+import ./sample_plans { small_plan }
 
 with test_tabs
 

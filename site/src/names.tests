@@ -1,10 +1,11 @@
 // Names that are hard to see, as a pasted cell or a file may have.
 import json
 import test_tabs { BrowserTab, css, open_tab, role }
-import ./helpers { field, granite_plan, open_file, open_plan, stored_plan, total_of }
+import ./helpers { field, open_file, open_plan, stored_plan, total_of }
+import ./rules/estate { Name, Settings }
 import ./rules/fixtures { add_app, add_link, add_server, blank }
 import ./rules/plan { Plan }
-import ./rules/estate { Name, Settings }
+import ./sample_plans { granite_plan }
 
 with test_tabs
 
@@ -13,14 +14,14 @@ const refusal = "Enter a name of up to 60 characters."
 fn errors(tab: BrowserTab) -> List<Text> { tab.texts(css(".field-error")) }
 
 fn plan_with_invisible_names() -> Plan {
-  var plan = granite_plan(0, 4)
+  var plan = granite_plan(ledger: "Q2 2027", payroll: "Q2 2028")
   _ = add_app(edit plan, "\u{200e}")
   add_server(edit plan, "\u{ad}", 500, [], renews_after: 5, term: 12)
   plan
 }
 
 test "a name or title that can't be seen is refused, as a blank one is" {
-  plan = granite_plan(0, 4)
+  plan = granite_plan(ledger: "Q2 2027", payroll: "Q2 2028")
   tab = open_plan(plan)
   (form, label) = each(("Edit Ledger", "Name"), ("Edit Granite", "Name"), ("Settings", "Title"))
   tab.click(form)

@@ -2,13 +2,13 @@
 import json
 import test_tabs { BrowserTab, css, open_tab, role, wait }
 import ./helpers {
-  board_of, carry, granite_plan, move_card, offers, open_file, open_plan, pick, pins_of, rows_of,
-  small_plan, stored_plan, total_of,
+  board_of, carry, move_card, offers, open_file, open_plan, pick, pins_of, rows_of, stored_plan,
+  total_of,
 }
 import ./rules/estate { Settings, Wave }
 import ./rules/example { example }
-import ./rules/fixtures { add_app, add_server, pin, start }
-import ./rules/plan { Plan }
+import ./rules/fixtures { pin, start }
+import ./sample_plans { app_named, granite_plan, small_plan }
 
 with test_tabs
 
@@ -80,7 +80,7 @@ test "pinning and unpinning change no wave, total, date, straggler or price" {
 }
 
 test "a pinned application can be moved by hand, and stays pinned" {
-  tab = open_plan(granite_plan(0, 4))
+  tab = open_plan(granite_plan(ledger: "Q2 2027", payroll: "Q2 2028"))
   toggle_pin(tab, "Payroll")
   carry(tab, "Payroll", -1)
   expect tab.texts(css("#column-4 :is(h3, .drop-price)")) == ["Q1 2028", "−$138,000"]
@@ -94,7 +94,7 @@ test "a pinned application can be moved by hand, and stays pinned" {
 }
 
 test "a new first wave shifts a pinned application with the rest" {
-  tab = open_plan(granite_plan(0, 4))
+  tab = open_plan(granite_plan(ledger: "Q2 2027", payroll: "Q2 2028"))
   toggle_pin(tab, "Payroll")
   tab.click("Settings")
   tab.type(css("[name=start]"), "Q3 2027")
@@ -104,7 +104,7 @@ test "a new first wave shifts a pinned application with the rest" {
 }
 
 test "suggestions and Apply all plan the others around a pinned application" {
-  tab = open_plan(granite_plan(0, 4))
+  tab = open_plan(granite_plan(ledger: "Q2 2027", payroll: "Q2 2028"))
   expect total_of(tab) == "$336,000"
   expect offers(tab) == ["Move Ledger and Payroll to Q1 2028", "−$147,000"]
 
@@ -117,7 +117,7 @@ test "suggestions and Apply all plan the others around a pinned application" {
 }
 
 test "a pinned application can be a straggler, and the others may as well wait for it" {
-  tab = open_plan(granite_plan(0, 4))
+  tab = open_plan(granite_plan(ledger: "Q2 2027", payroll: "Q2 2028"))
   toggle_pin(tab, "Payroll")
   expect tab.texts(css("#stragglers li > :is(p, .amount)"))
     == ["Payroll keeps Granite on longer", "$144,000"]
@@ -125,7 +125,7 @@ test "a pinned application can be a straggler, and the others may as well wait f
 }
 
 test "an application that's pinned in Not scheduled is never scheduled" {
-  tab = open_plan(granite_plan(none, none))
+  tab = open_plan(granite_plan(ledger: "Not scheduled", payroll: "Not scheduled"))
   toggle_pin(tab, "Payroll")
   expect total_of(tab) == "$432,000" and offers(tab).is_empty()
   toggle_pin(tab, "Payroll")
@@ -133,8 +133,8 @@ test "an application that's pinned in Not scheduled is never scheduled" {
 }
 
 test "a pinned application takes up its place in its wave" {
-  var plan = granite_plan(none, 3)
-  payroll = plan.apps.keys()[1]
+  var plan = granite_plan(ledger: "Not scheduled", payroll: "Q1 2028")
+  payroll = app_named(plan, "Payroll")
   plan.change_settings(Settings { ..plan.settings, wave_size: 1 })
   plan.host_on(payroll, [])
   pin(edit plan, payroll)
@@ -155,17 +155,17 @@ test "Apply all leaves the example's scheduled applications alone once they're p
 }
 
 test "Apply all gives way to a pin that another tab adds while it's searching" {
-  var plan = granite_plan(0, 4)
+  var plan = granite_plan(ledger: "Q2 2027", payroll: "Q2 2028")
   tab = open_plan(plan)
   tab.click("Apply all")
-  pin(edit plan, plan.apps.keys()[0])
+  pin(edit plan, app_named(plan, "Ledger"))
   tab.store(:unsent, "plan", json.encode(plan))
   wait(1s)
   expect stored_plan(tab) == plan and tab.is_visible("The plan changed, so the search stopped.")
 }
 
 test "unscheduling leaves a pinned application where it is, and is one step to undo" {
-  tab = open_plan(granite_plan(0, 3))
+  tab = open_plan(granite_plan(ledger: "Q2 2027", payroll: "Q1 2028"))
   toggle_pin(tab, "Ledger")
   expect total_of(tab) == "$198,000"
   tab.click("More")

@@ -1,8 +1,8 @@
 import test_tabs { css, open_tab, role, wait }
 import ../helpers {
-  board_of, click_slowly, clock_on_the_eve, field, open_plan, pick, rows_of, small_plan,
-  stored_plan, total_of,
+  board_of, click_slowly, clock_on_the_eve, field, open_plan, pick, rows_of, stored_plan, total_of,
 }
+import ../sample_plans { small_plan }
 
 with test_tabs
 

@@ -1,6 +1,7 @@
 import test_tabs { BrowserTab, css }
-import ../helpers { field, open_plan, small_plan }
+import ../helpers { field, open_plan }
 import ../rules/fixtures { blank }
+import ../sample_plans { small_plan }
 
 with test_tabs
 

@@ -1,10 +1,11 @@
 import json
 import test_tabs { css, role, wait }
 import time
-import ../helpers { field, move_card, open_plan, pick, small_plan, stored_plan }
+import ../helpers { field, move_card, open_plan, pick, stored_plan }
 import ../rules/contract { Contract }
 import ../rules/estate { App, Server, Settings }
 import ../rules/fixtures { add_app, add_link, set_notice }
+import ../sample_plans { small_plan }
 
 with test_tabs
 

@@ -1,8 +1,9 @@
 import test_tabs { BrowserTab, css, role }
-import ../helpers { granite_plan, open_plan, stored_plan, total_of }
+import ../helpers { open_plan, stored_plan, total_of }
 import ../rules/estate { Name }
 import ../rules/fixtures { add_app, add_server, blank }
 import ../rules/plan { Plan }
+import ../sample_plans { granite_plan }
 
 with test_tabs
 
@@ -28,7 +29,7 @@ test "in every picker, Enter takes the name that's typed, whichever others conta
 }
 
 fn archive_plan() -> Plan {
-  var plan = granite_plan(0, 3)
+  var plan = granite_plan(ledger: "Q2 2027", payroll: "Q1 2028")
   _ = add_app(edit plan, "Payroll archive", hosting: 100)
   plan
 }

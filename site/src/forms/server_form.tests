@@ -1,9 +1,7 @@
 import test_tabs { BrowserTab, css, role, wait }
-import ../helpers {
-  click_slowly, clock_at, field, granite_plan, open_plan, pick, rows_of, small_plan, stored_plan,
-  total_of,
-}
-import ../rules/fixtures { add_app, date, set_renewal }
+import ../helpers { click_slowly, clock_at, field, open_plan, pick, rows_of, stored_plan, total_of }
+import ../rules/fixtures { add_app }
+import ../sample_plans { granite_plan, small_plan }
 
 with test_tabs
 
@@ -123,10 +121,7 @@ fn renewal_hint(tab: BrowserTab) -> Text {
 }
 
 test "a renewal date that has passed is warned of, with the next one by the term that's typed" {
-  var plan = granite_plan(0, none)
-  plan.remove_app(plan.apps.keys()[1])
-  set_renewal(edit plan, date("2026-06-15"))
-  tab = open_plan(plan)
+  tab = open_plan(granite_plan(ledger: "Q2 2027", renews_on: "2026-06-15"))
   expect total_of(tab) == "$60,000"
 
   tab.click("Edit Granite")
@@ -140,7 +135,7 @@ test "a renewal date that has passed is warned of, with the next one by the term
 }
 
 test "yesterday has passed and today hasn't, and either is saved as it's entered" {
-  tab = open_plan(granite_plan(0, 4))
+  tab = open_plan(granite_plan(ledger: "Q2 2027", payroll: "Q2 2028"))
   tab.click("Edit Granite")
   tab.type(field("renews_on"), "2027-03-01")
   expect renewal_hint(tab) == paid_until
@@ -193,7 +188,7 @@ test "a term that's mistyped stays in its field while the rest of the form is fi
 
 test "the warning comes when the date passes while the form is open"
     with Clock = clock_at("2028-01-15T23:59:00Z") {
-  tab = open_plan(granite_plan(0, 4))
+  tab = open_plan(granite_plan(ledger: "Q2 2027", payroll: "Q2 2028"))
   tab.click("Edit Granite")
   expect renewal_hint(tab) == paid_until
   wait(2m)

@@ -1,8 +1,6 @@
 import test_tabs { BrowserTab, css, wait }
-import ../helpers {
-  click_slowly, clock_at, field, granite_plan, open_plan, small_plan, stored_plan, total_of,
-}
-import ../rules/fixtures { date, set_renewal, start }
+import ../helpers { click_slowly, clock_at, field, open_plan, stored_plan, total_of }
+import ../sample_plans { granite_plan, small_plan }
 
 with test_tabs
 
@@ -71,11 +69,7 @@ fn moves(applications: Str) -> List<Text> {
 }
 
 test "a later first wave warns that it undoes a move, and can still be saved and undone" {
-  var plan = granite_plan(0, none)
-  plan.remove_app(plan.apps.keys()[1])
-  plan.change_settings(Settings { ..plan.settings, start: start - 3 })
-  set_renewal(edit plan, date("2026-10-15"))
-  tab = open_plan(plan)
+  tab = open_plan(granite_plan(ledger: "Q4 2026", renews_on: "2026-10-15", first_wave: "Q4 2026"))
   expect total_of(tab) == "$36,000"
 
   tab.click("Settings")
@@ -89,7 +83,7 @@ test "a later first wave warns that it undoes a move, and can still be saved and
 }
 
 test "an earlier first wave warns too, and one that touches no begun quarter doesn't" {
-  tab = open_plan(granite_plan(0, 4))
+  tab = open_plan(granite_plan(ledger: "Q2 2027", payroll: "Q2 2028"))
   tab.click("Settings")
   tab.type(field("start"), "Q1 2027")
   expect warnings(tab) == moves("1 application")
@@ -115,7 +109,7 @@ test "the warning counts each application on a card, and none that's unscheduled
 
 test "a quarter that begins just before Save is warned of before anything is saved"
     with Clock = clock_at("2027-03-31T23:59:40Z") {
-  plan = granite_plan(0, 4)
+  plan = granite_plan(ledger: "Q2 2027", payroll: "Q2 2028")
   tab = open_plan(plan)
   tab.click("Settings")
   tab.type(field("start"), "Q3 2027")
@@ -129,7 +123,7 @@ test "a quarter that begins just before Save is warned of before anything is sav
 }
 
 test "on a phone, the warning is in sight of the first wave" {
-  tab = open_plan(granite_plan(0, 4))
+  tab = open_plan(granite_plan(ledger: "Q2 2027", payroll: "Q2 2028"))
   tab.resize(360, 640)
   tab.click("Settings")
   tab.type(field("start"), "Q1 2027")

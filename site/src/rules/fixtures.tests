@@ -68,16 +68,6 @@ pub fn set_notice(edit plan: Plan, notice: NoticeDays) {
   }
 }
 
-// Every server's terms are counted from this day.
-pub fn set_renewal(edit plan: Plan, renews_on: RenewalDate) {
-  for id, server in copy plan.servers {
-    _ = plan.save_server(id, Server {
-      ..server,
-      contract: Contract { ..server.contract, renews_on },
-    })
-  }
-}
-
 pub fn add_link(edit plan: Plan, from: AppId, to: AppId, volume: Gigabytes) {
   _ = plan.save_link(none, Link { from, to, volume })
 }

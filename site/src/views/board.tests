@@ -1,9 +1,8 @@
 import json
 import test_tabs { BrowserTab, css, open_blank_tab, open_tab, wait }
-import ../helpers {
-  board_of, carry, clock_at, ledger_plan, move_card, open_plan, small_plan, total_of,
-}
+import ../helpers { board_of, carry, clock_at, move_card, open_plan, total_of }
 import ../rules/estate { Settings }
+import ../sample_plans { granite_plan, small_plan }
 
 with test_tabs
 
@@ -96,7 +95,7 @@ test "pointing at a card lights up those that share its server or its traffic" {
 fn begun_quarters(tab: BrowserTab) -> List<Text> { tab.texts(css("header:has(.begun) h3")) }
 
 test "a quarter that has begun is marked, and a card can still be moved into and out of it by hand" {
-  tab = open_plan(ledger_plan(2, 0))
+  tab = open_plan(granite_plan(ledger: "Q3 2027", renews_on: "2027-01-15", first_wave: "Q1 2027"))
   expect begun_quarters(tab) == ["Q1 2027"] and tab.texts(css(".begun")) == ["Begun"]
   move_card(tab, "Ledger", -2)
   expect total_of(tab) == "$36,000"
@@ -105,7 +104,7 @@ test "a quarter that has begun is marked, and a card can still be moved into and
 }
 
 test "a quarter is marked from its first day on" with Clock = clock_at("2027-03-31T23:59:00Z") {
-  tab = open_plan(ledger_plan(2, 3))
+  tab = open_plan(granite_plan(ledger: "Q3 2027", renews_on: "2027-04-15", first_wave: "Q1 2027"))
   expect begun_quarters(tab) == ["Q1 2027"]
   wait(2m)
   expect begun_quarters(tab) == ["Q1 2027", "Q2 2027"]
@@ -118,7 +117,8 @@ test "a quarter begins by the device's own date" with Clock = clock_at("2027-03-
   tab = open_blank_tab()
   tab.set_time_zone(zone)
   tab.visit("/")
-  tab.store(:unsent, "plan", json.encode(ledger_plan(2, 3)))
+  plan = granite_plan(ledger: "Q3 2027", renews_on: "2027-04-15", first_wave: "Q1 2027")
+  tab.store(:unsent, "plan", json.encode(plan))
   tab.reload()
   expect begun_quarters(tab).size == begun
 }

@@ -1,7 +1,8 @@
 import test_tabs { role }
-import ../helpers { open_plan, rows_of, small_plan }
+import ../helpers { open_plan, rows_of }
 import ../rules/estate { Settings }
 import ../rules/fixtures { add_server }
+import ../sample_plans { small_plan }
 
 with test_tabs
 

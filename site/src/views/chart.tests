@@ -1,6 +1,7 @@
 import test_tabs { BrowserTab, css, role, wait }
-import ../helpers { open_plan, small_plan }
+import ../helpers { open_plan }
 import ../rules/estate { App }
+import ../sample_plans { small_plan }
 
 with test_tabs
 

@@ -1,11 +1,10 @@
 import test_tabs { css, role, wait }
-import ../helpers {
-  clock_at, field, ledger_plan, move_card, open_plan, rows_of, small_plan, total_of,
-}
+import ../helpers { clock_at, field, move_card, open_plan, rows_of, total_of }
 import ../rules/calendar { date_name }
 import ../rules/contract { Contract }
 import ../rules/estate { Server, Settings }
 import ../rules/fixtures { add_app, add_server, blank, start, today }
+import ../sample_plans { granite_plan, small_plan }
 
 with test_tabs
 
@@ -94,14 +93,14 @@ test "the next renewal is the first from today on, whenever the plan starts" {
 }
 
 test "a server that's already off has no next renewal" {
-  tab = open_plan(ledger_plan(2, 0))
+  tab = open_plan(granite_plan(ledger: "Q3 2027", renews_on: "2027-01-15", first_wave: "Q1 2027"))
   move_card(tab, "Ledger", -2)
   tab.click(role(:tab, "Servers"))
   expect rows_of(tab) == ["Granite | Ledger | $12,000 | None | 12 months | 0 | 15 Jan 2027 | $0"]
 }
 
 test "a server that's been emptied still has the renewal that it will go at" {
-  tab = open_plan(ledger_plan(0, 9))
+  tab = open_plan(granite_plan(ledger: "Q1 2027", renews_on: "2027-10-15", first_wave: "Q1 2027"))
   tab.click(role(:tab, "Servers"))
   expect rows_of(tab)
     == ["Granite | Ledger | $12,000 | 15 Oct 2027 | 12 months | 0 | 15 Oct 2027 | $108,000"]
@@ -109,7 +108,7 @@ test "a server that's been emptied still has the renewal that it will go at" {
 
 test "a server's last renewal is shown on the day itself, and not on the next"
     with Clock = clock_at("2027-10-15T23:59:00Z") {
-  tab = open_plan(ledger_plan(0, 9))
+  tab = open_plan(granite_plan(ledger: "Q1 2027", renews_on: "2027-10-15", first_wave: "Q1 2027"))
   tab.click(role(:tab, "Servers"))
   expect rows_of(tab)[0].contains("$12,000 | 15 Oct 2027 |")
   wait(2m)

@@ -1,7 +1,8 @@
 import test_tabs { BrowserTab, css, role, wait }
-import ../helpers { clock_at, field, open_plan, rows_of, slate_plan, small_plan, total_of }
+import ../helpers { clock_at, field, open_plan, rows_of, total_of }
 import ../rules/fixtures { add_app, add_server, blank, set_notice }
 import ../rules/plan { Plan }
+import ../sample_plans { empty_server_plan, small_plan }
 
 with test_tabs
 
@@ -41,9 +42,7 @@ test "the earliest notice day comes first, whichever goes off first, and ties go
 }
 
 test "the download has the warning too, and is marked as UTF-8" {
-  var plan = slate_plan(3)
-  set_notice(edit plan, 46)
-  tab = open_notices(plan)
+  tab = open_notices(empty_server_plan(renews_on: "2027-04-15", notice: 46))
   expect downloaded(tab) == [
     "Server,Give notice by,Days to spare,Switched off,Note",
     "Slate,2027-02-28,,2027-04-15,\"{warning}\"",
@@ -53,9 +52,7 @@ test "the download has the warning too, and is marked as UTF-8" {
 
 test "the warning starts on the day after the notice day, and changes no figure"
     with Clock = clock_at("2027-05-15T23:59:00Z") {
-  var plan = slate_plan(5)
-  set_notice(edit plan, 31)
-  tab = open_notices(plan)
+  tab = open_notices(empty_server_plan(renews_on: "2027-06-15", notice: 31))
   expect not tab.is_visible(warning) and total_of(tab) == "$2,000"
   wait(2m)
   expect tab.is_visible(warning) and total_of(tab) == "$2,000"
@@ -69,7 +66,7 @@ test "the warning starts on the day after the notice day, and changes no figure"
 
 test "a server is listed on the day that it goes off, and not on the next"
     with Clock = clock_at("2027-04-15T23:59:00Z") {
-  tab = open_notices(slate_plan(3))
+  tab = open_notices(empty_server_plan(renews_on: "2027-04-15"))
   expect rows_of(tab) == ["Slate | 15 Apr 2027 |  | 15 Apr 2027"]
   wait(2m)
   expect tab.is_visible("No server goes off today or later.") and downloaded(tab).size == 1

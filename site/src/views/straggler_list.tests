@@ -1,8 +1,9 @@
 import test_tabs { BrowserTab, css, open_tab }
-import ../helpers { field, move_card, open_plan, small_plan, total_of }
-import ../rules/estate { Name, Settings }
-import ../rules/fixtures { add_app, add_server, start }
+import ../helpers { field, move_card, open_plan, total_of }
+import ../rules/estate { Name }
+import ../rules/fixtures { add_app, add_server }
 import ../rules/plan { Plan }
+import ../sample_plans { empty_plan, small_plan }
 
 with test_tabs
 
@@ -44,7 +45,7 @@ test "when the rest leave partway through a quarter, the day is given" {
 
 // Granite holds one card of applications that move in Q2 2027, and these, which aren't scheduled.
 fn left_behind(movers: Int, names: [Name], are_inseparable: Bool = false) -> Plan {
-  var plan = Plan(Settings { start: start + 3, years: 3, wave_count: 8 })
+  var plan = empty_plan()
   card = List.filled_by(movers, i => add_app(edit plan, "App {i}", hosting: 100))
   plan.bind(card[0], card[1..], 0)
   rest = names.map(name => add_app(edit plan, name, hosting: 100))

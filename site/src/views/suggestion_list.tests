@@ -1,8 +1,7 @@
 import test_tabs { becomes_true, css, open_tab, wait }
-import ../helpers {
-  board_of, clock_at, clock_on_the_eve, ledger_plan, offers, open_plan, small_plan, total_of,
-}
+import ../helpers { board_of, clock_at, clock_on_the_eve, offers, open_plan, total_of }
 import ../rules/estate { App }
+import ../sample_plans { granite_plan, small_plan }
 
 with test_tabs
 
@@ -82,7 +81,7 @@ test "Apply all gives way to a change that's made while it's searching" {
 }
 
 test "a move into a quarter that has begun isn't suggested, but the best later one is" {
-  tab = open_plan(ledger_plan(2, 0))
+  tab = open_plan(granite_plan(ledger: "Q3 2027", renews_on: "2027-01-15", first_wave: "Q1 2027"))
   expect total_of(tab) == "$174,000"
   expect offers(tab) == ["Move Ledger to Q1 2028", "−$6,000"]
   tab.click("Apply all")
@@ -91,14 +90,14 @@ test "a move into a quarter that has begun isn't suggested, but the best later o
 }
 
 test "a move that has been made isn't put off" {
-  tab = open_plan(ledger_plan(0, 9))
+  tab = open_plan(granite_plan(ledger: "Q1 2027", renews_on: "2027-10-15", first_wave: "Q1 2027"))
   expect total_of(tab) == "$144,000"
   expect tab.is_visible("No cheaper move was found that fits in the waves.")
 }
 
 test "a quarter is open to suggestions until its first day"
     with Clock = clock_at("2027-03-31T23:59:00Z") {
-  tab = open_plan(ledger_plan(2, 3))
+  tab = open_plan(granite_plan(ledger: "Q3 2027", renews_on: "2027-04-15", first_wave: "Q1 2027"))
   expect total_of(tab) == "$210,000"
   expect offers(tab) == ["Move Ledger to Q2 2027", "−$141,000"]
 
@@ -113,7 +112,7 @@ test "a quarter is open to suggestions until its first day"
 
 test "what counts is the day of the click, even before the page shows it"
     with Clock = clock_at("2027-03-31T23:59:50Z") {
-  tab = open_plan(ledger_plan(2, 3))
+  tab = open_plan(granite_plan(ledger: "Q3 2027", renews_on: "2027-04-15", first_wave: "Q1 2027"))
   wait(20s)
   expect offers(tab) == ["Move Ledger to Q2 2027", "−$141,000"]
   (button, total, notice) = each(
@@ -133,8 +132,7 @@ test "what counts is the day of the click, even before the page shows it"
 
 test "Apply all says so if its last open quarter has just begun"
     with Clock = clock_at("2028-09-30T23:59:50Z") {
-  var plan = ledger_plan(0, 9)
-  plan.clear_waves()
+  plan = granite_plan(ledger: "Not scheduled", renews_on: "2027-10-15", first_wave: "Q1 2027")
   tab = open_plan(plan)
   wait(20s)
   tab.click("Apply all")
@@ -145,7 +143,7 @@ test "Apply all says so if its last open quarter has just begun"
 
 test "Apply all moves nothing into a quarter that begins while it's searching"
     with Clock = clock_at("2027-03-31T23:59:50Z") {
-  tab = open_plan(ledger_plan(2, 3))
+  tab = open_plan(granite_plan(ledger: "Q3 2027", renews_on: "2027-04-15", first_wave: "Q1 2027"))
   wait(9998ms)
   tab.click("Apply all")
   wait(1s)

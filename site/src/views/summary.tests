@@ -1,7 +1,8 @@
 import test_tabs { BrowserTab, css, open_tab, wait }
-import ../helpers { carry, move_card, open_plan, small_plan }
+import ../helpers { carry, move_card, open_plan }
 import ../rules/estate { Settings }
 import ../rules/fixtures { add_app, add_server, blank }
+import ../sample_plans { small_plan }
 
 with test_tabs
 

@@ -1,6 +1,8 @@
 import test_tabs { BrowserTab, css, role, wait }
-import ../helpers { carry, clock_at, open_plan, slate_plan, small_plan }
+import ../helpers { carry, clock_at, open_plan }
+import ../rules/estate { App }
 import ../rules/fixtures { add_app, add_server, blank, set_notice }
+import ../sample_plans { empty_server_plan, place, small_plan }
 
 with test_tabs
 
@@ -55,16 +57,19 @@ test "each renewal's date can be read with the keyboard, which stops once for ea
 }
 
 test "an empty server goes on the date that was entered, even before the first wave" {
-  (renews_after, date) = each((2, "15 Mar 2027"), (1, "15 Feb 2027"))
-  tab = open_plan(slate_plan(renews_after))
+  (renews_on, date) = each(("2027-03-15", "15 Mar 2027"), ("2027-02-15", "15 Feb 2027"))
+  tab = open_plan(empty_server_plan(renews_on: renews_on))
   expect tab.texts(css(".fate")) == [date] and tab.count(css(".stretch, .renewal")) == 0
   expect tab.texts(css("#old-hosting dd"))[0] == "$0"
   expect tab.texts(css("#total dd")) == ["$0", "The same as staying put"]
 }
 
 test "a server that's in use until the first wave renews before it" {
-  var plan = slate_plan(2)
-  plan.host_on(add_app(edit plan, "Ledger", hosting: 1000, wave: 0), plan.servers.keys())
+  var plan = empty_server_plan(renews_on: "2027-03-15")
+  plan.host_on(
+    place(edit plan, App { name: "Ledger", hosting: 1000 }, "Q2 2027"),
+    plan.servers.keys(),
+  )
   tab = open_plan(plan)
   expect tab.texts(css(".fate")) == ["15 Mar 2030"]
   expect tab.texts(css("#old-hosting dd"))[0] == "$35,000"
@@ -80,17 +85,20 @@ fn warnings(tab: BrowserTab) -> List<Text> {
 const warning = "Taken as ended. If it was renewed, enter its next renewal."
 
 test "an empty server whose date has passed is taken as ended, and one that's in use never is" {
-  expect warnings(open_plan(slate_plan(1))) == [warning, warning]
-  expect warnings(open_plan(slate_plan(2))).is_empty()
+  expect warnings(open_plan(empty_server_plan(renews_on: "2027-02-15"))) == [warning, warning]
+  expect warnings(open_plan(empty_server_plan(renews_on: "2027-03-15"))).is_empty()
 
-  var plan = slate_plan(each(1, 2))
-  plan.host_on(add_app(edit plan, "Ledger", hosting: 1000, wave: 0), plan.servers.keys())
+  var plan = empty_server_plan(renews_on: each("2027-02-15", "2027-03-15"))
+  plan.host_on(
+    place(edit plan, App { name: "Ledger", hosting: 1000 }, "Q2 2027"),
+    plan.servers.keys(),
+  )
   expect warnings(open_plan(plan)).is_empty()
 }
 
 test "the warning starts on the day after the date, and changes no cost"
     with Clock = clock_at("2027-03-15T23:59:00Z") {
-  tab = open_plan(slate_plan(2))
+  tab = open_plan(empty_server_plan(renews_on: "2027-03-15"))
   expect not tab.is_visible(warning)
   wait(2m)
   expect tab.texts(css(".fate")) == ["15 Mar 2027"] and tab.texts(css("#total dd"))[0] == "$0"
@@ -99,11 +107,11 @@ test "the warning starts on the day after the date, and changes no cost"
 
 test "there's no warning for a date that's within the budget"
     with Clock = clock_at("2027-06-01T09:00:00Z") {
-  expect warnings(open_plan(slate_plan(3))).is_empty()
+  expect warnings(open_plan(empty_server_plan(renews_on: "2027-04-15"))).is_empty()
 }
 
 test "the warning fits a phone" {
-  tab = open_plan(slate_plan(1))
+  tab = open_plan(empty_server_plan(renews_on: "2027-02-15"))
   tab.resize(360, 740)
   tab.click(role(:tab, each("Board", "Servers")))
   (words, panel) =
@@ -158,9 +166,8 @@ test "the keyboard comes to a notice day in its place among the renewals" {
 }
 
 test "a notice day that's outside the budget is given in words alone" {
-  (renews_after, words) = each((3, "Notice by 16 Mar 2027"), (40, "Notice by 15 Apr 2030"))
-  var plan = slate_plan(renews_after)
-  set_notice(edit plan, 30)
-  tab = open_plan(plan)
+  (renews_on, words) =
+    each(("2027-04-15", "Notice by 16 Mar 2027"), ("2030-05-15", "Notice by 15 Apr 2030"))
+  tab = open_plan(empty_server_plan(renews_on: renews_on, notice: 30))
   expect tab.texts(css(".outcome small")) == [words] and tab.count(css(".notice-day")) == 0
 }
