@@ -1,5 +1,5 @@
 import test_tabs { css, open_tab, role }
-import ./helpers { carry, field, move_card, open_plan, pick, total_of }
+import ./helpers { carry, fates, field, move_card, open_plan, pick, total_of }
 import ./rules/fixtures { add_app, add_server, pin }
 import ./sample_plans { large_plan, small_plan }
 
@@ -22,11 +22,11 @@ test "someone can go from a blank plan to a server that's switched off" {
 
   // The budget is the 48 months from April 2027. That's 6 of Oak, and 42 of new hosting.
   tab.click("Apply: Move Licenses to Q4 2027")
-  expect total_of(tab) == "$10,200" and tab.texts(css(".fate")) == ["1 Oct 2027"]
+  expect total_of(tab) == "$10,200" and fates(tab) == ["1 Oct 2027"]
 
   // A quarter later, it misses the renewal.
   move_card(tab, "Licenses", 1)
-  expect total_of(tab) == "$21,900" and tab.texts(css(".fate")) == ["1 Oct 2028"]
+  expect total_of(tab) == "$21,900" and fates(tab) == ["1 Oct 2028"]
 }
 
 test "every tab fits a phone" {

@@ -2,38 +2,14 @@
 // 2027.
 import test_tabs { BrowserTab, css, open_tab, role }
 import ./helpers {
-  carry, clock_at, field, move_card, offers, open_file, open_plan, rows_of, total_of,
+  carry, clock_at, csv_of, downloaded, enter, fates, figure, move_card, offers, open_file,
+  open_plan, reload_with, rows_in, rows_of, stragglers_of, total_of,
 }
 import ./rules/estate { App, Settings }
 import ./rules/fixtures { add_app, add_link, add_server }
 import ./sample_plans { app_named, empty_server_plan, granite_plan, place }
 
 with test_tabs
-
-// Changes one field of a form.
-fn enter(tab: BrowserTab, form: Str, name: Str, text: Str) {
-  tab.click(form)
-  tab.type(field(name), text)
-  tab.click("Save")
-}
-
-// The rows of another tab, having gone back to the board.
-fn rows_in(tab: BrowserTab, section: Str) -> List<Text> {
-  tab.click(role(:tab, section))
-  rows = rows_of(tab)
-  tab.click(role(:tab, "Board"))
-  rows
-}
-
-fn csv_of(tab: BrowserTab, section: Str) -> Text {
-  tab.click(role(:tab, section))
-  tab.click("Download as CSV")
-  tab.downloads()[0].text()
-}
-
-fn figure(tab: BrowserTab, id: Str) -> Text { tab.texts(css("#{id} dd"))[0] }
-
-fn fates(tab: BrowserTab) -> List<Text> { tab.texts(css(".fate")) }
 
 test "one more day of notice costs a year, unless Ledger moves a quarter sooner" {
   tab = open_plan(granite_plan(ledger: "Q1 2028", notice: 14))
@@ -82,8 +58,7 @@ test "the usual fallback makes a straggler of the first to move, and changes no 
   enter(tab, "Settings", "usual_fallback", "7")
   expect figure(tab, "traffic") == "$2,700" and total_of(tab) == "$356,700"
   expect fates(tab) == ["15 Jan 2029"]
-  expect tab.texts(css("#stragglers li > :is(p, .amount)"))
-    == ["Ledger keeps Granite on longer", "$144,000"]
+  expect stragglers_of(tab) == ["Ledger keeps Granite on longer", "$144,000"]
 
   tab.click("Undo")
   expect total_of(tab) == "$212,700"
@@ -103,7 +78,7 @@ test "inseparable applications each have their own fallback and their own move t
   expect total_of(tab) == "$328,000"
   expect rows_in(tab, "Notices")
     == ["Granite | 16 Dec 2027 | 76 | 15 Jan 2028", "Slate | 16 Dec 2028 | 259 | 15 Jan 2029"]
-  expect csv_of(tab, "Notices").lines()[1..]
+  expect csv_of(tab, "Notices")[1..]
     == ["Granite,2027-12-16,76,2028-01-15,", "Slate,2028-12-16,259,2029-01-15,"]
 }
 
@@ -122,7 +97,7 @@ test "a move is only suggested if it earns back its cost, which is only paid onc
   expect figure(tab, "overlap") == "$0"
   expect rows_in(tab, "Budget")[3]
     == "Q1 2028 | $0 | $3,000 | $0 | $200,000 | $203,000 | $36,000 | -$167,000 | Granite"
-  expect csv_of(tab, "Budget").lines()[4]
+  expect csv_of(tab, "Budget")[4]
     == `"Q1 2028","0","3000","0","200000","203000","36000","-167000","Granite"`
 }
 
@@ -156,8 +131,7 @@ test "an older file or saved plan has none of the three" {
   if each(true, false) {
     open_file(tab, older_file.bytes)
   } else {
-    tab.store(each(:local, :unsent), "plan", older_file)
-    tab.reload()
+    reload_with(tab, each(:local, :unsent), older_file)
   }
 
   expect total_of(tab) == "$135,000" and figure(tab, "moves") == "$0"
@@ -171,7 +145,7 @@ test "a fallback of 0 is kept in a file, and isn't the same as a blank one" {
   tab.click("Download")
 
   again = open_tab("/", browser: "laptop")
-  open_file(again, tab.downloads()[0].body)
+  open_file(again, downloaded(tab))
   enter(again, "Settings", "usual_fallback", "3")
   expect total_of(again) == "$135,000"
   enter(again, "Edit Ledger", "fallback", "")

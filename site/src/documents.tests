@@ -1,5 +1,7 @@
 import test_tabs { TabStorageArea, css, open_tab, wait }
-import ./helpers { board_of, move_card, open_file, open_plan, total_of }
+import ./helpers {
+  board_of, downloaded, figure, move_card, open_file, open_plan, reload_with, total_of,
+}
 import ./sample_plans { small_plan }
 
 with test_tabs
@@ -8,7 +10,7 @@ test "a downloaded plan opens in another browser just as it was" {
   tab = open_plan(small_plan())
   tab.click("Download")
   elsewhere = open_tab("/", browser: "laptop")
-  open_file(elsewhere, tab.downloads()[0].body)
+  open_file(elsewhere, downloaded(tab))
   expect board_of(elsewhere) == board_of(tab) and total_of(elsewhere) == "$166,250"
 }
 
@@ -51,17 +53,15 @@ test "a plan that an earlier version saved with repeats is kept without them, an
   notice = "The plan that was saved in this browser listed some applications or traffic twice. "
     + "Only the first of each was kept, so check the Traffic tab."
   tab = open_tab("/")
-  tab.store(:local, "plan", json.encode(small_plan()))
-  tab.reload()
+  reload_with(tab, :local, json.encode(small_plan()))
   expect not tab.is_visible(notice)
 
   which = each(0..4)
-  tab.store(:local, "plan", plans_with_repeats()[which])
-  tab.reload()
+  reload_with(tab, :local, plans_with_repeats()[which])
   expect tab.is_visible(notice)
 
   // Without the traffic of Maps, these are $1,650 less than in the sound plan.
-  expect (total_of(tab), tab.texts(css("#overlap dd"))[0])
+  expect (total_of(tab), figure(tab, "overlap"))
     == if which == 0 { ("$166,250", "$78,500") } else { ("$164,600", "$76,850") }
 
   move_card(tab, "Archive", -2)
@@ -72,8 +72,7 @@ test "a plan that an earlier version saved with repeats is kept without them, an
 
 test "a plan that an earlier version saved is still someone's work, and can be carried on with" {
   tab = open_tab("/")
-  tab.store(:local, "plan", json.encode(small_plan()))
-  tab.reload()
+  reload_with(tab, :local, json.encode(small_plan()))
   tab.click("New plan")
   tab.click("Cancel")
   expect total_of(tab) == "$166,250"
@@ -123,8 +122,7 @@ test "inseparable applications still move together after every card is unschedul
 
 test "a saved plan that can't be read is reported" {
   tab = open_tab("/")
-  tab.store(each(:local, :unsent), "plan", "\{")
-  tab.reload()
+  reload_with(tab, each(:local, :unsent), "\{")
   expect tab.is_visible(
     "The plan that was saved in this browser couldn't be read, so this is the example."
   )
@@ -139,8 +137,7 @@ test "a saved plan that can't be read in full can be downloaded before it's repl
     (TabStorageArea.local, plans_with_repeats()[1]),
   )
 
-  tab.store(area, "plan", text)
-  tab.reload()
+  reload_with(tab, area, text)
   tab.click("Download what was saved")
   expect tab.downloads()[0].text() == text
 }

@@ -1,7 +1,7 @@
 // Names that are hard to see, as a pasted cell or a file may have.
 import json
 import test_tabs { BrowserTab, css, open_tab, role }
-import ./helpers { field, open_file, open_plan, stored_plan, total_of }
+import ./helpers { errors, open_file, open_plan, stored_plan, total_of }
 import ./rules/estate { Name, Settings }
 import ./rules/fixtures { add_app, add_link, add_server, blank }
 import ./rules/plan { Plan }
@@ -10,8 +10,6 @@ import ./sample_plans { granite_plan }
 with test_tabs
 
 const refusal = "Enter a name of up to 60 characters."
-
-fn errors(tab: BrowserTab) -> List<Text> { tab.texts(css(".field-error")) }
 
 fn plan_with_invisible_names() -> Plan {
   var plan = granite_plan(ledger: "Q2 2027", payroll: "Q2 2028")

@@ -2,8 +2,8 @@
 import json
 import test_tabs { BrowserTab, css, open_tab, role, wait }
 import ./helpers {
-  board_of, carry, move_card, offers, open_file, open_plan, pick, pins_of, rows_of, stored_plan,
-  total_of,
+  board_of, carry, column_of, downloaded, errors, listed_as_pinned, move_card, offers, open_file,
+  open_plan, pick, pins_of, reload_with, stored_plan, stragglers_of, toggle_pin, total_of,
 }
 import ./rules/estate { Settings, Wave }
 import ./rules/example { example }
@@ -11,25 +11,6 @@ import ./rules/fixtures { pin, start }
 import ./sample_plans { app_named, granite_plan, small_plan }
 
 with test_tabs
-
-fn toggle_pin(tab: BrowserTab, name: Str) {
-  tab.click("Edit {name}")
-  tab.click("Pinned")
-  tab.click("Save")
-}
-
-// The heading of the column that an application is in.
-fn column_of(tab: BrowserTab, name: Str) -> Text {
-  tab.texts(css(".column:has([aria-label='Edit {name}']) h3"))[0]
-}
-
-// The applications that the Applications tab gives as pinned, having gone back to the board.
-fn listed_as_pinned(tab: BrowserTab) -> List<Text> {
-  tab.click(role(:tab, "Applications"))
-  rows = rows_of(tab).filter(row => row.contains(" Pinned |"))
-  tab.click(role(:tab, "Board"))
-  rows.map(row => Text(row.cut_text(" | ").0))
-}
 
 test "a pin starts off, is saved, and can be undone, redone and taken off" {
   tab = open_tab("/")
@@ -119,8 +100,7 @@ test "suggestions and Apply all plan the others around a pinned application" {
 test "a pinned application can be a straggler, and the others may as well wait for it" {
   tab = open_plan(granite_plan(ledger: "Q2 2027", payroll: "Q2 2028"))
   toggle_pin(tab, "Payroll")
-  expect tab.texts(css("#stragglers li > :is(p, .amount)"))
-    == ["Payroll keeps Granite on longer", "$144,000"]
+  expect stragglers_of(tab) == ["Payroll keeps Granite on longer", "$144,000"]
   expect offers(tab) == ["Move Ledger to Q1 2029", "−$21,000"]
 }
 
@@ -208,8 +188,7 @@ test "an older file or saved plan has no pins, and one that's added is downloade
   if each(true, false) {
     open_file(tab, older_file.bytes)
   } else {
-    tab.store(each(:local, :unsent), "plan", older_file)
-    tab.reload()
+    reload_with(tab, each(:local, :unsent), older_file)
   }
 
   expect pins_of(tab).is_empty() and listed_as_pinned(tab).is_empty()
@@ -222,7 +201,7 @@ test "an older file or saved plan has no pins, and one that's added is downloade
   expect offers(tab).is_empty()
   tab.click("Download")
   elsewhere = open_tab("/", browser: "laptop")
-  open_file(elsewhere, tab.downloads()[0].body)
+  open_file(elsewhere, downloaded(tab))
   expect listed_as_pinned(elsewhere) == ["Ledger"] and total_of(elsewhere) == "$198,000"
 
   tab.click("Undo")
@@ -242,7 +221,7 @@ test "a partner's form can't move a pinned application, but dragging their card 
   tab.type("Name", "Wages")
   tab.type("Wave", each("Q3 2027", "Not scheduled"))
   tab.click("Save")
-  expect tab.texts(css(".field-error")) == [refusal] and stored_plan(tab) == plan
+  expect errors(tab) == [refusal] and stored_plan(tab) == plan
 
   tab.click("Cancel")
   move_card(tab, "Payroll + Pensions", 2)
@@ -267,7 +246,7 @@ test "marking can't pull a pinned application into another wave, and the form ca
   partner = each("Pensions", "Payroll")
   pick(tab, "Inseparable from", partner)
   tab.click("Save")
-  expect tab.texts(css(".field-error")) == [refusal]
+  expect errors(tab) == [refusal]
 
   joins = each(true, false)
   if joins { tab.type("Wave", "Q1 2027") } else { tab.click("Remove: {partner}") }

@@ -1,5 +1,5 @@
 import test_tabs { becomes_true, css, open_tab, wait }
-import ./helpers { board_of, carry, clock_at, clock_on_the_eve, move_card, open_plan, total_of }
+import ./helpers { board_of, clock_at, clock_on_the_eve, move_card, open_plan, total_of }
 import ./sample_plans { small_plan }
 
 with test_tabs

@@ -1,6 +1,7 @@
 import test_tabs { css, open_tab, role, wait }
 import ../helpers {
-  board_of, click_slowly, clock_on_the_eve, field, open_plan, pick, rows_of, stored_plan, total_of,
+  board_of, chips, click_slowly, clock_on_the_eve, errors, field, form_warnings, open_plan, pick,
+  rows_of, stored_plan, total_of,
 }
 import ../sample_plans { small_plan }
 
@@ -28,7 +29,7 @@ test "a form opens with what's saved, and saving it untouched changes nothing" {
 
   (board, total) = (board_of(tab), total_of(tab))
   tab.click("Edit Pensions")
-  expect tab.texts(css(".chip")) == ["Granite ×", "Payroll ×"]
+  expect chips(tab) == ["Granite ×", "Payroll ×"]
   tab.click("Save")
   expect board_of(tab) == board and total_of(tab) == total
   expect tab.is_visible("Inseparable")
@@ -70,7 +71,7 @@ test "removing one partner warns that it's parted from the others too" {
   // Payroll and Pensions were inseparable before Maps had anything to do with them.
   tab.click("Edit Maps")
   tab.click("Remove: Pensions")
-  expect tab.texts(css("dialog .alert")) == ["Saving also separates Pensions from Payroll."]
+  expect form_warnings(tab) == ["Saving also separates Pensions from Payroll."]
 }
 
 test "the warnings name just the other applications that a save moves, or parts from another" {
@@ -88,7 +89,7 @@ test "the warnings name just the other applications that a save moves, or parts 
 
   if each(false, true) { pick(tab, "Inseparable from", "Archive") }
   if each(false, true) { tab.type("Wave", "Q1 2028") }
-  warnings = tab.texts(css("dialog .alert")).join(" ")
+  warnings = form_warnings(tab).join(" ")
   tab.click("Save")
 
   saved = stored_plan(tab)
@@ -107,13 +108,13 @@ test "mistakes are explained, and nothing is saved until they're mended" {
   tab.type("Name", " ")
   tab.type("New hosting a month", "-5")
   tab.click("Save")
-  expect tab.texts(css(".field-error"))
+  expect errors(tab)
     == ["Enter a name of up to 60 characters.", "Enter a whole amount from 0 to 100,000,000."]
 
   tab.type("Name", "ledger ")
   tab.type("New hosting a month", "5")
   tab.click("Save")
-  expect tab.texts(css(".field-error")) == ["That name is already in use."]
+  expect errors(tab) == ["That name is already in use."]
 
   tab.click("Cancel")
   expect tab.is_disabled("Undo")
@@ -127,7 +128,7 @@ test "a name that's pasted with a no-break space after it is still in use" {
   tab.type("Name", "Ledger\u{a0}")
   tab.type("New hosting a month", "5")
   tab.click("Save")
-  expect tab.texts(css(".field-error")) == ["That name is already in use."]
+  expect errors(tab) == ["That name is already in use."]
 }
 
 test "several can be added in a row, and Enter saves" {
@@ -137,7 +138,7 @@ test "several can be added in a row, and Enter saves" {
   tab.type("New hosting a month", "1")
   pick(tab, "Runs on", "Slate")
   tab.click("Save and add another")
-  expect tab.value("Name") == "" and tab.is_focused("Name") and tab.count(css(".chip")) == 0
+  expect tab.value("Name") == "" and tab.is_focused("Name") and chips(tab).is_empty()
   tab.type("Name", "Telex")
   tab.type("New hosting a month", "2")
   tab.press("enter")
@@ -211,15 +212,14 @@ test "part of a name that's left in either picker stops the form, until it's men
   tab.click("Edit Ledger")
   tab.type(label, part)
   tab.click("Save")
-  expect tab.texts(css(".field-error"))
-    == ["“{part}” hasn't been added. Pick from the list, or clear it."]
+  expect errors(tab) == ["“{part}” hasn't been added. Pick from the list, or clear it."]
   expect tab.is_focused(label) and tab.value(label) == part and tab.is_disabled("Undo")
 
   tab.type(label, name)
   click_slowly(tab, "Save")
   expect not tab.is_visible(css("dialog"))
   tab.click("Edit Ledger")
-  expect tab.texts(css(".chip")) == ["Granite ×", "{name} ×"]
+  expect chips(tab) == ["Granite ×", "{name} ×"]
 }
 
 test "a partner that's typed in full is warned of at once, and one click on Save marks it" {
@@ -274,7 +274,7 @@ test "an application's fallback is saved and listed, and follows the usual one i
   tab.click("Edit Archive")
   tab.type(field("fallback"), each("13", "-1"))
   tab.click("Save")
-  expect tab.texts(css(".field-error")) == ["Enter from 0 to 12 months."]
+  expect errors(tab) == ["Enter from 0 to 12 months."]
 
   // It moves in January 2028, so it now leaves just after Granite's renewal in August.
   tab.type(field("fallback"), "8")
@@ -294,7 +294,7 @@ test "the cost of a move is saved and listed, has an amount's limits, and is non
   tab.click("Edit Archive")
   tab.type(field("move_cost"), each("-1", "100,000,001"))
   tab.click("Save")
-  expect tab.texts(css(".field-error")) == ["Enter a whole amount from 0 to 100,000,000."]
+  expect errors(tab) == ["Enter a whole amount from 0 to 100,000,000."]
 
   tab.type(field("move_cost"), "3,000")
   tab.click("Save")

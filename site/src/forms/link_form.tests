@@ -1,5 +1,5 @@
 import test_tabs { BrowserTab, css }
-import ../helpers { field, open_plan }
+import ../helpers { errors, field, figure, open_plan }
 import ../rules/fixtures { blank }
 import ../sample_plans { small_plan }
 
@@ -16,25 +16,25 @@ test "new traffic is charged for the months between its two moves" {
   tab = open_plan(small_plan())
   tab.click("Add traffic")
   add_traffic(tab, "Archive", "Ledger")
-  expect tab.texts(css("#traffic dd"))[0] == "$4,950"
+  expect figure(tab, "traffic") == "$4,950"
 }
 
 test "traffic between inseparable applications costs nothing" {
   tab = open_plan(small_plan())
   tab.click("Add traffic")
   add_traffic(tab, "Payroll", "Pensions")
-  expect tab.texts(css("#traffic dd"))[0] == "$2,250" and tab.is_enabled("Undo")
+  expect figure(tab, "traffic") == "$2,250" and tab.is_enabled("Undo")
 }
 
 test "traffic needs two different ends, and isn't entered twice for one pair" {
   tab = open_plan(small_plan())
   tab.click("Add traffic")
   tab.click("Save")
-  expect tab.count(css(".field-error")) == 3
+  expect errors(tab).size == 3
   add_traffic(tab, "Ledger", "Ledger")
-  expect tab.texts(css(".field-error")) == ["Choose two different applications."]
+  expect errors(tab) == ["Choose two different applications."]
   add_traffic(tab, "Ledger", "Payroll")
-  expect tab.texts(css(".field-error")) == ["These two already have an entry. Edit that one."]
+  expect errors(tab) == ["These two already have an entry. Edit that one."]
 }
 
 test "there's no traffic to add without two applications" {

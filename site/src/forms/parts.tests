@@ -1,5 +1,5 @@
 import test_tabs { BrowserTab, css, role }
-import ../helpers { open_plan, stored_plan, total_of }
+import ../helpers { chips, open_plan, stored_plan, total_of }
 import ../rules/estate { Name }
 import ../rules/fixtures { add_app, add_server, blank }
 import ../rules/plan { Plan }
@@ -24,7 +24,7 @@ test "in every picker, Enter takes the name that's typed, whichever others conta
   for name in names.reversed() {
     tab.type(picker, name)
     tab.press("enter")
-    expect tab.texts(css(".chip")).last() == "{name} ×"
+    expect chips(tab).last() == "{name} ×"
   }
 }
 
@@ -33,8 +33,6 @@ fn archive_plan() -> Plan {
   _ = add_app(edit plan, "Payroll archive", hosting: 100)
   plan
 }
-
-fn chips(tab: BrowserTab) -> List<Text> { tab.texts(css(".chip")) }
 
 test "Enter adds nothing for an empty field, a name that's chosen, or the application's own" {
   tab = open_plan(archive_plan())

@@ -1,5 +1,8 @@
 import test_tabs { BrowserTab, css, role, wait }
-import ../helpers { click_slowly, clock_at, field, open_plan, pick, rows_of, stored_plan, total_of }
+import ../helpers {
+  chips, click_slowly, clock_at, errors, fates, field, open_plan, pick, rows_of, stored_plan,
+  total_of,
+}
 import ../rules/fixtures { add_app }
 import ../sample_plans { granite_plan, small_plan }
 
@@ -21,7 +24,7 @@ test "a new server is billed until the renewal after its application leaves" {
   tab.click("Save")
 
   // Ledger leaves on 1 April, a day too late, so there are bills from January to August.
-  expect tab.texts(css(".fate")) == ["15 Aug 2028", "Never emptied", "30 Sep 2027"]
+  expect fates(tab) == ["15 Aug 2028", "Never emptied", "30 Sep 2027"]
   expect total_of(tab) == "$171,850"
   expect tab.texts(css("#column-2 .server-tag")) == ["Granite", "Chalk"]
 }
@@ -30,7 +33,7 @@ test "names that are typed with commas between them all go on the server" {
   tab = start_adding_chalk()
   tab.type("Applications on it", "Ledger, archive")
   click_slowly(tab, "Save")
-  expect tab.texts(css(".fate")) == ["15 Aug 2028", "Never emptied", "31 Mar 2028"]
+  expect fates(tab) == ["15 Aug 2028", "Never emptied", "31 Mar 2028"]
   expect tab.texts(css("#column-2 .server-tag")) == ["Granite", "Chalk"]
 }
 
@@ -41,15 +44,14 @@ test "Enter takes the name that's typed in full, and not a longer one" {
   tab.click("Add server")
   tab.type("Applications on it", "Map")
   tab.press("enter")
-  expect tab.texts(css(".chip")) == ["Map ×"]
+  expect chips(tab) == ["Map ×"]
 }
 
 test "a server isn't saved while its applications have a name that's unknown" {
   tab = start_adding_chalk()
   tab.type("Applications on it", "Ledger, Fax")
   if each(true, false) { tab.press("enter") } else { click_slowly(tab, "Save and add another") }
-  expect tab.texts(css(".field-error"))
-    == ["“Ledger, Fax” hasn't been added. Pick from the list, or clear it."]
+  expect errors(tab) == ["“Ledger, Fax” hasn't been added. Pick from the list, or clear it."]
   expect tab.value("Name") == "Chalk" and total_of(tab) == "$166,250"
 }
 
@@ -59,7 +61,7 @@ test "a later renewal date lets a straggler leave in time" {
   expect tab.value(field("renews_on")) == "2027-08-15" and tab.value(field("term")) == "12"
   tab.type(field("renews_on"), "2028-01-01")
   tab.click("Save")
-  expect tab.texts(css(".fate"))[0] == "1 Jan 2028" and total_of(tab) == "$131,250"
+  expect fates(tab)[0] == "1 Jan 2028" and total_of(tab) == "$131,250"
 }
 
 test "a server needs a believable date and term, and a name of its own" {
@@ -68,14 +70,13 @@ test "a server needs a believable date and term, and a name of its own" {
   tab.type(field("renews_on"), "2127-08-15")
   tab.type(field("term"), "0")
   tab.click("Save")
-  expect tab.texts(css(".field-error"))
-    == ["Enter a date from 2000 to 2099.", "Enter from 1 to 120 months."]
+  expect errors(tab) == ["Enter a date from 2000 to 2099.", "Enter from 1 to 120 months."]
 
   tab.press("escape")
   tab.click("Edit Granite")
   tab.type("Name", "SLATE")
   tab.click("Save")
-  expect tab.texts(css(".field-error")) == ["That name is already in use."]
+  expect errors(tab) == ["That name is already in use."]
 }
 
 test "deleting a server keeps its applications" {
@@ -91,7 +92,7 @@ test "a server's notice is saved and listed, is at most 365 days, and is none if
   tab.click("Edit Granite")
   tab.type(field("notice"), each("366", "-1"))
   tab.click("Save")
-  expect tab.texts(css(".field-error")) == ["Enter from 0 to 365 days."]
+  expect errors(tab) == ["Enter from 0 to 365 days."]
 
   // Archive leaves on 1 January 2028, which is 227 days before a renewal.
   tab.type(field("notice"), "228")
@@ -131,7 +132,7 @@ test "a renewal date that has passed is warned of, with the next one by the term
   tab.type(field("renews_on"), "2027-06-15")
   expect renewal_hint(tab) == paid_until
   tab.click("Save")
-  expect total_of(tab) == "$60,000" and tab.texts(css(".fate")) == ["15 Jun 2027"]
+  expect total_of(tab) == "$60,000" and fates(tab) == ["15 Jun 2027"]
 }
 
 test "yesterday has passed and today hasn't, and either is saved as it's entered" {

@@ -1,5 +1,7 @@
 import test_tabs { BrowserTab, css, wait }
-import ../helpers { click_slowly, clock_at, field, open_plan, stored_plan, total_of }
+import ../helpers {
+  click_slowly, clock_at, errors, fates, field, form_warnings, open_plan, stored_plan, total_of,
+}
 import ../sample_plans { granite_plan, small_plan }
 
 with test_tabs
@@ -10,7 +12,7 @@ test "starting a quarter later shifts the waves, but not the contracts" {
   tab.type(field("start"), "Q2 2027")
   tab.click("Save")
   expect tab.texts(css("#column-1 h3")) == ["Q2 2027"]
-  expect tab.texts(css(".fate"))[0] == "15 Aug 2028"
+  expect fates(tab)[0] == "15 Aug 2028"
 
   // The budget now leaves out three months of Granite.
   expect total_of(tab) == "$151,250"
@@ -35,7 +37,7 @@ test "waves can be added, but one that has cards in it can't be taken away" {
   tab.click("Settings")
   tab.type(field("wave_count"), "4")
   tab.click("Save")
-  expect tab.texts(css(".field-error")) == ["Move the cards out of Q1 2028 first."]
+  expect errors(tab) == ["Move the cards out of Q1 2028 first."]
   tab.type(field("wave_count"), "12")
   tab.click("Save")
   expect tab.texts(css(".column h3")).last() == "Q4 2029"
@@ -47,7 +49,7 @@ test "a setting that's left blank is pointed out, and isn't quietly reset" {
   tab.type(field("years"), "")
   tab.type(field("gigabyte_price"), "")
   tab.click("Save")
-  expect tab.count(css(".field-error")) == 2 and total_of(tab) == "$166,250"
+  expect errors(tab).size == 2 and total_of(tab) == "$166,250"
 }
 
 test "the usual fallback starts at 0, and is at most 12 months" {
@@ -56,13 +58,11 @@ test "the usual fallback starts at 0, and is at most 12 months" {
   expect tab.value(field("usual_fallback")) == "0"
   tab.type(field("usual_fallback"), "13")
   tab.click("Save")
-  expect tab.texts(css(".field-error")) == ["Enter from 0 to 12 months."]
+  expect errors(tab) == ["Enter from 0 to 12 months."]
   tab.type(field("usual_fallback"), "12")
   tab.click("Save")
-  expect tab.texts(css(".fate"))[0] == "15 Aug 2029"
+  expect fates(tab)[0] == "15 Aug 2029"
 }
-
-fn warnings(tab: BrowserTab) -> List<Text> { tab.texts(css("dialog .alert")) }
 
 fn moves(applications: Str) -> List<Text> {
   ["Saving moves {applications} into or out of a quarter that has begun."]
@@ -73,9 +73,9 @@ test "a later first wave warns that it undoes a move, and can still be saved and
   expect total_of(tab) == "$36,000"
 
   tab.click("Settings")
-  expect warnings(tab).is_empty()
+  expect form_warnings(tab).is_empty()
   tab.type(field("start"), "Q2 2027")
-  expect warnings(tab) == moves("1 application")
+  expect form_warnings(tab) == moves("1 application")
   click_slowly(tab, "Save")
   expect total_of(tab) == "$108,000"
   tab.click("Undo")
@@ -86,9 +86,9 @@ test "an earlier first wave warns too, and one that touches no begun quarter doe
   tab = open_plan(granite_plan(ledger: "Q2 2027", payroll: "Q2 2028"))
   tab.click("Settings")
   tab.type(field("start"), "Q1 2027")
-  expect warnings(tab) == moves("1 application")
+  expect form_warnings(tab) == moves("1 application")
   tab.type(field("start"), "Q3 2027")
-  expect warnings(tab).is_empty()
+  expect form_warnings(tab).is_empty()
   tab.click("Save")
   expect total_of(tab) == "$300,000"
 }
@@ -103,7 +103,7 @@ test "the warning counts each application on a card, and none that's unscheduled
     ("Q1 2027", []),
   ] {
     tab.type(field("start"), quarter)
-    expect warnings(tab) == expected
+    expect form_warnings(tab) == expected
   }
 }
 
@@ -114,9 +114,9 @@ test "a quarter that begins just before Save is warned of before anything is sav
   tab.click("Settings")
   tab.type(field("start"), "Q3 2027")
   wait(30s)
-  expect warnings(tab).is_empty()
+  expect form_warnings(tab).is_empty()
   tab.click("Save")
-  expect warnings(tab) == moves("1 application") and stored_plan(tab) == plan
+  expect form_warnings(tab) == moves("1 application") and stored_plan(tab) == plan
   expect tab.is_focused(field("start"))
   tab.click("Save")
   expect total_of(tab) == "$300,000"

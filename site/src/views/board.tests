@@ -1,6 +1,6 @@
 import json
 import test_tabs { BrowserTab, css, open_blank_tab, open_tab, wait }
-import ../helpers { board_of, carry, clock_at, move_card, open_plan, total_of }
+import ../helpers { board_of, carry, clock_at, fates, move_card, open_plan, reload_with, total_of }
 import ../rules/estate { Settings }
 import ../sample_plans { granite_plan, small_plan }
 
@@ -118,8 +118,7 @@ test "a quarter begins by the device's own date" with Clock = clock_at("2027-03-
   tab.set_time_zone(zone)
   tab.visit("/")
   plan = granite_plan(ledger: "Q3 2027", renews_on: "2027-04-15", first_wave: "Q1 2027")
-  tab.store(:unsent, "plan", json.encode(plan))
-  tab.reload()
+  reload_with(tab, :unsent, json.encode(plan))
   expect begun_quarters(tab).size == begun
 }
 
@@ -128,7 +127,7 @@ test "the figures, stragglers, switch-offs and prices are the same on any day"
       clock_at(each("2026-12-31T09:00:00Z", "2027-09-01T09:00:00Z", "2031-01-01T09:00:00Z")) {
   tab = open_plan(small_plan())
   expect total_of(tab) == "$166,250" and tab.texts(css("#stragglers .amount")) == ["$60,000"]
-  expect tab.texts(css(".fate")) == ["15 Aug 2028", "Never emptied"]
+  expect fates(tab) == ["15 Aug 2028", "Never emptied"]
   carry(tab, "Archive", -2)
   expect tab.texts(css(".drop-price"))
     == ["+$83,800", "−$59,400", "−$59,550", "−$59,700", "+$150", "No change", "−$150"]

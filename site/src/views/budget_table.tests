@@ -1,5 +1,5 @@
 import test_tabs { role }
-import ../helpers { open_plan, rows_of }
+import ../helpers { csv_of, downloaded, open_plan, rows_of }
 import ../rules/estate { Settings }
 import ../rules/fixtures { add_server }
 import ../sample_plans { small_plan }
@@ -26,10 +26,7 @@ test "the longest budget is shown whole" {
 
 test "the download has the same figures, as plain numbers" {
   tab = open_plan(small_plan())
-  tab.click(role(:tab, "Budget"))
-  tab.click("Download as CSV")
-  text = tab.downloads()[0].text()
-  lines = text.lines()
+  lines = csv_of(tab, "Budget")
   expect lines[0]
     == "Quarter,Old hosting,New hosting,Crossing traffic,Moves,Total,Staying put,Saved so far,Switched off"
   expect lines[7] == `"Q3 2028","8000","2850","150","0","11000","18000","-10250","Granite"`
@@ -40,8 +37,6 @@ test "the download is marked as UTF-8, so that a spreadsheet shows its accents" 
   var plan = small_plan()
   add_server(edit plan, "Québec", 10, [])
   tab = open_plan(plan)
-  tab.click(role(:tab, "Budget"))
-  tab.click("Download as CSV")
-  body = tab.downloads()[0].body
-  expect body.starts_with("\u{feff}Quarter,") and body.contains("Québec")
+  expect csv_of(tab, "Budget").any(line => line.contains("Québec"))
+  expect downloaded(tab).starts_with("\u{feff}Quarter,")
 }

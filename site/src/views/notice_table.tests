@@ -1,5 +1,5 @@
 import test_tabs { BrowserTab, css, role, wait }
-import ../helpers { clock_at, field, open_plan, rows_of, total_of }
+import ../helpers { clock_at, csv_of, downloaded, field, open_plan, rows_of, total_of }
 import ../rules/fixtures { add_app, add_server, blank, set_notice }
 import ../rules/plan { Plan }
 import ../sample_plans { empty_server_plan, small_plan }
@@ -10,11 +10,6 @@ fn open_notices(plan: Plan) -> BrowserTab {
   tab = open_plan(plan)
   tab.click(role(:tab, "Notices"))
   tab
-}
-
-fn downloaded(tab: BrowserTab) -> List<Text> {
-  tab.click("Download as CSV")
-  tab.downloads()[0].text().lines().map(line => Text(line))
 }
 
 const warning = "Taken as given. If it wasn't, enter the next renewal."
@@ -38,16 +33,16 @@ test "the earliest notice day comes first, whichever goes off first, and ties go
   tab = open_notices(plan)
   names: List<Text> = ["Yew", "Élan", "oak", "Zinc", "Alder", "Past the budget"]
   expect tab.texts(css(".row-link")) == names
-  expect downloaded(tab)[1..].map(line => Text(line.cut(',').0)) == names
+  expect csv_of(tab, "Notices")[1..].map(line => Text(line.cut(',').0)) == names
 }
 
 test "the download has the warning too, and is marked as UTF-8" {
   tab = open_notices(empty_server_plan(renews_on: "2027-04-15", notice: 46))
-  expect downloaded(tab) == [
+  expect csv_of(tab, "Notices") == [
     "Server,Give notice by,Days to spare,Switched off,Note",
     "Slate,2027-02-28,,2027-04-15,\"{warning}\"",
   ]
-  expect tab.downloads()[0].body.starts_with("\u{feff}Server,")
+  expect downloaded(tab).starts_with("\u{feff}Server,")
 }
 
 test "the warning starts on the day after the notice day, and changes no figure"
@@ -69,5 +64,5 @@ test "a server is listed on the day that it goes off, and not on the next"
   tab = open_notices(empty_server_plan(renews_on: "2027-04-15"))
   expect rows_of(tab) == ["Slate | 15 Apr 2027 |  | 15 Apr 2027"]
   wait(2m)
-  expect tab.is_visible("No server goes off today or later.") and downloaded(tab).size == 1
+  expect tab.is_visible("No server goes off today or later.") and csv_of(tab, "Notices").size == 1
 }

@@ -1,5 +1,5 @@
 import test_tabs { BrowserTab, css, open_tab }
-import ../helpers { field, move_card, open_plan, total_of }
+import ../helpers { field, move_card, open_plan, stragglers_of, total_of }
 import ../rules/estate { Name }
 import ../rules/fixtures { add_app, add_server }
 import ../rules/plan { Plan }
@@ -54,13 +54,11 @@ fn left_behind(movers: Int, names: [Name], are_inseparable: Bool = false) -> Pla
   plan
 }
 
-fn findings(tab: BrowserTab) -> List<Text> { tab.texts(css("#stragglers li > :is(p, .amount)")) }
-
 test "half of a server's applications or fewer are stragglers, even if they're most of its cards" {
   (movers, total) = each((10, "$468,000"), (2, "$439,200"))
   tab = open_plan(left_behind(movers, ["Maps", "Permits"]))
   expect total_of(tab) == total
-  expect findings(tab) == ["Maps and Permits keep Granite on for good", "$324,000"]
+  expect stragglers_of(tab) == ["Maps and Permits keep Granite on for good", "$324,000"]
   expect tab.texts(css(".straggler .name")) == ["Maps", "Permits"]
 }
 
@@ -71,5 +69,5 @@ test "most of a server's applications are stragglers only if they're at most hal
   )
 
   tab = open_plan(left_behind(2, ["Maps", "Permits", "Rates"], are_inseparable: are_inseparable))
-  expect findings(tab) == expected
+  expect stragglers_of(tab) == expected
 }

@@ -1,5 +1,7 @@
 import test_tabs { becomes_true, css, open_tab, wait }
-import ../helpers { board_of, clock_at, clock_on_the_eve, offers, open_plan, total_of }
+import ../helpers {
+  board_of, clock_at, clock_on_the_eve, fates, figure, offers, open_plan, total_of,
+}
 import ../rules/estate { App }
 import ../sample_plans { granite_plan, small_plan }
 
@@ -67,7 +69,7 @@ test "Apply all empties every server in the example, and breaks no limit" {
   tab = open_tab("/")
   tab.click("Apply all")
   expect becomes_true(5s, () => tab.count(css("#suggestions li")) == 0)
-  expect tab.texts(css("#servers-off dd"))[0] == "6 of 6"
+  expect figure(tab, "servers-off") == "6 of 6"
   expect tab.count(css(".early, .overfull")) == 0
 }
 
@@ -86,7 +88,7 @@ test "a move into a quarter that has begun isn't suggested, but the best later o
   expect offers(tab) == ["Move Ledger to Q1 2028", "−$6,000"]
   tab.click("Apply all")
   wait(1s)
-  expect total_of(tab) == "$168,000" and tab.texts(css(".fate")) == ["15 Jan 2028"]
+  expect total_of(tab) == "$168,000" and fates(tab) == ["15 Jan 2028"]
 }
 
 test "a move that has been made isn't put off" {

@@ -1,5 +1,5 @@
 import test_tabs { BrowserTab, css, role, wait }
-import ../helpers { carry, clock_at, open_plan }
+import ../helpers { carry, clock_at, fates, figure, open_plan, total_of }
 import ../rules/estate { App }
 import ../rules/fixtures { add_app, add_server, blank, set_notice }
 import ../sample_plans { empty_server_plan, place, small_plan }
@@ -17,9 +17,9 @@ fn months_drawn(tab: BrowserTab, selector: Str) -> List<(F64, F64)> {
 test "each server has the day that it's switched off, which follows a card that's carried" {
   tab = open_plan(small_plan())
   expect tab.texts(css(".lane .label small")) == ["$5,000/mo", "$1,000/mo"]
-  expect tab.texts(css(".fate")) == ["15 Aug 2028", "Never emptied"]
+  expect fates(tab) == ["15 Aug 2028", "Never emptied"]
   carry(tab, "Archive", -2)
-  expect tab.texts(css(".fate")) == ["15 Aug 2027", "Never emptied"]
+  expect fates(tab) == ["15 Aug 2027", "Never emptied"]
 }
 
 test "a bar drains as applications leave, and runs to the end of the paid term" {
@@ -59,8 +59,8 @@ test "each renewal's date can be read with the keyboard, which stops once for ea
 test "an empty server goes on the date that was entered, even before the first wave" {
   (renews_on, date) = each(("2027-03-15", "15 Mar 2027"), ("2027-02-15", "15 Feb 2027"))
   tab = open_plan(empty_server_plan(renews_on: renews_on))
-  expect tab.texts(css(".fate")) == [date] and tab.count(css(".stretch, .renewal")) == 0
-  expect tab.texts(css("#old-hosting dd"))[0] == "$0"
+  expect fates(tab) == [date] and tab.count(css(".stretch, .renewal")) == 0
+  expect figure(tab, "old-hosting") == "$0"
   expect tab.texts(css("#total dd")) == ["$0", "The same as staying put"]
 }
 
@@ -71,8 +71,8 @@ test "a server that's in use until the first wave renews before it" {
     plan.servers.keys(),
   )
   tab = open_plan(plan)
-  expect tab.texts(css(".fate")) == ["15 Mar 2030"]
-  expect tab.texts(css("#old-hosting dd"))[0] == "$35,000"
+  expect fates(tab) == ["15 Mar 2030"]
+  expect figure(tab, "old-hosting") == "$35,000"
 }
 
 // The timeline's warnings, and then those on the Servers tab.
@@ -101,7 +101,7 @@ test "the warning starts on the day after the date, and changes no cost"
   tab = open_plan(empty_server_plan(renews_on: "2027-03-15"))
   expect not tab.is_visible(warning)
   wait(2m)
-  expect tab.texts(css(".fate")) == ["15 Mar 2027"] and tab.texts(css("#total dd"))[0] == "$0"
+  expect fates(tab) == ["15 Mar 2027"] and total_of(tab) == "$0"
   expect warnings(tab) == [warning, warning]
 }
 
