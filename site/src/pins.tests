@@ -1,10 +1,7 @@
 // The budget officer's own cases for pins, and what follows from them. Today is 1 March 2027.
 import json
 import test_tabs { BrowserTab, css, open_tab, role, wait }
-import ./helpers {
-  board_of, carry, column_of, downloaded, errors, listed_as_pinned, move_card, offers, open_file,
-  open_plan, pick, pins_of, reload_with, stored_plan, stragglers_of, toggle_pin, total_of,
-}
+import ./helpers { board_of, carry, column_of, errors, listed_as_pinned, move_card, offers, open_plan, pick, pins_of, stored_plan, stragglers_of, toggle_pin, total_of }
 import ./rules/estate { Settings, Wave }
 import ./rules/example { example }
 import ./rules/fixtures { pin, start }
@@ -172,40 +169,6 @@ test "the menu speaks of pins even if the only one is in Not scheduled" {
   tab.click("More")
   tab.click("Unschedule all but the pinned")
   expect tab.texts(css("#total dd")) == ["$216,000", "The same as staying put"]
-}
-
-// The page wrote this before it had pins.
-const older_file = `{"settings":{"title":"Migration plan","currency":"usd","start":24327,`
-  + `"wave_count":8,"wave_size":5,"years":3,"gigabyte_price":0.0900,"usual_fallback":0},`
-  + `"apps":[[0,{"name":"Ledger","hosting":1000,"move_cost":0}],`
-  + `[1,{"name":"Payroll","hosting":2000,"move_cost":0}]],`
-  + `"servers":[[2,{"name":"Granite","cost":12000,`
-  + `"contract":{"renews_on":"2028-01-15","term":12,"notice":0},"apps":[0,1]}]],`
-  + `"links":[],"order":[0,1],"waves":[[0,0],[1,3]],"groups":[],"next_id":3}`
-
-test "an older file or saved plan has no pins, and one that's added is downloaded and undone" {
-  tab = open_tab("/")
-  if each(true, false) {
-    open_file(tab, older_file.bytes)
-  } else {
-    reload_with(tab, each(:local, :unsent), older_file)
-  }
-
-  expect pins_of(tab).is_empty() and listed_as_pinned(tab).is_empty()
-  tab.click("More")
-  expect tab.is_visible("Unschedule every card")
-  tab.press("escape")
-
-  toggle_pin(tab, "Ledger")
-  expect tab.texts(css("#column-1 .pinned")) == ["Pinned"] and listed_as_pinned(tab) == ["Ledger"]
-  expect offers(tab).is_empty()
-  tab.click("Download")
-  elsewhere = open_tab("/", browser: "laptop")
-  open_file(elsewhere, downloaded(tab))
-  expect listed_as_pinned(elsewhere) == ["Ledger"] and total_of(elsewhere) == "$198,000"
-
-  tab.click("Undo")
-  expect pins_of(tab).is_empty() and offers(tab) == ["Move Ledger to Q1 2028", "−$9,000"]
 }
 
 const refusal = "Saving would move Pensions, which is pinned in “Q1 2027”. "

@@ -1,5 +1,7 @@
 import test_tabs { BrowserTab, css, role, wait }
-import ../helpers { clock_at, csv_of, downloaded, field, open_plan, rows_of, total_of }
+import ../helpers {
+  clock_at, csv_of, downloaded, enter, field, open_plan, rows_in, rows_of, total_of,
+}
 import ../rules/fixtures { add_app, add_server, blank, set_notice }
 import ../rules/plan { Plan }
 import ../sample_plans { empty_server_plan, small_plan }
@@ -65,4 +67,23 @@ test "a server is listed on the day that it goes off, and not on the next"
   expect rows_of(tab) == ["Slate | 15 Apr 2027 |  | 15 Apr 2027"]
   wait(2m)
   expect tab.is_visible("No server goes off today or later.") and csv_of(tab, "Notices").size == 1
+}
+
+test "an empty server's notice is taken as given once its day has passed" {
+  tab = open_plan(empty_server_plan(renews_on: "2027-04-15", notice: 45))
+  expect rows_in(tab, "Notices") == ["Slate | 1 Mar 2027 |  | 15 Apr 2027"]
+  expect total_of(tab) == "$0"
+
+  enter(tab, "Edit Slate", "notice", "46")
+  expect rows_in(tab, "Notices") == [
+    "Slate | 28 Feb 2027 Taken as given. If it wasn't, enter the next renewal. |  | 15 Apr 2027",
+  ]
+  expect total_of(tab) == "$0"
+}
+
+test "an empty server isn't listed once it has gone off"
+    with Clock = clock_at("2027-04-16T09:00:00Z") {
+  tab = open_plan(empty_server_plan(renews_on: "2027-04-15", notice: each(45, 46)))
+  tab.click(role(:tab, "Notices"))
+  expect rows_of(tab).is_empty() and tab.is_visible("No server goes off today or later.")
 }
