@@ -45,6 +45,14 @@ pub fn granite_plan(
   plan
 }
 
+// An application and a server whose names can't be seen, as a file may have.
+pub fn plan_with_invisible_names() -> Plan {
+  var plan = granite_plan(ledger: "Q2 2027", payroll: "Q2 2028")
+  _ = add_app(edit plan, "\u{200e}")
+  add_server(edit plan, "\u{ad}", 500, [], renews_after: 5, term: 12)
+  plan
+}
+
 // Slate costs $1,000 a month, renews every three years, and has nothing on it.
 pub fn empty_server_plan(renews_on: Str, notice: NoticeDays = 0) -> Plan {
   var plan = empty_plan()

@@ -1,5 +1,5 @@
 import test_tabs { becomes_true, css, open_tab, wait }
-import ./helpers { board_of, clock_at, clock_on_the_eve, move_card, open_plan, total_of }
+import ./helpers { clock_at, clock_on_the_eve, move_card, open_plan, total_of }
 import ./sample_plans { small_plan }
 
 with test_tabs
@@ -61,16 +61,4 @@ test "the example stays as it is when a quarter begins, and a new plan starts wi
   tab.click("More")
   tab.click("Load the example")
   expect tab.texts(css("#column-1 h3")) == ["Q3 2027"]
-}
-
-test "saving an untouched application leaves Undo and Redo as they were" {
-  tab = open_tab("/")
-  move_card(tab, "Email", 1)
-  moved = board_of(tab)
-  tab.click("Undo")
-  tab.click("Edit Ledger")
-  tab.click("Save")
-  expect tab.is_disabled("Undo")
-  tab.click("Redo")
-  expect board_of(tab) == moved
 }

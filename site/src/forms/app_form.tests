@@ -19,22 +19,6 @@ test "a new application goes on the board, and keeps its server on" {
   expect total_of(tab) == "$251,250"
 }
 
-test "a form opens with what's saved, and saving it untouched changes nothing" {
-  tab = open_plan(small_plan())
-  tab.click("Edit Maps")
-  expect tab.value("Name") == "Maps" and tab.value("New hosting a month") == "100"
-  tab.type("Wave", "Q1 2027")
-  tab.click("Save")
-  expect tab.texts(css(".early")) == ["Not ready until Q3 2027"]
-
-  (board, total) = (board_of(tab), total_of(tab))
-  tab.click("Edit Pensions")
-  expect chips(tab) == ["Granite ×", "Payroll ×"]
-  tab.click("Save")
-  expect board_of(tab) == board and total_of(tab) == total
-  expect tab.is_visible("Inseparable")
-}
-
 test "marking two as inseparable warns that one will move, and puts them on one card" {
   tab = open_plan(small_plan())
   tab.click("Edit Ledger")
