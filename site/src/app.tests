@@ -1,9 +1,28 @@
-import test_tabs { css, open_tab, role }
-import ./helpers { carry, fates, field, move_card, open_plan, pick, total_of }
+import test_tabs { becomes_true, css, open_tab, role }
+import ./helpers {
+  carry, clock_at, fates, field, figure, move_card, offers, open_plan, pick, stragglers_of,
+  total_of,
+}
 import ./rules/fixtures { add_app, add_server, pin }
 import ./sample_plans { large_plan, small_plan }
 
 with test_tabs
+
+test "a first visit goes as README.md's example says"
+    with Clock = clock_at(each("2027-03-01T09:00:00Z", "2027-06-09T09:00:00Z")) {
+  tab = open_tab("/")
+  expect tab.texts(css("#total dd")) == ["$4,612,780", "$484,780 more than staying put"]
+  expect stragglers_of(tab)[..2] == ["Microfiche index keeps Granite on longer", "$816,000"]
+
+  first = offers(tab)[0]
+  expect first.starts_with("Move Microfiche index to ")
+  tab.click("Apply: {first}")
+  expect total_of(tab) == "$3,798,280"
+
+  tab.click("Apply all")
+  expect becomes_true(5s, () => offers(tab).is_empty())
+  expect total_of(tab) == "$2,674,960" and figure(tab, "servers-off") == "6 of 6"
+}
 
 test "someone can go from a blank plan to a server that's switched off" {
   tab = open_tab("/")

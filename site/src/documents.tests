@@ -1,6 +1,6 @@
 import test_tabs { css, open_tab, wait }
-import ./helpers { board_of, downloaded, move_card, open_file, open_plan, total_of }
-import ./sample_plans { small_plan }
+import ./helpers { board_of, downloaded, figure, move_card, open_file, open_plan, total_of }
+import ./sample_plans { granite_plan, small_plan }
 
 with test_tabs
 
@@ -25,6 +25,22 @@ test "a file that isn't a sound plan is refused, and changes nothing" {
   }
 
   expect total_of(tab) == "$166,250"
+}
+
+test "a file's unknown key is ignored, and isn't in the next download" {
+  sound = json.encode(granite_plan(ledger: "Q2 2027", payroll: "Q2 2028"))
+  tab = open_tab("/")
+  open_file(tab, `{"notes":"Ask the vendor",` + sound[1..])
+  expect total_of(tab) == "$336,000"
+  tab.click("Download")
+  expect downloaded(tab) == sound.bytes
+}
+
+test "a misspelled key is ignored too, along with all that it holds" {
+  sound = json.encode(granite_plan(ledger: "Q2 2027", payroll: "Q2 2028"))
+  tab = open_tab("/")
+  open_file(tab, sound.replace(`"servers"`, `"Servers"`))
+  expect total_of(tab) == "$84,000" and figure(tab, "servers-off") == "0 of 0"
 }
 
 test "replacing someone's work asks first, and can still be undone" {

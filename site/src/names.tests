@@ -1,9 +1,9 @@
-// Names that are hard to see, as a pasted cell or a file may have.
+// How the forms take names, including the invisible ones that a pasted cell or a file may have.
 import json
 import test_tabs { role }
-import ./helpers { errors, open_plan, stored_plan, total_of }
-import ./rules/estate { Settings }
-import ./sample_plans { granite_plan, plan_with_invisible_names }
+import ./helpers { enter, errors, open_plan, rows_in, stored_plan, total_of }
+import ./rules/estate { App, Settings }
+import ./sample_plans { granite_plan, place, plan_with_invisible_names }
 
 with test_tabs
 
@@ -63,4 +63,25 @@ test "an invisible name is added by picking it and not by typing it, and can be 
   tab.click("Remove: \u{200e}")
   tab.click("Save")
   expect total_of(tab) == "$337,000"
+}
+
+test "an invisible part of a typed list is passed over" {
+  var plan = granite_plan(ledger: "Q2 2027", payroll: "Q2 2028")
+  place(edit plan, App { name: "Maps", hosting: 100 }, "Q1 2028")
+  place(edit plan, App { name: "Rates", hosting: 100 }, "Q1 2028")
+  tab = open_plan(plan)
+  tab.click("Edit Granite")
+  tab.type("Applications on it", "Maps, \u{200e}, Rates")
+  tab.click("Save")
+  expect rows_in(tab, "Servers")[0].starts_with("Granite | Ledger, Maps, Payroll, Rates |")
+}
+
+test "a new name is saved without the spaces at its ends, but a title keeps them" {
+  tab = open_plan(granite_plan(ledger: "Q2 2027", payroll: "Q2 2028"))
+  enter(tab, "Edit Ledger", "name", " Books ")
+  enter(tab, "Edit Granite", "name", " Oak ")
+  enter(tab, "Settings", "title", " Treasury ")
+  saved = stored_plan(tab)
+  expect saved.apps.values()[0].name == "Books" and saved.servers.values()[0].name == "Oak"
+  expect saved.settings.title == " Treasury "
 }

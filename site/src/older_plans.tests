@@ -2,10 +2,10 @@
 import json
 import test_tabs { BrowserTab, TabStorageArea, css, open_tab }
 import ./helpers {
-  board_of, downloaded, enter, figure, listed_as_pinned, move_card, offers, open_file, pins_of,
-  reload_with, rows_in, toggle_pin, total_of,
+  board_of, downloaded, enter, figure, listed_as_pinned, move_card, offers, open_file, open_plan,
+  pins_of, reload_with, rows_in, toggle_pin, total_of,
 }
-import ./sample_plans { small_plan }
+import ./sample_plans { granite_plan, small_plan }
 
 with test_tabs
 
@@ -87,6 +87,13 @@ test "a plan that an earlier version saved is still someone's work, and can be c
   move_card(tab, "Archive", -2)
   tab.reload()
   expect total_of(tab) == "$106,550" and total_of(second) == "$106,550"
+}
+
+test "what an earlier version saved is passed over once this one has saved a plan" {
+  tab = open_plan(granite_plan(ledger: "Q2 2027", payroll: "Q2 2028"))
+  older = json.encode(granite_plan(ledger: "Q2 2027", payroll: "Q1 2028"))
+  reload_with(tab, :local, each(older, Text("x")))
+  expect total_of(tab) == "$336,000" and tab.count(css(".alert")) == 0
 }
 
 // Payroll is on Granite twice, or Payroll's traffic with Ledger has a second entry, either way

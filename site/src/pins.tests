@@ -1,7 +1,10 @@
 // The budget officer's own cases for pins, and what follows from them. Today is 1 March 2027.
 import json
 import test_tabs { BrowserTab, css, open_tab, role, wait }
-import ./helpers { board_of, carry, column_of, errors, listed_as_pinned, move_card, offers, open_plan, pick, pins_of, stored_plan, stragglers_of, toggle_pin, total_of }
+import ./helpers {
+  board_of, carry, column_of, errors, form_warnings, listed_as_pinned, move_card, offers, open_plan,
+  pick, pins_of, stored_plan, stragglers_of, toggle_pin, total_of,
+}
 import ./rules/estate { Settings, Wave }
 import ./rules/example { example }
 import ./rules/fixtures { pin, start }
@@ -71,6 +74,15 @@ test "a pinned application can be moved by hand, and stays pinned" {
   expect total_of(tab) == "$204,000" and tab.texts(css("#column-3 .pinned")) == ["Pinned"]
 }
 
+test "a click on a pinned card's handle, and then on another card, counts as dragging it" {
+  tab = open_plan(granite_plan(ledger: "Q2 2027", payroll: "Q2 2028"))
+  toggle_pin(tab, "Payroll")
+  tab.click("Move Payroll")
+  tab.click("Edit Ledger")
+  expect not tab.is_visible(css("dialog")) and column_of(tab, "Payroll") == "Q2 2027"
+  expect listed_as_pinned(tab) == ["Payroll"] and total_of(tab) == "$216,000"
+}
+
 test "a new first wave shifts a pinned application with the rest" {
   tab = open_plan(granite_plan(ledger: "Q2 2027", payroll: "Q2 2028"))
   toggle_pin(tab, "Payroll")
@@ -107,6 +119,14 @@ test "an application that's pinned in Not scheduled is never scheduled" {
   expect total_of(tab) == "$432,000" and offers(tab).is_empty()
   toggle_pin(tab, "Payroll")
   expect offers(tab) == ["Move Ledger and Payroll to Q1 2028", "−$243,000"]
+}
+
+test "a suggestion never unschedules a card, even if a pin makes that the cheapest" {
+  tab = open_plan(granite_plan(ledger: "Q2 2027", payroll: "Not scheduled"))
+  toggle_pin(tab, "Payroll")
+  expect total_of(tab) == "$468,000" and offers(tab) == ["Move Ledger to Q1 2029", "−$21,000"]
+  carry(tab, "Ledger", 0)
+  expect tab.texts(css("#column-0 :is(h3, .drop-price)")) == ["Not scheduled", "−$36,000"]
 }
 
 test "a pinned application takes up its place in its wave" {
@@ -226,6 +246,24 @@ test "an application that's pinned in Not scheduled doesn't follow a new partner
   expect tab.is_visible("Saving also moves Archive to “Not scheduled”.")
   tab.click("Save")
   expect board_of(tab)[0] == "Archive, Maps"
+}
+
+test "a pin still counts in the Save that takes it off, and not in the next" {
+  tab = open_plan(granite_plan(ledger: "Q4 2027", payroll: "Not scheduled"))
+  toggle_pin(tab, "Payroll")
+  (is_one_save, warnings, column, total) = each<(Bool, List<Text>, Text, Text)>(
+    (true, ["Saving also moves Ledger to “Not scheduled”."], "Not scheduled", "$432,000"),
+    (false, [], "Q4 2027", "$198,000"),
+  )
+
+  if not is_one_save { toggle_pin(tab, "Payroll") }
+  tab.click("Edit Payroll")
+  if is_one_save { tab.click("Pinned") }
+  pick(tab, "Inseparable from", "Ledger")
+  expect form_warnings(tab) == warnings
+  tab.click("Save")
+  expect column_of(tab, "Ledger") == column and column_of(tab, "Payroll") == column
+  expect total_of(tab) == total and pins_of(tab).is_empty()
 }
 
 test "a new application joins the partner that's pinned, whichever was picked first" {

@@ -3,7 +3,8 @@ import ./charges { switch_off }
 import ./fixtures { set_notice, start, today }
 import ./forecast { forecast_of }
 import ./stragglers { find_stragglers }
-import ./suggestions { follow_best }
+import ./suggestions { follow_best, improved, suggest }
+import ./totals { total_cost }
 
 test "whenever it starts, the example costs more than staying, until every server is emptied" {
   first = start + 3 * each(1..=8)
@@ -12,6 +13,22 @@ test "whenever it starts, the example costs more than staying, until every serve
   while follow_best(plan, first_day(first - 1)) is some(better) { plan = better }
   expect forecast_of(plan).saving() > 0
   expect plan.servers.all((_, server) => switch_off(plan, server) is not none)
+}
+
+// Four years have every place that a leap day can fall in.
+test "the amounts in README.md's example are the same in whichever quarter it starts" {
+  first = start + 3 * each(0..16)
+  (plan, eve) = (example(first), first_day(first - 1))
+  expect total_cost(plan) == 4_612_780 and forecast_of(plan).saving() == -484_780
+  dearest = find_stragglers(plan)[0]
+  expect dearest.apps.map(id => plan.name_of(id)) == ["Microfiche index"]
+    and dearest.cost == 816_000
+
+  var best = improved(plan, suggest(plan, eve, 4)[0].moves, eve) else panic("it was suggested")
+  expect total_cost(best) == 3_798_280
+  while follow_best(best, eve) is some(better) { best = better }
+  expect total_cost(best) == 2_674_960
+  expect best.servers.count((_, server) => switch_off(best, server) is not none) == 6
 }
 
 test "without fallback, notice or move costs it saves what it did, and 60 days' notice undoes that" {

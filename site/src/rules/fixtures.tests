@@ -39,6 +39,10 @@ pub fn pin(edit plan: Plan, id: AppId) {
   plan.update_app(id, App { ..plan.apps[id], is_pinned: true })
 }
 
+pub fn set_fallback(edit plan: Plan, id: AppId, fallback: Fallback) {
+  plan.update_app(id, App { ..plan.apps[id], fallback })
+}
+
 // The contract first renews this many months after the start.
 pub fn add_server(
   edit plan: Plan,

@@ -1,7 +1,9 @@
 import ./charges { emptied_in }
 import ./contract { NoticeDays }
-import ./estate { App, Fallback, Server, Wave }
-import ./fixtures { Step, Which, add_app, add_server, blank, build, set_notice, start }
+import ./estate { Fallback, Server, Wave }
+import ./fixtures {
+  Step, Which, add_app, add_server, blank, build, set_fallback, set_notice, start,
+}
 import ./totals { server_total }
 
 // One server of $100 a month, which renews yearly from month 7, with an application in each wave
@@ -18,10 +20,6 @@ fn stragglers_in(plan: Plan) -> List<(List<Text>, Int)> {
 }
 
 fn stragglers_among(waves: [Wave?]) -> List<(List<Text>, Int)> { stragglers_in(one_server(waves)) }
-
-fn set_fallback(edit plan: Plan, id: AppId, fallback: Fallback) {
-  plan.update_app(id, App { ..plan.apps[id], fallback })
-}
 
 test "an application that misses the renewal is a straggler, and one that makes it isn't" {
   expect stragglers_among([0, 0, 3]) == [(["2"], 1200)]

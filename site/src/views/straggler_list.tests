@@ -1,9 +1,9 @@
 import test_tabs { BrowserTab, css, open_tab }
-import ../helpers { field, move_card, open_plan, stragglers_of, total_of }
+import ../helpers { fates, field, move_card, open_plan, stragglers_of, total_of }
 import ../rules/estate { Name }
-import ../rules/fixtures { add_app, add_server }
+import ../rules/fixtures { add_app, add_server, set_fallback }
 import ../rules/plan { Plan }
-import ../sample_plans { empty_plan, small_plan }
+import ../sample_plans { app_named, empty_plan, granite_plan, small_plan }
 
 with test_tabs
 
@@ -70,4 +70,20 @@ test "most of a server's applications are stragglers only if they're at most hal
 
   tab = open_plan(left_behind(2, ["Maps", "Permits", "Rates"], are_inseparable: are_inseparable))
   expect stragglers_of(tab) == expected
+}
+
+test "a long fallback makes no straggler on a server's only card, until that's split" {
+  var plan = granite_plan(ledger: "Q2 2027", payroll: "Q2 2027")
+  (ledger, payroll) = (app_named(plan, "Ledger"), app_named(plan, "Payroll"))
+  plan.bind(ledger, [payroll], plan.wave_of(ledger))
+  set_fallback(edit plan, payroll, 10)
+  tab = open_plan(plan)
+  expect fates(tab) == ["15 Jan 2029"] and total_of(tab) == "$360,000"
+  expect stragglers_of(tab).is_empty()
+
+  tab.click("Edit Ledger")
+  tab.click("Remove: Payroll")
+  tab.click("Save")
+  expect total_of(tab) == "$360,000"
+  expect stragglers_of(tab) == ["Payroll keeps Granite on longer", "$144,000"]
 }
