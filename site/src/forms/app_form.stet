@@ -8,10 +8,10 @@ import ../rules/estate { Amount, App, AppId, Fallback, Wave, max_waves }
 import ../rules/plan { Plan }
 import ../views/words { wave_name }
 import ../workspace
-import ./parts {
-  Buttons, Field, Next, Picker, VisibleName, check_name, finish, finish_deleting, read_picker,
-  unchanged_name,
-}
+import ./finish { Next, finish, finish_deleting }
+import ./layout { Buttons, Field }
+import ./name_field { VisibleName, check_name, unchanged_name }
+import ./picker { Picker, read_picker }
 
 // Until a wave is chosen, the form follows the plan, which Apply all may change while it's open.
 type WaveChoice = as_planned | chosen(Wave?)

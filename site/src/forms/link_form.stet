@@ -5,7 +5,8 @@ import ../rules/estate { AppId, Gigabytes, Link, LinkId }
 import ../rules/plan { Plan }
 import ../views/words { gigabyte_price }
 import ../workspace
-import ./parts { Buttons, Field, Next, finish, finish_deleting }
+import ./finish { Next, finish, finish_deleting }
+import ./layout { Buttons, Field }
 
 pub view LinkForm(id: LinkId?) {
   live plan = workspace.plan

@@ -7,10 +7,10 @@ import ../rules/choice { Choice }
 import ../rules/contract { Contract, NoticeDays, RenewalDate, Term }
 import ../rules/estate { Amount, Server, ServerId }
 import ../workspace
-import ./parts {
-  Buttons, Field, Next, Picker, VisibleName, check_name, finish, finish_deleting, read_picker,
-  unchanged_name,
-}
+import ./finish { Next, finish, finish_deleting }
+import ./layout { Buttons, Field }
+import ./name_field { VisibleName, check_name, unchanged_name }
+import ./picker { Picker, read_picker }
 
 pub view ServerForm(id: ServerId?) {
   live plan = workspace.plan

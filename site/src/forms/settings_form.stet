@@ -6,7 +6,8 @@ import ../rules/estate { Currency, Settings }
 import ../rules/first_wave { moves_in_the_past }
 import ../views/words { wave_name }
 import ../workspace
-import ./parts { Field, VisibleName, unchanged_name }
+import ./layout { Field }
+import ./name_field { VisibleName, unchanged_name }
 
 pub view SettingsForm() {
   live saved = workspace.plan.settings

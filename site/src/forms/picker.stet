@@ -1,64 +1,8 @@
-// What the forms have in common.
+// A field for choosing several things by name.
 import calls
 import text_search
 import widgets/combobox { MultiSelect, Option }
-import widgets/toasts
-import ../editor
-import ../rules/choice { Choice, is_same_name, looks_blank, spells_out }
-import ../rules/estate { Name }
-
-// What a form's submit buttons ask for.
-pub type Next = close | another
-
-// What a form accepts. A plan that has a name which can't be seen still has to open.
-pub type VisibleName = Name where not looks_blank(it), "Enter a name of up to 60 characters."
-
-// A label that sits beside another. The wrapper keeps its error message in the same column.
-pub view Field(children: view()) {
-  <div><label>children()</label></div>
-}
-
-pub view Buttons(is_new: Bool, on.delete) {
-  <footer>
-    if not is_new {
-      <button type="button" class="ghost danger delete" on.click={on.delete()}>"Delete"</button>
-    }
-    <button type="button" on.click={editor.close()}>"Cancel"</button>
-    <button class="primary" name="next" value="close">"Save"</button>
-    if is_new {
-      <button name="next" value="another">"Save and add another"</button>
-    }
-  </footer>
-}
-
-// Closes the form after a save, or opens a blank one of the same kind.
-pub fn finish(next: Next, saved: Str) {
-  if next == :another and editor.subject is some(subject) {
-    editor.open(copy subject)
-    toasts.show("Added {saved}.", kind: :success)
-  } else {
-    editor.close()
-  }
-}
-
-pub fn finish_deleting(deleted: Str) {
-  editor.close()
-  toasts.show("Deleted {deleted}. Undo brings it back.")
-}
-
-// The saved name, if its field still shows it. One from a file may have spaces at its ends, or line
-// breaks, which a field drops.
-pub fn unchanged_name(entered: Str, saved: Name?) -> Name? {
-  name = try saved
-  if entered == name.replace("\r", "").replace("\n", "") { name } else { none }
-}
-
-// Cards and suggestions go by name, so two things of one kind can't share one.
-pub fn check_name<K: Key + Copy>(name: Str, id: K?, names: Map<K, Text>) {
-  if names.any((other, taken) => other != id and is_same_name(taken, name)) {
-    fail calls.invalid("That name is already in use.", field: "name")
-  }
-}
+import ../rules/choice { Choice, spells_out }
 
 // All that a picker holds. Text in it that names nothing stops the form, since it would be lost.
 pub fn read_picker<K: Key + Copy + Owned>(
@@ -76,7 +20,18 @@ pub fn read_picker<K: Key + Copy + Owned>(
 // one, which is hidden, goes first whenever Enter should add nothing.
 const nothing = Option { value: "", label: "nothing" }
 
-// A field for choosing several things by name. Its form reads it with `read_picker`.
+// MultiSelect keeps to itself whether its list is open. So the picker listens for the events that
+// open and close it, and this table has to mirror what MultiSelect does on each.
+table ListEvent | leaves_list_open: Bool {
+  typing        | true
+  click         | true
+  arrow         | true
+  pick          | false
+  escape        | false
+  blur          | false
+}
+
+// Its form reads it with `read_picker`.
 // Nothing may change as it's left, or Save could move from under the click that left it.
 // `own_names` are those of the thing that the form is about, if it's of the kind that's listed.
 pub view Picker<K: Key + Copy + Owned>(
@@ -97,20 +52,23 @@ pub view Picker<K: Key + Copy + Owned>(
     .filter(option => not @chips.has(option))
     .sorted_by(option => not spells_out(@choice.typed, option.label))
 
+  var is_list_open = false
+
   // A closed list starts with a name, so that the arrow that opens it reaches one.
-  var is_open = false
   live starts_with_nothing =
-    @is_open and not @matches.is_empty() and not @choice.is_seeking(names, own_names)
+    @is_list_open and not @matches.is_empty() and not @choice.is_seeking(names, own_names)
+
+  fn mirror(heard: ListEvent) { @is_list_open = heard.leaves_list_open }
 
   fn pick(chosen: [Option]) {
-    if chosen.size > @chips.size { @is_open = false }
+    if chosen.size > @chips.size { mirror(:pick) }
     if chosen.has(nothing) { return }
     @choice.picked = chosen.filter_map(option => names.keys().get(try option.value.to_int()))
     on.change()
   }
 
   fn search(typed: Str) {
-    @is_open = true
+    mirror(:typing)
     if typed == @choice.typed { return }
     @choice.typed = typed
     on.change()
@@ -126,10 +84,10 @@ pub view Picker<K: Key + Copy + Owned>(
       no_options={if @choice.resolve(names) is none { "Nothing matches." } else { "" }}
       on.search={search(value)}
       on.change={pick(value)}
-      on.click={@is_open = true}
-      on.keydown={if event.key is "ArrowDown" | "ArrowUp" { @is_open = true }}
-      on.keydown.escape={@is_open = false}
-      on.blur={@is_open = false}
+      on.click={mirror(:click)}
+      on.keydown={if event.key is "ArrowDown" | "ArrowUp" { mirror(:arrow) }}
+      on.keydown.escape={mirror(:escape)}
+      on.blur={mirror(:blur)}
     >
       view row(option) {
         <span class.nothing={option == nothing}>{option.label}</span>
