@@ -5,12 +5,13 @@ import ../rules/calendar { Quarter, quarter_name }
 import ../rules/cards { app_names, columns, server_names, servers_of }
 import ../rules/choice { Choice }
 import ../rules/estate { Amount, App, AppId, Fallback, Wave, max_waves }
+import ../rules/names { VisibleName }
 import ../rules/plan { Plan }
 import ../views/words { wave_name }
 import ../workspace
 import ./finish { Next, finish, finish_deleting }
 import ./layout { Buttons, Field }
-import ./name_field { VisibleName, check_name, unchanged_name }
+import ./name_field { read_name }
 import ./picker { Picker, read_picker }
 
 // Until a wave is chosen, the form follows the plan, which Apply all may change while it's open.
@@ -65,7 +66,7 @@ pub view AppForm(id: AppId?) {
     next: Next,
   ) {
     app = App {
-      name: unchanged_name(name, @saved?.name) else name.trim(),
+      name: read_name(name, id, app_names(@plan)),
       hosting,
       ready,
       fallback,
@@ -73,7 +74,6 @@ pub view AppForm(id: AppId?) {
       is_pinned,
     }
 
-    check_name(app.name, id, app_names(@plan))
     its_hosts = read_picker("hosts", @hosts, server_names(@plan))
     its_partners = read_picker("partners", @partners, @others)
     (its_id, its_wave) = (id, @wave)

@@ -1,21 +1,14 @@
-// Reads the name that a form was given.
+// Reads the "Name" field of an application's or a server's form.
 import calls
-import ../rules/choice { is_same_name, looks_blank }
-import ../rules/estate { Name }
+import ../rules/names { Name, VisibleName, is_in_use, name_to_save }
 
-// What a form accepts. A plan that has a name which can't be seen still has to open.
-pub type VisibleName = Name where not looks_blank(it), "Enter a name of up to 60 characters."
-
-// The saved name, if its field still shows it. One from a file may have spaces at its ends, or line
-// breaks, which a field drops.
-pub fn unchanged_name(entered: Str, saved: Name?) -> Name? {
-  name = try saved
-  if entered == name.replace("\r", "").replace("\n", "") { name } else { none }
-}
-
-// Cards and suggestions go by name, so two things of one kind can't share one.
-pub fn check_name<K: Key + Copy>(name: Str, id: K?, names: Map<K, Text>) {
-  if names.any((other, taken) => other != id and is_same_name(taken, name)) {
+// The name to save for `id`, which is one of `names` unless it's new. One that's in use stops the
+// form.
+pub fn read_name<K: Key + Copy>(entered: VisibleName, id: K?, names: Map<K, Text>) -> Name {
+  name = name_to_save(entered, if id is some(known) { names.get(known) } else { none })
+  if is_in_use(name, id, names) {
     fail calls.invalid("That name is already in use.", field: "name")
   }
+
+  name
 }

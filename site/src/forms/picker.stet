@@ -2,7 +2,8 @@
 import calls
 import text_search
 import widgets/combobox { MultiSelect, Option }
-import ../rules/choice { Choice, spells_out }
+import ../rules/choice { Choice }
+import ../rules/names { spells_out }
 
 // All that a picker holds. Text in it that names nothing stops the form, since it would be lost.
 pub fn read_picker<K: Key + Copy + Owned>(

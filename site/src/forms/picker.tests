@@ -1,7 +1,7 @@
 import test_tabs { BrowserTab, css, role }
 import ../helpers { chips, open_plan, stored_plan, total_of }
-import ../rules/estate { Name }
 import ../rules/fixtures { add_app, add_server, blank }
+import ../rules/names { Name }
 import ../rules/plan { Plan }
 import ../sample_plans { granite_plan }
 

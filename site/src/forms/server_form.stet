@@ -6,10 +6,11 @@ import ../rules/cards { app_names, server_names }
 import ../rules/choice { Choice }
 import ../rules/contract { Contract, NoticeDays, RenewalDate, Term }
 import ../rules/estate { Amount, Server, ServerId }
+import ../rules/names { VisibleName }
 import ../workspace
 import ./finish { Next, finish, finish_deleting }
 import ./layout { Buttons, Field }
-import ./name_field { VisibleName, check_name, unchanged_name }
+import ./name_field { read_name }
 import ./picker { Picker, read_picker }
 
 pub view ServerForm(id: ServerId?) {
@@ -35,14 +36,7 @@ pub view ServerForm(id: ServerId?) {
       .sorted_by(app => listed.find(app) else listed.size)
 
     contract = Contract { renews_on, term, notice: notice else 0 }
-    server = Server {
-      name: unchanged_name(name, @saved?.name) else name.trim(),
-      cost,
-      contract,
-      apps,
-    }
-
-    check_name(server.name, id, server_names(@plan))
+    server = Server { name: read_name(name, id, server_names(@plan)), cost, contract, apps }
     its_id = id
     workspace.change(changed => _ = changed.save_server(its_id, server))
     finish(next, server.name)

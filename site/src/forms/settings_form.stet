@@ -4,10 +4,10 @@ import ../editor
 import ../rules/calendar { Quarter, quarter_name }
 import ../rules/estate { Currency, Settings }
 import ../rules/first_wave { moves_in_the_past }
+import ../rules/names { VisibleName, title_to_save }
 import ../views/words { wave_name }
 import ../workspace
 import ./layout { Field }
-import ./name_field { VisibleName, unchanged_name }
 
 pub view SettingsForm() {
   live saved = workspace.plan.settings
@@ -15,8 +15,9 @@ pub view SettingsForm() {
   live start = @chosen_start else @saved.start
   live past_moves = moves_in_the_past(workspace.plan, @start, workspace.today)
 
-  fn save(entered: Settings, title: VisibleName) {
-    settings = Settings { ..entered, title: unchanged_name(title, @saved.title) else title }
+  // `entered` has the title too. This reads it first, so that its message is the one that shows.
+  fn save(title: VisibleName, entered: Settings) {
+    settings = Settings { ..entered, title: title_to_save(title, @saved.title) }
 
     // A quarter may have begun since the warning was drawn. If so, it's drawn again to be read.
     warned_of = @past_moves

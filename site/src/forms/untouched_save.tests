@@ -2,8 +2,9 @@
 import json
 import test_tabs { css, open_tab, role, wait }
 import ../helpers { board_of, chips, move_card, open_file, open_plan, pick, stored_plan, total_of }
-import ../rules/estate { App, Name, Settings }
+import ../rules/estate { App, Settings }
 import ../rules/fixtures { add_app, add_link, add_server, blank, set_notice }
+import ../rules/names { Name }
 import ../sample_plans { plan_with_invisible_names, small_plan }
 
 with test_tabs

@@ -1,6 +1,6 @@
 // What a field for choosing several things holds. Text that's typed there but never picked from the
 // list counts as well, so it either names something or has to stop the form.
-import unicode
+import ./names { is_same_name, looks_blank, spells_out }
 
 pub data Choice<K> { picked: List<K>, typed: Text = "" }
 
@@ -53,32 +53,4 @@ pub fn read_names<K: Key + Copy + Owned>(typed: Str, names: Map<K, Text>) -> Lis
 fn find_named<K: Key + Copy + Owned>(typed: Str, names: Map<K, Text>) -> K? {
   matches = names.keys().filter(id => spells_out(typed, names[id]))
   if matches is [only] { only } else { none }
-}
-
-// Whether the text is this name in full. None is, for a name that can't be seen.
-pub fn spells_out(typed: Str, name: Str) -> Bool {
-  is_same_name(name, typed) and not looks_blank(name)
-}
-
-// Whether this has only spaces and invisible characters. Unicode's list of those leaves out the
-// controls, the empty Braille cell and the marks around an annotation.
-pub fn looks_blank(text: Str) -> Bool {
-  text.chars.all(char => {
-    char.is_space()
-      or unicode.is_default_ignorable(char)
-      or unicode.category(char) == :control
-      or char is '\u{2800}' | '\u{fff9}'..='\u{fffb}'
-  })
-}
-
-// Whether two names read the same on the page, apart from their case.
-pub fn is_same_name(a: Str, b: Str) -> Bool { name_key(a) == name_key(b) }
-
-fn name_key(name: Str) -> Text {
-  var visible = ""
-  for char in name.chars {
-    if not unicode.is_default_ignorable(char) { visible.push_char(char) }
-  }
-
-  unicode.name_key(unicode.words(visible).join(" "))
 }

@@ -3,13 +3,11 @@
 import time
 import ./calendar { Month, Quarter, month_of }
 import ./contract { Contract }
+import ./names { Name }
 
 pub type AppId = distinct Int
 pub type ServerId = distinct Int
 pub type LinkId = distinct Int
-
-pub type Name = Text
-  where not it.is_blank() and it.char_count() <= 60, "Enter a name of up to 60 characters."
 
 // Money is counted in whole units, so the figures on the page add up exactly as they're shown.
 pub type Amount = Int where 0 <= it <= 100_000_000, "Enter a whole amount from 0 to 100,000,000."

@@ -3,7 +3,8 @@
 import time
 import ./calendar { Quarter }
 import ./contract { Contract, NoticeDays, RenewalDate, Term }
-import ./estate { Amount, App, AppId, Fallback, Gigabytes, Link, Name, Server, Settings, Wave }
+import ./estate { Amount, App, AppId, Fallback, Gigabytes, Link, Server, Settings, Wave }
+import ./names { Name }
 import ./plan { Plan }
 
 pub fn example(start: Quarter) -> Plan {

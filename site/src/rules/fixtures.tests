@@ -1,9 +1,8 @@
 // Short ways to build a plan in a test. Every plan here starts in January 2027.
 import time
 import ./contract { Contract, NoticeDays, RenewalDate, Term }
-import ./estate {
-  Amount, App, AppId, Fallback, Gigabytes, Link, Name, Server, ServerId, Settings, Wave,
-}
+import ./estate { Amount, App, AppId, Fallback, Gigabytes, Link, Server, ServerId, Settings, Wave }
+import ./names { Name }
 import ./plan { Plan }
 
 pub const start = 2027 * 12

@@ -1,7 +1,7 @@
 import test_tabs { BrowserTab, css, open_tab }
 import ../helpers { fates, field, move_card, open_plan, stragglers_of, total_of }
-import ../rules/estate { Name }
 import ../rules/fixtures { add_app, add_server, set_fallback }
+import ../rules/names { Name }
 import ../rules/plan { Plan }
 import ../sample_plans { app_named, empty_plan, granite_plan, small_plan }
 

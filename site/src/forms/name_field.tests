@@ -1,9 +1,9 @@
 // How the forms take names, including the invisible ones that a pasted cell or a file may have.
 import json
 import test_tabs { role }
-import ./helpers { enter, errors, open_plan, rows_in, stored_plan, total_of }
-import ./rules/estate { App, Settings }
-import ./sample_plans { granite_plan, place, plan_with_invisible_names }
+import ../helpers { enter, errors, open_plan, rows_in, stored_plan, total_of }
+import ../rules/estate { App, Settings }
+import ../sample_plans { granite_plan, place, plan_with_invisible_names }
 
 with test_tabs
 
