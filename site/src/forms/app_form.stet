@@ -7,6 +7,8 @@ import ../rules/choice { Choice }
 import ../rules/estate { Amount, App, AppId, Fallback, Wave, max_waves }
 import ../rules/names { VisibleName }
 import ../rules/plan { Plan }
+import ../rules/side_effects { SideEffects, side_effects }
+import ../rules/wave_choice { WaveChoice }
 import ../views/words { wave_name }
 import ../workspace
 import ./finish { Next, finish, finish_deleting }
@@ -14,13 +16,9 @@ import ./layout { Buttons, Field }
 import ./name_field { read_name }
 import ./picker { Picker, read_picker }
 
-// Until a wave is chosen, the form follows the plan, which Apply all may change while it's open.
-type WaveChoice = as_planned | chosen(Wave?)
-
 pub view AppForm(id: AppId?) {
   live plan = workspace.plan
   live saved: App? = if id is some(known) { @plan.apps.get(known) } else { none }
-  live was_pinned = @saved?.is_pinned else false
   var typed_name: Text = @saved?.name else ""
   var hosts = Choice { picked: if id is some(known) { servers_of(@plan, [known]) } else { [] } }
   var partners = Choice {
@@ -34,27 +32,10 @@ pub view AppForm(id: AppId?) {
   // A name counts as soon as it's typed in full, so the warning is seen before Save is pressed.
   live others = app_names(@plan).filter((other, _) => other != id)
   live partners_so_far = @partners.resolve(@others) else @partners.picked
-  live warnings = warn_of_save(@plan, id, @partners_so_far, @wave)
 
-  var wave_choice = WaveChoice.as_planned
-  live own_wave: Wave? = match @wave_choice {
-    :chosen(chosen) if columns(@plan).has(chosen) => chosen
-    else => if id is some(known) { @plan.wave_of(known) } else { none }
-  }
-
-  // An application that has no wave yet takes its partners' wave, rather than taking theirs away.
-  // One that's pinned waits for a wave to be chosen.
-  var follows_partners = false
-  live wave: Wave? = if @follows_partners and @own_wave is none and not @was_pinned {
-    wave_to_join(@plan, @partners_so_far)
-  } else {
-    @own_wave
-  }
-
-  fn choose_wave(chosen: Wave?) {
-    @wave_choice = :chosen(chosen)
-    @follows_partners = false
-  }
+  var wave_choice = WaveChoice()
+  live wave = @wave_choice.resolve(@plan, id, @partners_so_far)
+  live warnings = warnings_of(@plan, side_effects(@plan, id, @partners_so_far, @wave), @wave)
 
   fn save(
     name: VisibleName,
@@ -127,12 +108,12 @@ pub view AppForm(id: AppId?) {
       names={@others}
       choice={edit @partners}
       own_names={[@saved?.name else "", @typed_name]}
-      on.change={@follows_partners = true}
+      on.change={@wave_choice.note_new_partners()}
     />
     <div class="pair">
       <Field>
         "Wave"
-        <select name="wave" value={@wave} on.change={choose_wave(value)}>
+        <select name="wave" value={@wave} on.change={@wave_choice.choose(value)}>
           for i, choice in columns(@plan) key i {
             <option value={if choice is some(number) { "{number}" } else { "" }}>
               {wave_name(choice)}
@@ -152,7 +133,12 @@ pub view AppForm(id: AppId?) {
     </div>
     <div class="pin">
       <label>
-        <input type="checkbox" name="is_pinned" checked={@was_pinned} aria-describedby="pin-hint"/>
+        <input
+          type="checkbox"
+          name="is_pinned"
+          checked={@saved?.is_pinned else false}
+          aria-describedby="pin-hint"
+        />
         "Pinned"
       </label>
       <small id="pin-hint">"It stays in its column until you move it yourself."</small>
@@ -174,36 +160,15 @@ pub view AppForm(id: AppId?) {
   </form>
 }
 
-// A partner that a pin holds can't come to the others, so its column goes before theirs.
-fn wave_to_join(plan: Plan, partners: [AppId]) -> Wave? {
-  if partners.first_where(partner => plan.is_held(partner)) is some(held) {
-    return plan.wave_of(held)
-  }
-
-  partners.filter_map(partner => plan.wave_of(partner)).first()
-}
-
-// What a save would do to the other applications' waves, and to the marks between them.
-fn warn_of_save(plan: Plan, id: AppId?, partners: [AppId], wave: Wave?) -> List<Text> {
-  var after = copy plan
-  edited = id else after.add_app(App { name: "New", hosting: 0 })
-  after.bind(edited, partners, wave) catch _ { return [] }
-
+fn warnings_of(plan: Plan, effects: SideEffects, wave: Wave?) -> List<Text> {
   var warnings = List<Text>()
-  others = plan.apps.keys().filter(other => other != edited)
-  moved = others.filter(other => after.wave_of(other) != plan.wave_of(other))
-  if not moved.is_empty() {
-    warnings.push("Saving also moves {list_names(plan, moved)} to “{wave_name(wave)}”.")
+  if not effects.moved.is_empty() {
+    warnings.push("Saving also moves {list_names(plan, effects.moved)} to “{wave_name(wave)}”.")
   }
 
-  // A partner that's removed leaves the whole card, and so those that are kept too.
-  former = others.filter(other => plan.are_inseparable(edited, other))
-  kept = former.filter(other => after.are_inseparable(edited, other))
-  removed = former.filter(other => not kept.has(other))
-  if not kept.is_empty() and not removed.is_empty() {
-    warnings.push(
-      "Saving also separates {list_names(plan, removed)} from {list_names(plan, kept)}."
-    )
+  if effects.separates_others() {
+    (removed, kept) = (list_names(plan, effects.removed), list_names(plan, effects.kept))
+    warnings.push("Saving also separates {removed} from {kept}.")
   }
 
   warnings
