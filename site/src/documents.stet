@@ -3,6 +3,7 @@ import browser
 import json
 import widgets/dialog
 import widgets/toasts
+import ./device_date
 import ./rules/estate { Settings }
 import ./rules/example { example }
 import ./rules/plan { Plan }
@@ -12,14 +13,14 @@ import ./workspace
 pub action start_blank() {
   skip if running
 
-  settings = Settings { start: workspace.next_quarter, currency: workspace.plan.settings.currency }
+  settings = Settings { start: device_date.next_quarter, currency: workspace.plan.settings.currency }
   await replace_plan(Plan(settings), "Start a blank plan?")
 }
 
 pub action load_example() {
   skip if running
 
-  await replace_plan(example(workspace.next_quarter), "Load the example?")
+  await replace_plan(example(device_date.next_quarter), "Load the example?")
 }
 
 pub action open(file: File) {

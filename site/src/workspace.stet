@@ -1,28 +1,16 @@
 // The plan that's open. It's saved in the browser at each change, and each change can be undone.
-import locale
 import storage
-import time
 import extra/undo { History }
 import widgets/toasts
+import ./device_date
 import ./editor
-import ./rules/calendar { Quarter, quarter_after }
-import ./rules/contract { RenewalDate }
 import ./rules/example { example }
 import ./rules/plan { Plan, Refusal }
 import ./rules/repeats { has_repeats, read_saved }
 import ./rules/stragglers { find_stragglers }
 
-// These stand in for the day and the quarter on a device whose clock is in the wrong century.
-const fallback_day: RenewalDate = time.Date { year: 2026, month: 12, day: 31 }
-const fallback_quarter: Quarter = 2027 * 12
-
-pub var today = find_today()
-
-// A new plan starts with the next quarter.
-pub live next_quarter = quarter_after(@today) else fallback_quarter
-
 // The example mustn't shift under someone who has it open when a quarter begins.
-var example_start = @next_quarter
+var example_start = device_date.next_quarter
 
 // Earlier versions saved the plan in :local. It's read from there until it's next changed.
 var inherited: Text? = if Storage.get(:unsent, "plan") is none {
@@ -55,26 +43,6 @@ pub live is_damaged = @saved.is_unreadable or (@inherited is not none and @found
 pub live can_undo = @history.can_undo()
 pub live can_redo = @history.can_redo()
 pub live stragglers = find_stragglers(@plan)
-
-fn find_today() -> RenewalDate {
-  RenewalDate.of(locale.local_date(Clock.now()) else fallback_day) else fallback_day
-}
-
-// `today` can be up to a minute late, so applying a suggestion goes by this.
-pub fn read_today() -> RenewalDate {
-  // Setting it makes the page search for suggestions again, even if it's the same day.
-  now = find_today()
-  if now != @today { @today = now }
-  now
-}
-
-// One long sleep until midnight would miss a device that's put to sleep, or has its clock set.
-task follow_the_date {
-  loop {
-    await sleep(1m)
-    _ = read_today()
-  }
-}
 
 // What the browser had saved, for when some or all of it couldn't be read.
 pub fn unread_text() -> Text {

@@ -1,6 +1,7 @@
 // Adds or changes an old server.
 import time
 import unicode
+import ../device_date
 import ../rules/calendar { date_name }
 import ../rules/cards { app_names, server_names }
 import ../rules/choice { Choice }
@@ -95,11 +96,11 @@ pub view ServerForm(id: ServerId?) {
 
 // A new term runs from the date that's entered, so one that has passed would backdate it.
 view RenewalHint(date: time.Date?, term: Term?) {
-  if date is some(entered) and entered.is_before(workspace.today) {
+  if date is some(entered) and entered.is_before(device_date.today) {
     <small class="warning" role="status">
       "This date has passed, and terms are counted from it."
       if RenewalDate.of(entered) is some(renews_on) and term is some(months) {
-        next = Contract { renews_on, term: months }.next_renewal(workspace.today)
+        next = Contract { renews_on, term: months }.next_renewal(device_date.today)
         " If the server is still running, it next renews on {date_name(next)}."
       }
     </small>

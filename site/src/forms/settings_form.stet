@@ -1,5 +1,6 @@
 // Changes the plan's title, its calendar and its prices.
 import calls
+import ../device_date
 import ../editor
 import ../rules/calendar { Quarter, quarter_name }
 import ../rules/estate { Currency, Settings }
@@ -13,7 +14,7 @@ pub view SettingsForm() {
   live saved = workspace.plan.settings
   var chosen_start: Quarter? = none
   live start = @chosen_start else @saved.start
-  live past_moves = moves_in_the_past(workspace.plan, @start, workspace.today)
+  live past_moves = moves_in_the_past(workspace.plan, @start, device_date.today)
 
   // `entered` has the title too. This reads it first, so that its message is the one that shows.
   fn save(title: VisibleName, entered: Settings) {
@@ -21,7 +22,7 @@ pub view SettingsForm() {
 
     // A quarter may have begun since the warning was drawn. If so, it's drawn again to be read.
     warned_of = @past_moves
-    if moves_in_the_past(workspace.plan, settings.start, workspace.read_today()) > warned_of {
+    if moves_in_the_past(workspace.plan, settings.start, device_date.read_today()) > warned_of {
       return Window.focus("first-wave")
     }
 

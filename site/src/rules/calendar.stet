@@ -7,6 +7,9 @@ pub type Month = Int where 0 <= it < 9999 * 12
 // A calendar quarter is known by its first month.
 pub type Quarter = Month where it % 3 == 0 and 2000 * 12 <= it < 2100 * 12
 
+// A day that the page can be used on. Plans are only made for this century.
+pub type Day = time.Date where 2000 <= it.year < 2100
+
 const month_names = [
   "Jan", "Feb", "Mar", "Apr", "May", "Jun", "Jul", "Aug", "Sep", "Oct", "Nov", "Dec",
 ]

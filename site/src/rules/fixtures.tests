@@ -1,5 +1,6 @@
 // Short ways to build a plan in a test. Every plan here starts in January 2027.
 import time
+import ./calendar { Day }
 import ./contract { Contract, NoticeDays, RenewalDate, Term }
 import ./estate { Amount, App, AppId, Fallback, Gigabytes, Link, Server, ServerId, Settings, Wave }
 import ./names { Name }
@@ -8,15 +9,15 @@ import ./plan { Plan }
 pub const start = 2027 * 12
 
 // The day that a page test's clock starts on.
-pub const today: RenewalDate = time.Date { year: 2027, month: 3, day: 1 }
+pub const today: Day = time.Date { year: 2027, month: 3, day: 1 }
 
 // The last day on which no quarter of the plan has begun.
-pub const eve: RenewalDate = time.Date { year: 2026, month: 12, day: 31 }
+pub const eve: Day = time.Date { year: 2026, month: 12, day: 31 }
 
 // A generated day, counted from that one. It may be before the first wave, or after the last.
 pub type Days = Int where -100 <= it <= 600
 
-pub fn day(days: Days) -> RenewalDate { eve.plus_days(days) else panic("that's a date") }
+pub fn day(days: Days) -> Day { eve.plus_days(days) else panic("that's a date") }
 
 // Traffic costs a tenth of a dollar for each gigabyte, and the budget runs for 36 months.
 pub fn blank() -> Plan { Plan(Settings { start, years: 3, gigabyte_price: 0.1 }) }

@@ -1,8 +1,7 @@
 // The rest of an old server's life, as far as the budget goes.
 import time
-import ./calendar { month_of }
+import ./calendar { Day, month_of }
 import ./charges { switch_off }
-import ./contract { RenewalDate }
 import ./estate { Server }
 import ./plan { Plan }
 
@@ -56,7 +55,7 @@ pub fn lifetime_of(plan: Plan, server: Server) -> Lifetime {
 }
 
 // The contract's first renewal from today on, or none if the server has already been switched off.
-pub fn next_renewal(plan: Plan, server: Server, today: RenewalDate) -> time.Date? {
+pub fn next_renewal(plan: Plan, server: Server, today: Day) -> time.Date? {
   claim (result is none)
     == (switch_off(plan, server) is some(off) and server.contract.date_in(off).is_before(today))
   claim if result is some(next) { next == server.contract.next_renewal(today) }

@@ -1,9 +1,9 @@
 // The rows of the tables of servers, applications and traffic.
 import fields { Fields }
 import time
+import ./calendar { Day }
 import ./cards { servers_of }
 import ./charges { crossing, link_price, switch_off }
-import ./contract { RenewalDate }
 import ./estate { AppId, LinkId, ServerId, Wave }
 import ./lifetime { is_taken_as_ended, next_renewal }
 import ./plan { Plan }
@@ -43,7 +43,7 @@ pub ServerRow is Fields
 pub AppRow is Fields
 pub LinkRow is Fields
 
-pub fn server_rows(plan: Plan, today: RenewalDate) -> List<ServerRow> {
+pub fn server_rows(plan: Plan, today: Day) -> List<ServerRow> {
   plan.servers.map((id, server) => ServerRow {
     id,
     name: server.name,

@@ -1,6 +1,7 @@
 // The board, with a column for each wave.
 import icons { Icon }
 import extra/sortable
+import ../device_date
 import ../moving
 import ../rules/calendar { date_name }
 import ../rules/cards { wave_load }
@@ -20,7 +21,7 @@ view Column(index: Size, wave: Wave?) {
   <section class="column" class.backlog={wave is none} id="column-{index}">
     <header>
       <h3>{wave_name(wave)}</h3>
-      if workspace.plan.settings.has_begun(wave, workspace.today) { <p class="begun">"Begun"</p> }
+      if workspace.plan.settings.has_begun(wave, device_date.today) { <p class="begun">"Begun"</p> }
       <Load wave={wave}/>
       if moving.prices.get(index) is some(price) {
         <p class="drop-price" class.cheaper={price < 0} class.dearer={price > 0}>

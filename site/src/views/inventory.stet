@@ -3,6 +3,7 @@ import fields { Fields }
 import icons { Icon }
 import locale
 import extra/data_table { column }
+import ../device_date
 import ../editor
 import ../rules/calendar { date_name, quarter_name }
 import ../rules/listings { app_rows, link_rows, server_rows }
@@ -42,7 +43,7 @@ const link_columns = [
 
 pub view ServerTable() {
   live table = data_table.table(
-    server_rows(workspace.plan, workspace.today),
+    server_rows(workspace.plan, device_date.today),
     row => "{Int(row.id)}",
     server_columns,
     default_sort: "-total",

@@ -3,6 +3,7 @@ import browser
 import icons { Icon }
 import locale
 import extra/data_table { column }
+import ../device_date
 import ../rules/calendar { date_name }
 import ../rules/notices { notices, notices_csv, taken_as_given }
 import ../workspace
@@ -17,13 +18,13 @@ const columns = [
 ]
 
 fn download() {
-  text = notices_csv(workspace.plan, workspace.read_today())
+  text = notices_csv(workspace.plan, device_date.read_today())
   Files.download(File([text], "migration-notices.csv"))
 }
 
 pub view NoticeTable() {
   live table =
-    data_table.table(notices(workspace.plan, workspace.today), row => "{Int(row.id)}", columns)
+    data_table.table(notices(workspace.plan, device_date.today), row => "{Int(row.id)}", columns)
 
   <section class="panel">
     <header>

@@ -1,6 +1,7 @@
 // The groups that would cost less if they moved together.
 import locale
 import widgets/toasts
+import ../device_date
 import ../rules/calendar { date_name }
 import ../rules/search { Move }
 import ../rules/suggestions { Suggestion, follow_best, improved, rewrites_past, suggest }
@@ -11,7 +12,7 @@ import ./words { money, wave_name }
 const shown_at_once = 4
 
 fn apply(moves: [Move]) {
-  (before, today) = (total_cost(workspace.plan), workspace.read_today())
+  (before, today) = (total_cost(workspace.plan), device_date.read_today())
   workspace.change(plan => {
     if improved(plan, moves, today) is some(after) { plan = after }
   })
@@ -24,7 +25,7 @@ fn apply(moves: [Move]) {
 action apply_all() {
   skip if running
 
-  (before, today) = (copy workspace.plan, workspace.read_today())
+  (before, today) = (copy workspace.plan, device_date.read_today())
   var best = copy before
   while follow_best(best, today) is some(better) {
     best = better
@@ -34,7 +35,7 @@ action apply_all() {
     }
   }
 
-  if rewrites_past(before, best, workspace.read_today()) {
+  if rewrites_past(before, best, device_date.read_today()) {
     return toasts.show("A quarter began during the search, so nothing was moved.", kind: :warning)
   }
 
@@ -52,7 +53,7 @@ fn announce(total_before: Int) {
 }
 
 pub view SuggestionList() {
-  live suggestions = suggest(workspace.plan, workspace.today, shown_at_once)
+  live suggestions = suggest(workspace.plan, device_date.today, shown_at_once)
 
   <section class="panel" id="suggestions" tabindex="-1">
     <header>

@@ -1,12 +1,12 @@
 // A bar for each old server, which drains as its applications leave and ends when it's switched
 // off.
 import icons { Icon }
+import ../device_date
 import ../editor
 import ../moving
 import ../rules/calendar { date_name, month_name, month_of }
 import ../rules/estate { Server, ServerId }
 import ../rules/lifetime { Lifetime, Stretch, is_taken_as_ended, lifetime_of }
-import ../workspace
 import ./axis { YearLabels, YearLines, marks, percent, percent_to }
 import ./server_tag { ServerTag }
 import ./words { money, taken_as_ended }
@@ -47,7 +47,7 @@ view Lane(id: ServerId, server: Server) {
     </div>
     <div class="track">
       <YearLines/>
-      if is_taken_as_ended(moving.shown, server, workspace.today) {
+      if is_taken_as_ended(moving.shown, server, device_date.today) {
         <p class="warning taken-as-ended">{taken_as_ended}</p>
       }
       for stretch in @life.stretches { <Bar stretch={stretch} apps={server.apps.size}/> }
