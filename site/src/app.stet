@@ -3,13 +3,13 @@ import widgets/dialog
 import widgets/shortcuts { Command }
 import widgets/toasts
 import widgets/tooltips
-import ./documents
 import ./forms/open_form { OpenForm }
 import ./moving
 import ./views/guide { Method }
 import ./views/sections { Sections }
 import ./views/summary { Summary }
 import ./views/top_bar { TopBar }
+import ./views/unread_alerts { UnreadAlerts }
 import ./workspace
 
 type Shortcut = undo | redo
@@ -35,17 +35,7 @@ view Page() {
   <div on.keydown={hear(event)}>
     <TopBar/>
     <main class="page">
-      if workspace.is_damaged {
-        <UnreadNotice>
-          "The plan that was saved in this browser couldn't be read, so this is the example."
-        </UnreadNotice>
-      }
-      if workspace.had_repeats {
-        <UnreadNotice>
-          "The plan that was saved in this browser listed some applications or traffic twice. "
-          "Only the first of each was kept, so check the Traffic tab."
-        </UnreadNotice>
-      }
+      <UnreadAlerts/>
       <Summary/>
       <Sections/>
       <Method/>
@@ -54,13 +44,5 @@ view Page() {
     <dialog.ConfirmDialog/>
     <toasts.ToastList/>
     <tooltips.Tooltips/>
-  </div>
-}
-
-// The next change is saved in place of what couldn't be read, so this offers a copy of that.
-view UnreadNotice(children: view()) {
-  <div class="alert warning unread" role="alert">
-    <p>children()</p>
-    <button class="small" on.click={documents.download_unread()}>"Download what was saved"</button>
   </div>
 }

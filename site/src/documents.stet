@@ -4,16 +4,21 @@ import json
 import widgets/dialog
 import widgets/toasts
 import ./device_date
+import ./older_save
 import ./rules/estate { Settings }
 import ./rules/example { example }
 import ./rules/plan { Plan }
-import ./rules/plan_file { read_file }
+import ./rules/plan_json { read_file }
 import ./workspace
 
 pub action start_blank() {
   skip if running
 
-  settings = Settings { start: device_date.next_quarter, currency: workspace.plan.settings.currency }
+  settings = Settings {
+    start: device_date.next_quarter,
+    currency: workspace.plan.settings.currency,
+  }
+
   await replace_plan(Plan(settings), "Start a blank plan?")
 }
 
@@ -37,13 +42,10 @@ pub fn download() {
   Files.download(File([json.encode(workspace.plan)], "migration-plan.json"))
 }
 
-pub fn download_unread() {
-  Files.download(File([workspace.unread_text()], "migration-plan-as-saved.json"))
-}
-
 // Undo only lasts until the page is closed, so this asks first if there's any work to lose.
 fn replace_plan(next: Plan, question: Str) {
-  if workspace.has_work {
+  is_example = not workspace.is_saved and older_save.plan is none
+  if not is_example and not workspace.is_empty {
     detail = "It takes the place of the plan that's open. To keep that one, download it first."
     if not await dialog.confirm(question, detail: detail, accept: "Replace the plan") { return }
   }

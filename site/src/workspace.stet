@@ -4,50 +4,34 @@ import extra/undo { History }
 import widgets/toasts
 import ./device_date
 import ./editor
+import ./older_save
 import ./rules/example { example }
 import ./rules/plan { Plan, Refusal }
-import ./rules/repeats { has_repeats, read_saved }
 import ./rules/stragglers { find_stragglers }
 
 // The example mustn't shift under someone who has it open when a quarter begins.
 var example_start = device_date.next_quarter
-
-// Earlier versions saved the plan in :local. It's read from there until it's next changed.
-var inherited: Text? = if Storage.get(:unsent, "plan") is none {
-  Storage.get(:local, "plan")
-} else {
-  none
-}
-
-live inherited_plan = read_saved(@inherited else "")
-
-// Whether the saved plan counted something twice when the page was opened.
-pub live had_repeats = has_repeats(@inherited else "")
 
 var history = History<Plan>.new(max_steps: 200)
 
 // This is the one area that loses nothing if the browser is killed.
 live saved = storage.slot(
   "plan",
-  @inherited_plan else example(@example_start),
+  older_save.plan else example(@example_start),
   area: :unsent,
   on.outside_change: catch_up(),
 )
 
-live found: Plan? = if @saved.found is none { @inherited_plan } else { @saved.found }
-
 pub live plan = @saved.value
 pub live is_empty = @plan.apps.is_empty() and @plan.servers.is_empty()
-pub live has_work = @found is not none and not @is_empty
-pub live is_damaged = @saved.is_unreadable or (@inherited is not none and @found is none)
+pub live is_saved = @saved.found is not none
+pub live is_unreadable = @saved.is_unreadable
 pub live can_undo = @history.can_undo()
 pub live can_redo = @history.can_redo()
 pub live stragglers = find_stragglers(@plan)
 
-// What the browser had saved, for when some or all of it couldn't be read.
-pub fn unread_text() -> Text {
-  (if @saved.is_unreadable { Storage.get(:unsent, "plan") } else { @inherited }) else ""
-}
+// What's saved, even if it can't be read as a plan.
+pub fn saved_text() -> Text? { Storage.get(:unsent, "plan") }
 
 // Another tab has changed the plan. Undo would erase its change, and so might a form that edits.
 fn catch_up() {
