@@ -3,8 +3,9 @@ import csv
 import fields { Fields }
 import ./bills { Bill }
 import ./calendar { month_of, quarter_name }
-import ./forecast { forecast_of, switch_offs }
+import ./forecast { forecast_of }
 import ./plan { Plan }
+import ./switch_offs { switch_offs }
 
 pub data BudgetRow {
   period: Text,

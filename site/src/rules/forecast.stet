@@ -1,8 +1,7 @@
 // What a plan comes to, beside the cost of moving nothing.
-import time
 import ./bills { Bill, add_up, charged, monthly_bills }
 import ./calendar { Month, month_of }
-import ./charges { hosting_charge, link_charge, move_charge, server_charge, switch_off }
+import ./charges { hosting_charge, link_charge, move_charge, server_charge }
 import ./estate { AppId, Server, Wave }
 import ./plan { Plan }
 import ./totals { each_move_is_paid_once, total_cost }
@@ -88,30 +87,6 @@ pub fn Forecast.payback(self) -> Int? {
   }
 
   since
-}
-
-pub data SwitchOff { name: Text, date: time.Date }
-
-pub fn SwitchOff.is_in_quarter(self, first: Int) -> Bool { first <= month_of(@date) < first + 3 }
-
-// The servers that get switched off, each with its day, from the first to go to the last.
-pub fn switch_offs(plan: Plan) -> List<SwitchOff> {
-  claim result.size == plan.servers.values().count(server => switch_off(plan, server) is not none)
-  claim every off in result {
-    any _, server in plan.servers {
-      off.name == server.name
-        and switch_off(plan, server) == month_of(off.date)
-        and off.date == server.contract.date_in(month_of(off.date))
-    }
-  }
-
-  var found = List<SwitchOff>()
-  for _, server in plan.servers {
-    month = switch_off(plan, server) else continue
-    found.push(SwitchOff { name: server.name, date: server.contract.date_in(month) })
-  }
-
-  found.sorted_by(each => each.date)
 }
 
 // How much the total would rise if this application's card were moved to each of these waves.

@@ -2,6 +2,7 @@ import ./cards { columns }
 import ./estate { App }
 import ./fixtures { Step, Which, build }
 import ./stragglers { find_stragglers }
+import ./switch_offs { switch_offs }
 
 fn with_bills(totals: [Int]) -> Forecast {
   bills = totals.map(old_hosting => Bill { old_hosting })
@@ -13,11 +14,6 @@ test "a plan pays back once it has made up for the dear months, and stays ahead"
   expect with_bills([9, 14, 6, 6]).payback() == 102
   expect with_bills([6, 6, 20]).payback() is none
   expect with_bills([10, 10]).payback() is none
-}
-
-test "a switch-off on the first day of a quarter belongs to that quarter alone" {
-  off = SwitchOff { name: "Oak", date: time.Date { year: 2027, month: 4, day: 1 } }
-  expect [0, 3, 6].map(month => off.is_in_quarter(2027 * 12 + month)) == [false, true, false]
 }
 
 test "each column's price is what a drop there would add to the bills" (steps: List<Step>) {

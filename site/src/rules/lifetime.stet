@@ -4,6 +4,7 @@ import ./calendar { Day, month_of }
 import ./charges { switch_off }
 import ./estate { Server }
 import ./plan { Plan }
+import ./switch_offs { SwitchOff, switch_off_day }
 
 // Some months in which the server is paid for, and has the same applications on it.
 pub data Stretch {
@@ -20,14 +21,16 @@ pub type MarkKind = renewal | notice
 pub data Lifetime {
   stretches: List<Stretch>,
   marks: List<Mark>,  // In order of time.
-  off: Int?,
+  off: SwitchOff?,
+  notice_day: time.Date?,  // The last day to give notice for that.
 }
 
 pub fn lifetime_of(plan: Plan, server: Server) -> Lifetime {
-  off = switch_off(plan, server)
-  var life = Lifetime { stretches: [], marks: [], off }
+  off = switch_off_day(plan, server)
+  notice_day = off.map(end => server.contract.notice_day(end.month()))
+  var life = Lifetime { stretches: [], marks: [], off, notice_day }
   for month in plan.settings.months() {
-    if off is some(end) and end <= month { break }
+    if off is some(end) and end.month() <= month { break }
     if server.contract.renews_in(month) {
       life.marks.push(Mark { date: server.contract.date_in(month), kind: :renewal })
     }
@@ -43,12 +46,9 @@ pub fn lifetime_of(plan: Plan, server: Server) -> Lifetime {
   }
 
   // Notice that's longer than the term is due before some of the renewals.
-  if off is some(end) {
-    date = server.contract.notice_day(end)
-    if plan.settings.start <= month_of(date) < plan.settings.end() {
-      life.marks.push(Mark { date, kind: :notice })
-      life.marks.sort_by(mark => mark.date)
-    }
+  if notice_day is some(date) and plan.settings.start <= month_of(date) < plan.settings.end() {
+    life.marks.push(Mark { date, kind: :notice })
+    life.marks.sort_by(mark => mark.date)
   }
 
   life
@@ -63,10 +63,7 @@ pub fn next_renewal(plan: Plan, server: Server, today: Day) -> time.Date? {
   // No renewal is ever shown for a month after the server has gone.
   claim if result is some(next) and switch_off(plan, server) is some(off) { month_of(next) <= off }
 
-  if switch_off(plan, server) is some(off) and server.contract.date_in(off).is_before(today) {
-    return none
-  }
-
+  if switch_off_day(plan, server) is some(off) and off.has_passed(today) { return none }
   server.contract.next_renewal(today)
 }
 

@@ -3,10 +3,11 @@ import fields { Fields }
 import time
 import ./calendar { Day }
 import ./cards { servers_of }
-import ./charges { crossing, link_price, switch_off }
+import ./charges { crossing, link_price }
 import ./estate { AppId, LinkId, ServerId, Wave }
 import ./lifetime { is_taken_as_ended, next_renewal }
 import ./plan { Plan }
+import ./switch_offs { switch_off_day }
 import ./totals { hosting_total, link_total, move_total, server_total }
 
 pub data ServerRow {
@@ -52,7 +53,7 @@ pub fn server_rows(plan: Plan, today: Day) -> List<ServerRow> {
     renews_on: next_renewal(plan, server, today),
     term: server.contract.term,
     notice: server.contract.notice,
-    off: switch_off(plan, server).map(month => server.contract.date_in(month)),
+    off: switch_off_day(plan, server)?.date,
     is_taken_as_ended: is_taken_as_ended(plan, server, today),
     total: server_total(plan, server),
   })

@@ -7,6 +7,7 @@ import ./calendar { first_day }
 import ./charges { emptied_in, switch_off }
 import ./estate { Server, ServerId }
 import ./plan { Plan }
+import ./switch_offs { switch_off_day }
 
 pub const taken_as_given = "Taken as given. If it wasn't, enter the next renewal."
 
@@ -49,10 +50,10 @@ fn notice_for(plan: Plan, id: ServerId, server: Server, today: time.Date) -> Not
   // Nobody is told to give notice on a server that will still be needed on that day.
   claim if result?.days_to_spare is some(days) { days >= 0 }
 
-  month = try switch_off(plan, server)
-  (due, off) = (server.contract.notice_day(month), server.contract.date_in(month))
-  if off.is_before(today) { return none }
+  off = try switch_off_day(plan, server)
+  if off.has_passed(today) { return none }
 
+  due = server.contract.notice_day(off.month())
   emptied = first_day(try emptied_in(plan, server))
   Notice {
     id,
@@ -63,7 +64,7 @@ fn notice_for(plan: Plan, id: ServerId, server: Server, today: time.Date) -> Not
     } else {
       some(time.days_between(emptied, due))
     },
-    off,
+    off: off.date,
     is_taken_as_given: due.is_before(today),
   }
 }

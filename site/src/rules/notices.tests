@@ -1,5 +1,5 @@
 import ./fixtures { Days, Step, build, day, start }
-import ./forecast { switch_offs }
+import ./switch_offs { switch_offs }
 
 test "each coming switch-off is listed, with the days that its last application has to spare" (
   steps: List<Step>,

@@ -5,9 +5,9 @@ import ./calendar { Month, month_of }
 import ./cards { Card, cards_of, is_ready, related_to, servers_of, wave_load }
 import ./charges { long_run, switch_off }
 import ./estate { AppId, Server, ServerId }
-import ./forecast { SwitchOff, switch_offs }
 import ./plan { Plan }
 import ./search { Move, make_moves, propose }
+import ./switch_offs { SwitchOff, switch_offs }
 import ./totals { total_cost }
 
 pub data Suggestion {

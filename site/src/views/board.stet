@@ -6,7 +6,7 @@ import ../moving
 import ../rules/calendar { date_name }
 import ../rules/cards { wave_load }
 import ../rules/estate { Wave }
-import ../rules/forecast { switch_offs }
+import ../rules/switch_offs { switch_offs }
 import ../workspace
 import ./card { CardFace }
 import ./words { money, money_change, wave_name }

@@ -1,7 +1,7 @@
 // The figures at the top of the page.
 import ../moving
 import ../rules/calendar { date_name, month_name }
-import ../rules/forecast { switch_offs }
+import ../rules/switch_offs { switch_offs }
 import ./words { money }
 
 pub view Summary() {

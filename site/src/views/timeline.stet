@@ -71,12 +71,10 @@ view Lane(id: ServerId, server: Server) {
       }
     </div>
     <div class="outcome">
-      if @life.off is some(month) {
-        <p class="fate off">
-          <Icon name={icons.power}/>" {date_name(server.contract.date_in(month))}"
-        </p>
+      if @life.off is some(off) and @life.notice_day is some(notice_day) {
+        <p class="fate off"><Icon name={icons.power}/>" {date_name(off.date)}"</p>
         // The notice day may be outside the budget, where it can't be marked.
-        <small>"Notice by {date_name(server.contract.notice_day(month))}"</small>
+        <small>"Notice by {date_name(notice_day)}"</small>
       } else {
         <p class="fate on">"Never emptied"</p>
       }
