@@ -5,6 +5,7 @@ import ./bills { Bill }
 import ./calendar { month_of, quarter_name }
 import ./forecast { forecast_of }
 import ./plan { Plan }
+import ./spreadsheet { spreadsheet_of }
 import ./switch_offs { switch_offs }
 
 pub data BudgetRow {
@@ -67,11 +68,4 @@ fn row(period: Str, bill: Bill, staying: Int, saved_so_far: Int) -> BudgetRow {
   }
 }
 
-pub fn budget_csv(plan: Plan) -> Text {
-  var out = csv.Writer.for_people(',')
-  out.write_header<BudgetRow>()
-  for each in budget_rows(plan) { out.write_record(each) }
-
-  // Without this byte-order mark, Excel garbles accented letters.
-  "\u{feff}" + out.take_text()
-}
+pub fn budget_csv(plan: Plan) -> Text { spreadsheet_of(budget_rows(plan)) }

@@ -67,6 +67,8 @@ pub fn next_renewal(plan: Plan, server: Server, today: Day) -> time.Date? {
   server.contract.next_renewal(today)
 }
 
+pub const taken_as_ended = "Taken as ended. If it was renewed, enter its next renewal."
+
 // Whether a server is left out of the budget on the strength of a date that has passed. The page
 // can't know whether it was renewed then.
 pub fn is_taken_as_ended(plan: Plan, server: Server, today: time.Date) -> Bool {

@@ -7,6 +7,7 @@ import ./calendar { first_day }
 import ./charges { emptied_in, switch_off }
 import ./estate { Server, ServerId }
 import ./plan { Plan }
+import ./spreadsheet { spreadsheet_of }
 import ./switch_offs { switch_off_day }
 
 pub const taken_as_given = "Taken as given. If it wasn't, enter the next renewal."
@@ -80,13 +81,10 @@ Line is csv.Csv {
 }
 
 pub fn notices_csv(plan: Plan, today: time.Date) -> Text {
-  var out = csv.Writer.for_people(',')
-  out.write_header<Line>()
-  for Notice { name, due, days_to_spare, off, is_taken_as_given, .. } in notices(plan, today) {
-    note = if is_taken_as_given { taken_as_given } else { "" }
-    out.write_record(Line { name, due, days_to_spare, off, note })
-  }
+  spreadsheet_of(notices(plan, today).map(notice => line_for(notice)))
+}
 
-  // Without this byte-order mark, Excel garbles accented letters.
-  "\u{feff}" + out.take_text()
+fn line_for(notice: Notice) -> Line {
+  Notice { name, due, days_to_spare, off, is_taken_as_given, .. } = notice
+  Line { name, due, days_to_spare, off, note: if is_taken_as_given { taken_as_given } else { "" } }
 }

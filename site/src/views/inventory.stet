@@ -6,9 +6,10 @@ import extra/data_table { column }
 import ../device_date
 import ../editor
 import ../rules/calendar { date_name, quarter_name }
+import ../rules/lifetime { taken_as_ended }
 import ../rules/listings { app_rows, link_rows, server_rows }
 import ../workspace
-import ./words { money, taken_as_ended, wave_name }
+import ./words { money, wave_name }
 
 const server_columns = [
   column("name", "Server"),

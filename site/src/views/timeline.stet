@@ -6,10 +6,10 @@ import ../editor
 import ../moving
 import ../rules/calendar { date_name, month_name, month_of }
 import ../rules/estate { Server, ServerId }
-import ../rules/lifetime { Lifetime, Stretch, is_taken_as_ended, lifetime_of }
+import ../rules/lifetime { Lifetime, Stretch, is_taken_as_ended, lifetime_of, taken_as_ended }
 import ./axis { YearLabels, YearLines, marks, percent, percent_to }
 import ./server_tag { ServerTag }
-import ./words { money, taken_as_ended }
+import ./words { money }
 
 pub view Timeline() {
   <section class="panel">

@@ -4,8 +4,6 @@ import ../rules/calendar { quarter_name }
 import ../rules/estate { Wave }
 import ../workspace
 
-pub const taken_as_ended = "Taken as ended. If it was renewed, enter its next renewal."
-
 pub fn money(amount: Int) -> Text {
   locale.money(amount, workspace.plan.settings.currency.code, decimals: 0)
 }
