@@ -1,10 +1,11 @@
 // The cards on the board, and the one that's being carried. While one is, the page shows the plan
 // as it would be after the drop.
 import extra/sortable
-import ./rules/cards { all_cards, columns }
+import ./rules/cards { all_cards }
 import ./rules/estate { AppId }
 import ./rules/forecast { forecast_of, price_moves }
 import ./rules/plan { Plan }
+import ./rules/waves { columns }
 import ./workspace
 
 pub live waves = columns(workspace.plan)

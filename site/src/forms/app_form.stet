@@ -2,13 +2,14 @@
 import calls
 import locale
 import ../rules/calendar { Quarter, quarter_name }
-import ../rules/cards { app_names, columns, server_names, servers_of }
 import ../rules/choice { Choice }
 import ../rules/estate { Amount, App, AppId, Fallback, Wave, max_waves }
 import ../rules/names { VisibleName }
+import ../rules/neighbors { servers_of }
 import ../rules/plan { Plan }
 import ../rules/side_effects { SideEffects, side_effects }
 import ../rules/wave_choice { WaveChoice }
+import ../rules/waves { columns }
 import ../views/words { wave_name }
 import ../workspace
 import ./finish { Next, finish, finish_deleting }
@@ -30,7 +31,7 @@ pub view AppForm(id: AppId?) {
   }
 
   // A name counts as soon as it's typed in full, so the warning is seen before Save is pressed.
-  live others = app_names(@plan).filter((other, _) => other != id)
+  live others = @plan.app_names().filter((other, _) => other != id)
   live partners_so_far = @partners.resolve(@others) else @partners.picked
 
   var wave_choice = WaveChoice()
@@ -47,7 +48,7 @@ pub view AppForm(id: AppId?) {
     next: Next,
   ) {
     app = App {
-      name: read_name(name, id, app_names(@plan)),
+      name: read_name(name, id, @plan.app_names()),
       hosting,
       ready,
       fallback,
@@ -55,7 +56,7 @@ pub view AppForm(id: AppId?) {
       is_pinned,
     }
 
-    its_hosts = read_picker("hosts", @hosts, server_names(@plan))
+    its_hosts = read_picker("hosts", @hosts, @plan.server_names())
     its_partners = read_picker("partners", @partners, @others)
     (its_id, its_wave) = (id, @wave)
     workspace.change(changed => {
@@ -98,7 +99,7 @@ pub view AppForm(id: AppId?) {
       id="hosts"
       label="Runs on"
       hint="The old servers that it needs until its move and its fallback are over."
-      names={server_names(@plan)}
+      names={@plan.server_names()}
       choice={edit @hosts}
     />
     <Picker

@@ -3,7 +3,6 @@ import time
 import unicode
 import ../device_date
 import ../rules/calendar { date_name }
-import ../rules/cards { app_names, server_names }
 import ../rules/choice { Choice }
 import ../rules/contract { Contract, NoticeDays, RenewalDate, Term }
 import ../rules/estate { Amount, Server, ServerId }
@@ -33,11 +32,11 @@ pub view ServerForm(id: ServerId?) {
   ) {
     // A name that's taken out and put back keeps its place, or that would count as a change.
     listed = @saved?.apps else []
-    apps = read_picker("residents", @residents, app_names(@plan))
+    apps = read_picker("residents", @residents, @plan.app_names())
       .sorted_by(app => listed.find(app) else listed.size)
 
     contract = Contract { renews_on, term, notice: notice else 0 }
-    server = Server { name: read_name(name, id, server_names(@plan)), cost, contract, apps }
+    server = Server { name: read_name(name, id, @plan.server_names()), cost, contract, apps }
     its_id = id
     workspace.change(changed => _ = changed.save_server(its_id, server))
     finish(next, server.name)
@@ -87,7 +86,7 @@ pub view ServerForm(id: ServerId?) {
       id="residents"
       label="Applications on it"
       hint="Notice can't be given until all of these have left."
-      names={app_names(@plan)}
+      names={@plan.app_names()}
       choice={edit @residents}
     />
     <Buttons is_new={id is none} on.delete={delete()}/>

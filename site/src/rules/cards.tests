@@ -1,4 +1,5 @@
 import ./fixtures { Step, build }
+import ./waves { columns }
 
 test "every application is on just one card, in its own wave's column" (steps: List<Step>) {
   plan = build(steps)

@@ -1,8 +1,8 @@
-import ./cards { columns }
 import ./estate { App }
 import ./fixtures { Step, Which, build }
 import ./stragglers { find_stragglers }
 import ./switch_offs { switch_offs }
+import ./waves { columns }
 
 fn with_bills(totals: [Int]) -> Forecast {
   bills = totals.map(old_hosting => Bill { old_hosting })

@@ -2,10 +2,10 @@
 import fields { Fields }
 import time
 import ./calendar { Day }
-import ./cards { servers_of }
 import ./charges { crossing, link_price }
 import ./estate { AppId, LinkId, ServerId, Wave }
 import ./lifetime { is_taken_as_ended, next_renewal }
+import ./neighbors { servers_of }
 import ./plan { Plan }
 import ./switch_offs { switch_off_day }
 import ./totals { hosting_total, link_total, move_total, server_total }

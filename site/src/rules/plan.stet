@@ -153,6 +153,14 @@ pub spec fn Plan.differs_only_in_pins(self, other: Plan) -> Bool {
 
 pub fn Plan.name_of(self, id: AppId) -> Text { @apps[id].name }
 
+pub fn Plan.app_names(self) -> Map<AppId, Text> {
+  Map.of_pairs(@apps.map((id, app) => (id, Text(app.name))))
+}
+
+pub fn Plan.server_names(self) -> Map<ServerId, Text> {
+  Map.of_pairs(@servers.map((id, server) => (id, Text(server.name))))
+}
+
 // Only a file that was edited by hand could have used up half of them.
 pub fn Plan.has_ids_to_spare(self) -> Bool { @next_id < Int.max_value() / 2 }
 

@@ -1,14 +1,13 @@
 // Looks for cards that would cost less if they moved together. The search isn't proved, since it
 // only proposes. suggestions.stet checks each proposal before anyone sees it.
 import time
-import ./cards {
-  Card, all_cards, cards_of, contacts, fallback_on, is_ready, links_of, ready_month, servers_of,
-  wave_load,
-}
+import ./cards { Card, all_cards, cards_of }
 import ./charges { hosting_charge, link_charge, long_run, never_month, server_charge, switch_off }
 import ./estate { AppId, Link, Server, Wave }
+import ./neighbors { contacts, fallback_on, links_of, servers_of }
 import ./plan { Plan }
 import ./totals { hosting_total, link_total, move_total, server_total }
+import ./waves { is_ready, ready_month, wave_load }
 
 pub data Move { card: Card, to: Wave }
 

@@ -10,7 +10,9 @@ pub data SideEffects {
   removed: List<AppId> = [],
 }
 
-pub fn SideEffects.separates_others(self) -> Bool { not @kept.is_empty() and not @removed.is_empty() }
+pub fn SideEffects.separates_others(self) -> Bool {
+  not @kept.is_empty() and not @removed.is_empty()
+}
 
 // `id` is none for a new application. A save that would be refused has no side effects.
 pub fn side_effects(plan: Plan, id: AppId?, partners: [AppId], wave: Wave?) -> SideEffects {

@@ -1,8 +1,9 @@
 // Finds the few applications that keep a server alive after the rest have left it.
 import ./calendar { Month }
-import ./cards { cards_of, fallback_on }
+import ./cards { cards_of }
 import ./charges { never_month, switch_off }
 import ./estate { AppId, ServerId }
+import ./neighbors { fallback_on }
 import ./plan { Plan }
 
 pub data Stragglers {

@@ -2,13 +2,15 @@
 import time
 import ./bills { Bill, add_up, bill, charged, later_moves_change_no_bill, monthly_bills }
 import ./calendar { Month, month_of }
-import ./cards { Card, cards_of, is_ready, related_to, servers_of, wave_load }
+import ./cards { Card, cards_of }
 import ./charges { long_run, switch_off }
 import ./estate { AppId, Server, ServerId }
+import ./neighbors { related_to, servers_of }
 import ./plan { Plan }
 import ./search { Move, make_moves, propose }
 import ./switch_offs { SwitchOff, switch_offs }
 import ./totals { total_cost }
+import ./waves { is_ready, wave_load }
 
 pub data Suggestion {
   moves: List<Move>,

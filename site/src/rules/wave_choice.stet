@@ -1,7 +1,7 @@
 // Which wave an application's form saves.
-import ./cards { columns }
 import ./estate { AppId, Wave }
 import ./plan { Plan }
+import ./waves { columns }
 
 // Until a wave is chosen, the form follows the plan, which Apply all may change while it's open.
 type Selection = as_planned | chosen(Wave?)

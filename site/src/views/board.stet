@@ -4,9 +4,9 @@ import extra/sortable
 import ../device_date
 import ../moving
 import ../rules/calendar { date_name }
-import ../rules/cards { wave_load }
 import ../rules/estate { Wave }
 import ../rules/switch_offs { switch_offs }
+import ../rules/waves { wave_load }
 import ../workspace
 import ./card { CardFace }
 import ./words { money, money_change, wave_name }

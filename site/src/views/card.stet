@@ -3,8 +3,10 @@ import icons { Icon }
 import ../editor
 import ../moving
 import ../rules/calendar { quarter_name }
-import ../rules/cards { Card, is_ready, ready_month, related_to, servers_of, traffic_between }
+import ../rules/cards { Card }
 import ../rules/estate { AppId }
+import ../rules/neighbors { related_to, servers_of, traffic_between }
+import ../rules/waves { is_ready, ready_month }
 import ../workspace
 import ./server_tag { ServerTag }
 import ./words { money }

@@ -5,7 +5,9 @@ import ../workspace
 
 pub view UnreadAlerts() {
   if workspace.is_unreadable or (older_save.is_unreadable and not workspace.is_saved) {
-    <Alert>"The plan that was saved in this browser couldn't be read, so this is the example."</Alert>
+    <Alert>
+      "The plan that was saved in this browser couldn't be read, so this is the example."
+    </Alert>
   }
   if older_save.had_repeats {
     <Alert>
