@@ -6,7 +6,7 @@ pub view Field(children: view()) {
   <div><label>children()</label></div>
 }
 
-// The two that submit tell the form what comes `Next`, as finish.stet has it.
+// The two Save buttons send a `Next`, which the form passes on to `finish`.
 pub view Buttons(is_new: Bool, on.delete) {
   <footer>
     if not is_new {

@@ -32,7 +32,7 @@ table ListEvent | leaves_list_open: Bool {
   blur          | false
 }
 
-// Its form reads it with `read_picker`.
+// The form that has this field reads it with `read_picker`.
 // Nothing may change as it's left, or Save could move from under the click that left it.
 // `own_names` are those of the thing that the form is about, if it's of the kind that's listed.
 pub view Picker<K: Key + Copy + Owned>(
